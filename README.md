@@ -1,0 +1,2 @@
+# Layered Sales Tax
+A library for C programs, which works out stacked and compounding sales taxes from dated rate tables.

@@ -1,0 +1,1 @@
+// Works out the taxes on an invoice, for a caller in C.
