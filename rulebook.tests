@@ -1,0 +1,42 @@
+import ./helpers { during, flat_tax, town_with }
+import ./tables { Rate }
+
+// Makes a change to good tables, and returns why they're then refused.
+fn refusal(change: fn(edit Tables)) -> Text {
+  var tables = town_with([flat_tax("state", 50_000), flat_tax("city", 10_000)])
+  change(edit tables)
+  _ = compile(tables) catch problem { return problem.message() }
+  "accepted"
+}
+
+test "good tables are accepted, even empty ones" {
+  expect refusal(_ => {}) == "accepted"
+  expect compile(Tables { products: [], authorities: [], taxes: [], districts: [] }) succeeds
+}
+
+test "a name can't be declared twice" {
+  expect refusal(t => t.products.push("bread")) == "the product 'bread' is listed twice"
+  expect refusal(t => t.authorities.push(t.authorities[1]))
+    == "the authority 'city' is listed twice"
+  expect refusal(t => t.taxes.push(t.taxes[0])) == "the tax 'state' is listed twice"
+  expect refusal(t => t.districts.push(t.districts[0])) == "the district 'town' is listed twice"
+}
+
+test "a district can't charge a tax twice" {
+  expect refusal(t => t.districts[0].taxes.push("city")) == "the tax 'city' is listed twice"
+}
+
+test "a name that isn't declared is refused" {
+  expect refusal(t => { t.taxes[0].authority = "State" }) == "there's no authority 'State'"
+  expect refusal(t => t.districts[0].taxes.push("port")) == "there's no tax 'port'"
+}
+
+test "a tax can't have two rates on a day, or a period that runs backward" {
+  overlapping = Rate { period: during("2026-01-01", "2026-01-31"), millionths: 0 }
+  expect refusal(t => t.taxes[1].rates.push(overlapping))
+    == "two periods of 'city' overlap on 2026-01-01"
+
+  expect refusal(t => {
+    t.taxes[1].rates[0].period = during("2026-01-31", "2026-01-01")
+  }) == "a period of 'city' ends before it begins on 2026-01-31"
+}

@@ -1,0 +1,53 @@
+// The tax tables, as the caller writes them. Names are compared byte for byte.
+
+import time { Date }
+import ./dated { Period }
+import ./exact { Rounding }
+
+pub data Tables {
+  // The kinds of goods that can be sold. They're listed so that a misspelled one is refused.
+  products: List<Text>,
+  authorities: List<Authority>,
+  taxes: List<Tax>,
+  districts: List<District>,
+}
+
+// Someone who is owed taxes. If it has several in a district, they're added up before rounding.
+pub data Authority { name: Text, rounding: Rounding }
+
+// A place, and the taxes that apply there.
+pub data District { name: Text, taxes: List<Text> }
+
+pub data Tax {
+  name: Text,
+  authority: Text,
+  // A sale on a day that has no rate is refused.
+  rates: List<Rate>,
+}
+
+// 8.875% is 88750.
+pub type Millionths = Int where it >= 0
+
+pub data Rate { period: Period, millionths: Millionths }
+
+pub type Kind = product | authority | tax | district
+pub data Name { kind: Kind, text: Text }
+
+// A row of a tax's tables, by the first day of its period.
+pub data Row { tax: Text, first: Date }
+
+pub type BadTables = repeated(Name) | unknown(Name) | backward(Row) | overlapping(Row)
+
+BadTables is Shown {
+  fn text(self) -> Text {
+    match self {
+      :repeated(name) => "the {name.kind} '{name.text}' is listed twice"
+      :unknown(name) => "there's no {name.kind} '{name.text}'"
+      :backward(row) => "a period of '{row.tax}' ends before it begins on {row.first}"
+      :overlapping(row) => "two periods of '{row.tax}' overlap on {row.first}"
+    }
+  }
+}
+
+// Says what's wrong, in English.
+export fn BadTables.message(self) -> Text { "{self}" }
