@@ -1,6 +1,9 @@
 // Checks the caller's tables, and arranges them for looking up.
 
+import time { Date }
 import ./dated { Entry, Timeline }
+import ./invoice { BadInvoice }
+import ./stack { Levy, Stack }
 import ./tables { Authority, BadTables, District, Kind, Millionths, Name, Row, Tables, Tax }
 
 // Compiled tables. It keeps its own copy of them, and never changes.
@@ -18,6 +21,28 @@ type Jurisdiction { authorities: List<Authority>, layers: List<Layer> }
 
 // A tax in a district. It has positions in the rulebook's schedules and the district's authorities.
 type Layer { schedule: Size, authority: Size }
+
+// Returns those who are owed taxes in a district, in the order that its taxes first name them.
+pub fn Rulebook.authorities(self, district: Str) -> [Authority] fails BadInvoice {
+  @jurisdiction(district).authorities
+}
+
+// Returns the taxes that apply to a product in a district on a day.
+pub fn Rulebook.stack(self, district: Str, day: Date, product: Str) -> Stack fails BadInvoice {
+  place = @jurisdiction(district)
+  if not @products.has(product) { fail :unknown_product(product) }
+  levies = place.layers.map(layer => @schedules[layer.schedule].levy(layer, day))
+  Stack { levies, authority_count: place.authorities.size }
+}
+
+fn Rulebook.jurisdiction(self, district: Str) -> read Jurisdiction fails BadInvoice {
+  @districts.get(district) else fail :unknown_district(district)
+}
+
+fn Schedule.levy(self, layer: Layer, day: Date) -> Levy fails BadInvoice {
+  millionths = @rates.on(day) else fail :no_rate(@name)
+  Levy { authority: layer.authority, millionths }
+}
 
 // Checks the tables, and compiles them.
 export fn compile(tables: Tables) -> Rulebook fails BadTables {

@@ -25,6 +25,9 @@ pub data Tax {
   rates: List<Rate>,
 }
 
+// The price of one item, in cents.
+pub type Price = Int where it >= 0
+
 // 8.875% is 88750.
 pub type Millionths = Int where it >= 0
 

@@ -1,0 +1,80 @@
+import ./helpers { day, during, flat_tax, since, town_with }
+import ./rulebook { compile }
+import ./tables { District, Price, Rate, Tables, Tax }
+
+fn net(unit_price: Price, quantity: Int = 1, product: Str = "tools") -> Line {
+  Line { product, quantity, unit_price }
+}
+
+fn sell(tables: Tables, lines: [Line], date: Str = "2027-01-06") -> Assessment {
+  assess(compile(tables), Invoice { district: "town", sale_date: day(date), lines })
+}
+
+fn taxes_on(tables: Tables, line: Line, date: Str = "2027-01-06") -> List<Cents> {
+  sell(tables, [line], date).lines[0].taxes
+}
+
+test "each authority gets its tax on each line" {
+  tables = town_with([flat_tax("state", 40_000), flat_tax("city", 48_750)])
+  expect sell(tables, [net(1999, 3), net(250)]) == Assessment {
+    authorities: ["state", "city"],
+    lines: [
+      Amounts { net: 5997, taxes: [240, 292], gross: 6529 },
+      Amounts { net: 250, taxes: [10, 12], gross: 272 },
+    ],
+    total: Amounts { net: 6247, taxes: [250, 304], gross: 6801 },
+  }
+}
+
+test "an authority's taxes are added up before they're rounded" {
+  tables = town_with([flat_tax("city", 4000), Tax { ..flat_tax("parks", 4000), authority: "city" }])
+  expect taxes_on(tables, net(100)) == [1]
+}
+
+test "each authority rounds in its own way" {
+  var tables = town_with([flat_tax("state", 50_000), flat_tax("city", 50_000)])
+  tables.authorities[1].rounding = :half_even
+  expect taxes_on(tables, net(50)) == [3, 2] and taxes_on(tables, net(50, -1)) == [-3, -2]
+}
+
+test "the rate is the one in force on the sale date, and there has to be one" {
+  var tables = town_with([flat_tax("state", 0)])
+  tables.taxes[0].rates = [
+    Rate { period: since("2027-01-01"), millionths: 60_000 },
+    Rate { period: during("2026-01-01", "2026-12-31"), millionths: 50_000 },
+  ]
+
+  expect taxes_on(tables, net(100), "2026-12-31") == [5]
+  expect taxes_on(tables, net(100), "2027-01-01") == [6]
+  expect taxes_on(tables, net(100), "2025-12-31") fails BadInvoice.no_rate("state")
+}
+
+test "a district charges only its own taxes" {
+  var tables = town_with([flat_tax("state", 50_000), flat_tax("city", 10_000)])
+  tables.districts[0].taxes = ["city"]
+  expect sell(tables, [net(100)]).authorities == ["city"] and taxes_on(tables, net(100)) == [1]
+  expect sell(town_with([]), [net(100)]).total == Amounts { net: 100, taxes: [], gross: 100 }
+}
+
+test "an empty invoice owes nothing" {
+  expect sell(town_with([flat_tax("state", 1)]), []).total
+    == Amounts { net: 0, taxes: [0], gross: 0 }
+}
+
+test "an unknown district or product is refused" {
+  var tables = town_with([])
+  expect sell(tables, [net(1, 1, "Tools")]) fails BadInvoice.unknown_product("Tools")
+  tables.districts = [District { name: "port", taxes: [] }]
+  expect sell(tables, []) fails BadInvoice.unknown_district("town")
+}
+
+test "an amount that's too large is refused, and the largest isn't" {
+  most = Int.max_value()
+  untaxed = town_with([flat_tax("state", 0)])
+  expect sell(untaxed, [net(most), net(most), net(most, -1)]).total.gross == most
+  expect sell(untaxed, [net(most, 2)]) fails BadInvoice.too_large
+  expect sell(untaxed, [net(1, Int.min_value())]) fails BadInvoice.too_large
+  expect sell(untaxed, [net(most), net(1)]) fails BadInvoice.too_large
+  expect sell(town_with([flat_tax("state", 1)]), [net(most)]) fails BadInvoice.too_large
+  expect sell(town_with([flat_tax("state", most)]), [net(most)]) fails BadInvoice.too_large
+}
