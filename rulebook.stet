@@ -8,13 +8,23 @@ import ./tables { Authority, BadTables, District, Kind, Millionths, Name, Row, T
 
 // Compiled tables. It keeps its own copy of them, and never changes.
 pub type Rulebook {
-  products: Set<Text>,
+  products: Map<Text, ProductId>,
   schedules: List<Schedule>,
   districts: Map<Text, Jurisdiction>,
 }
 
 // What one tax charges over time.
-type Schedule { name: Text, authority: Authority, rates: Timeline<Millionths> }
+type Schedule {
+  name: Text,
+  authority: Authority,
+  rates: Timeline<Millionths>,
+  exemptions: Map<ProductId, Timeline<Exempt>>,
+}
+
+type Exempt {}
+
+// A position in the tables' list of products.
+type ProductId = Size
 
 // A district's taxes, and the authorities that they're owed to.
 type Jurisdiction { authorities: List<Authority>, layers: List<Layer> }
@@ -30,8 +40,8 @@ pub fn Rulebook.authorities(self, district: Str) -> [Authority] fails BadInvoice
 // Returns the taxes that apply to a product in a district on a day.
 pub fn Rulebook.stack(self, district: Str, day: Date, product: Str) -> Stack fails BadInvoice {
   place = @jurisdiction(district)
-  if not @products.has(product) { fail :unknown_product(product) }
-  levies = place.layers.map(layer => @schedules[layer.schedule].levy(layer, day))
+  id = @products.get(product) else fail :unknown_product(product)
+  levies = place.layers.map(layer => @schedules[layer.schedule].levy(layer, day, id))
   Stack { levies, authority_count: place.authorities.size }
 }
 
@@ -39,9 +49,18 @@ fn Rulebook.jurisdiction(self, district: Str) -> read Jurisdiction fails BadInvo
   @districts.get(district) else fail :unknown_district(district)
 }
 
-fn Schedule.levy(self, layer: Layer, day: Date) -> Levy fails BadInvoice {
-  millionths = @rates.on(day) else fail :no_rate(@name)
-  Levy { authority: layer.authority, millionths }
+fn Schedule.levy(self, layer: Layer, day: Date, product: ProductId) -> Levy fails BadInvoice {
+  rate = @rates.on(day) else fail :no_rate(@name)
+  is_exempt = in_force(@exemptions, product, day) is not none
+  Levy { authority: layer.authority, millionths: if is_exempt { 0 } else { rate } }
+}
+
+fn in_force<T: Owned + Copy>(
+  timelines: Map<ProductId, Timeline<T>>,
+  product: ProductId,
+  day: Date,
+) -> T? {
+  (try timelines.get(product)).on(day)
 }
 
 // Checks the tables, and compiles them.
@@ -52,7 +71,7 @@ export fn compile(tables: Tables) -> Rulebook fails BadTables {
   _ = Names.new(:district, tables.districts.map(district => district.name))
 
   schedules = tables.taxes.map(tax => {
-    schedule(tax, tables.authorities[authorities.position(tax.authority)])
+    schedule(tax, tables.authorities[authorities.position(tax.authority)], products)
   })
 
   var districts = Map<Text, Jurisdiction>()
@@ -60,12 +79,31 @@ export fn compile(tables: Tables) -> Rulebook fails BadTables {
     districts[district.name] = jurisdiction(district, taxes, schedules)
   }
 
-  Rulebook { products: Set.of(products.positions.keys()), schedules, districts }
+  Rulebook { products: products.positions, schedules, districts }
 }
 
-fn schedule(tax: Tax, authority: Authority) -> Schedule fails BadTables {
+fn schedule(tax: Tax, authority: Authority, products: Names) -> Schedule fails BadTables {
   rates = tax.rates.map(rate => Entry<Millionths> { period: rate.period, value: rate.millionths })
-  Schedule { name: tax.name, authority, rates: timeline(tax, rates) }
+
+  var exemptions = Map<ProductId, List<Entry<Exempt>>>()
+  for row in tax.exemptions {
+    entry = Entry { period: row.period, value: Exempt {} }
+    exemptions.get_or_insert(products.position(row.product), []).push(entry)
+  }
+
+  Schedule {
+    name: tax.name,
+    authority,
+    rates: timeline(tax, rates),
+    exemptions: timelines(tax, exemptions),
+  }
+}
+
+fn timelines<T: Owned + Copy>(
+  tax: Tax,
+  entries: Map<ProductId, List<Entry<T>>>,
+) -> Map<ProductId, Timeline<T>> fails BadTables {
+  Map.of_pairs(entries.map((product, rows) => (product, timeline(tax, rows))))
 }
 
 fn timeline<T: Owned + Copy>(tax: Tax, take entries: List<Entry<T>>) -> Timeline<T>

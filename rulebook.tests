@@ -1,5 +1,5 @@
-import ./helpers { during, flat_tax, town_with }
-import ./tables { Rate }
+import ./helpers { during, flat_tax, since, town_with }
+import ./tables { Exemption, Rate }
 
 // Makes a change to good tables, and returns why they're then refused.
 fn refusal(change: fn(edit Tables)) -> Text {
@@ -39,4 +39,14 @@ test "a tax can't have two rates on a day, or a period that runs backward" {
   expect refusal(t => {
     t.taxes[1].rates[0].period = during("2026-01-31", "2026-01-01")
   }) == "a period of 'city' ends before it begins on 2026-01-31"
+}
+
+test "an exemption needs a known product, and can't overlap another for it" {
+  bread = Exemption { period: since("2026-01-01"), product: "bread" }
+  expect refusal(t => {
+    t.taxes[0].exemptions = [Exemption { ..bread, product: "bred" }]
+  }) == "there's no product 'bred'"
+
+  expect refusal(t => { t.taxes[0].exemptions = [bread, bread] })
+    == "two periods of 'state' overlap on 2026-01-01"
 }

@@ -1,6 +1,6 @@
 import ./helpers { day, during, flat_tax, since, town_with }
 import ./rulebook { compile }
-import ./tables { District, Price, Rate, Tables, Tax }
+import ./tables { District, Exemption, Price, Rate, Tables, Tax }
 
 fn net(unit_price: Price, quantity: Int = 1, product: Str = "tools") -> Line {
   Line { product, quantity, unit_price }
@@ -77,4 +77,19 @@ test "an amount that's too large is refused, and the largest isn't" {
   expect sell(untaxed, [net(most), net(1)]) fails BadInvoice.too_large
   expect sell(town_with([flat_tax("state", 1)]), [net(most)]) fails BadInvoice.too_large
   expect sell(town_with([flat_tax("state", most)]), [net(most)]) fails BadInvoice.too_large
+}
+
+test "an exemption covers one product, for one tax, while it's in force" {
+  var tables = town_with([flat_tax("state", 50_000), flat_tax("city", 10_000)])
+  tables.taxes[0].exemptions = [
+    Exemption { period: since("2020-01-01"), product: "bread" },
+    Exemption { period: during("2026-08-01", "2026-08-07"), product: "coats" },
+    Exemption { period: during("2027-08-01", "2027-08-07"), product: "coats" },
+  ]
+
+  basket = [net(100, 1, "bread"), net(100, 1, "coats"), net(100, 1, "tools")]
+  holiday = each("2026-08-07", "2027-08-01")
+  expect sell(tables, basket, holiday).lines.map(line => line.taxes) == [[0, 1], [0, 1], [5, 1]]
+  expect sell(tables, basket, "2026-08-08").lines.map(line => line.taxes)
+    == [[0, 1], [5, 1], [5, 1]]
 }

@@ -23,6 +23,7 @@ pub data Tax {
   authority: Text,
   // A sale on a day that has no rate is refused.
   rates: List<Rate>,
+  exemptions: List<Exemption> = [],
 }
 
 // The price of one item, in cents.
@@ -32,6 +33,9 @@ pub type Price = Int where it >= 0
 pub type Millionths = Int where it >= 0
 
 pub data Rate { period: Period, millionths: Millionths }
+
+// The tax isn't charged on this product.
+pub data Exemption { period: Period, product: Text }
 
 pub type Kind = product | authority | tax | district
 pub data Name { kind: Kind, text: Text }
