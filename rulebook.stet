@@ -1,9 +1,11 @@
 // Checks the caller's tables, and arranges them for looking up.
 
+import big { Integer }
+import graph
 import time { Date }
 import ./dated { Entry, Timeline }
 import ./invoice { BadInvoice }
-import ./stack { Levy, Stack }
+import ./stack { Levy, Stack, scale_for }
 import ./tables { Authority, BadTables, District, Kind, Millionths, Name, Row, Tables, Tax }
 
 // Compiled tables. It keeps its own copy of them, and never changes.
@@ -17,6 +19,7 @@ pub type Rulebook {
 type Schedule {
   name: Text,
   authority: Authority,
+  on_top_of: List<Text>,
   rates: Timeline<Millionths>,
   exemptions: Map<ProductId, Timeline<Exempt>>,
 }
@@ -26,11 +29,16 @@ type Exempt {}
 // A position in the tables' list of products.
 type ProductId = Size
 
-// A district's taxes, and the authorities that they're owed to.
-type Jurisdiction { authorities: List<Authority>, layers: List<Layer> }
+// A district's taxes, bottom first, and the authorities that they're owed to.
+type Jurisdiction { authorities: List<Authority>, layers: List<Layer>, scale: Integer }
 
-// A tax in a district. It has positions in the rulebook's schedules and the district's authorities.
-type Layer { schedule: Size, authority: Size }
+// A tax in a district.
+type Layer {
+  schedule: Size,         // A position in the rulebook's schedules.
+  authority: Size,        // A position in the district's authorities.
+  on_top_of: List<Size>,  // The positions of earlier layers.
+  depth: Size,            // How many taxes are in the longest chain that ends with this one.
+}
 
 // Returns those who are owed taxes in a district, in the order that its taxes first name them.
 pub fn Rulebook.authorities(self, district: Str) -> [Authority] fails BadInvoice {
@@ -42,7 +50,7 @@ pub fn Rulebook.stack(self, district: Str, day: Date, product: Str) -> Stack fai
   place = @jurisdiction(district)
   id = @products.get(product) else fail :unknown_product(product)
   levies = place.layers.map(layer => @schedules[layer.schedule].levy(layer, day, id))
-  Stack { levies, authority_count: place.authorities.size }
+  Stack { levies, authority_count: place.authorities.size, scale: place.scale }
 }
 
 fn Rulebook.jurisdiction(self, district: Str) -> read Jurisdiction fails BadInvoice {
@@ -52,7 +60,11 @@ fn Rulebook.jurisdiction(self, district: Str) -> read Jurisdiction fails BadInvo
 fn Schedule.levy(self, layer: Layer, day: Date, product: ProductId) -> Levy fails BadInvoice {
   rate = @rates.on(day) else fail :no_rate(@name)
   is_exempt = in_force(@exemptions, product, day) is not none
-  Levy { authority: layer.authority, millionths: if is_exempt { 0 } else { rate } }
+  Levy {
+    authority: layer.authority,
+    on_top_of: layer.on_top_of,
+    millionths: if is_exempt { 0 } else { rate },
+  }
 }
 
 fn in_force<T: Owned + Copy>(
@@ -67,10 +79,11 @@ fn in_force<T: Owned + Copy>(
 export fn compile(tables: Tables) -> Rulebook fails BadTables {
   products = Names.new(:product, tables.products)
   authorities = Names.new(:authority, tables.authorities.map(authority => authority.name))
-  taxes = Names.new(:tax, tables.taxes.map(tax => tax.name))
   _ = Names.new(:district, tables.districts.map(district => district.name))
 
-  schedules = tables.taxes.map(tax => {
+  ordered = bottom_first(tables.taxes)
+  taxes = Names.new(:tax, ordered.map(tax => tax.name))
+  schedules = ordered.map(tax => {
     schedule(tax, tables.authorities[authorities.position(tax.authority)], products)
   })
 
@@ -94,6 +107,7 @@ fn schedule(tax: Tax, authority: Authority, products: Names) -> Schedule fails B
   Schedule {
     name: tax.name,
     authority,
+    on_top_of: tax.on_top_of,
     rates: timeline(tax, rates),
     exemptions: timelines(tax, exemptions),
   }
@@ -116,18 +130,45 @@ fn timeline<T: Owned + Copy>(tax: Tax, take entries: List<Entry<T>>) -> Timeline
   }
 }
 
+// Returns the taxes in an order that puts each after those that it's charged on top of.
+fn bottom_first(taxes: [Tax]) -> List<Tax> fails BadTables {
+  names = Names.new(:tax, taxes.map(tax => tax.name))
+  var edges = List<(Int, Int)>()
+  for at, tax in taxes {
+    _ = Names.new(:tax, tax.on_top_of)
+    for lower in tax.on_top_of { edges.push((at, names.position(lower))) }
+  }
+
+  match graph.dependency_order(List.filled_by(taxes.size, at => Int(at)), edges) {
+    :sorted(order) => order.map(at => taxes[at])
+    :cycle(cycle) => fail :circular(taxes[cycle[0]].name)
+  }
+}
+
+// `taxes` and `schedules` are both bottom first.
 fn jurisdiction(district: District, taxes: Names, schedules: [Schedule]) -> Jurisdiction
     fails BadTables {
   _ = Names.new(:tax, district.taxes)
-  var authorities = List<Authority>(), layers = List<Layer>()
-  for name in district.taxes {
-    at = taxes.position(name)
-    authority = schedules[at].authority
-    authorities.push_unique(authority)
-    layers.push(Layer { schedule: at, authority: authorities.find(authority) else never })
+  charged = district.taxes.map(name => taxes.position(name))
+
+  var authorities = List<Authority>()
+  for at in charged { authorities.push_unique(schedules[at].authority) }
+
+  var layers = List<Layer>(), placed = Map<Text, Size>()
+  for at in charged.sorted() {
+    tax = schedules[at]
+    on_top_of = tax.on_top_of.filter_map(name => placed.get(name))
+    depth = 1 + (on_top_of.map(lower => layers[lower].depth).max() else 0)
+    authority = authorities.find(tax.authority) else never
+    placed[tax.name] = layers.size
+    layers.push(Layer { schedule: at, authority, on_top_of, depth })
   }
 
-  Jurisdiction { authorities, layers }
+  Jurisdiction {
+    authorities,
+    layers,
+    scale: scale_for(layers.map(layer => layer.depth).max() else 0),
+  }
 }
 
 // A list of names of one kind, with no repeats.

@@ -50,3 +50,18 @@ test "an exemption needs a known product, and can't overlap another for it" {
   expect refusal(t => { t.taxes[0].exemptions = [bread, bread] })
     == "two periods of 'state' overlap on 2026-01-01"
 }
+
+test "a tax has to be on top of known taxes, once each, and never on top of itself" {
+  expect refusal(t => { t.taxes[0].on_top_of = ["port"] }) == "there's no tax 'port'"
+  expect refusal(t => { t.taxes[0].on_top_of = ["city", "city"] })
+    == "the tax 'city' is listed twice"
+  expect refusal(t => { t.taxes[1].on_top_of = ["city"] })
+    == "the tax 'city' is charged on top of itself"
+
+  circle = refusal(t => {
+    t.taxes[0].on_top_of = ["city"]
+    t.taxes[1].on_top_of = ["state"]
+  })
+
+  expect circle == "the tax 'state' is charged on top of itself"
+}

@@ -1,6 +1,6 @@
 import ./helpers { day, during, flat_tax, since, town_with }
 import ./rulebook { compile }
-import ./tables { District, Exemption, Price, Rate, Tables, Tax }
+import ./tables { District, Exemption, Millionths, Price, Rate, Tables, Tax }
 
 fn net(unit_price: Price, quantity: Int = 1, product: Str = "tools") -> Line {
   Line { product, quantity, unit_price }
@@ -92,4 +92,46 @@ test "an exemption covers one product, for one tax, while it's in force" {
   expect sell(tables, basket, holiday).lines.map(line => line.taxes) == [[0, 1], [0, 1], [5, 1]]
   expect sell(tables, basket, "2026-08-08").lines.map(line => line.taxes)
     == [[0, 1], [5, 1], [5, 1]]
+}
+
+fn on_top(name: Str, millionths: Millionths, lower: [Text]) -> Tax {
+  Tax { ..flat_tax(name, millionths), on_top_of: lower }
+}
+
+test "a tax on top of another is charged on it too, whichever is listed first" {
+  (federal, province) = (flat_tax("federal", 50_000), on_top("province", 95_000, ["federal"]))
+  expect taxes_on(town_with([federal, province]), net(100_000)) == [5000, 9975]
+  expect taxes_on(town_with([province, federal]), net(100_000)) == [9975, 5000]
+}
+
+test "a tax is on top of just those that it names" {
+  var taxes: List<Tax> = [
+    flat_tax("a", 100_000),
+    on_top("b", 100_000, ["a"]),
+    on_top("c", 100_000, ["b"]),
+  ]
+  expect taxes_on(town_with(taxes), net(1000)) == [100, 110, 111]
+  taxes[2].on_top_of.push("a")
+  expect taxes_on(town_with(taxes), net(1000)) == [100, 110, 121]
+}
+
+test "a tax is charged on the exact tax below it, and not the rounded one" {
+  // The upper tax is 50% of 10.5 cents. On 11 cents it would round to 6.
+  tables = town_with([flat_tax("lower", 50_000), on_top("upper", 500_000, ["lower"])])
+  expect taxes_on(tables, net(10)) == [1, 5]
+}
+
+test "a lower tax that's exempt or isn't in the district adds nothing" {
+  var tables = town_with([flat_tax("city", 500_000), on_top("state", 100_000, ["city"])])
+  tables.taxes[0].exemptions = [Exemption { period: since("2020-01-01"), product: "bread" }]
+  expect taxes_on(tables, net(100, 1, "bread")) == [0, 10]
+  tables.districts[0].taxes = ["state"]
+  expect taxes_on(tables, net(100)) == [10]
+}
+
+test "a long chain of taxes loses nothing" {
+  // Each is on top of all before it, so the last is 10^12 * 1.000001^39 cents.
+  var taxes = List<Tax>()
+  for n in 0..40 { taxes.push(on_top("tax {n}", 1, taxes.map(tax => tax.name))) }
+  expect taxes_on(town_with(taxes), net(1_000_000_000_000_000_000))[39] == 1_000_039_000_741
 }

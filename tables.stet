@@ -23,6 +23,8 @@ pub data Tax {
   authority: Text,
   // A sale on a day that has no rate is refused.
   rates: List<Rate>,
+  // This tax is charged on the price plus these taxes, or those of them that the district has.
+  on_top_of: List<Text> = [],
   exemptions: List<Exemption> = [],
 }
 
@@ -43,7 +45,13 @@ pub data Name { kind: Kind, text: Text }
 // A row of a tax's tables, by the first day of its period.
 pub data Row { tax: Text, first: Date }
 
-pub type BadTables = repeated(Name) | unknown(Name) | backward(Row) | overlapping(Row)
+pub type BadTables =
+  | repeated(Name)
+  | unknown(Name)
+  | backward(Row)
+  | overlapping(Row)
+  // This tax is on top of itself, directly or through others.
+  | circular(Text)
 
 BadTables is Shown {
   fn text(self) -> Text {
@@ -52,6 +60,7 @@ BadTables is Shown {
       :unknown(name) => "there's no {name.kind} '{name.text}'"
       :backward(row) => "a period of '{row.tax}' ends before it begins on {row.first}"
       :overlapping(row) => "two periods of '{row.tax}' overlap on {row.first}"
+      :circular(tax) => "the tax '{tax}' is charged on top of itself"
     }
   }
 }
