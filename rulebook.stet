@@ -5,7 +5,7 @@ import graph
 import time { Date }
 import ./dated { Entry, Timeline }
 import ./invoice { BadInvoice }
-import ./stack { Levy, Stack, scale_for }
+import ./stack { Cutoff, Levy, Stack, scale_for }
 import ./tables { Authority, BadTables, District, Kind, Millionths, Name, Row, Tables, Tax }
 
 // Compiled tables. It keeps its own copy of them, and never changes.
@@ -21,8 +21,12 @@ type Schedule {
   authority: Authority,
   on_top_of: List<Text>,
   rates: Timeline<Millionths>,
-  exemptions: Map<ProductId, Timeline<Exempt>>,
+  exemptions: ByProduct<Exempt>,
+  thresholds: ByProduct<Cutoff>,
 }
+
+// The key none has the rows that are for every product.
+type ByProduct<T: Owned + Copy> { timelines: Map<ProductId?, Timeline<T>> }
 
 type Exempt {}
 
@@ -59,20 +63,17 @@ fn Rulebook.jurisdiction(self, district: Str) -> read Jurisdiction fails BadInvo
 
 fn Schedule.levy(self, layer: Layer, day: Date, product: ProductId) -> Levy fails BadInvoice {
   rate = @rates.on(day) else fail :no_rate(@name)
-  is_exempt = in_force(@exemptions, product, day) is not none
+  is_exempt = @exemptions.in_force(product, day) is not none
   Levy {
     authority: layer.authority,
     on_top_of: layer.on_top_of,
     millionths: if is_exempt { 0 } else { rate },
+    threshold: @thresholds.in_force(product, day),
   }
 }
 
-fn in_force<T: Owned + Copy>(
-  timelines: Map<ProductId, Timeline<T>>,
-  product: ProductId,
-  day: Date,
-) -> T? {
-  (try timelines.get(product)).on(day)
+fn ByProduct.in_force(self, product: ProductId, day: Date) -> T? {
+  @timelines.get(some(product))?.on(day) else @timelines.get(none)?.on(day)
 }
 
 // Checks the tables, and compiles them.
@@ -98,26 +99,32 @@ export fn compile(tables: Tables) -> Rulebook fails BadTables {
 fn schedule(tax: Tax, authority: Authority, products: Names) -> Schedule fails BadTables {
   rates = tax.rates.map(rate => Entry<Millionths> { period: rate.period, value: rate.millionths })
 
-  var exemptions = Map<ProductId, List<Entry<Exempt>>>()
-  for row in tax.exemptions {
-    entry = Entry { period: row.period, value: Exempt {} }
-    exemptions.get_or_insert(products.position(row.product), []).push(entry)
-  }
+  exemptions = tax.exemptions.map(row => {
+    (some(products.position(row.product)), Entry { period: row.period, value: Exempt {} })
+  })
+
+  thresholds = tax.thresholds.map(row => {
+    cutoff = Cutoff { unit_price: row.unit_price, taxed: row.taxed }
+    (row.product.map(name => products.position(name)), Entry { period: row.period, value: cutoff })
+  })
 
   Schedule {
     name: tax.name,
     authority,
     on_top_of: tax.on_top_of,
     rates: timeline(tax, rates),
-    exemptions: timelines(tax, exemptions),
+    exemptions: by_product(tax, exemptions),
+    thresholds: by_product(tax, thresholds),
   }
 }
 
-fn timelines<T: Owned + Copy>(
-  tax: Tax,
-  entries: Map<ProductId, List<Entry<T>>>,
-) -> Map<ProductId, Timeline<T>> fails BadTables {
-  Map.of_pairs(entries.map((product, rows) => (product, timeline(tax, rows))))
+fn by_product<T: Owned + Copy>(tax: Tax, rows: [(ProductId?, Entry<T>)]) -> ByProduct<T>
+    fails BadTables {
+  var groups = Map<ProductId?, List<Entry<T>>>()
+  for (product, entry) in rows { groups.get_or_insert(product, []).push(entry) }
+  ByProduct {
+    timelines: Map.of_pairs(groups.map((product, group) => (product, timeline(tax, group)))),
+  }
 }
 
 fn timeline<T: Owned + Copy>(tax: Tax, take entries: List<Entry<T>>) -> Timeline<T>

@@ -1,5 +1,5 @@
 import ./helpers { during, flat_tax, since, town_with }
-import ./tables { Exemption, Rate }
+import ./tables { Exemption, Rate, Threshold }
 
 // Makes a change to good tables, and returns why they're then refused.
 fn refusal(change: fn(edit Tables)) -> Text {
@@ -64,4 +64,17 @@ test "a tax has to be on top of known taxes, once each, and never on top of itse
   })
 
   expect circle == "the tax 'state' is charged on top of itself"
+}
+
+test "a threshold needs a known product, and can't overlap another for it" {
+  general = Threshold { period: since("2026-01-01"), product: none, unit_price: 1, taxed: :excess }
+  coats = Threshold { ..general, product: "coats" }
+  expect refusal(t => { t.taxes[0].thresholds = [general, coats] }) == "accepted"
+  expect refusal(t => {
+    t.taxes[0].thresholds = [Threshold { ..coats, product: "coat" }]
+  }) == "there's no product 'coat'"
+
+  twice = each(general, coats)
+  expect refusal(t => { t.taxes[0].thresholds = [twice, twice] })
+    == "two periods of 'state' overlap on 2026-01-01"
 }

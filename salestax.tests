@@ -1,6 +1,6 @@
 import ./helpers { day, during, flat_tax, since, town_with }
 import ./rulebook { compile }
-import ./tables { District, Exemption, Millionths, Price, Rate, Tables, Tax }
+import ./tables { District, Exemption, Millionths, Price, Rate, Tables, Tax, Taxed, Threshold }
 
 fn net(unit_price: Price, quantity: Int = 1, product: Str = "tools") -> Line {
   Line { product, quantity, unit_price }
@@ -134,4 +134,37 @@ test "a long chain of taxes loses nothing" {
   var taxes = List<Tax>()
   for n in 0..40 { taxes.push(on_top("tax {n}", 1, taxes.map(tax => tax.name))) }
   expect taxes_on(town_with(taxes), net(1_000_000_000_000_000_000))[39] == 1_000_039_000_741
+}
+
+fn over(name: Str, millionths: Millionths, unit_price: Price, taxed: Taxed) -> Tax {
+  threshold = Threshold { period: since("2020-01-01"), product: none, unit_price, taxed }
+  Tax { ..flat_tax(name, millionths), thresholds: [threshold] }
+}
+
+test "over a threshold, a tax is on the whole price or on the excess" {
+  tables = town_with([over("a", 40_000, 11_000, :whole_price), over("b", 40_000, 11_000, :excess)])
+  expect taxes_on(tables, net(11_000)) == [0, 0]
+  expect taxes_on(tables, net(11_001)) == [440, 0]
+  expect taxes_on(tables, net(15_000)) == [600, 160]
+}
+
+test "a threshold is for each item's net price, and not the line's or the taxed one" {
+  luxury = Tax { ..over("luxury", 100_000, 1000, :excess), on_top_of: ["state"] }
+  tables = town_with([flat_tax("state", 100_000), luxury])
+  expect taxes_on(tables, net(1000, 5)) == [500, 0]
+  expect taxes_on(tables, net(2000, 5)) == [1000, 600]
+}
+
+test "a product's own threshold comes first while it's in force, and an exemption before both" {
+  var tables = town_with([over("state", 100_000, 1000, :excess)])
+  august = during("2026-08-01", "2026-08-31")
+  coats = Threshold { period: august, product: "coats", unit_price: 3000, taxed: :excess }
+  tables.taxes[0].thresholds.push(coats)
+  tables.taxes[0].exemptions = [Exemption { period: august, product: "bread" }]
+
+  expect taxes_on(tables, net(5000, 1, "coats"), "2026-08-31") == [200]
+  expect taxes_on(tables, net(5000, 1, "tools"), "2026-08-31") == [400]
+  expect taxes_on(tables, net(5000, 1, "bread"), "2026-08-31") == [0]
+  expect taxes_on(tables, net(5000, 1, "coats"), "2026-09-01") == [400]
+  expect taxes_on(tables, net(5000, 1, "coats"), "2019-12-31") == [500]
 }

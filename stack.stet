@@ -2,7 +2,7 @@
 
 import big { Integer }
 import ./exact { Exact }
-import ./tables { Millionths, Price }
+import ./tables { Millionths, Price, Taxed }
 
 const million = 1_000_000
 
@@ -11,7 +11,10 @@ pub data Levy {
   authority: Size,        // A position in the district's authorities.
   on_top_of: List<Size>,  // The positions of earlier levies.
   millionths: Millionths,
+  threshold: Cutoff?,
 }
+
+pub data Cutoff { unit_price: Price, taxed: Taxed }
 
 // Amounts in here are in parts of a cent. A cent has `scale` parts, which is enough that every tax
 // on a whole number of cents is a whole number of parts.
@@ -24,9 +27,8 @@ pub fn scale_for(depth: Size) -> Integer { Integer.from_int(million).pow(depth) 
 pub fn Stack.taxes_on(self, net: Price) -> List<Exact> {
   var taxes = List<Integer>(), owed = List.filled(@authority_count, Integer.from_int(0))
   for levy in @levies {
-    var base = @scale.mul_int(net)
-    for lower in levy.on_top_of { base = base.add(taxes[lower]) }
-    tax = apply_rate(base, levy.millionths)
+    is_due = not (levy.threshold is some(cutoff) and net <= cutoff.unit_price)
+    tax = if is_due { levy.tax(Integer.from_int(net), taxes, @scale) } else { Integer.from_int(0) }
     owed[levy.authority] = owed[levy.authority].add(tax)
     taxes.push(tax)
   }
@@ -34,8 +36,18 @@ pub fn Stack.taxes_on(self, net: Price) -> List<Exact> {
   owed.map(numerator => Exact { numerator, denominator: @scale })
 }
 
-fn apply_rate(base: Integer, millionths: Millionths) -> Integer {
-  division = base.mul_int(millionths).div_rem_truncated(Integer.from_int(million)) else never
+// Returns this tax on a net price in cents, given the taxes before it.
+fn Levy.tax(self, net: Integer, earlier: [Integer], scale: Integer) -> Integer {
+  allowance = if @threshold is some(cutoff) and cutoff.taxed is :excess {
+    cutoff.unit_price
+  } else {
+    0
+  }
+
+  var base = net.sub_int(allowance).mul(scale)
+  for lower in @on_top_of { base = base.add(earlier[lower]) }
+
+  division = base.mul_int(@millionths).div_rem_truncated(Integer.from_int(million)) else never
   if not division.remainder.is_zero() { panic("the scale has six places for each layer") }
   division.quotient
 }

@@ -26,6 +26,7 @@ pub data Tax {
   // This tax is charged on the price plus these taxes, or those of them that the district has.
   on_top_of: List<Text> = [],
   exemptions: List<Exemption> = [],
+  thresholds: List<Threshold> = [],
 }
 
 // The price of one item, in cents.
@@ -38,6 +39,18 @@ pub data Rate { period: Period, millionths: Millionths }
 
 // The tax isn't charged on this product.
 pub data Exemption { period: Period, product: Text }
+
+// The tax is only charged on an item whose net price is more than `unit_price`.
+pub data Threshold {
+  period: Period,
+  // With none, it's for every product that has no threshold of its own on the sale date.
+  product: Text?,
+  unit_price: Price,
+  taxed: Taxed,
+}
+
+// How much is taxed of a price that's over a threshold.
+pub type Taxed = whole_price | excess
 
 pub type Kind = product | authority | tax | district
 pub data Name { kind: Kind, text: Text }
