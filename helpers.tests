@@ -21,12 +21,12 @@ pub fn flat_tax(name: Str, millionths: Millionths) -> Tax {
   Tax { name, authority: name, rates: [Rate { period: since("2000-01-01"), millionths }] }
 }
 
-// Tables in which "town" has all these taxes, and each authority rounds half up.
+// Tables in which "town" has all these taxes, and each authority rounds lines half up.
 pub fn town_with(taxes: [Tax]) -> Tables {
   names = Set.of(taxes.map(tax => tax.authority)).keys()
   Tables {
     products: ["tools", "bread", "coats"],
-    authorities: names.map(name => Authority { name, rounding: :half_up }),
+    authorities: names.map(name => Authority { name, rounds_by: :line, rounding: :half_up }),
     taxes,
     districts: [District { name: "town", taxes: taxes.map(tax => tax.name) }],
   }

@@ -3,35 +3,36 @@
 import ./exact { Cents, Exact, TooLarge, to_cents }
 import ./invoice { Amounts, Assessment, BadInvoice, Invoice, Line }
 import ./rulebook { Rulebook }
+import ./shares { round_for }
 import ./stack { Stack }
 import ./tables { Authority }
 
 // Returns what's owed to each of the district's authorities, on each line and in all.
 export fn assess(rules: Rulebook, invoice: Invoice) -> Assessment fails BadInvoice {
   authorities = rules.authorities(invoice.district)
-  owed = exact_taxes(rules, invoice)
+  owed = exact_taxes(rules, invoice, authorities.size)
   settle(invoice.lines, authorities, owed) catch TooLarge {} { fail :too_large }
 }
 
-// Returns what each line owes each authority, before any rounding.
-fn exact_taxes(rules: Rulebook, invoice: Invoice) -> List<List<Exact>> fails BadInvoice {
-  var stacks = Map<Text, Stack>()
-  invoice.lines.map(line => {
+// Returns what each authority is owed on each line, before any rounding.
+fn exact_taxes(rules: Rulebook, invoice: Invoice, authority_count: Size) -> List<List<Exact>>
+    fails BadInvoice {
+  var stacks = Map<Text, Stack>(), owed = List.filled(authority_count, List<Exact>())
+  for line in invoice.lines {
     stack = stacks.get_or_insert_by(line.product, () => {
       rules.stack(invoice.district, invoice.sale_date, line.product)
     })
 
-    stack.taxes_on(line.unit_price).map(tax => tax.times(line.quantity))
-  })
+    for a, tax in stack.taxes_on(line.unit_price) { owed[a].push(tax.times(line.quantity)) }
+  }
+
+  owed
 }
 
 fn settle(lines: [Line], authorities: [Authority], owed: [List<Exact>]) -> Assessment
     fails TooLarge {
-  amounts = List.filled_by(lines.size, at => {
-    taxes = List.filled_by(authorities.size, a => owed[at][a].rounded(authorities[a].rounding))
-    balance(lines[at], taxes)
-  })
-
+  columns = List.filled_by(authorities.size, a => round_for(authorities[a], owed[a]))
+  amounts = List.filled_by(lines.size, at => balance(lines[at], columns.map(column => column[at])))
   total = add_up(amounts, authorities.size)
   Assessment { authorities: authorities.map(authority => authority.name), lines: amounts, total }
 }

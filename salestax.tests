@@ -168,3 +168,11 @@ test "a product's own threshold comes first while it's in force, and an exemptio
   expect taxes_on(tables, net(5000, 1, "coats"), "2026-09-01") == [400]
   expect taxes_on(tables, net(5000, 1, "coats"), "2019-12-31") == [500]
 }
+
+test "one authority can round by line while another rounds by invoice" {
+  var tables = town_with([flat_tax("state", 40_000), flat_tax("city", 40_000)])
+  tables.authorities[1].rounds_by = :invoice
+  sold = sell(tables, [net(110), net(111), net(110)])
+  expect sold.lines.map(line => line.taxes) == [[4, 4], [4, 5], [4, 4]]
+  expect sold.total == Amounts { net: 331, taxes: [12, 13], gross: 356 }
+}

@@ -13,7 +13,10 @@ pub data Tables {
 }
 
 // Someone who is owed taxes. If it has several in a district, they're added up before rounding.
-pub data Authority { name: Text, rounding: Rounding }
+pub data Authority { name: Text, rounds_by: Scope, rounding: Rounding }
+
+// What an authority rounds. If it's the invoice's total, that's then shared out among the lines.
+pub type Scope = line | invoice
 
 // A place, and the taxes that apply there.
 pub data District { name: Text, taxes: List<Text> }
