@@ -7,7 +7,10 @@ import ./tables { Price }
 pub data Invoice { district: Text, sale_date: Date, lines: List<Line> }
 
 // A negative quantity is a return.
-pub data Line { product: Text, quantity: Int, unit_price: Price }
+pub data Line { product: Text, quantity: Int, unit_price: Price, price_is: Basis }
+
+// A gross price already includes its taxes.
+pub type Basis = net | gross
 
 // What's owed on an invoice. It has a line for each of the invoice's, in the same order.
 pub data Assessment { authorities: List<Text>, lines: List<Amounts>, total: Amounts }

@@ -23,7 +23,12 @@ fn exact_taxes(rules: Rulebook, invoice: Invoice, authority_count: Size) -> List
       rules.stack(invoice.district, invoice.sale_date, line.product)
     })
 
-    for a, tax in stack.taxes_on(line.unit_price) { owed[a].push(tax.times(line.quantity)) }
+    per_item = match line.price_is {
+      :net => stack.taxes_on(line.unit_price)
+      :gross => stack.taxes_within(line.unit_price)
+    }
+
+    for a, tax in per_item { owed[a].push(tax.times(line.quantity)) }
   }
 
   owed
@@ -37,10 +42,14 @@ fn settle(lines: [Line], authorities: [Authority], owed: [List<Exact>]) -> Asses
   Assessment { authorities: authorities.map(authority => authority.name), lines: amounts, total }
 }
 
+// The price that the caller gave stands, so it's the other side that absorbs the rounding.
 fn balance(line: Line, take taxes: List<Cents>) -> Amounts fails TooLarge {
-  net = to_cents(i128(line.unit_price) * line.quantity)
-  gross = to_cents(taxes.sum(tax => i128(tax)) + net)
-  Amounts { net, taxes, gross }
+  price = to_cents(i128(line.unit_price) * line.quantity)
+  tax = taxes.sum(cents => i128(cents))
+  match line.price_is {
+    :net => Amounts { net: price, taxes, gross: to_cents(price + tax) }
+    :gross => Amounts { net: to_cents(price - tax), taxes, gross: price }
+  }
 }
 
 fn add_up(lines: [Amounts], authority_count: Size) -> Amounts fails TooLarge {

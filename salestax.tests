@@ -1,9 +1,14 @@
+import ./exact { Rounding }
 import ./helpers { day, during, flat_tax, since, town_with }
 import ./rulebook { compile }
 import ./tables { District, Exemption, Millionths, Price, Rate, Tables, Tax, Taxed, Threshold }
 
 fn net(unit_price: Price, quantity: Int = 1, product: Str = "tools") -> Line {
-  Line { product, quantity, unit_price }
+  Line { product, quantity, unit_price, price_is: :net }
+}
+
+fn gross(unit_price: Price, quantity: Int = 1, product: Str = "tools") -> Line {
+  Line { product, quantity, unit_price, price_is: :gross }
 }
 
 fn sell(tables: Tables, lines: [Line], date: Str = "2027-01-06") -> Assessment {
@@ -175,4 +180,60 @@ test "one authority can round by line while another rounds by invoice" {
   sold = sell(tables, [net(110), net(111), net(110)])
   expect sold.lines.map(line => line.taxes) == [[4, 4], [4, 5], [4, 4]]
   expect sold.total == Amounts { net: 331, taxes: [12, 13], gross: 356 }
+}
+
+test "taxes are worked backward out of a price that includes them" {
+  tables = town_with([flat_tax("federal", 50_000), on_top("province", 95_000, ["federal"])])
+  expect sell(tables, [gross(114_975), gross(999, 3), gross(0), net(100)]).lines == [
+    Amounts { net: 100_000, taxes: [5000, 9975], gross: 114_975 },
+    Amounts { net: 2607, taxes: [130, 260], gross: 2997 },
+    Amounts { net: 0, taxes: [0, 0], gross: 0 },
+    Amounts { net: 100, taxes: [5, 10], gross: 115 },
+  ]
+}
+
+test "a price that no rounded net would reach still stands" {
+  // Going forward, 4 cents comes to 4 and 5 cents comes to 6.
+  expect sell(town_with([flat_tax("state", 100_000)]), [gross(5)]).total
+    == Amounts { net: 5, taxes: [0], gross: 5 }
+}
+
+test "working backward, a threshold is still for the net price" {
+  tables = town_with([flat_tax("state", 100_000), over("luxury", 200_000, 1000, :excess)])
+  expect taxes_on(tables, gross(1100)) == [100, 0]
+  expect taxes_on(tables, gross(1230, 2)) == [220, 40]
+}
+
+test "a price that falls in the jump at a threshold keeps the threshold as its net" {
+  tables =
+    town_with([over("a", 30_000, 11_000, :whole_price), over("b", 10_000, 11_000, :whole_price)])
+  expect sell(tables, [gross(11_000), gross(11_200), gross(11_440), gross(11_544)]).lines == [
+    Amounts { net: 11_000, taxes: [0, 0], gross: 11_000 },
+    Amounts { net: 11_000, taxes: [150, 50], gross: 11_200 },
+    Amounts { net: 11_000, taxes: [330, 110], gross: 11_440 },
+    Amounts { net: 11_100, taxes: [333, 111], gross: 11_544 },
+  ]
+}
+
+test "a threshold can be the lowest price or the highest" {
+  most = Int.max_value()
+  tables = town_with([over("a", 250_000, 0, :whole_price), over("b", 250_000, most, :excess)])
+  expect taxes_on(tables, gross(0)) == [0, 0] and taxes_on(tables, gross(125)) == [25, 0]
+  expect taxes_on(tables, gross(most)) == [most / 5, 0]
+}
+
+test "an exact half cent is seen across lines that are divided by different rates" {
+  // The state is owed a third of a cent on the bread, and a sixth on the tools.
+  var tables = town_with([flat_tax("state", 500_000), flat_tax("city", 1_500_000)])
+  tables.taxes[1].exemptions = [Exemption { period: since("2020-01-01"), product: "bread" }]
+  rounding = each(Rounding.half_up, Rounding.half_even)
+  tables.authorities[0] = Authority { name: "state", rounds_by: :invoice, rounding }
+  sold = sell(tables, [gross(1, 1, "bread"), gross(1, 1, "tools")])
+  expect sold.total.taxes[0] == if rounding is :half_up { 1 } else { 0 }
+}
+
+test "authorities that round up get their cent even if that's more than the price" {
+  var tables = town_with([flat_tax("state", 50_000), flat_tax("city", 10_000)])
+  for edit authority in tables.authorities { authority.rounding = :up }
+  expect sell(tables, [gross(1)]).total == Amounts { net: -1, taxes: [1, 1], gross: 1 }
 }

@@ -25,15 +25,58 @@ pub fn scale_for(depth: Size) -> Integer { Integer.from_int(million).pow(depth) 
 
 // Returns what each authority is owed on top of a net price.
 pub fn Stack.taxes_on(self, net: Price) -> List<Exact> {
+  owed = @point(Integer.from_int(net), passed: net - 1).owed
+  owed.map(numerator => Exact { numerator, denominator: @scale })
+}
+
+// Returns what each authority is owed out of a price that includes the taxes.
+//
+// The taxes and the gross rise in straight lines from one threshold to the next, so this finds the
+// two points that the price lies between. At a threshold they may jump, and a price inside the jump
+// matches no net price. It's treated as one more straight line, along which the net stays put.
+pub fn Stack.taxes_within(self, price: Price) -> List<Exact> {
+  gross = @scale.mul_int(price)
+  var low = @point(Integer.from_int(0), passed: -1), highest = -1
+  for threshold in @levies.filter_map(levy => levy.threshold?.unit_price).sorted() {
+    if threshold == highest { continue }
+    for passed in [threshold - 1, threshold] {
+      high = @point(Integer.from_int(threshold), passed)
+      if gross.compare(high.gross) < 0 { return @between(low, high, gross) }
+      low = high
+    }
+
+    highest = threshold
+  }
+
+  // Past the last threshold the line goes on for good, so any second point on it will do.
+  @between(low, @point(low.net.add_int(1), passed: highest), gross)
+}
+
+// A net price in cents, with the gross and what each authority is owed in parts.
+type Point { net: Integer, gross: Integer, owed: List<Integer> }
+
+// A tax with a threshold is charged if that's no more than `passed`.
+fn Stack.point(self, take net: Integer, passed: Int) -> Point {
   var taxes = List<Integer>(), owed = List.filled(@authority_count, Integer.from_int(0))
+  var gross = net.mul(@scale)
   for levy in @levies {
-    is_due = not (levy.threshold is some(cutoff) and net <= cutoff.unit_price)
-    tax = if is_due { levy.tax(Integer.from_int(net), taxes, @scale) } else { Integer.from_int(0) }
+    is_waived = levy.threshold is some(cutoff) and cutoff.unit_price > passed
+    tax = if is_waived { Integer.from_int(0) } else { levy.tax(net, taxes, @scale) }
     owed[levy.authority] = owed[levy.authority].add(tax)
+    gross = gross.add(tax)
     taxes.push(tax)
   }
 
-  owed.map(numerator => Exact { numerator, denominator: @scale })
+  Point { net, gross, owed }
+}
+
+// Returns what's owed where the straight line through two points reaches `gross`.
+fn Stack.between(self, low: Point, high: Point, gross: Integer) -> List<Exact> {
+  (from_low, to_high) = (gross.sub(low.gross), high.gross.sub(gross))
+  denominator = high.gross.sub(low.gross).mul(@scale)
+  List.filled_by(@authority_count, a => {
+    Exact { numerator: low.owed[a].mul(to_high).add(high.owed[a].mul(from_low)), denominator }
+  })
 }
 
 // Returns this tax on a net price in cents, given the taxes before it.
