@@ -3,7 +3,7 @@
 import ./exact { Cents, Exact, TooLarge, to_cents }
 import ./invoice { Amounts, Assessment, BadInvoice, Invoice, Line }
 import ./rulebook { Rulebook }
-import ./shares { round_for }
+import ./shares { round_taxes }
 import ./stack { Stack }
 import ./tables { Authority }
 
@@ -36,7 +36,7 @@ fn exact_taxes(rules: Rulebook, invoice: Invoice, authority_count: Size) -> List
 
 fn settle(lines: [Line], authorities: [Authority], owed: [List<Exact>]) -> Assessment
     fails TooLarge {
-  columns = List.filled_by(authorities.size, a => round_for(authorities[a], owed[a]))
+  columns = round_taxes(lines, authorities, owed)
   amounts = List.filled_by(lines.size, at => balance(lines[at], columns.map(column => column[at])))
   total = add_up(amounts, authorities.size)
   Assessment { authorities: authorities.map(authority => authority.name), lines: amounts, total }

@@ -237,3 +237,22 @@ test "authorities that round up get their cent even if that's more than the pric
   for edit authority in tables.authorities { authority.rounding = :up }
   expect sell(tables, [gross(1)]).total == Amounts { net: -1, taxes: [1, 1], gross: 1 }
 }
+
+test "authorities that round by invoice don't all take their cent from the same tiny line" {
+  var tables = town_with([flat_tax("state", 50_000), flat_tax("city", 50_000)])
+  for edit authority in tables.authorities { authority.rounds_by = :invoice }
+  sign = each(1, -1)
+  sold = sell(tables, List.filled(22, gross(1, sign)))
+  expect sold.lines[..3].map(line => line.taxes) == [[sign, 0], [0, sign], [0, 0]]
+  expect sold.total == Amounts { net: 20 * sign, taxes: [sign, sign], gross: 22 * sign }
+}
+
+test "nor do they take it from a line that a later authority has used up" {
+  var tables = town_with([flat_tax("state", 500_000), flat_tax("city", 50_000)])
+  tables.authorities[0].rounds_by = :invoice
+  tables.authorities[1].rounding = :up
+
+  // The state's loss is 0.32 of a cent on the tools, and 0.26 on the coats.
+  sold = sell(tables, [gross(1, 1, "tools"), gross(7, 1, "coats")])
+  expect sold.lines.map(line => line.taxes) == [[0, 1], [3, 1]]
+}

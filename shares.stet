@@ -1,20 +1,43 @@
-// Turns what one authority is owed on each line of an invoice into whole cents.
+// Turns what each authority is owed on each line of an invoice into whole cents.
 
 import ./exact { Cents, Exact, TooLarge, sum, to_cents }
+import ./invoice { Line }
 import ./tables { Authority }
 
-pub fn round_for(authority: Authority, owed: [Exact]) -> List<Cents> fails TooLarge {
-  match authority.rounds_by {
-    :line => owed.map(amount => amount.rounded(authority.rounding))
-    :invoice => share_out(sum(owed).rounded(authority.rounding), owed)
+// `owed` and the result have a column for each authority, with an amount for each line.
+pub fn round_taxes(
+  lines: [Line],
+  authorities: [Authority],
+  owed: [List<Exact>],
+) -> List<List<Cents>> fails TooLarge {
+  // An authority that rounds by invoice begins with the whole cents of each line.
+  var columns = List.filled_by(authorities.size, a => {
+    rounding = if authorities[a].rounds_by is :line { authorities[a].rounding } else { :down }
+    owed[a].map(amount => amount.rounded(rounding))
+  })
+
+  for a, authority in authorities {
+    if authority.rounds_by is :line { continue }
+    is_full = List.filled_by(
+      lines.size,
+      at => is_all_tax(lines[at], columns.sum(column => i128(column[at]))),
+    )
+    top_up(edit columns[a], owed[a], sum(owed[a]).rounded(authority.rounding), is_full)
   }
+
+  columns
 }
 
-// Splits `total`, which is the rounded sum of `owed`, by the largest remainder method. Each share
-// is rounded toward zero, and the cents that are left go to those that lost the most, or to the
-// earlier of two that lost the same.
-fn share_out(total: Cents, owed: [Exact]) -> List<Cents> fails TooLarge {
-  var shares = owed.map(amount => amount.rounded(:down))
+// Whether another cent of tax would take the taxes past a price that has to include them.
+fn is_all_tax(line: Line, tax: i128) -> Bool {
+  price = i128(line.unit_price) * line.quantity
+  line.price_is is :gross and if price < 0 { tax <= price } else { tax >= price }
+}
+
+// Brings shares that were rounded toward zero up to `total`, which is the rounded sum of `owed`.
+// The cents go to the shares that lost the most, or to the earlier of two that lost the same. Full
+// lines come last, or every authority could take its cent from the same one-cent line.
+fn top_up(edit shares: List<Cents>, owed: [Exact], total: Cents, is_full: [Bool]) fails TooLarge {
   left = Int(total - shares.sum(share => i128(share)))
 
   // If the cents that are left are negative, they go to returns.
@@ -22,9 +45,12 @@ fn share_out(total: Cents, owed: [Exact]) -> List<Cents> fails TooLarge {
   losses = List.filled_by(owed.size, at => owed[at].minus(shares[at]).times(cent))
   var queue = List.filled_by(owed.size, at => at)
   queue.retain(at => losses[at].numerator.sign() > 0)
-  queue.sort_with((a, b) => losses[a].is_above(losses[b]))
+  queue.sort_with((a, b) => if is_full[a] == is_full[b] {
+    losses[a].is_above(losses[b])
+  } else {
+    is_full[b]
+  })
 
   // Each loss is under a cent, so there are enough of them.
   for at in queue[..left.abs()] { shares[at] = to_cents(i128(shares[at]) + cent) }
-  shares
 }

@@ -2,10 +2,10 @@ import ./exact { Rounding }
 import ./helpers { fraction }
 
 fn by_invoice(tenths: [Int], rounding: Rounding) -> List<Cents> {
-  round_for(
-    Authority { name: "state", rounds_by: :invoice, rounding },
-    tenths.map(n => fraction(n, 10)),
-  )
+  lines =
+    List.filled(tenths.size, Line { product: "tools", quantity: 1, unit_price: 1, price_is: :net })
+  authority = Authority { name: "state", rounds_by: :invoice, rounding }
+  round_taxes(lines, [authority], [tenths.map(n => fraction(n, 10))])[0]
 }
 
 test by_invoice {
