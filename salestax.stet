@@ -14,6 +14,32 @@ export fn assess(rules: Rulebook, invoice: Invoice) -> Assessment fails BadInvoi
   settle(invoice.lines, authorities, owed) catch TooLarge {} { fail :too_large }
 }
 
+// Returns the full credit note for a sale. It needs no tables, so it's exact even if they've been
+// corrected since.
+export fn credit_note(sale: Assessment) -> Assessment {
+  claim never panics
+  claim result.authorities == sale.authorities and result.lines.size == sale.lines.size
+  claim every at in 0..sale.lines.size { cancels(result.lines[at], sale.lines[at]) }
+  claim cancels(result.total, sale.total)
+
+  Assessment {
+    authorities: sale.authorities,
+    lines: sale.lines.map(line => negated(line)),
+    total: negated(sale.total),
+  }
+}
+
+spec fn cancels(credit: Amounts, sale: Amounts) -> Bool {
+  credit.net + sale.net == 0
+    and credit.gross + sale.gross == 0
+    and credit.taxes.size == sale.taxes.size
+    and every a in 0..sale.taxes.size { credit.taxes[a] + sale.taxes[a] == 0 }
+}
+
+fn negated(amounts: Amounts) -> Amounts {
+  Amounts { net: -amounts.net, taxes: amounts.taxes.map(tax => -tax), gross: -amounts.gross }
+}
+
 // Returns what each authority is owed on each line, before any rounding.
 fn exact_taxes(rules: Rulebook, invoice: Invoice, authority_count: Size) -> List<List<Exact>>
     fails BadInvoice {

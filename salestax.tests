@@ -256,3 +256,24 @@ test "nor do they take it from a line that a later authority has used up" {
   sold = sell(tables, [gross(1, 1, "tools"), gross(7, 1, "coats")])
   expect sold.lines.map(line => line.taxes) == [[0, 1], [3, 1]]
 }
+
+test "a credit note reverses every amount, as returning every item does" {
+  var tables = town_with([flat_tax("state", 50_000), flat_tax("city", 40_000)])
+  tables.authorities[1].rounds_by = :invoice
+  sale = sell(tables, [net(110), gross(120), net(10, -1)])
+  expect credit_note(sale) == Assessment {
+    authorities: ["state", "city"],
+    lines: [
+      Amounts { net: -110, taxes: [-6, -4], gross: -120 },
+      Amounts { net: -110, taxes: [-6, -4], gross: -120 },
+      Amounts { net: 10, taxes: [1, 0], gross: 11 },
+    ],
+    total: Amounts { net: -210, taxes: [-11, -8], gross: -229 },
+  }
+
+  expect credit_note(sale) == sell(tables, [net(110, -1), gross(120, -1), net(10)])
+}
+
+test "crediting a credit note gives the sale back" (sale: Assessment) {
+  expect credit_note(credit_note(sale)) == sale
+}
