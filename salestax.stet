@@ -9,10 +9,39 @@ import ./tables { Authority }
 
 // Returns what's owed to each of the district's authorities, on each line and in all.
 export fn assess(rules: Rulebook, invoice: Invoice) -> Assessment fails BadInvoice {
+  claim if succeeds { result.lines.size == invoice.lines.size }
+  claim if succeeds {
+    every at in 0..invoice.lines.size { keeps_price(result.lines[at], invoice.lines[at]) }
+  }
+
+  claim if succeeds {
+    every amounts in result.lines { adds_up(amounts, result.authorities.size) }
+  }
+
+  claim if succeeds { adds_up(result.total, result.authorities.size) }
+  claim if succeeds { is_total_of(result.total, result.lines) }
+
   authorities = rules.authorities(invoice.district)
   owed = exact_taxes(rules, invoice, authorities.size)
   settle(invoice.lines, authorities, owed) catch TooLarge {} { fail :too_large }
 }
+
+spec fn keeps_price(amounts: Amounts, line: Line) -> Bool {
+  price = if line.price_is is :gross { amounts.gross } else { amounts.net }
+  price == line.unit_price * line.quantity
+}
+
+spec fn adds_up(amounts: Amounts, authority_count: Int) -> Bool {
+  amounts.taxes.size == authority_count and amounts.net + amounts.taxes.sum() == amounts.gross
+}
+
+spec fn is_total_of(total: Amounts, lines: [Amounts]) -> Bool {
+  total.net == lines.sum(line => line.net)
+    and total.gross == lines.sum(line => line.gross)
+    and every a in 0..total.taxes.size { total.taxes[a] == lines.sum(line => tax_of(line, a)) }
+}
+
+spec fn tax_of(amounts: Amounts, authority: Int) -> Int { amounts.taxes.get(authority) else 0 }
 
 // Returns the full credit note for a sale. It needs no tables, so it's exact even if they've been
 // corrected since.
@@ -70,6 +99,10 @@ fn settle(lines: [Line], authorities: [Authority], owed: [List<Exact>]) -> Asses
 
 // The price that the caller gave stands, so it's the other side that absorbs the rounding.
 fn balance(line: Line, take taxes: List<Cents>) -> Amounts fails TooLarge {
+  claim if succeeds {
+    keeps_price(result, line) and adds_up(result, (old taxes).size)
+  }
+
   price = to_cents(i128(line.unit_price) * line.quantity)
   tax = taxes.sum(cents => i128(cents))
   match line.price_is {
@@ -79,9 +112,50 @@ fn balance(line: Line, take taxes: List<Cents>) -> Amounts fails TooLarge {
 }
 
 fn add_up(lines: [Amounts], authority_count: Size) -> Amounts fails TooLarge {
-  Amounts {
+  proved require every line in lines { adds_up(line, authority_count) }
+  claim if succeeds {
+    is_total_of(result, lines) and adds_up(result, authority_count)
+  }
+
+  total = Amounts {
     net: to_cents(lines.sum(line => i128(line.net))),
-    taxes: List.filled_by(authority_count, a => to_cents(lines.sum(line => i128(line.taxes[a])))),
+    taxes: List.filled_by(authority_count, a => total_tax(lines, a)),
     gross: to_cents(lines.sum(line => i128(line.gross))),
   }
+
+  prove is_total_of(total, lines)
+  proof totals_add_up(total, lines)
+  total
+}
+
+fn total_tax(lines: [Amounts], authority: Size) -> Cents fails TooLarge {
+  proved require every line in lines { authority < line.taxes.size }
+  claim if succeeds { result == lines.sum(line => tax_of(line, authority)) }
+
+  proof sum_same(lines, line => line.taxes.get(authority) else 0, line => tax_of(line, authority))
+  to_cents(lines.sum(line => i128(line.taxes[authority])))
+}
+
+// Summing the taxes by line gives the same as summing them by authority.
+proof fn totals_add_up(total: Amounts, lines: [Amounts]) {
+  require is_total_of(total, lines), every line in lines { adds_up(line, total.taxes.size) }
+  claim adds_up(total, total.taxes.size)
+
+  columns = range_list(0, total.taxes.size)
+  prove every line in lines { line.gross - line.net == columns.sum(a => tax_of(line, a)) } by {
+    sum_by_position(line)
+  }
+
+  sum_by_rows_or_columns(
+    lines,
+    columns,
+    (line, a) => tax_of(line, a),
+    line => line.gross - line.net,
+    a => tax_of(total, a),
+  )
+  sum_by_position(total)
+}
+
+proof fn sum_by_position(amounts: Amounts) {
+  claim amounts.taxes.sum() == range_list(0, amounts.taxes.size).sum(a => tax_of(amounts, a))
 }
