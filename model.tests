@@ -1,0 +1,175 @@
+// A slow, plain version of the library, written from README.md and NOTES.md. It reads the caller's
+// tables as they are, and shares only their types with the real code.
+
+import big { Integer }
+import time { Date }
+import ./dated { Period }
+import ./exact { Rounding }
+import ./invoice { Amounts, Invoice, Line }
+import ./tables { Authority, Tables, Tax, Threshold }
+
+// A fraction in lowest terms.
+type Ratio { top: Integer, bottom: Integer }
+
+fn reduced(top: Integer, bottom: Integer) -> Ratio {
+  common = top.magnitude.gcd(bottom.magnitude).to_integer().mul_int(bottom.sign())
+  Ratio { top: quotient(top, common), bottom: quotient(bottom, common) }
+}
+
+fn quotient(a: Integer, b: Integer) -> Integer {
+  (a.div_rem_truncated(b) else panic("by 0")).quotient
+}
+
+fn whole(n: Int) -> Ratio {
+  Ratio { top: Integer.from_int(n), bottom: Integer.from_int(1) }
+}
+
+fn Ratio.times(self, b: Ratio) -> Ratio { reduced(@top.mul(b.top), @bottom.mul(b.bottom)) }
+fn Ratio.over(self, b: Ratio) -> Ratio { reduced(@top.mul(b.bottom), @bottom.mul(b.top)) }
+fn Ratio.minus(self, b: Ratio) -> Ratio { @plus(b.times(whole(-1))) }
+fn Ratio.exceeds(self, b: Ratio) -> Bool { @minus(b).top.sign() > 0 }
+
+fn Ratio.plus(self, b: Ratio) -> Ratio {
+  reduced(@top.mul(b.bottom).add(b.top.mul(@bottom)), @bottom.mul(b.bottom))
+}
+
+fn total(ratios: [Ratio]) -> Ratio {
+  var sum = whole(0)
+  for ratio in ratios { sum = sum.plus(ratio) }
+  sum
+}
+
+fn Ratio.round(self, rounding: Rounding) -> Int {
+  if @top.negative { return -@times(whole(-1)).round(rounding) }
+  floor = quotient(@top, @bottom).to_int() else panic("too large")
+  twice_the_rest = @minus(whole(floor)).times(whole(2))
+  is_raised = match rounding {
+    :down => false
+    :up => twice_the_rest != whole(0)
+    :half_up => not whole(1).exceeds(twice_the_rest)
+    :half_even => twice_the_rest.exceeds(whole(1)) or twice_the_rest == whole(1) and floor % 2 == 1
+  }
+
+  if is_raised { floor + 1 } else { floor }
+}
+
+// One product, sold on one day under these taxes.
+type Sale { taxes: List<Tax>, day: Date, product: Text }
+
+fn Sale.is_in(self, period: Period) -> Bool { period.first <= @day <= (period.last else @day) }
+
+fn Sale.threshold(self, tax: Tax) -> Threshold? {
+  rows = tax.thresholds.filter(row => @is_in(row.period))
+  rows.first_where(row => row.product == @product) else rows.first_where(row => row.product is none)
+}
+
+// `seen` is the price that's compared with thresholds, which is normally the net.
+fn Sale.tax(self, tax: Tax, net: Ratio, seen: Ratio) -> Ratio {
+  if tax.exemptions.any(row => @is_in(row.period) and row.product == @product) { return whole(0) }
+  var base = net
+  if @threshold(tax) is some(row) {
+    if not seen.exceeds(whole(row.unit_price)) { return whole(0) }
+    if row.taxed is :excess { base = base.minus(whole(row.unit_price)) }
+  }
+
+  lower = @taxes.filter(other => tax.on_top_of.has(other.name)).map(other => @tax(other, net, seen))
+  rate = tax.rates.first_where(row => @is_in(row.period)) else panic("no rate")
+  base.plus(total(lower)).times(whole(rate.millionths)).over(whole(1_000_000))
+}
+
+fn Sale.forward(self, net: Ratio, seen: Ratio) -> List<Ratio> {
+  @taxes.map(tax => @tax(tax, net, seen))
+}
+
+fn Sale.gross(self, net: Ratio, seen: Ratio) -> Ratio { net.plus(total(@forward(net, seen))) }
+
+fn Sale.backward(self, price: Ratio) -> List<Ratio> {
+  // Guess which thresholds the net is over, solve for it, and see whether it gives the price.
+  limits = @taxes.filter_map(tax => @threshold(tax)?.unit_price)
+  for guess in limits.map(limit => whole(limit + 1)) + [whole(0)] {
+    at_zero = @gross(whole(0), guess)
+    net = price.minus(at_zero).over(@gross(whole(1), guess).minus(at_zero))
+    if @gross(net, net) == price { return @forward(net, net) }
+  }
+
+  // No net does, so it's held at a threshold, and each tax gets the same part of its jump.
+  for limit in limits {
+    (net, beyond) = (whole(limit), whole(limit + 1))
+    (low, high) = (@gross(net, net), @gross(net, beyond))
+    if not price.exceeds(low) or price.exceeds(high) { continue }
+    part = price.minus(low).over(high.minus(low))
+    return @taxes.map(tax => {
+      before = @tax(tax, net, net)
+      before.plus(@tax(tax, net, beyond).minus(before).times(part))
+    })
+  }
+
+  panic("every price has an answer")
+}
+
+fn owed_on(line: Line, sale: Sale, authorities: [Authority]) -> List<Ratio> {
+  price = whole(line.unit_price)
+  taxes = if line.price_is is :net { sale.forward(price, price) } else { sale.backward(price) }
+  var owed = List.filled(authorities.size, whole(0))
+  for at, tax in sale.taxes {
+    a = authorities.find_where(authority => authority.name == tax.authority) else never
+    owed[a] = owed[a].plus(taxes[at].times(whole(line.quantity)))
+  }
+
+  owed
+}
+
+// Hands out one authority's missing cents, one at a time.
+fn share(lines: [Line], owed: [List<Ratio>], edit cents: List<List<Int>>, a: Size, due: Int) {
+  while cents.sum(row => row[a]) != due {
+    cent = (due - cents.sum(row => row[a])).sign()
+    var best: (Int, Bool, Ratio)? = none
+    for at, line in lines {
+      loss = owed[at][a].minus(whole(cents[at][a])).times(whole(cent))
+      price = (line.unit_price * line.quantity).abs()
+      has_room = line.price_is is :net or cents[at].sum().abs() < price
+      if not loss.exceeds(whole(0)) { continue }
+      if best is some((_, had_room, most)) {
+        is_better = if has_room == had_room { loss.exceeds(most) } else { has_room }
+        if not is_better { continue }
+      }
+
+      best = (at, has_room, loss)
+    }
+
+    cents[(best else panic("some line lost a part of a cent")).0][a] += cent
+  }
+}
+
+pub fn expected_lines(tables: Tables, invoice: Invoice) -> List<Amounts> {
+  district =
+    tables.districts.first_where(each => each.name == invoice.district) else panic("where?")
+  taxes = district.taxes.flat_map(name => tables.taxes.filter(tax => tax.name == name))
+  names = Set.of(taxes.map(tax => tax.authority)).keys()
+  authorities = names.flat_map(name => tables.authorities.filter(each => each.name == name))
+  owed = invoice.lines.map(line => {
+    owed_on(line, Sale { taxes, day: invoice.sale_date, product: line.product }, authorities)
+  })
+
+  var cents = owed.map(row => List.filled_by(row.size, a => {
+    row[a].round(if authorities[a].rounds_by is :line { authorities[a].rounding } else { :down })
+  }))
+
+  for a, authority in authorities {
+    if authority.rounds_by is :line { continue }
+    share(
+      invoice.lines,
+      owed,
+      edit cents,
+      a,
+      total(owed.map(row => row[a])).round(authority.rounding),
+    )
+  }
+
+  List.filled_by(cents.size, at => {
+    line = invoice.lines[at]
+    (price, tax) = (line.unit_price * line.quantity, cents[at].sum())
+    net = if line.price_is is :net { price } else { price - tax }
+    Amounts { net, taxes: cents[at].map(amount => amount), gross: net + tax }
+  })
+}
