@@ -93,7 +93,7 @@ fn settle(lines: [Line], authorities: [Authority], owed: [List<Exact>]) -> Asses
     fails TooLarge {
   columns = round_taxes(lines, authorities, owed)
   amounts = List.filled_by(lines.size, at => balance(lines[at], columns.map(column => column[at])))
-  total = add_up(amounts, authorities.size)
+  total = add_up(amounts, authorities)
   Assessment { authorities: authorities.map(authority => authority.name), lines: amounts, total }
 }
 
@@ -111,15 +111,15 @@ fn balance(line: Line, take taxes: List<Cents>) -> Amounts fails TooLarge {
   }
 }
 
-fn add_up(lines: [Amounts], authority_count: Size) -> Amounts fails TooLarge {
-  proved require every line in lines { adds_up(line, authority_count) }
+fn add_up(lines: [Amounts], authorities: [Authority]) -> Amounts fails TooLarge {
+  proved require every line in lines { adds_up(line, authorities.size) }
   claim if succeeds {
-    is_total_of(result, lines) and adds_up(result, authority_count)
+    is_total_of(result, lines) and adds_up(result, authorities.size)
   }
 
   total = Amounts {
     net: to_cents(lines.sum(line => i128(line.net))),
-    taxes: List.filled_by(authority_count, a => total_tax(lines, a)),
+    taxes: List.filled_by(authorities.size, a => total_tax(lines, a)),
     gross: to_cents(lines.sum(line => i128(line.gross))),
   }
 
