@@ -1,0 +1,118 @@
+// Calls the library as a C program would. With a number as its argument, it assesses an invoice of
+// that many lines instead.
+#undef NDEBUG
+#include <assert.h>
+#include <stdlib.h>
+#include <string.h>
+#include "districts.h"
+
+static bool is(salestax_Text text, const char *expected) {
+  return text.size == strlen(expected) && memcmp(text.data, expected, text.size) == 0;
+}
+
+static bool has(salestax_Amounts amounts, int64_t net, int64_t realm, int64_t shire, int64_t port, int64_t gross) {
+  const int64_t *taxes = amounts.taxes.data;
+  return amounts.net == net && amounts.gross == gross && amounts.taxes.size == 3 &&
+         taxes[0] == realm && taxes[1] == shire && taxes[2] == port;
+}
+
+static salestax_Invoice harbor_invoice(salestax_Line *lines, size_t count) {
+  return (salestax_Invoice){.district = TEXT("harbor"), .sale_date = {2027, 1, 6}, .lines = {lines, count, 0}};
+}
+
+static void a_sale_and_its_credit_note(const salestax_Rulebook *rules) {
+  salestax_Line lines[] = {
+    {.product = TEXT("tools"), .quantity = 2, .unit_price = 50000, .price_is = salestax_Basis_net},
+    {.product = TEXT("bread"), .quantity = 1, .unit_price = 803, .price_is = salestax_Basis_gross},
+  };
+  salestax_Invoice invoice = harbor_invoice(lines, 2);
+  salestax_AssessmentOrBadInvoice sale = salestax_assess(rules, &invoice);
+  assert(sale.kind == salestax_AssessmentOrBadInvoice_ok && sale.ok.lines.size == 2);
+  assert(is(sale.ok.authorities.data[0], "realm") && is(sale.ok.authorities.data[2], "port"));
+  assert(has(sale.ok.lines.data[0], 100000, 6000, 7950, 428, 114378));
+  assert(has(sale.ok.lines.data[1], 800, 0, 0, 3, 803));
+  assert(has(sale.ok.total, 100800, 6000, 7950, 431, 115181));
+
+  // The credit note has its own memory.
+  salestax_Assessment credit = salestax_credit_note(&sale.ok);
+  salestax_drop_Assessment(&sale.ok);
+  assert(is(credit.authorities.data[1], "shire") && has(credit.lines.data[1], -800, 0, 0, -3, -803));
+  assert(has(credit.total, -100800, -6000, -7950, -431, -115181));
+  salestax_drop_Assessment(&credit);
+}
+
+static void bad_tables_say_why(void) {
+  salestax_Tables tables = district_tables;
+  tables.authorities.size--;
+  salestax_RulebookOrBadTables rules = salestax_compile(&tables);
+  assert(rules.kind == salestax_RulebookOrBadTables_failed && rules.failed.kind == salestax_BadTables_unknown);
+  salestax_Text message = salestax_BadTables_message(&rules.failed);
+  assert(is(message, "there's no authority 'port'"));
+  salestax_drop_Text(&message);
+  salestax_drop_BadTables(&rules.failed);
+}
+
+static void a_bad_invoice_says_why(const salestax_Rulebook *rules) {
+  salestax_Line line = {.product = TEXT("tools"), .quantity = 1, .unit_price = 100};
+  salestax_Invoice invoice = harbor_invoice(&line, 1);
+  invoice.sale_date.year = 2019;
+  salestax_AssessmentOrBadInvoice sale = salestax_assess(rules, &invoice);
+  assert(sale.kind == salestax_AssessmentOrBadInvoice_failed && sale.failed.kind == salestax_BadInvoice_no_rate);
+  salestax_drop_BadInvoice(&sale.failed);
+}
+
+static void a_value_outside_its_type_stops_just_that_call(const salestax_Rulebook *rules) {
+  salestax_Line line = {.product = TEXT("tools"), .quantity = 1, .unit_price = -1};
+  salestax_Invoice invoice = harbor_invoice(&line, 1);
+  salestax_AssessmentOrBadInvoice sale;
+  assert(salestax_try_assess(NULL, rules, &invoice, &sale) == salestax_PANICKED);
+
+  line.unit_price = 1;
+  invoice.sale_date = (salestax_Date){2027, 2, 29};
+  assert(salestax_try_assess(NULL, rules, &invoice, &sale) == salestax_PANICKED);
+}
+
+static void a_long_invoice_adds_up(const salestax_Rulebook *rules, size_t count) {
+  salestax_Line *lines = calloc(count, sizeof *lines);
+  assert(lines);
+  for (size_t i = 0; i < count; i++) {
+    lines[i] = (salestax_Line){
+      .product = district_tables.products.data[i % 4],
+      .quantity = (int64_t)(i % 11) - 2,
+      .unit_price = (int64_t)(i * 7919 % 150001),
+      .price_is = i % 3 ? salestax_Basis_gross : salestax_Basis_net,
+    };
+  }
+
+  salestax_Invoice invoice = harbor_invoice(lines, count);
+  salestax_AssessmentOrBadInvoice sale = salestax_assess(rules, &invoice);
+  assert(sale.kind == salestax_AssessmentOrBadInvoice_ok && sale.ok.lines.size == count);
+  int64_t net = 0, owed[3] = {0}, gross = 0;
+  for (size_t i = 0; i < count; i++) {
+    salestax_Amounts line = sale.ok.lines.data[i];
+    assert((i % 3 ? line.gross : line.net) == lines[i].quantity * lines[i].unit_price);
+    net += line.net;
+    gross += line.gross;
+    for (size_t a = 0; a < 3; a++) owed[a] += line.taxes.data[a];
+  }
+
+  assert(has(sale.ok.total, net, owed[0], owed[1], owed[2], gross));
+  assert(net + owed[0] + owed[1] + owed[2] == gross);
+  salestax_drop_Assessment(&sale.ok);
+  free(lines);
+}
+
+int main(int argc, char **argv) {
+  salestax_RulebookOrBadTables rules = salestax_compile(&district_tables);
+  assert(rules.kind == salestax_RulebookOrBadTables_ok);
+  if (argc > 1) {
+    a_long_invoice_adds_up(&rules.ok, strtoul(argv[1], NULL, 10));
+  } else {
+    bad_tables_say_why();
+    a_bad_invoice_says_why(&rules.ok);
+    a_value_outside_its_type_stops_just_that_call(&rules.ok);
+    a_sale_and_its_credit_note(&rules.ok);
+  }
+
+  salestax_drop_Rulebook(&rules.ok);
+}
