@@ -10,6 +10,11 @@ pub fn round_taxes(
   authorities: [Authority],
   owed: [List<Exact>],
 ) -> List<List<Cents>> fails TooLarge {
+  require owed.size == authorities.size
+  claim if succeeds {
+    result.size == owed.size and every a in 0..owed.size { is_close(result[a], owed[a]) }
+  }
+
   // An authority that rounds by invoice begins with the whole cents of each line.
   var columns = List.filled_by(authorities.size, a => {
     rounding = if authorities[a].rounds_by is :line { authorities[a].rounding } else { :down }
@@ -17,6 +22,9 @@ pub fn round_taxes(
   })
 
   for a, authority in authorities {
+    invariant columns.size == owed.size
+      and every b in 0..owed.size { is_close(columns[b], owed[b]) }
+
     if authority.rounds_by is :line { continue }
     is_full = List.filled_by(
       lines.size,
@@ -26,6 +34,11 @@ pub fn round_taxes(
   }
 
   columns
+}
+
+// Each share is less than a cent away from what's owed.
+spec fn is_close(shares: [Cents], owed: [Exact]) -> Bool {
+  shares.size == owed.size and every at in 0..owed.size { owed[at].is_within_a_cent_of(shares[at]) }
 }
 
 // Whether another cent of tax would take the taxes past a price that has to include them.
@@ -38,6 +51,9 @@ fn is_all_tax(line: Line, tax: i128) -> Bool {
 // The cents go to the shares that lost the most, or to the earlier of two that lost the same. Full
 // lines come last, or every authority could take its cent from the same one-cent line.
 fn top_up(edit shares: List<Cents>, owed: [Exact], total: Cents, is_full: [Bool]) fails TooLarge {
+  proved require is_close(shares, owed)
+  claim if succeeds { shares.sum() == total and is_close(shares, owed) }
+
   left = Int(total - shares.sum(share => i128(share)))
 
   // If the cents that are left are negative, they go to returns.
@@ -52,5 +68,20 @@ fn top_up(edit shares: List<Cents>, owed: [Exact], total: Cents, is_full: [Bool]
   })
 
   // Each loss is under a cent, so there are enough of them.
-  for at in queue[..left.abs()] { shares[at] = to_cents(i128(shares[at]) + cent) }
+  prove every j in 0..queue.size {
+    every i in 0..j { queue[i] != queue[j] }
+  }
+
+  prove every at in queue {
+    0 <= at < owed.size and owed[at].is_within_a_cent_of(shares[at] + cent)
+  }
+
+  for given, at in queue[..left.abs()] {
+    invariant shares.sum() == (old shares).sum() + given * cent and is_close(shares, owed)
+    invariant every later in given..queue.size {
+      shares[queue[later]] == (old shares)[queue[later]]
+    }
+
+    shares[at] = to_cents(i128(shares[at]) + cent)
+  }
 }
