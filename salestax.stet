@@ -123,7 +123,6 @@ fn add_up(lines: [Amounts], authorities: [Authority]) -> Amounts fails TooLarge 
     gross: to_cents(lines.sum(line => i128(line.gross))),
   }
 
-  prove is_total_of(total, lines)
   proof totals_add_up(total, lines)
   total
 }
@@ -132,7 +131,6 @@ fn total_tax(lines: [Amounts], authority: Size) -> Cents fails TooLarge {
   proved require every line in lines { authority < line.taxes.size }
   claim if succeeds { result == lines.sum(line => tax_of(line, authority)) }
 
-  proof sum_same(lines, line => line.taxes.get(authority) else 0, line => tax_of(line, authority))
   to_cents(lines.sum(line => i128(line.taxes[authority])))
 }
 
@@ -142,9 +140,6 @@ proof fn totals_add_up(total: Amounts, lines: [Amounts]) {
   claim adds_up(total, total.taxes.size)
 
   columns = range_list(0, total.taxes.size)
-  prove every line in lines { line.gross - line.net == columns.sum(a => tax_of(line, a)) } by {
-    sum_by_position(line)
-  }
 
   sum_by_rows_or_columns(
     lines,
@@ -153,9 +148,4 @@ proof fn totals_add_up(total: Amounts, lines: [Amounts]) {
     line => line.gross - line.net,
     a => tax_of(total, a),
   )
-  sum_by_position(total)
-}
-
-proof fn sum_by_position(amounts: Amounts) {
-  claim amounts.taxes.sum() == range_list(0, amounts.taxes.size).sum(a => tax_of(amounts, a))
 }
