@@ -40,15 +40,16 @@ pub fn sum(amounts: [Exact]) -> Exact {
     so_far = so_far.add(amount.numerator)
   }
 
-  var total = Exact { numerator: Integer.from_int(0), denominator: Integer.from_int(1) }
-  for denominator, numerator in numerators {
-    total = Exact {
-      numerator: total.numerator.mul(denominator).add(numerator.mul(total.denominator)),
-      denominator: total.denominator.mul(denominator),
-    }
+  // The rest are added in pairs, since a running total would take quadratic time as it grew.
+  var queue = Deque<Exact>()
+  for denominator, numerator in numerators { queue.push_back(Exact { numerator, denominator }) }
+  loop {
+    a = queue.pop_front()
+      else return Exact { numerator: Integer.from_int(0), denominator: Integer.from_int(1) }
+    b = queue.pop_front() else return a
+    numerator = a.numerator.mul(b.denominator).add(b.numerator.mul(a.denominator))
+    queue.push_back(Exact { numerator, denominator: a.denominator.mul(b.denominator) })
   }
-
-  total
 }
 
 // How a part of a cent is rounded. `up` is away from zero and `down` is toward it, so a refund is

@@ -35,3 +35,9 @@ test "an amount that doesn't fit in cents, or couldn't be reversed, is refused" 
   expect fraction(most, 2).times(3).rounded(:down) fails TooLarge {}
   expect fraction(Int.min_value(), 1).rounded(:down) fails TooLarge {}
 }
+
+test "thousands of different denominators add up exactly" {
+  // 1/(1*2) + 1/(2*3) + ... comes to n/(n + 1).
+  total = sum(List.filled_by(2999, n => fraction(1, (n + 1) * (n + 2)))).times(3000)
+  expect total.rounded(:down) == 2999 and total.rounded(:up) == 2999
+}

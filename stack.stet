@@ -32,24 +32,22 @@ pub fn Stack.taxes_on(self, net: Price) -> List<Exact> {
 // Returns what each authority is owed out of a price that includes the taxes.
 //
 // The taxes and the gross rise in straight lines from one threshold to the next, so this finds the
-// two points that the price lies between. At a threshold they may jump, and a price inside the jump
+// line that the price lies on. At a threshold they may jump, and a price inside the jump
 // matches no net price. It's treated as one more straight line, along which the net stays put.
 pub fn Stack.taxes_within(self, price: Price) -> List<Exact> {
   gross = @scale.mul_int(price)
-  var low = @point(Integer.from_int(0), passed: -1), highest = -1
+  var start = @point(Integer.from_int(0), passed: -1), passed = -1
   for threshold in @levies.filter_map(levy => levy.threshold?.unit_price).sorted() {
-    if threshold == highest { continue }
-    for passed in [threshold - 1, threshold] {
-      high = @point(Integer.from_int(threshold), passed)
-      if gross.compare(high.gross) < 0 { return @between(low, high, gross) }
-      low = high
-    }
-
-    highest = threshold
+    before_jump = @point(Integer.from_int(threshold), passed: threshold - 1)
+    if gross.compare(before_jump.gross) < 0 { break }
+    start = @point(Integer.from_int(threshold), passed: threshold)
+    if gross.compare(start.gross) < 0 { return @between(before_jump, start, gross) }
+    passed = threshold
   }
 
-  // Past the last threshold the line goes on for good, so any second point on it will do.
-  @between(low, @point(low.net.add_int(1), passed: highest), gross)
+  // Any second point on this line would do. With one that's a cent along, the denominator depends
+  // only on the rates, so products with different thresholds can share it.
+  @between(start, @point(start.net.add_int(1), passed), gross)
 }
 
 // A net price in cents, with the gross and what each authority is owed in parts.
