@@ -4,8 +4,8 @@ set -eu
 
 stet build --lib c salestax.stet -o dist/c
 link() {
-  cc -O2 -Wall -Wextra -Werror -iquote dist/c "$1" dist/c/salestax_rt.c dist/c/salestax_try.c \
-    dist/c/libsalestax.a -pthread -o "$2"
+  cc -O2 -Wall -Wextra -Werror -iquote dist/c -iquote hosts/c "$1" \
+    dist/c/salestax_rt.c dist/c/salestax_try.c dist/c/libsalestax.a -pthread -o "$2"
 }
 
 link hosts/c/tests.c dist/tests
@@ -41,3 +41,8 @@ line 5: there's no product 'toys'
 line 6: the tax 'goods' has no rate on the sale date
 line 7: there's no district 'moon'
 END
+
+# The README's example works as it's written.
+awk '/^```/ { is_c = $0 == "```c"; next } is_c' README.md > dist/example.c
+link dist/example.c dist/example
+test "$(dist/example)" = "1000 + 60 tax"
