@@ -74,4 +74,4 @@ And for two of the steps:
 The first two are compared with a plain version, model.tests, on generated tables and invoices. The values that C passes in are checked on every call, and so are the indexes and sums that aren't proved safe.
 
 ## Speed
-The arithmetic is exact, with no limit on lines or layers. With the sample's four taxes, a line takes about 10 microseconds, and one invoice of a million lines takes about 650 MB.
+The arithmetic is exact, with no limit on lines or layers. With the sample's four taxes, a line takes about 10 microseconds, and one invoice of a million lines takes about 650 MB. Call it from a thread that has more than 1 MB of stack left.
