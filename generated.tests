@@ -6,13 +6,14 @@ import time { Date }
 import ./dated { Period }
 import ./exact { Rounding }
 import ./helpers { day }
-import ./invoice { Basis, Invoice, Line }
-import ./model { expected_lines }
-import ./rulebook { compile }
+import ./invoice { BadInvoice, Basis, Invoice, Line }
+import ./model { expected, invoice_faults }
+import ./rulebook { Rulebook, compile }
 import ./salestax { assess, credit_note }
 import ./tables { Authority, District, Exemption, Rate, Scope, Tables, Tax, Taxed, Threshold }
 
 const products: List<Text> = ["tools", "bread", "coats"]
+const districts: List<Text> = ["town", "port", "moor"]
 const days = 6
 
 fn pick<T: Copy + Owned>(edit rng: Rng, choices: [T]) -> T { choices[rng.below(choices.size)] }
@@ -69,10 +70,14 @@ fn any_tables(edit rng: Rng) -> Tables {
     taxes.push(any_tax(edit rng, "tax {n}", pick(edit rng, authorities).name, taxes))
   }
 
-  var charged = taxes.filter(_ => rng.below(4) > 0).map(tax => tax.name)
+  places = districts.map(name => {
+    var charged = taxes.filter(_ => rng.below(4) > 0).map(tax => tax.name)
+    rng.shuffle(edit charged)
+    District { name, taxes: charged }
+  })
+
   rng.shuffle(edit taxes)
-  rng.shuffle(edit charged)
-  Tables { products, authorities, taxes, districts: [District { name: "town", taxes: charged }] }
+  Tables { products, authorities, taxes, districts: places }
 }
 
 fn any_invoice(edit rng: Rng) -> Invoice {
@@ -86,17 +91,119 @@ fn any_invoice(edit rng: Rng) -> Invoice {
     }
   })
 
-  Invoice { district: "town", sale_date: nth_day(rng.below(days)), lines }
+  Invoice { district: pick(edit rng, districts), sale_date: nth_day(rng.below(days)), lines }
+}
+
+// Compares the library with the plain version, and returns the refusal if there is one. Nothing
+// says which fault is reported of an invoice that has several.
+fn compare(tables: Tables, rules: Rulebook, invoice: Invoice) -> BadInvoice? {
+  faults = invoice_faults(tables, invoice)
+  assessment = assess(rules, invoice) catch problem {
+    if faults.is_empty() {
+      expect problem is :too_large and expected(tables, invoice) is none
+    } else {
+      expect faults.has(problem)
+    }
+
+    return problem
+  }
+
+  expect faults == []
+  expect expected(tables, invoice) == assessment
+  none
 }
 
 test "the library agrees with the plain version" (seed: Int) {
   var rng = random.new(seed)
   tables = any_tables(edit rng)
   rules = compile(tables)
-  for _ in 0..4 {
-    invoice = any_invoice(edit rng)
-    expect assess(rules, invoice).lines == expected_lines(tables, invoice)
+  for _ in 0..4 { expect compare(tables, rules, any_invoice(edit rng)) is none }
+}
+
+// Compares an invoice that may name what isn't there, on tables that have days with no rate.
+fn compare_faulty(seed: Int) -> BadInvoice? {
+  var rng = random.new(seed)
+  var tables = any_tables(edit rng), invoice = any_invoice(edit rng)
+  for edit tax in tables.taxes { tax.rates.retain(_ => rng.below(10) > 0) }
+  for edit line in invoice.lines {
+    if rng.below(16) == 0 { line.product = "toys" }
   }
+
+  if rng.below(10) == 0 { invoice.district = "moon" }
+  if rng.below(10) == 0 { invoice.sale_date = nth_day(pick(edit rng, [-1, 1_000_000])) }
+  compare(tables, compile(tables), invoice)
+}
+
+test "an invoice is refused just if it has a fault, and for one that it has" (seed: Int) {
+  _ = compare_faulty(seed)
+}
+
+test "the faulty invoices have every kind of fault, and some have none" {
+  refusals = List.filled_by(60, seed => compare_faulty(seed))
+  expect refusals.any(each => each is some(:unknown_district(_)))
+  expect refusals.any(each => each is some(:unknown_product(_)))
+  expect refusals.any(each => each is some(:no_rate(_)))
+  expect refusals.any(each => each is none)
+}
+
+const most = Int.max_value()
+
+fn any_huge(edit rng: Rng) -> Int { (most >> pick(edit rng, [0, 0, 1, 2, 31])) - rng.below(3) }
+
+test "huge prices, quantities, rates and thresholds are exact, or refused" (seed: Int) {
+  var rng = random.new(seed)
+  var tables = any_tables(edit rng)
+  for edit tax in tables.taxes {
+    for edit row in tax.rates {
+      if rng.below(16) == 0 { row.millionths = any_huge(edit rng) }
+    }
+
+    for edit row in tax.thresholds {
+      if rng.below(2) == 0 { row.unit_price = any_huge(edit rng) }
+    }
+  }
+
+  rules = compile(tables)
+  for _ in 0..3 {
+    var invoice = any_invoice(edit rng)
+    for edit line in invoice.lines {
+      if rng.below(3) == 0 { line.unit_price = any_huge(edit rng) }
+      if rng.below(12) == 0 {
+        line.quantity = pick(edit rng, [any_huge(edit rng), -most - 1])
+      }
+    }
+
+    // Returns can bring the total back within the limit, from a running total that's beyond it.
+    if rng.below(2) == 0 {
+      invoice.lines += invoice.lines.map(line => Line { ..line, quantity: -line.quantity.sign() })
+    }
+
+    _ = compare(tables, rules, invoice)
+  }
+}
+
+fn with_last_price(take invoice: Invoice, unit_price: Int) -> Invoice {
+  invoice.lines[invoice.lines.size - 1].unit_price = unit_price
+  invoice
+}
+
+test "the last cent that fits is accepted, and the next is refused" (seed: Int) {
+  var rng = random.new(seed)
+  tables = any_tables(edit rng)
+  rules = compile(tables)
+  var invoice = any_invoice(edit rng)
+  (quantity, price_is) = (pick(edit rng, [2, -2, 7]), pick(edit rng, Basis.all))
+  invoice.lines.push(Line { product: pick(edit rng, products), quantity, unit_price: 0, price_is })
+
+  var fits = 0, too_large = most
+  while too_large - fits > 1 {
+    price = fits + (too_large - fits) / 2
+    outcome = some(assess(rules, with_last_price(invoice, price))) catch _ { none }
+    if outcome is none { too_large = price } else { fits = price }
+  }
+
+  expect compare(tables, rules, with_last_price(invoice, fits)) is none
+  expect compare(tables, rules, with_last_price(invoice, too_large)) is some(:too_large)
 }
 
 test "returning every item gives exactly the credit note" (seed: Int) {

@@ -4,8 +4,8 @@
 import big { Integer }
 import time { Date }
 import ./dated { Period }
-import ./exact { Rounding }
-import ./invoice { Amounts, Invoice, Line }
+import ./exact { Cents, Rounding }
+import ./invoice { Amounts, Assessment, BadInvoice, Invoice, Line }
 import ./tables { Authority, Tables, Tax, Threshold }
 
 // A fraction in lowest terms.
@@ -28,6 +28,7 @@ fn Ratio.times(self, b: Ratio) -> Ratio { reduced(@top.mul(b.top), @bottom.mul(b
 fn Ratio.over(self, b: Ratio) -> Ratio { reduced(@top.mul(b.bottom), @bottom.mul(b.top)) }
 fn Ratio.minus(self, b: Ratio) -> Ratio { @plus(b.times(whole(-1))) }
 fn Ratio.exceeds(self, b: Ratio) -> Bool { @minus(b).top.sign() > 0 }
+fn Ratio.abs(self) -> Ratio { Ratio { top: @top.abs(), bottom: @bottom } }
 
 fn Ratio.plus(self, b: Ratio) -> Ratio {
   reduced(@top.mul(b.bottom).add(b.top.mul(@bottom)), @bottom.mul(b.bottom))
@@ -39,18 +40,19 @@ fn total(ratios: [Ratio]) -> Ratio {
   sum
 }
 
-fn Ratio.round(self, rounding: Rounding) -> Int {
-  if @top.negative { return -@times(whole(-1)).round(rounding) }
-  floor = quotient(@top, @bottom).to_int() else panic("too large")
-  twice_the_rest = @minus(whole(floor)).times(whole(2))
+fn Ratio.round(self, rounding: Rounding) -> Ratio {
+  if @top.negative { return @abs().round(rounding).times(whole(-1)) }
+  floor = Ratio { top: quotient(@top, @bottom), bottom: Integer.from_int(1) }
+  twice_the_rest = @minus(floor).times(whole(2))
+  is_odd = floor.top.magnitude.is_odd()
   is_raised = match rounding {
     :down => false
     :up => twice_the_rest != whole(0)
     :half_up => not whole(1).exceeds(twice_the_rest)
-    :half_even => twice_the_rest.exceeds(whole(1)) or twice_the_rest == whole(1) and floor % 2 == 1
+    :half_even => twice_the_rest.exceeds(whole(1)) or twice_the_rest == whole(1) and is_odd
   }
 
-  if is_raised { floor + 1 } else { floor }
+  if is_raised { floor.plus(whole(1)) } else { floor }
 }
 
 // One product, sold on one day under these taxes.
@@ -86,7 +88,7 @@ fn Sale.gross(self, net: Ratio, seen: Ratio) -> Ratio { net.plus(total(@forward(
 fn Sale.backward(self, price: Ratio) -> List<Ratio> {
   // Guess which thresholds the net is over, solve for it, and see whether it gives the price.
   limits = @taxes.filter_map(tax => @threshold(tax)?.unit_price)
-  for guess in limits.map(limit => whole(limit + 1)) + [whole(0)] {
+  for guess in limits.map(limit => whole(limit).plus(whole(1))) + [whole(0)] {
     at_zero = @gross(whole(0), guess)
     net = price.minus(at_zero).over(@gross(whole(1), guess).minus(at_zero))
     if @gross(net, net) == price { return @forward(net, net) }
@@ -94,7 +96,7 @@ fn Sale.backward(self, price: Ratio) -> List<Ratio> {
 
   // No net does, so it's held at a threshold, and each tax gets the same part of its jump.
   for limit in limits {
-    (net, beyond) = (whole(limit), whole(limit + 1))
+    (net, beyond) = (whole(limit), whole(limit).plus(whole(1)))
     (low, high) = (@gross(net, net), @gross(net, beyond))
     if not price.exceeds(low) or price.exceeds(high) { continue }
     part = price.minus(low).over(high.minus(low))
@@ -119,15 +121,18 @@ fn owed_on(line: Line, sale: Sale, authorities: [Authority]) -> List<Ratio> {
   owed
 }
 
+fn price_of(line: Line) -> Ratio { whole(line.unit_price).times(whole(line.quantity)) }
+
+fn column_total(rows: [List<Ratio>], a: Size) -> Ratio { total(rows.map(row => row[a])) }
+
 // Hands out one authority's missing cents, one at a time.
-fn share(lines: [Line], owed: [List<Ratio>], edit cents: List<List<Int>>, a: Size, due: Int) {
-  while cents.sum(row => row[a]) != due {
-    cent = (due - cents.sum(row => row[a])).sign()
+fn share(lines: [Line], owed: [List<Ratio>], edit cents: List<List<Ratio>>, a: Size, due: Ratio) {
+  while column_total(cents, a) != due {
+    cent = whole(due.minus(column_total(cents, a)).top.sign())
     var best: (Int, Bool, Ratio)? = none
     for at, line in lines {
-      loss = owed[at][a].minus(whole(cents[at][a])).times(whole(cent))
-      price = (line.unit_price * line.quantity).abs()
-      has_room = line.price_is is :net or cents[at].sum().abs() < price
+      loss = owed[at][a].minus(cents[at][a]).times(cent)
+      has_room = line.price_is is :net or price_of(line).abs().exceeds(total(cents[at]).abs())
       if not loss.exceeds(whole(0)) { continue }
       if best is some((_, had_room, most)) {
         is_better = if has_room == had_room { loss.exceeds(most) } else { has_room }
@@ -137,14 +142,34 @@ fn share(lines: [Line], owed: [List<Ratio>], edit cents: List<List<Int>>, a: Siz
       best = (at, has_room, loss)
     }
 
-    cents[(best else panic("some line lost a part of a cent")).0][a] += cent
+    winner = (best else panic("some line lost a part of a cent")).0
+    cents[winner][a] = cents[winner][a].plus(cent)
   }
 }
 
-pub fn expected_lines(tables: Tables, invoice: Invoice) -> List<Amounts> {
-  district =
-    tables.districts.first_where(each => each.name == invoice.district) else panic("where?")
-  taxes = district.taxes.flat_map(name => tables.taxes.filter(tax => tax.name == name))
+fn taxes_of(tables: Tables, district: Str) -> List<Tax>? {
+  place = try tables.districts.first_where(each => each.name == district)
+  place.taxes.flat_map(name => tables.taxes.filter(tax => tax.name == name))
+}
+
+// Returns each reason, other than its size, to refuse an invoice.
+pub fn invoice_faults(tables: Tables, invoice: Invoice) -> List<BadInvoice> {
+  taxes = taxes_of(tables, invoice.district) else return [:unknown_district(invoice.district)]
+  var faults = List<BadInvoice>()
+  for line in invoice.lines {
+    if not tables.products.has(line.product) { faults.push(:unknown_product(line.product)) }
+    sale = Sale { taxes, day: invoice.sale_date, product: line.product }
+    for tax in taxes {
+      if not tax.rates.any(row => sale.is_in(row.period)) { faults.push(:no_rate(tax.name)) }
+    }
+  }
+
+  faults
+}
+
+// Assesses an invoice that has no faults. Returns none if an amount on it is too large.
+pub fn expected(tables: Tables, invoice: Invoice) -> Assessment? {
+  taxes = taxes_of(tables, invoice.district) else panic("where?")
   names = Set.of(taxes.map(tax => tax.authority)).keys()
   authorities = names.flat_map(name => tables.authorities.filter(each => each.name == name))
   owed = invoice.lines.map(line => {
@@ -157,19 +182,27 @@ pub fn expected_lines(tables: Tables, invoice: Invoice) -> List<Amounts> {
 
   for a, authority in authorities {
     if authority.rounds_by is :line { continue }
-    share(
-      invoice.lines,
-      owed,
-      edit cents,
-      a,
-      total(owed.map(row => row[a])).round(authority.rounding),
-    )
+    share(invoice.lines, owed, edit cents, a, column_total(owed, a).round(authority.rounding))
   }
 
-  List.filled_by(cents.size, at => {
-    line = invoice.lines[at]
-    (price, tax) = (line.unit_price * line.quantity, cents[at].sum())
-    net = if line.price_is is :net { price } else { price - tax }
-    Amounts { net, taxes: cents[at].map(amount => amount), gross: net + tax }
-  })
+  var nets = List<Ratio>(), lines = List<Amounts>()
+  for at, line in invoice.lines {
+    included = if line.price_is is :gross { total(cents[at]) } else { whole(0) }
+    nets.push(price_of(line).minus(included))
+    lines.push(try amounts(nets[at], cents[at]))
+  }
+
+  tax_totals = List.filled_by(names.size, a => column_total(cents, a))
+  Assessment { authorities: names, lines, total: try amounts(total(nets), tax_totals) }
+}
+
+fn amounts(net: Ratio, taxes: [Ratio]) -> Amounts? {
+  var cents = List<Cents>()
+  for tax in taxes { cents.push(try in_cents(tax)) }
+  Amounts { net: try in_cents(net), taxes: cents, gross: try in_cents(net.plus(total(taxes))) }
+}
+
+fn in_cents(amount: Ratio) -> Cents? {
+  if amount.abs().exceeds(whole(Int.max_value())) { return none }
+  amount.top.to_int() else panic("it fits")
 }
