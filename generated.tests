@@ -7,10 +7,12 @@ import ./dated { Period }
 import ./exact { Rounding }
 import ./helpers { day }
 import ./invoice { BadInvoice, Basis, Invoice, Line }
-import ./model { expected, invoice_faults }
+import ./model { expected, invoice_faults, table_faults }
 import ./rulebook { Rulebook, compile }
 import ./salestax { assess, credit_note }
-import ./tables { Authority, District, Exemption, Rate, Scope, Tables, Tax, Taxed, Threshold }
+import ./tables {
+  Authority, BadTables, District, Exemption, Rate, Scope, Tables, Tax, Taxed, Threshold,
+}
 
 const products: List<Text> = ["tools", "bread", "coats"]
 const districts: List<Text> = ["town", "port", "moor"]
@@ -143,6 +145,67 @@ test "the faulty invoices have every kind of fault, and some have none" {
   expect refusals.any(each => each is some(:unknown_district(_)))
   expect refusals.any(each => each is some(:unknown_product(_)))
   expect refusals.any(each => each is some(:no_rate(_)))
+  expect refusals.any(each => each is none)
+}
+
+// Makes one change, which is often a mistake.
+fn tamper(edit rng: Rng, edit tables: Tables) {
+  period = Period { first: nth_day(rng.below(days)), last: nth_day(rng.below(days)) }
+  product = pick(edit rng, products + ["toys"])
+  name = "tax {rng.below(6)}"
+  at = rng.below(tables.taxes.size)
+  match rng.below(12) {
+    0 => tables.products.push(product)
+    1 => tables.authorities.push(Authority { ..tables.authorities[0], name: "authority {at}" })
+    2 => tables.districts.push(District { name: pick(edit rng, districts + ["moon"]), taxes: [] })
+    3 => tables.districts[rng.below(districts.size)].taxes.push(name)
+    4 => tables.taxes[at].name = name
+    5 => tables.taxes[at].authority = "authority {rng.below(5)}"
+    6 => tables.taxes[at].rates[0].period = period
+    7 => tables.taxes[at].exemptions.push(Exemption { period, product })
+    8 => tables.taxes[at].thresholds.push(Threshold {
+      period,
+      product,
+      unit_price: 9,
+      taxed: :excess,
+    })
+    9 => tables.taxes[at].thresholds.push(Threshold {
+      period,
+      product: none,
+      unit_price: 9,
+      taxed: :excess,
+    })
+    else => tables.taxes[at].on_top_of.push(name)
+  }
+}
+
+// Compares tables that have been tampered with, and returns the refusal if there is one.
+fn compare_tampered(seed: Int) -> BadTables? {
+  var rng = random.new(seed)
+  var tables = any_tables(edit rng)
+  for _ in 0..=rng.below(2) { tamper(edit rng, edit tables) }
+  faults = table_faults(tables)
+  rules = compile(tables) catch problem {
+    expect faults.has(problem)
+    return problem
+  }
+
+  expect faults == []
+  _ = compare(tables, rules, any_invoice(edit rng))
+  none
+}
+
+test "tables are refused just if they have a fault, and for one that they have" (seed: Int) {
+  _ = compare_tampered(seed)
+}
+
+test "the tampered tables have every kind of fault, and some have none" {
+  refusals = List.filled_by(100, seed => compare_tampered(seed))
+  expect refusals.any(each => each is some(:repeated(_)))
+  expect refusals.any(each => each is some(:unknown(_)))
+  expect refusals.any(each => each is some(:backward(_)))
+  expect refusals.any(each => each is some(:overlapping(_)))
+  expect refusals.any(each => each is some(:circular(_)))
   expect refusals.any(each => each is none)
 }
 

@@ -6,7 +6,7 @@ import time { Date }
 import ./dated { Period }
 import ./exact { Cents, Rounding }
 import ./invoice { Amounts, Assessment, BadInvoice, Invoice, Line }
-import ./tables { Authority, Tables, Tax, Threshold }
+import ./tables { Authority, BadTables, Kind, Name, Row, Tables, Tax, Threshold }
 
 // A fraction in lowest terms.
 type Ratio { top: Integer, bottom: Integer }
@@ -58,7 +58,9 @@ fn Ratio.round(self, rounding: Rounding) -> Ratio {
 // One product, sold on one day under these taxes.
 type Sale { taxes: List<Tax>, day: Date, product: Text }
 
-fn Sale.is_in(self, period: Period) -> Bool { period.first <= @day <= (period.last else @day) }
+fn includes(period: Period, day: Date) -> Bool { period.first <= day <= (period.last else day) }
+
+fn Sale.is_in(self, period: Period) -> Bool { includes(period, @day) }
 
 fn Sale.threshold(self, tax: Tax) -> Threshold? {
   rows = tax.thresholds.filter(row => @is_in(row.period))
@@ -205,4 +207,67 @@ fn amounts(net: Ratio, taxes: [Ratio]) -> Amounts? {
 fn in_cents(amount: Ratio) -> Cents? {
   if amount.abs().exceeds(whole(Int.max_value())) { return none }
   amount.top.to_int() else panic("it fits")
+}
+
+// Returns each reason to refuse some tables.
+pub fn table_faults(tables: Tables) -> List<BadTables> {
+  authorities = tables.authorities.map(authority => authority.name)
+  taxes = tables.taxes.map(tax => tax.name)
+  var faults = repeats(:product, tables.products) + repeats(:authority, authorities)
+  faults += repeats(:tax, taxes) + repeats(:district, tables.districts.map(each => each.name))
+  for district in tables.districts {
+    faults += repeats(:tax, district.taxes) + unknowns(:tax, district.taxes, taxes)
+  }
+
+  for tax in tables.taxes {
+    faults += unknowns(:authority, [tax.authority], authorities)
+    faults += repeats(:tax, tax.on_top_of) + unknowns(:tax, tax.on_top_of, taxes)
+    if is_on_top_of_itself(tax, tables.taxes) { faults.push(:circular(tax.name)) }
+
+    exemptions = tax.exemptions.map(row => (some(row.product), row.period))
+    thresholds = tax.thresholds.map(row => (row.product, row.period))
+    faults += unknowns(
+      :product,
+      (exemptions + thresholds).filter_map(row => row.0),
+      tables.products,
+    )
+    faults += period_faults(tax, tax.rates.map(row => (some(tax.name), row.period)))
+    faults += period_faults(tax, exemptions) + period_faults(tax, thresholds)
+  }
+
+  faults
+}
+
+fn repeats(kind: Kind, names: [Text]) -> List<BadTables> {
+  repeated = names.filter(name => names.count(other => other == name) > 1)
+  repeated.map(text => BadTables.repeated(Name { kind, text }))
+}
+
+fn unknowns(kind: Kind, names: [Text], known: [Text]) -> List<BadTables> {
+  names.filter(name => not known.has(name)).map(text => BadTables.unknown(Name { kind, text }))
+}
+
+fn is_on_top_of_itself(tax: Tax, taxes: [Tax]) -> Bool {
+  var below = Set.of(tax.on_top_of)
+  for _ in taxes {
+    for lower in taxes {
+      if below.has(lower.name) { below.extend(lower.on_top_of) }
+    }
+  }
+
+  below.has(tax.name)
+}
+
+// Each period comes with what it's for.
+fn period_faults(tax: Tax, rows: [(Text?, Period)]) -> List<BadTables> {
+  var faults = List<BadTables>()
+  for (subject, period) in rows {
+    row = Row { tax: tax.name, first: period.first }
+    if period.last is some(last) and last < row.first { faults.push(:backward(row)) }
+    if rows.count(other => other.0 == subject and includes(other.1, row.first)) > 1 {
+      faults.push(:overlapping(row))
+    }
+  }
+
+  faults
 }
