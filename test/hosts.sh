@@ -12,6 +12,9 @@ link hosts/c/tests.c dist/tests
 dist/tests
 dist/tests 1000000
 
+link hosts/c/speed.c dist/speed
+dist/speed
+
 link hosts/c/batch.c dist/batch
 dist/batch < hosts/c/sales.txt > dist/sales.out
 diff hosts/c/sales.expected dist/sales.out
