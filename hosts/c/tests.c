@@ -2,6 +2,7 @@
 // that many lines instead.
 #undef NDEBUG
 #include <assert.h>
+#include <pthread.h>
 #include <stdlib.h>
 #include <string.h>
 #include "districts.h"
@@ -102,6 +103,23 @@ static void a_long_invoice_adds_up(const salestax_Rulebook *rules, size_t count)
   free(lines);
 }
 
+static void *assess_many(void *rules) {
+  for (int i = 0; i < 500; i++) {
+    a_sale_and_its_credit_note(rules);
+    a_bad_invoice_says_why(rules);
+  }
+  return NULL;
+}
+
+static void threads_can_share_a_rulebook(salestax_Rulebook *rules) {
+  pthread_attr_t roomy;
+  assert(pthread_attr_init(&roomy) == 0 && pthread_attr_setstacksize(&roomy, 8 << 20) == 0);
+  pthread_t threads[4];
+  for (int i = 0; i < 4; i++) assert(pthread_create(&threads[i], &roomy, assess_many, rules) == 0);
+  for (int i = 0; i < 4; i++) assert(pthread_join(threads[i], NULL) == 0);
+  pthread_attr_destroy(&roomy);
+}
+
 int main(int argc, char **argv) {
   salestax_RulebookOrBadTables rules = salestax_compile(&district_tables);
   assert(rules.kind == salestax_RulebookOrBadTables_ok);
@@ -112,6 +130,7 @@ int main(int argc, char **argv) {
     a_bad_invoice_says_why(&rules.ok);
     a_value_outside_its_type_stops_just_that_call(&rules.ok);
     a_sale_and_its_credit_note(&rules.ok);
+    threads_can_share_a_rulebook(&rules.ok);
   }
 
   salestax_drop_Rulebook(&rules.ok);
