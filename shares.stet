@@ -38,7 +38,8 @@ pub fn round_taxes(
 
 // Each share is less than a cent away from what's owed.
 spec fn is_close(shares: [Cents], owed: [Exact]) -> Bool {
-  shares.size == owed.size and every at in 0..owed.size { owed[at].is_within_a_cent_of(shares[at]) }
+  shares.size == owed.size
+    and every at in 0..owed.size { owed[at].value().is_within_a_cent_of(shares[at]) }
 }
 
 // Whether another cent of tax would take the taxes past a price that has to include them.
@@ -73,7 +74,7 @@ fn top_up(edit shares: List<Cents>, owed: [Exact], total: Cents, is_full: [Bool]
   }
 
   prove every at in queue {
-    0 <= at < owed.size and owed[at].is_within_a_cent_of(shares[at] + cent)
+    0 <= at < owed.size and owed[at].value().is_within_a_cent_of(shares[at] + cent)
   }
 
   for given, at in queue[..left.abs()] {

@@ -1,0 +1,80 @@
+part of fraction
+
+// A sum of fractions is a sum of whole numbers, once a cent is cut into enough parts. The prover
+// can follow such a sum as the code regroups it.
+pub spec fn in_parts(top: Int, bottom: Int, parts: Int) -> Int {
+  opaque
+  if bottom > 0 { top * parts / bottom } else { 0 }
+}
+
+pub spec fn is_whole_in(top: Int, bottom: Int, parts: Int) -> Bool {
+  opaque
+  bottom > 0 and in_parts(top, bottom, parts) * bottom == top * parts
+}
+
+pub proof fn comes_to(top: Int, bottom: Int, parts: Int, count: Int) {
+  require bottom > 0, count * bottom == top * parts
+  claim is_whole_in(top, bottom, parts) and in_parts(top, bottom, parts) == count
+}
+
+pub proof fn tops_add(a: Int, b: Int, bottom: Int, parts: Int) {
+  require is_whole_in(a, bottom, parts), is_whole_in(b, bottom, parts)
+  claim is_whole_in(a + b, bottom, parts)
+  claim in_parts(a + b, bottom, parts) == in_parts(a, bottom, parts) + in_parts(b, bottom, parts)
+
+  comes_to(a + b, bottom, parts, in_parts(a, bottom, parts) + in_parts(b, bottom, parts))
+}
+
+pub spec fn Fraction.in_parts(self, parts: Int) -> Int { in_parts(@top, @bottom, parts) }
+pub spec fn Fraction.is_whole_in(self, parts: Int) -> Bool { is_whole_in(@top, @bottom, parts) }
+
+pub proof fn parts_add(a: Fraction, b: Fraction, parts: Int) {
+  require a.is_whole_in(parts), b.is_whole_in(parts)
+  claim a.plus(b).is_whole_in(parts)
+  claim a.plus(b).in_parts(parts) == a.in_parts(parts) + b.in_parts(parts)
+
+  prove a.in_parts(parts) * a.bottom == a.top * parts
+  prove b.in_parts(parts) * b.bottom == b.top * parts
+
+  comes_to(a.plus(b).top, a.plus(b).bottom, parts, a.in_parts(parts) + b.in_parts(parts))
+}
+
+// Any multiple of their total's denominator is enough parts.
+pub proof fn total_in_parts(fractions: [Fraction], multiple: Int, parts: Int) {
+  require parts == multiple * total(fractions).bottom
+  decreases fractions.size
+  claim every each in fractions { each.is_whole_in(parts) }
+  claim fractions.sum(each => each.in_parts(parts)) == multiple * total(fractions).top
+
+  if fractions.last() is some(last) {
+    rest = fractions[..fractions.size - 1]
+    prove total(fractions) == total(rest).plus(last)
+    total_in_parts(rest, multiple * last.bottom, parts)
+    comes_to(last.top, last.bottom, parts, last.top * multiple * total(rest).bottom)
+  }
+}
+
+pub proof fn equals_round_alike(a: Fraction, b: Fraction, rounding: Rounding) {
+  require a.equals(b)
+  claim a.rounded(rounding) == b.rounded(rounding)
+
+  scaling_rounds_alike(a, b.bottom, rounding)
+  scaling_rounds_alike(b, a.bottom, rounding)
+}
+
+proof fn scaling_rounds_alike(a: Fraction, by: Int, rounding: Rounding) {
+  require by > 0
+  claim Fraction { top: a.top * by, bottom: a.bottom * by }.rounded(rounding) == a.rounded(rounding)
+
+  (whole, rest) = (a.top.abs() / a.bottom, a.top.abs() % a.bottom)
+  prove (a.top * by).abs() == whole * (a.bottom * by) + rest * by
+  divides_as((a.top * by).abs(), a.bottom * by, whole, rest * by)
+  prove (2 * rest * by > a.bottom * by) == (2 * rest > a.bottom)
+  prove (2 * rest * by == a.bottom * by) == (2 * rest == a.bottom)
+  prove (rest * by > 0) == (rest > 0) and (a.top * by < 0) == (a.top < 0)
+}
+
+pub proof fn divides_as(top: Int, bottom: Int, whole: Int, rest: Int) {
+  require top >= 0, 0 <= rest < bottom, top == whole * bottom + rest
+  claim top / bottom == whole and top % bottom == rest
+}
