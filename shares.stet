@@ -1,7 +1,13 @@
 // Turns what each authority is owed on each line of an invoice into whole cents.
 
-import ./exact { Cents, Exact, TooLarge, sum, to_cents }
+part proofs/shares
+
+import ./exact { Cents, Exact, Rounding, TooLarge, fits, sum, to_cents, values }
+import ./fraction {
+  Fraction, equals_round_alike, rounds_between, total, total_is_bounded, up_is_furthest,
+}
 import ./invoice { Line }
+import ./law { bulk, is_close, is_rounded_for }
 import ./tables { Authority }
 
 // `owed` and the result have a column for each authority, with an amount for each line.
@@ -12,34 +18,65 @@ pub fn round_taxes(
 ) -> List<List<Cents>> fails TooLarge {
   require owed.size == authorities.size
   claim if succeeds {
-    result.size == owed.size and every a in 0..owed.size { is_close(result[a], owed[a]) }
+    result.size == owed.size
+      and every a in 0..owed.size { is_rounded_for(authorities[a], result[a], values(owed[a])) }
+  }
+
+  claim if fails {
+    any column in owed { not fits(bulk(values(column))) }
   }
 
   // An authority that rounds by invoice begins with the whole cents of each line.
   var columns = List.filled_by(authorities.size, a => {
     rounding = if authorities[a].rounds_by is :line { authorities[a].rounding } else { :down }
-    owed[a].map(amount => amount.rounded(rounding))
+    round_each(owed[a], rounding)
   })
 
   for a, authority in authorities {
     invariant columns.size == owed.size
-      and every b in 0..owed.size { is_close(columns[b], owed[b]) }
+      and every b in 0..owed.size { is_close(columns[b], values(owed[b])) }
+    invariant every b in 0..owed.size {
+      if b < a or authorities[b].rounds_by is :line {
+        is_rounded_for(authorities[b], columns[b], values(owed[b]))
+      }
+    }
 
     if authority.rounds_by is :line { continue }
     is_full = List.filled_by(
       lines.size,
       at => is_all_tax(lines[at], columns.sum(column => i128(column[at]))),
     )
-    top_up(edit columns[a], owed[a], sum(owed[a]).rounded(authority.rounding), is_full)
+    top_up(edit columns[a], owed[a], round_total(owed[a], authority.rounding), is_full)
   }
 
   columns
 }
 
-// Each share is less than a cent away from what's owed.
-spec fn is_close(shares: [Cents], owed: [Exact]) -> Bool {
-  shares.size == owed.size
-    and every at in 0..owed.size { owed[at].value().is_within_a_cent_of(shares[at]) }
+fn round_each(owed: [Exact], rounding: Rounding) -> List<Cents> fails TooLarge {
+  claim if succeeds {
+    is_close(result, values(owed))
+      and every at in 0..owed.size { result[at] == values(owed)[at].rounded(rounding) }
+  }
+
+  claim if fails { not fits(bulk(values(owed))) }
+
+  prove every at in 0..owed.size {
+    owed[at].value().rounded(rounding).abs() <= bulk(values(owed))
+  } by {
+    share_fits(values(owed), at, owed[at].value().rounded(rounding))
+  }
+
+  owed.map(amount => amount.rounded(rounding))
+}
+
+fn round_total(owed: [Exact], rounding: Rounding) -> Cents fails TooLarge {
+  claim if succeeds { result == total(values(owed)).rounded(rounding) }
+  claim if fails { not fits(bulk(values(owed))) }
+
+  exact = sum(owed)
+  proof equals_round_alike(exact.value(), total(values(owed)), rounding)
+  proof bulk_is_largest(values(owed), rounding)
+  exact.rounded(rounding)
 }
 
 // Whether another cent of tax would take the taxes past a price that has to include them.
@@ -48,14 +85,15 @@ fn is_all_tax(line: Line, tax: i128) -> Bool {
   line.price_is is :gross and if price < 0 { tax <= price } else { tax >= price }
 }
 
-// Brings shares that were rounded toward zero up to `total`, which is the rounded sum of `owed`.
+// Brings shares that were rounded toward zero up to `due`, which is the rounded sum of `owed`.
 // The cents go to the shares that lost the most, or to the earlier of two that lost the same. Full
 // lines come last, or every authority could take its cent from the same one-cent line.
-fn top_up(edit shares: List<Cents>, owed: [Exact], total: Cents, is_full: [Bool]) fails TooLarge {
-  proved require is_close(shares, owed)
-  claim if succeeds { shares.sum() == total and is_close(shares, owed) }
+fn top_up(edit shares: List<Cents>, owed: [Exact], due: Cents, is_full: [Bool]) fails TooLarge {
+  proved require is_close(shares, values(owed))
+  claim if succeeds { shares.sum() == due and is_close(shares, values(owed)) }
+  claim if fails { not fits(bulk(values(owed))) }
 
-  left = Int(total - shares.sum(share => i128(share)))
+  left = Int(due - shares.sum(share => i128(share)))
 
   // If the cents that are left are negative, they go to returns.
   cent = left.sign()
@@ -78,11 +116,12 @@ fn top_up(edit shares: List<Cents>, owed: [Exact], total: Cents, is_full: [Bool]
   }
 
   for given, at in queue[..left.abs()] {
-    invariant shares.sum() == (old shares).sum() + given * cent and is_close(shares, owed)
+    invariant shares.sum() == (old shares).sum() + given * cent and is_close(shares, values(owed))
     invariant every later in given..queue.size {
       shares[queue[later]] == (old shares)[queue[later]]
     }
 
+    proof share_fits(values(owed), at, shares[at] + cent)
     shares[at] = to_cents(i128(shares[at]) + cent)
   }
 }

@@ -78,3 +78,35 @@ pub proof fn divides_as(top: Int, bottom: Int, whole: Int, rest: Int) {
   require top >= 0, 0 <= rest < bottom, top == whole * bottom + rest
   claim top / bottom == whole and top % bottom == rest
 }
+
+// Rounding keeps an amount between any whole numbers that it lies between.
+pub proof fn rounds_between(amount: Fraction, low: Int, high: Int, rounding: Rounding) {
+  claim if low * amount.bottom <= amount.top { low <= amount.rounded(rounding) }
+  claim if amount.top <= high * amount.bottom { amount.rounded(rounding) <= high }
+
+  prove amount.is_within_a_cent_of(amount.rounded(rounding))
+}
+
+pub proof fn up_is_furthest(amount: Fraction, cents: Int) {
+  claim amount.top.abs() <= amount.rounded(:up).abs() * amount.bottom
+  claim if amount.is_within_a_cent_of(cents) { cents.abs() <= amount.rounded(:up).abs() }
+
+  unfold amount.rounded(:up)
+}
+
+// If each amount has a bound on one `side`, which is 1 or -1, their total has the bounds' sum.
+pub proof fn total_is_bounded(amounts: [Fraction], bounds: [Int], side: Int) {
+  require amounts.size == bounds.size, side == 1 or side == -1
+  require every at in 0..amounts.size { side * amounts[at].top <= bounds[at] * amounts[at].bottom }
+  decreases amounts.size
+  claim side * total(amounts).top <= bounds.sum() * total(amounts).bottom
+
+  if amounts.last() is some(last) {
+    size = amounts.size - 1
+    rest = total(amounts[..size])
+    total_is_bounded(amounts[..size], bounds[..size], side)
+    prove total(amounts) == rest.plus(last) and bounds.sum() == bounds[..size].sum() + bounds[size]
+    prove side * rest.top * last.bottom <= bounds[..size].sum() * rest.bottom * last.bottom
+    prove side * last.top * rest.bottom <= bounds[size] * last.bottom * rest.bottom
+  }
+}
