@@ -3,7 +3,41 @@
 
 import ./exact { Cents }
 import ./fraction { Fraction, total }
+import ./invoice { Basis }
+import ./stack { Cutoff }
 import ./tables { Authority }
+
+// The exact net price of one item, and each tax on it. They're in parts, of which a cent has
+// `parts`.
+pub spec data Item { parts: Int, net: Int, taxes: List<Int> }
+
+pub spec fn Item.gross(self) -> Int { @net + @taxes.sum() }
+
+pub spec fn Item.has_price(self, cents: Int, price_is: Basis) -> Bool {
+  @parts > 0 and @net >= 0 and cents * @parts == if price_is is :net { @net } else { @gross() }
+}
+
+// Whether a tax on this item is `amount`, if the taxes that it's on top of come to `below`.
+pub spec fn Item.is_due(
+  self,
+  amount: Int,
+  millionths: Int,
+  threshold: Cutoff?,
+  below: Int,
+  price_is: Basis,
+) -> Bool {
+  cutoff = threshold else return amount * 1_000_000 == (@net + below) * millionths
+  limit = cutoff.unit_price * @parts
+  taxed = if cutoff.taxed is :excess { @net - limit } else { @net }
+  if @net > limit { return amount * 1_000_000 == (taxed + below) * millionths }
+
+  // A gross price that no net price reaches is held at the threshold, and pays part of the tax.
+  if @net == limit and price_is is :gross {
+    return 0 <= amount * 1_000_000 <= (taxed + below) * millionths
+  }
+
+  amount == 0
+}
 
 // `owed` is what an authority is owed on each line, and `shares` is what it's given.
 pub spec fn is_rounded_for(authority: Authority, shares: [Cents], owed: [Fraction]) -> Bool {

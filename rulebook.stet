@@ -1,6 +1,6 @@
 // Checks the caller's tables, and arranges them for looking up.
 
-import big { Integer }
+import big { Integer, power }
 import graph
 import time { Date }
 import ./dated { Entry, Timeline }
@@ -34,7 +34,22 @@ type Exempt {}
 type ProductId = Size
 
 // A district's taxes, bottom first, and the authorities that they're owed to.
-type Jurisdiction { authorities: List<Authority>, layers: List<Layer>, scale: Integer }
+type Jurisdiction {
+  authorities: List<Authority>,
+  layers: List<Layer>,
+  scale: Integer,
+  depth: ProofOnly<Size>,
+}
+  claim @scale.value() == power(1_000_000, @depth) and are_stacked(@layers, @authorities.size)
+  claim every layer in @layers { layer.depth <= @depth }
+
+spec fn are_stacked(layers: [Layer], authority_count: Int) -> Bool {
+  every at, layer in layers {
+    layer.authority < authority_count
+      and layer.depth >= 1
+      and every lower in layer.on_top_of { lower < at and layers[lower].depth < layer.depth }
+  }
+}
 
 // A tax in a district.
 type Layer {
@@ -44,6 +59,10 @@ type Layer {
   depth: Size,            // How many taxes are in the longest chain that ends with this one.
 }
 
+spec fn Layer.places(self, levy: Levy) -> Bool {
+  levy.authority == @authority and levy.on_top_of == @on_top_of and levy.depth == @depth
+}
+
 // Returns those who are owed taxes in a district, in the order that its taxes first name them.
 pub fn Rulebook.authorities(self, district: Str) -> [Authority] fails BadInvoice {
   @jurisdiction(district).authorities
@@ -51,10 +70,14 @@ pub fn Rulebook.authorities(self, district: Str) -> [Authority] fails BadInvoice
 
 // Returns the taxes that apply to a product in a district on a day.
 pub fn Rulebook.stack(self, district: Str, day: Date, product: Str) -> Stack fails BadInvoice {
+  claim if succeeds { result.is_sound() }
+
   place = @jurisdiction(district)
   id = @products.get(product) else fail :unknown_product(product)
   levies = place.layers.map(layer => @schedules[layer.schedule].levy(layer, day, id))
-  Stack { levies, authority_count: place.authorities.size, scale: place.scale }
+  prove every at in 0..levies.size { place.layers[at].places(levies[at]) }
+  prove are_stacked(place.layers, place.authorities.size)
+  Stack { levies, authority_count: place.authorities.size, scale: place.scale, depth: place.depth }
 }
 
 fn Rulebook.jurisdiction(self, district: Str) -> read Jurisdiction fails BadInvoice {
@@ -62,6 +85,8 @@ fn Rulebook.jurisdiction(self, district: Str) -> read Jurisdiction fails BadInvo
 }
 
 fn Schedule.levy(self, layer: Layer, day: Date, product: ProductId) -> Levy fails BadInvoice {
+  claim if succeeds { layer.places(result) }
+
   rate = @rates.on(day) else fail :no_rate(@name)
   is_exempt = @exemptions.in_force(product, day) is not none
   Levy {
@@ -69,6 +94,7 @@ fn Schedule.levy(self, layer: Layer, day: Date, product: ProductId) -> Levy fail
     on_top_of: layer.on_top_of,
     millionths: if is_exempt { 0 } else { rate },
     threshold: @thresholds.in_force(product, day),
+    depth: proof_only(layer.depth),
   }
 }
 
@@ -163,6 +189,9 @@ fn jurisdiction(district: District, taxes: Names, schedules: [Schedule]) -> Juri
 
   var layers = List<Layer>(), placed = Map<Text, Size>()
   for at in charged.sorted() {
+    invariant are_stacked(layers, authorities.size)
+      and every _, lower in placed { lower < layers.size }
+
     tax = schedules[at]
     on_top_of = tax.on_top_of.filter_map(name => placed.get(name))
     depth = 1 + (on_top_of.map(lower => layers[lower].depth).max() else 0)
@@ -171,11 +200,8 @@ fn jurisdiction(district: District, taxes: Names, schedules: [Schedule]) -> Juri
     layers.push(Layer { schedule: at, authority, on_top_of, depth })
   }
 
-  Jurisdiction {
-    authorities,
-    layers,
-    scale: scale_for(layers.map(layer => layer.depth).max() else 0),
-  }
+  depth = layers.map(layer => layer.depth).max() else 0
+  Jurisdiction { authorities, layers, scale: scale_for(depth), depth: proof_only(depth) }
 }
 
 // A list of names of one kind, with no repeats.

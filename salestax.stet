@@ -74,12 +74,14 @@ fn exact_taxes(rules: Rulebook, invoice: Invoice, authority_count: Size) -> List
     fails BadInvoice {
   var stacks = Map<Text, Stack>(), owed = List.filled(authority_count, List<Exact>())
   for line in invoice.lines {
+    invariant every _, stack in stacks { stack.is_sound() }
+
     stack = stacks.get_or_insert_by(line.product, () => {
       rules.stack(invoice.district, invoice.sale_date, line.product)
     })
 
     per_item = match line.price_is {
-      :net => stack.taxes_on(line.unit_price)
+      :net => stack.taxes_on(line.unit_price).amounts
       :gross => stack.taxes_within(line.unit_price)
     }
 

@@ -1,7 +1,12 @@
 // Works out the exact taxes on one item, from the taxes that apply to it on its sale date.
 
-import big { Integer }
+part proofs/stack
+
+import big { Integer, exponents_add, power }
 import ./exact { Exact }
+import ./fraction { Fraction }
+import ./invoice { Basis }
+import ./law { Item }
 import ./tables { Millionths, Price, Taxed }
 
 const million = 1_000_000
@@ -12,21 +17,73 @@ pub data Levy {
   on_top_of: List<Size>,  // The positions of earlier levies.
   millionths: Millionths,
   threshold: Cutoff?,
+  depth: ProofOnly<Size>,  // No chain of taxes that ends with this one has more.
 }
 
 pub data Cutoff { unit_price: Price, taxed: Taxed }
 
 // Amounts in here are in parts of a cent. A cent has `scale` parts, which is enough that every tax
 // on a whole number of cents is a whole number of parts.
-pub data Stack { levies: List<Levy>, authority_count: Size, scale: Integer }
+pub data Stack { levies: List<Levy>, authority_count: Size, scale: Integer, depth: ProofOnly<Size> }
+
+pub spec fn Stack.is_sound(self) -> Bool {
+  @scale.value() == power(million, @depth) and every at, levy in @levies {
+    levy.authority < @authority_count
+      and 1 <= levy.depth <= @depth
+      and every lower in levy.on_top_of { lower < at and @levies[lower].depth < levy.depth }
+  }
+}
 
 // Returns the scale for a stack whose longest chain of taxes on taxes has `depth` of them.
 pub fn scale_for(depth: Size) -> Integer { Integer.from_int(million).pow(depth) }
 
+// What each authority is owed on an item.
+pub data Owed { amounts: List<Exact>, item: ProofOnly<Item> }
+
+// Whether the item has this price, and each of its taxes is what the levy calls for.
+pub spec fn Stack.charges(self, item: Item, price: Int, price_is: Basis) -> Bool {
+  item.has_price(price, price_is)
+    and item.taxes.size == @levies.size
+    and every at, levy in @levies {
+      item.taxes[at] >= 0
+        and item.is_due(
+          item.taxes[at],
+          levy.millionths,
+          levy.threshold,
+          levy.below(item.taxes),
+          price_is,
+        )
+    }
+}
+
+pub spec fn Levy.below(self, taxes: [Int]) -> Int {
+  @on_top_of.sum(lower => taxes.get(lower) else 0)
+}
+
+// Whether each authority has the sum of its taxes on the item.
+pub spec fn Stack.collects(self, owed: Owed) -> Bool {
+  owed.amounts.size == @authority_count and every a, amount in owed.amounts {
+    amount.numerator.value() == owed_to(a, @levies, owed.item.taxes)
+      and amount.denominator.value() == owed.item.parts
+  }
+}
+
+pub spec fn owed_to(authority: Int, levies: [Levy], taxes: [Int]) -> Int {
+  range_list(0, taxes.size)
+    .sum(at => if levies.get(at)?.authority == some(authority) { taxes[at] } else { 0 })
+}
+
 // Returns what each authority is owed on top of a net price.
-pub fn Stack.taxes_on(self, net: Price) -> List<Exact> {
-  owed = @point(Integer.from_int(net), passed: net - 1).owed
-  owed.map(numerator => Exact { numerator, denominator: @scale })
+pub fn Stack.taxes_on(self, net: Price) -> Owed {
+  proved require @is_sound()
+  claim @charges(result.item, net, :net) and @collects(result)
+
+  point = @point(Integer.from_int(net), passed: net - 1)
+  proof net_price_is_charged(self, point.item, net)
+  Owed {
+    amounts: point.owed.map(numerator => Exact { numerator, denominator: @scale }),
+    item: point.item,
+  }
 }
 
 // Returns what each authority is owed out of a price that includes the taxes.
@@ -35,6 +92,8 @@ pub fn Stack.taxes_on(self, net: Price) -> List<Exact> {
 // line that the price lies on. At a threshold they may jump, and a price inside the jump
 // matches no net price. It's treated as one more straight line, along which the net stays put.
 pub fn Stack.taxes_within(self, price: Price) -> List<Exact> {
+  proved require @is_sound()
+
   gross = @scale.mul_int(price)
   var start = @point(Integer.from_int(0), passed: -1), passed = -1
   for threshold in @levies.filter_map(levy => levy.threshold?.unit_price).sorted() {
@@ -51,21 +110,40 @@ pub fn Stack.taxes_within(self, price: Price) -> List<Exact> {
 }
 
 // A net price in cents, with the gross and what each authority is owed in parts.
-type Point { net: Integer, gross: Integer, owed: List<Integer> }
+type Point { net: Integer, gross: Integer, owed: List<Integer>, item: ProofOnly<Item> }
 
 // A tax with a threshold is charged if that's no more than `passed`.
 fn Stack.point(self, take net: Integer, passed: Int) -> Point {
+  proved require @is_sound()
+  claim result.net == net and @is_point(result) and @is_on_line(result.item, passed)
+
   var taxes = List<Integer>(), owed = List.filled(@authority_count, Integer.from_int(0))
   var gross = net.mul(@scale)
-  for levy in @levies {
+  spec var item = Item { parts: @scale.value(), net: gross.value(), taxes: [] }
+  for at, levy in @levies {
+    invariant taxes.size == at and item.taxes.size == at and owed.size == @authority_count
+    invariant item.parts == @scale.value() and item.net == net.value() * item.parts
+    invariant gross.value() == item.gross()
+    invariant every i in 0..at { taxes[i].value() == item.taxes[i] }
+    invariant every a in 0..owed.size { owed[a].value() == owed_to(a, @levies, item.taxes) }
+    invariant @is_on_line_so_far(item, passed) and @has_spare_places(item.taxes)
+
+    proof scale_is_deep_enough(self, item, net.value())
     is_waived = levy.threshold is some(cutoff) and cutoff.unit_price > passed
-    tax = if is_waived { Integer.from_int(0) } else { levy.tax(net, taxes, @scale) }
+    tax = if is_waived {
+      Integer.from_int(0)
+    } else {
+      levy.tax(net, taxes, @scale, proof_only(item))
+    }
+
     owed[levy.authority] = owed[levy.authority].add(tax)
     gross = gross.add(tax)
+    proof one_more_tax(self, item, passed, tax.value())
+    spec item = Item { ..item, taxes: item.taxes + [tax.value()] }
     taxes.push(tax)
   }
 
-  Point { net, gross, owed }
+  Point { net, gross, owed, item: proof_only(item) }
 }
 
 // Returns what's owed where the straight line through two points reaches `gross`.
@@ -78,7 +156,20 @@ fn Stack.between(self, low: Point, high: Point, gross: Integer) -> List<Exact> {
 }
 
 // Returns this tax on a net price in cents, given the taxes before it.
-fn Levy.tax(self, net: Integer, earlier: [Integer], scale: Integer) -> Integer {
+fn Levy.tax(
+  self,
+  net: Integer,
+  earlier: [Integer],
+  scale: Integer,
+  item: ProofOnly<Item>,
+) -> Integer {
+  proved require item.parts == scale.value() and item.net == net.value() * item.parts
+  proved require earlier.size == item.taxes.size
+    and every i in 0..earlier.size { earlier[i].value() == item.taxes[i] }
+  proved require every lower in @on_top_of { lower < earlier.size }
+  proved require @full(item) % million == 0
+  claim result.value() * million == @full(item)
+
   allowance = if @threshold is some(cutoff) and cutoff.taxed is :excess {
     cutoff.unit_price
   } else {
@@ -86,9 +177,19 @@ fn Levy.tax(self, net: Integer, earlier: [Integer], scale: Integer) -> Integer {
   }
 
   var base = net.sub_int(allowance).mul(scale)
-  for lower in @on_top_of { base = base.add(earlier[lower]) }
+  for at, lower in @on_top_of {
+    invariant base.value()
+      == item.net
+        - allowance * item.parts
+        + @on_top_of[..at].sum(each => item.taxes.get(each) else 0)
+
+    base = base.add(earlier[lower])
+  }
 
   division = base.mul_int(@millionths).div_rem_truncated(Integer.from_int(million)) else never
-  if not division.remainder.is_zero() { panic("the scale has six places for each layer") }
+  prove base.value() * @millionths == @full(item)
+
+  // The scale has six places for each layer.
+  prove division.remainder.value() == 0
   division.quotient
 }
