@@ -81,11 +81,11 @@ fn exact_taxes(rules: Rulebook, invoice: Invoice, authority_count: Size) -> List
     })
 
     per_item = match line.price_is {
-      :net => stack.taxes_on(line.unit_price).amounts
+      :net => stack.taxes_on(line.unit_price)
       :gross => stack.taxes_within(line.unit_price)
     }
 
-    for a, tax in per_item { owed[a].push(tax.times(line.quantity)) }
+    for a, tax in per_item.amounts { owed[a].push(tax.times(line.quantity)) }
   }
 
   owed

@@ -1,6 +1,6 @@
 // Works out the exact taxes on one item, from the taxes that apply to it on its sale date.
 
-part proofs/stack
+part proofs/stack, proofs/backward
 
 import big { Integer, exponents_add, power }
 import ./exact { Exact }
@@ -69,8 +69,15 @@ pub spec fn Stack.collects(self, owed: Owed) -> Bool {
 }
 
 pub spec fn owed_to(authority: Int, levies: [Levy], taxes: [Int]) -> Int {
-  range_list(0, taxes.size)
-    .sum(at => if levies.get(at)?.authority == some(authority) { taxes[at] } else { 0 })
+  range_list(0, taxes.size).sum(at => part_for(authority, levies, taxes, at))
+}
+
+pub spec fn part_for(authority: Int, levies: [Levy], taxes: [Int], at: Int) -> Int {
+  if levies.get(at) is some(levy) and levy.authority == authority {
+    taxes.get(at) else 0
+  } else {
+    0
+  }
 }
 
 // Returns what each authority is owed on top of a net price.
@@ -91,22 +98,58 @@ pub fn Stack.taxes_on(self, net: Price) -> Owed {
 // The taxes and the gross rise in straight lines from one threshold to the next, so this finds the
 // line that the price lies on. At a threshold they may jump, and a price inside the jump
 // matches no net price. It's treated as one more straight line, along which the net stays put.
-pub fn Stack.taxes_within(self, price: Price) -> List<Exact> {
+pub fn Stack.taxes_within(self, price: Price) -> Owed {
   proved require @is_sound()
+  claim @charges(result.item, price, :gross) and @collects(result)
 
   gross = @scale.mul_int(price)
   var start = @point(Integer.from_int(0), passed: -1), passed = -1
-  for threshold in @levies.filter_map(levy => levy.threshold?.unit_price).sorted() {
+  proof nothing_is_untaxed(self, start.item, @levies.size)
+
+  // If a threshold stops the search, this is the item at it.
+  spec var ceiling: Item? = none
+  thresholds = @thresholds()
+  for at, threshold in thresholds {
+    invariant ceiling is none and passed == if at == 0 { -1 } else { thresholds[at - 1] }
+    invariant @is_point(start) and @is_on_line(start.item, passed)
+    invariant start.net.value() == max(passed, 0) and start.gross.value() <= gross.value()
+
+    if threshold == passed { continue }
     before_jump = @point(Integer.from_int(threshold), passed: threshold - 1)
-    if gross.compare(before_jump.gross) < 0 { break }
+    if gross.compare(before_jump.gross) < 0 {
+      prove every levy in @levies { levy.limit() <= passed or levy.limit() >= threshold }
+      proof is_next_threshold(self, before_jump.item, passed, threshold)
+      spec ceiling = some(before_jump.item)
+      break
+    }
+
     start = @point(Integer.from_int(threshold), passed: threshold)
-    if gross.compare(start.gross) < 0 { return @between(before_jump, start, gross) }
+    if gross.compare(start.gross) < 0 {
+      proof jump_is_charged(self, before_jump.item, start.item, threshold, price)
+      return @between(before_jump, start, gross)
+    }
+
     passed = threshold
   }
 
   // Any second point on this line would do. With one that's a cent along, the denominator depends
   // only on the rates, so products with different thresholds can share it.
-  @between(start, @point(start.net.add_int(1), passed), gross)
+  along = @point(start.net.add_int(1), passed)
+  proof line_is_charged(self, start.item, along.item, ceiling, passed, price)
+  @between(start, along, gross)
+}
+
+// Returns the prices at which taxes begin, lowest first.
+fn Stack.thresholds(self) -> List<Price> {
+  claim every j in 0..result.size {
+    every i in 0..j { result[i] <= result[j] }
+  }
+
+  claim every levy in @levies {
+    if levy.threshold is some(cutoff) { result.has(cutoff.unit_price) }
+  }
+
+  @levies.filter_map(levy => levy.threshold?.unit_price).sorted()
 }
 
 // A net price in cents, with the gross and what each authority is owed in parts.
@@ -147,12 +190,27 @@ fn Stack.point(self, take net: Integer, passed: Int) -> Point {
 }
 
 // Returns what's owed where the straight line through two points reaches `gross`.
-fn Stack.between(self, low: Point, high: Point, gross: Integer) -> List<Exact> {
+fn Stack.between(self, low: Point, high: Point, gross: Integer) -> Owed {
+  proved require @is_point(low) and @is_point(high) and @is_sound()
+  proved require low.gross.value() < high.gross.value()
+  claim result.item == reaching(low.item, high.item, gross.value()) and @collects(result)
+
   (from_low, to_high) = (gross.sub(low.gross), high.gross.sub(gross))
   denominator = high.gross.sub(low.gross).mul(@scale)
-  List.filled_by(@authority_count, a => {
+  spec item = mix(low.item, to_high.value(), high.item, from_low.value())
+  prove item.parts == denominator.value()
+  prove every a in 0..@authority_count {
+    owed_to(a, @levies, item.taxes)
+      == low.owed[a].value() * to_high.value() + high.owed[a].value() * from_low.value()
+  } by {
+    owed_mixes(a, @levies, low.item, to_high.value(), high.item, from_low.value())
+  }
+
+  amounts = List.filled_by(@authority_count, a => {
     Exact { numerator: low.owed[a].mul(to_high).add(high.owed[a].mul(from_low)), denominator }
   })
+
+  Owed { amounts, item: proof_only(item) }
 }
 
 // Returns this tax on a net price in cents, given the taxes before it.

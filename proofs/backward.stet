@@ -1,0 +1,268 @@
+// Why working backward finds an item that has the price, and is taxed as its net calls for.
+
+part of stack
+
+// `u` times one item, plus `v` times another.
+spec fn mix(a: Item, u: Int, b: Item, v: Int) -> Item {
+  opaque
+
+  require a.taxes.size == b.taxes.size
+  claim result.parts == a.parts * u + b.parts * v and result.net == a.net * u + b.net * v
+  claim result.taxes.size == a.taxes.size
+  claim every at in 0..a.taxes.size { result.taxes[at] == a.taxes[at] * u + b.taxes[at] * v }
+
+  Item {
+    parts: a.parts * u + b.parts * v,
+    net: a.net * u + b.net * v,
+    taxes: range_list(0, a.taxes.size).map(at => a.taxes[at] * u + b.taxes[at] * v),
+  }
+}
+
+// Where the straight line through two items reaches `gross`, which is in their parts.
+spec fn reaching(low: Item, high: Item, gross: Int) -> Item {
+  require low.taxes.size == high.taxes.size
+
+  mix(low, high.gross() - gross, high, gross - low.gross())
+}
+
+proof fn sums_mix<T: Exact>(
+  xs: [T],
+  f: fn(T) -> Int,
+  u: Int,
+  g: fn(T) -> Int,
+  v: Int,
+  mixed: fn(T) -> Int,
+) {
+  require every x in xs { mixed(x) == f(x) * u + g(x) * v }
+  claim xs.sum(mixed) == xs.sum(f) * u + xs.sum(g) * v
+
+  sum_scaled(xs, u, f, x => f(x) * u)
+  sum_scaled(xs, v, g, x => g(x) * v)
+}
+
+proof fn owed_mixes(authority: Int, levies: [Levy], a: Item, u: Int, b: Item, v: Int) {
+  require a.taxes.size == b.taxes.size
+  claim owed_to(authority, levies, mix(a, u, b, v).taxes)
+    == owed_to(authority, levies, a.taxes) * u + owed_to(authority, levies, b.taxes) * v
+
+  taxes = mix(a, u, b, v).taxes
+  sums_mix(
+    range_list(0, a.taxes.size),
+    at => part_for(authority, levies, a.taxes, at),
+    u,
+    at => part_for(authority, levies, b.taxes, at),
+    v,
+    at => part_for(authority, levies, taxes, at),
+  )
+}
+
+proof fn gross_mixes(a: Item, u: Int, b: Item, v: Int, count: Int) {
+  require a.taxes.size == b.taxes.size, 0 <= count <= a.taxes.size
+  decreases count
+  claim mix(a, u, b, v).taxes[..count].sum()
+    == a.taxes[..count].sum() * u + b.taxes[..count].sum() * v
+
+  if count > 0 { gross_mixes(a, u, b, v, count - 1) }
+}
+
+proof fn full_mixes(levy: Levy, a: Item, u: Int, b: Item, v: Int) {
+  require a.taxes.size == b.taxes.size
+  claim levy.full(mix(a, u, b, v)) == levy.full(a) * u + levy.full(b) * v
+
+  taxes = mix(a, u, b, v).taxes
+  sums_mix(
+    levy.on_top_of,
+    lower => a.taxes.get(lower) else 0,
+    u,
+    lower => b.taxes.get(lower) else 0,
+    v,
+    lower => taxes.get(lower) else 0,
+  )
+
+  prove levy.below(taxes) == levy.below(a.taxes) * u + levy.below(b.taxes) * v
+}
+
+proof fn stays_on_line(stack: Stack, a: Item, u: Int, b: Item, v: Int, passed: Int) {
+  require stack.is_on_line(a, passed), stack.is_on_line(b, passed)
+  claim stack.is_on_line(mix(a, u, b, v), passed)
+
+  item = mix(a, u, b, v)
+  prove every at, levy in stack.levies { levy.gives(item.taxes[at], item, passed) } by {
+    full_mixes(levy, a, u, b, v)
+    prove levy.gives(a.taxes[at], a, passed) and levy.gives(b.taxes[at], b, passed)
+    prove item.taxes[at] * million == a.taxes[at] * million * u + b.taxes[at] * million * v
+  }
+}
+
+proof fn reaches_price(low: Item, high: Item, price: Int) {
+  require low.taxes.size == high.taxes.size, low.parts == high.parts, low.parts > 0
+  require low.gross() < high.gross()
+
+  spec item = reaching(low, high, price * low.parts)
+  claim item.parts == (high.gross() - low.gross()) * low.parts and item.parts > 0
+  claim item.gross() == price * item.parts
+
+  (u, v) = (high.gross() - price * low.parts, price * low.parts - low.gross())
+  gross_mixes(low, u, high, v, low.taxes.size)
+  prove item.gross() == low.gross() * u + high.gross() * v
+}
+
+proof fn nothing_is_untaxed(stack: Stack, item: Item, count: Int) {
+  require stack.is_sound(), stack.is_on_line(item, -1), item.net == 0
+  require 0 <= count <= stack.levies.size
+  decreases count
+  claim every at in 0..count { item.taxes[at] == 0 }
+  claim item.taxes[..count].sum() == 0
+
+  if count > 0 {
+    nothing_is_untaxed(stack, item, count - 1)
+    levy = stack.levies[count - 1]
+    prove levy.gives(item.taxes[count - 1], item, -1) and levy.below(item.taxes) == 0
+  }
+}
+
+// Along a line, no tax falls as the net rises.
+proof fn taxes_rise(stack: Stack, a: Item, b: Item, passed: Int, count: Int) {
+  require stack.is_sound(), stack.is_on_line(a, passed), stack.is_on_line(b, passed)
+  require a.parts == b.parts, a.net <= b.net, 0 <= count <= stack.levies.size
+  decreases count
+  claim every at in 0..count { a.taxes[at] <= b.taxes[at] }
+  claim a.taxes[..count].sum() <= b.taxes[..count].sum()
+
+  if count > 0 {
+    taxes_rise(stack, a, b, passed, count - 1)
+    levy = stack.levies[count - 1]
+    sum_le(levy.on_top_of, lower => a.taxes.get(lower) else 0, lower => b.taxes.get(lower) else 0)
+    prove levy.full(a) <= levy.full(b)
+    prove levy.gives(a.taxes[count - 1], a, passed) and levy.gives(b.taxes[count - 1], b, passed)
+  }
+}
+
+// Whether `item` is on the line, and at or before each threshold that's still to come.
+spec fn Stack.is_within_line(self, item: Item, passed: Int) -> Bool {
+  @is_on_line(item, passed) and every levy in @levies {
+    if levy.is_waived(passed) { item.net <= levy.limit() * item.parts }
+  }
+}
+
+proof fn is_next_threshold(stack: Stack, item: Item, passed: Int, threshold: Int) {
+  require stack.is_on_line(item, threshold - 1), item.parts > 0, item.net == threshold * item.parts
+  require passed < threshold
+  require every levy in stack.levies { levy.limit() <= passed or levy.limit() >= threshold }
+  claim stack.is_within_line(item, passed)
+}
+
+// An item that costs less than one within a line is before the next threshold.
+proof fn is_before_ceiling(stack: Stack, item: Item, ceiling: Item, factor: Int, passed: Int) {
+  require stack.is_sound(), stack.is_on_line(item, passed), stack.is_within_line(ceiling, passed)
+  require factor > 0, item.parts == ceiling.parts * factor, item.gross() < ceiling.gross() * factor
+  claim every levy in stack.levies {
+    if levy.is_waived(passed) { item.net < levy.limit() * item.parts }
+  }
+
+  scaled = mix(ceiling, factor, ceiling, 0)
+  stays_on_line(stack, ceiling, factor, ceiling, 0, passed)
+  gross_mixes(ceiling, factor, ceiling, 0, stack.levies.size)
+  prove scaled.gross() == ceiling.gross() * factor
+  if scaled.net <= item.net { taxes_rise(stack, scaled, item, passed, stack.levies.size) }
+  prove item.net < ceiling.net * factor
+}
+
+proof fn line_is_charged(
+  stack: Stack,
+  start: Item,
+  along: Item,
+  ceiling: Item?,
+  passed: Int,
+  price: Int,
+) {
+  require stack.is_sound(), stack.is_on_line(start, passed), stack.is_on_line(along, passed)
+  require start.parts > 0, start.net == max(passed, 0) * start.parts
+  require along.parts == start.parts, along.net == start.net + start.parts
+  require start.gross() <= price * start.parts
+  require match ceiling {
+    some(top) => stack.is_within_line(top, passed)
+      and top.parts == start.parts
+      and price * top.parts < top.gross()
+    none => every levy in stack.levies { not levy.is_waived(passed) }
+  }
+
+  claim start.gross() < along.gross()
+  claim stack.charges(reaching(start, along, price * start.parts), price, :gross)
+
+  gross = price * start.parts
+  item = reaching(start, along, gross)
+  taxes_rise(stack, start, along, passed, stack.levies.size)
+  reaches_price(start, along, price)
+  stays_on_line(stack, start, along.gross() - gross, along, gross - start.gross(), passed)
+  prove item.net == max(passed, 0) * item.parts + start.parts * (gross - start.gross())
+  prove item.net >= max(passed, 0) * item.parts
+  if ceiling is some(top) {
+    is_before_ceiling(stack, item, top, along.gross() - start.gross(), passed)
+  }
+
+  gross_price_is_charged(stack, item, passed, price)
+}
+
+proof fn gross_price_is_charged(stack: Stack, item: Item, passed: Int, price: Int) {
+  require stack.is_sound(), stack.is_on_line(item, passed)
+  require item.parts > 0,
+    item.net >= max(passed, 0) * item.parts,
+    item.gross() == price * item.parts
+  require every levy in stack.levies {
+    if levy.is_waived(passed) { item.net < levy.limit() * item.parts }
+  }
+
+  claim stack.charges(item, price, :gross)
+
+  is_never_negative(stack, item, passed, stack.levies.size)
+  prove every at, levy in stack.levies {
+    item.is_due(item.taxes[at], levy.millionths, levy.threshold, levy.below(item.taxes), :gross)
+  } by {
+    prove levy.gives(item.taxes[at], item, passed)
+    prove levy.is_waived(passed) or item.net >= levy.limit() * item.parts
+  }
+}
+
+proof fn jump_is_charged(stack: Stack, low: Item, high: Item, threshold: Int, price: Int) {
+  require stack.is_sound(), stack.is_on_line(low, threshold - 1), stack.is_on_line(high, threshold)
+  require threshold >= 0, low.parts > 0, low.net == threshold * low.parts
+  require high.parts == low.parts, high.net == low.net
+  require low.gross() <= price * low.parts < high.gross()
+  claim stack.charges(reaching(low, high, price * low.parts), price, :gross)
+
+  (u, v) = (high.gross() - price * low.parts, price * low.parts - low.gross())
+  item = mix(low, u, high, v)
+  reaches_price(low, high, price)
+  prove item.net == threshold * item.parts
+  is_never_negative(stack, low, threshold - 1, stack.levies.size)
+  is_never_negative(stack, high, threshold, stack.levies.size)
+  prove every at, levy in stack.levies {
+    item.taxes[at] >= 0
+      and item.is_due(
+        item.taxes[at],
+        levy.millionths,
+        levy.threshold,
+        levy.below(item.taxes),
+        :gross,
+      )
+  } by {
+    full_mixes(levy, low, u, high, v)
+    if not levy.is_waived(threshold) { full_is_not_negative(levy, low, threshold) }
+    prove levy.gives(low.taxes[at], low, threshold - 1)
+      and levy.gives(high.taxes[at], high, threshold)
+    prove item.taxes[at] * million == low.taxes[at] * million * u + high.taxes[at] * million * v
+    due_in_jump(levy, item, item.taxes[at], threshold)
+  }
+}
+
+proof fn due_in_jump(levy: Levy, item: Item, amount: Int, threshold: Int) {
+  require threshold >= 0, item.parts > 0, item.net == threshold * item.parts
+  require if levy.limit() < threshold { amount * million == levy.full(item) }
+  require if levy.limit() == threshold { 0 <= amount * million <= levy.full(item) }
+  require if levy.limit() > threshold { amount == 0 }
+  claim item.is_due(amount, levy.millionths, levy.threshold, levy.below(item.taxes), :gross)
+
+  prove (item.net > levy.limit() * item.parts) == (threshold > levy.limit())
+  prove (item.net == levy.limit() * item.parts) == (threshold == levy.limit())
+}
