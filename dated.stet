@@ -1,6 +1,7 @@
 // Values that change on given days, such as a tax's rate.
 
 import time { Date }
+import ./law { is_in_force }
 
 // The days from `first` to `last`, including both. With no `last`, it goes on for good.
 pub data Period { first: Date, last: Date? = none }
@@ -42,11 +43,20 @@ pub fn Timeline.on(self, day: Date) -> T? {
     if is_in_force(entry.period, day) { result is some(value) and identical(value, entry.value) }
   }
 
+  claim identical(result, @value_on(day))
+
   at = @entries.partition_point(entry => entry.period.ends_before(day))
   entry = try @entries.get(at)
   if entry.period.first <= day { entry.value } else { none }
 }
 
-spec fn is_in_force(period: Period, day: Date) -> Bool {
-  period.first <= day and (period.last is none or period.last is some(last) and day <= last)
+pub spec fn Timeline.value_on(self, day: Date) -> T? {
+  @entries.first_where(entry => is_in_force(entry.period, day))?.value
+}
+
+// No two entries are in force on one day.
+pub proof fn Timeline.finds(self, entry: Entry<T>, day: Date) {
+  require any each in @entries { identical(each, entry) }
+  require is_in_force(entry.period, day)
+  claim identical(@value_on(day), some(entry.value))
 }

@@ -1,11 +1,36 @@
 // Says what a right assessment is, for claims. None of this is built, and it calls none of the
 // code.
 
+import time { Date }
+import ./dated { Period }
 import ./exact { Cents }
 import ./fraction { Fraction, total }
 import ./invoice { Basis }
 import ./stack { Cutoff }
-import ./tables { Authority }
+import ./tables { Authority, Millionths, Tax }
+
+pub spec fn is_in_force(period: Period, day: Date) -> Bool {
+  period.first <= day and (period.last is none or period.last is some(last) and day <= last)
+}
+
+pub spec fn rate_on(tax: Tax, day: Date) -> Millionths? {
+  tax.rates.first_where(row => is_in_force(row.period, day))?.millionths
+}
+
+pub spec fn is_exempt(tax: Tax, product: Text, day: Date) -> Bool {
+  any row in tax.exemptions { row.product == product and is_in_force(row.period, day) }
+}
+
+pub spec fn threshold_on(tax: Tax, product: Text, day: Date) -> Cutoff? {
+  threshold_for(tax, some(product), day) else threshold_for(tax, none, day)
+}
+
+pub spec fn threshold_for(tax: Tax, product: Text?, day: Date) -> Cutoff? {
+  row = try tax.thresholds.first_where(
+    row => row.product == product and is_in_force(row.period, day)
+  )
+  Cutoff { unit_price: row.unit_price, taxed: row.taxed }
+}
 
 // The exact net price of one item, and each tax on it. They're in parts, of which a cent has
 // `parts`.

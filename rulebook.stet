@@ -1,10 +1,13 @@
 // Checks the caller's tables, and arranges them for looking up.
 
+part proofs/rulebook
+
 import big { Integer, power }
 import graph
 import time { Date }
 import ./dated { Entry, Timeline }
 import ./invoice { BadInvoice }
+import ./law { is_exempt, is_in_force, rate_on, threshold_for, threshold_on }
 import ./stack { Cutoff, Levy, Stack, scale_for }
 import ./tables { Authority, BadTables, District, Kind, Millionths, Name, Row, Tables, Tax }
 
@@ -23,6 +26,43 @@ type Schedule {
   rates: Timeline<Millionths>,
   exemptions: ByProduct<Exempt>,
   thresholds: ByProduct<Cutoff>,
+  tax: ProofOnly<Tax>,
+}
+
+// Whether it gives the same answers as the rows of the tax that it was made from.
+spec fn Schedule.is_faithful(self, products: [Text]) -> Bool {
+  opaque
+  @name == @tax.name
+    and @on_top_of == @tax.on_top_of
+    and @authority.name == @tax.authority
+    and every day: Date { @rates.value_on(day) == rate_on(@tax, day) }
+    and every day: Date {
+      every id: ProductId { exempts(@exemptions, @tax, products, id, day) }
+    }
+    and every day: Date {
+      every id: ProductId { limits(@thresholds, @tax, products, id, day) }
+    }
+}
+
+spec fn exempts(
+  exemptions: ByProduct<Exempt>,
+  tax: Tax,
+  products: [Text],
+  id: ProductId,
+  day: Date,
+) -> Bool {
+  id >= products.size
+    or (exemptions.value_on(id, day) is not none) == is_exempt(tax, products[id], day)
+}
+
+spec fn limits(
+  thresholds: ByProduct<Cutoff>,
+  tax: Tax,
+  products: [Text],
+  id: ProductId,
+  day: Date,
+) -> Bool {
+  id >= products.size or thresholds.value_on(id, day) == threshold_on(tax, products[id], day)
 }
 
 // The key none has the rows that are for every product.
@@ -88,18 +128,39 @@ fn Schedule.levy(self, layer: Layer, day: Date, product: ProductId) -> Levy fail
   claim if succeeds { layer.places(result) }
 
   rate = @rates.on(day) else fail :no_rate(@name)
-  is_exempt = @exemptions.in_force(product, day) is not none
+  is_lifted = @exemptions.in_force(product, day) is not none
   Levy {
     authority: layer.authority,
     on_top_of: layer.on_top_of,
-    millionths: if is_exempt { 0 } else { rate },
+    millionths: if is_lifted { 0 } else { rate },
     threshold: @thresholds.in_force(product, day),
     depth: proof_only(layer.depth),
   }
 }
 
 fn ByProduct.in_force(self, product: ProductId, day: Date) -> T? {
+  claim identical(result, @value_on(product, day))
+
   @timelines.get(some(product))?.on(day) else @timelines.get(none)?.on(day)
+}
+
+spec fn ByProduct.value_on(self, product: ProductId, day: Date) -> T? {
+  @value_for(some(product), day) else @value_for(none, day)
+}
+
+spec fn ByProduct.value_for(self, key: ProductId?, day: Date) -> T? {
+  @timelines.get(key)?.value_on(day)
+}
+
+// Whether it finds each of these rows while that's in force, and nothing else.
+spec fn ByProduct.holds(self, rows: [(ProductId?, Entry<T>)], key: ProductId?, day: Date) -> Bool {
+  (@value_for(key, day) is none)
+      == every row in rows { not (row.0 == key and is_in_force(row.1.period, day)) }
+    and every row in rows {
+      if row.0 == key and is_in_force(row.1.period, day) {
+        identical(@value_for(key, day), some(row.1.value))
+      }
+    }
 }
 
 // Checks the tables, and compiles them.
@@ -123,38 +184,123 @@ export fn compile(tables: Tables) -> Rulebook fails BadTables {
 }
 
 fn schedule(tax: Tax, authority: Authority, products: Names) -> Schedule fails BadTables {
-  rates = tax.rates.map(rate => Entry<Millionths> { period: rate.period, value: rate.millionths })
-
-  exemptions = tax.exemptions.map(row => {
-    (some(products.position(row.product)), Entry { period: row.period, value: Exempt {} })
-  })
-
-  thresholds = tax.thresholds.map(row => {
-    cutoff = Cutoff { unit_price: row.unit_price, taxed: row.taxed }
-    (row.product.map(name => products.position(name)), Entry { period: row.period, value: cutoff })
-  })
+  proved require authority.name == tax.authority
+  claim if succeeds {
+    result.tax == tax and result.authority == authority and result.is_faithful(products.names)
+  }
 
   Schedule {
     name: tax.name,
     authority,
     on_top_of: tax.on_top_of,
-    rates: timeline(tax, rates),
-    exemptions: by_product(tax, exemptions),
-    thresholds: by_product(tax, thresholds),
+    rates: rates_of(tax),
+    exemptions: exemptions_of(tax, products),
+    thresholds: thresholds_of(tax, products),
+    tax: proof_only(tax),
   }
+}
+
+fn rates_of(tax: Tax) -> Timeline<Millionths> fails BadTables {
+  claim if succeeds {
+    every day: Date { result.value_on(day) == rate_on(tax, day) }
+  }
+
+  entries = tax.rates.map(rate => Entry<Millionths> { period: rate.period, value: rate.millionths })
+  spec rows = entries
+  rates = timeline(tax, entries)
+  prove every day: Date { rates.value_on(day) == rate_on(tax, day) } by {
+    rates_are_kept(rates, rows, tax, day)
+  }
+
+  rates
+}
+
+fn exemptions_of(tax: Tax, products: Names) -> ByProduct<Exempt> fails BadTables {
+  claim if succeeds {
+    every day: Date {
+      every id: ProductId { exempts(result, tax, products.names, id, day) }
+    }
+  }
+
+  rows = tax.exemptions.map(row => {
+    (some(products.position(row.product)), Entry { period: row.period, value: Exempt {} })
+  })
+
+  exemptions = by_product(tax, rows)
+  prove every day: Date {
+    every id: ProductId { exempts(exemptions, tax, products.names, id, day) }
+  } by {
+    exemptions_are_kept(exemptions, rows, tax, products, id, day)
+  }
+
+  exemptions
+}
+
+fn thresholds_of(tax: Tax, products: Names) -> ByProduct<Cutoff> fails BadTables {
+  claim if succeeds {
+    every day: Date {
+      every id: ProductId { limits(result, tax, products.names, id, day) }
+    }
+  }
+
+  rows = tax.thresholds.map(row => {
+    cutoff = Cutoff { unit_price: row.unit_price, taxed: row.taxed }
+    (row.product.map(name => products.position(name)), Entry { period: row.period, value: cutoff })
+  })
+
+  thresholds = by_product(tax, rows)
+  prove every day: Date {
+    every id: ProductId { limits(thresholds, tax, products.names, id, day) }
+  } by {
+    thresholds_are_kept(thresholds, rows, tax, products, some(id), day)
+    thresholds_are_kept(thresholds, rows, tax, products, none, day)
+  }
+
+  thresholds
 }
 
 fn by_product<T: Owned + Copy>(tax: Tax, rows: [(ProductId?, Entry<T>)]) -> ByProduct<T>
     fails BadTables {
-  var groups = Map<ProductId?, List<Entry<T>>>()
-  for (product, entry) in rows { groups.get_or_insert(product, []).push(entry) }
-  ByProduct {
-    timelines: Map.of_pairs(groups.map((product, group) => (product, timeline(tax, group)))),
+  claim if succeeds {
+    every key: ProductId? {
+      every day: Date { result.holds(rows, key, day) }
+    }
   }
+
+  var groups = Map<ProductId?, List<Entry<T>>>()
+  for at, (product, entry) in rows {
+    invariant every key: ProductId? {
+      identical(groups.get(key) else [], entries_for(rows[..at], key))
+    }
+
+    groups.get_or_insert(product, []).push(entry)
+  }
+
+  var timelines = Map<ProductId?, Timeline<T>>()
+  for product, group in groups {
+    invariant every key: ProductId? {
+      timelines.has(key) == (groups.has(key) and not _rest.has(key))
+    }
+
+    invariant every key, each in timelines { is_permutation(each.entries, entries_for(rows, key)) }
+
+    timelines[product] = timeline(tax, group)
+  }
+
+  made = ByProduct { timelines }
+  prove every key: ProductId? {
+    every day: Date { made.holds(rows, key, day) }
+  } by {
+    rows_are_kept(made, rows, key, day)
+  }
+
+  made
 }
 
 fn timeline<T: Owned + Copy>(tax: Tax, take entries: List<Entry<T>>) -> Timeline<T>
     fails BadTables {
+  claim if succeeds { is_permutation(result.entries, old entries) }
+
   Timeline<T>.new(entries) catch problem {
     match problem {
       :backward(first) => fail BadTables.backward(Row { tax: tax.name, first })
@@ -205,18 +351,30 @@ fn jurisdiction(district: District, taxes: Names, schedules: [Schedule]) -> Juri
 }
 
 // A list of names of one kind, with no repeats.
-type Names { kind: Kind, positions: Map<Text, Size> }
+type Names { kind: Kind, positions: Map<Text, Size>, names: ProofOnly<List<Text>> }
+  claim is_index(@positions, @names)
+
+spec fn is_index(positions: Map<Text, Size>, names: [Text]) -> Bool {
+  every at, name in names { positions.get(name) is some(found) and found == at }
+    and every name, at in positions { at < names.size and names[at] == name }
+}
 
 fn Names.new(kind: Kind, names: [Text]) -> Names fails BadTables {
+  claim if succeeds { result.names == names }
+
   var positions = Map<Text, Size>()
   for at, text in names {
+    invariant is_index(positions, names[..at])
+
     if positions.has(text) { fail :repeated(Name { kind, text }) }
     positions[text] = at
   }
 
-  Names { kind, positions }
+  Names { kind, positions, names: proof_only(names) }
 }
 
 fn Names.position(self, text: Str) -> Size fails BadTables {
+  claim if succeeds { result < @names.size and @names[result] == text }
+
   @positions.get(text) else fail :unknown(Name { kind: @kind, text })
 }
