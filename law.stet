@@ -7,7 +7,43 @@ import ./exact { Cents }
 import ./fraction { Fraction, total }
 import ./invoice { Basis }
 import ./stack { Cutoff }
-import ./tables { Authority, Millionths, Tax }
+import ./tables { Authority, District, Millionths, Tables, Tax }
+
+pub spec fn has_no_repeats(names: [Text]) -> Bool {
+  every later in 0..names.size {
+    every earlier in 0..later { names[earlier] != names[later] }
+  }
+}
+
+// No name means two things.
+pub spec fn is_unambiguous(tables: Tables) -> Bool {
+  has_no_repeats(tables.authorities.map(authority => authority.name))
+    and has_no_repeats(tables.taxes.map(tax => tax.name))
+    and has_no_repeats(tables.districts.map(district => district.name))
+}
+
+// A district's taxes, and the authorities that they're owed to.
+pub spec data Place { taxes: List<Tax>, authorities: List<Authority> }
+
+// Whether it has each of them once, just as the tables give them.
+pub spec fn Place.is_district(self, district: District, tables: Tables) -> Bool {
+  opaque
+  has_no_repeats(@taxes.map(tax => tax.name))
+    and has_no_repeats(@authorities.map(authority => authority.name))
+    and every name in district.taxes {
+      any tax in @taxes { tax.name == name }
+    }
+    and every tax in @taxes { district.taxes.has(tax.name) and tables.taxes.has(tax) }
+    and every tax in @taxes {
+      any authority in @authorities { authority.name == tax.authority }
+    }
+    and every authority in @authorities { tables.authorities.has(authority) }
+}
+
+// Where the taxes are that `tax` is on top of. It leaves out those that the district doesn't have.
+pub spec fn Place.under(self, tax: Tax) -> [Int] {
+  tax.on_top_of.filter_map(name => @taxes.find_where(lower => lower.name == name))
+}
 
 pub spec fn is_in_force(period: Period, day: Date) -> Bool {
   period.first <= day and (period.last is none or period.last is some(last) and day <= last)

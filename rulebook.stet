@@ -7,7 +7,10 @@ import graph
 import time { Date }
 import ./dated { Entry, Timeline }
 import ./invoice { BadInvoice }
-import ./law { is_exempt, is_in_force, rate_on, threshold_for, threshold_on }
+import ./law {
+  Place, has_no_repeats, is_unambiguous, is_exempt, is_in_force, rate_on, threshold_for,
+  threshold_on,
+}
 import ./stack { Cutoff, Levy, Stack, scale_for }
 import ./tables { Authority, BadTables, District, Kind, Millionths, Name, Row, Tables, Tax }
 
@@ -16,7 +19,19 @@ pub type Rulebook {
   products: Map<Text, ProductId>,
   schedules: List<Schedule>,
   districts: Map<Text, Jurisdiction>,
+  source: ProofOnly<Tables>,
 }
+  claim is_index(@products, @source.products)
+  claim every schedule in @schedules { schedule.is_faithful(@source.products) }
+  claim every district in @source.districts { @districts.has(district.name) }
+  claim every name, place in @districts {
+    place.is_made_of(@schedules) and any district in @source.districts {
+      district.name == name and place.source.is_district(district, @source)
+    }
+  }
+
+// The tables that it was compiled from.
+pub spec fn Rulebook.tables(self) -> Tables { @source }
 
 // What one tax charges over time.
 type Schedule {
@@ -79,9 +94,25 @@ type Jurisdiction {
   layers: List<Layer>,
   scale: Integer,
   depth: ProofOnly<Size>,
+  source: ProofOnly<Place>,
 }
   claim @scale.value() == power(1_000_000, @depth) and are_stacked(@layers, @authorities.size)
   claim every layer in @layers { layer.depth <= @depth }
+
+// Whether it has a layer for each of its place's taxes, which is joined up as that tax says.
+spec fn Jurisdiction.is_made_of(self, schedules: [Schedule]) -> Bool {
+  @authorities == @source.authorities
+    and @layers.size == @source.taxes.size
+    and every at, layer in @layers { layer.is_for(@source.taxes[at], @source, schedules) }
+}
+
+spec fn Layer.is_for(self, tax: Tax, place: Place, schedules: [Schedule]) -> Bool {
+  @schedule < schedules.size
+    and schedules[@schedule].tax == tax
+    and @authority < place.authorities.size
+    and place.authorities[@authority].name == tax.authority
+    and @on_top_of == place.under(tax)
+}
 
 spec fn are_stacked(layers: [Layer], authority_count: Int) -> Bool {
   every at, layer in layers {
@@ -165,6 +196,8 @@ spec fn ByProduct.holds(self, rows: [(ProductId?, Entry<T>)], key: ProductId?, d
 
 // Checks the tables, and compiles them.
 export fn compile(tables: Tables) -> Rulebook fails BadTables {
+  claim if succeeds { result.tables() == tables and is_unambiguous(tables) }
+
   products = Names.new(:product, tables.products)
   authorities = Names.new(:authority, tables.authorities.map(authority => authority.name))
   _ = Names.new(:district, tables.districts.map(district => district.name))
@@ -175,12 +208,26 @@ export fn compile(tables: Tables) -> Rulebook fails BadTables {
     schedule(tax, tables.authorities[authorities.position(tax.authority)], products)
   })
 
-  var districts = Map<Text, Jurisdiction>()
-  for district in tables.districts {
-    districts[district.name] = jurisdiction(district, taxes, schedules)
+  prove every at, each in schedules {
+    each.tax == ordered[at]
+      and each.is_faithful(tables.products)
+      and tables.authorities.has(each.authority)
   }
 
-  Rulebook { products: products.positions, schedules, districts }
+  proof schedules_are_ready(schedules, ordered, taxes, tables)
+  var districts = Map<Text, Jurisdiction>()
+  for at, district in tables.districts {
+    invariant every done in tables.districts[..at] { districts.has(done.name) }
+    invariant every name, place in districts {
+      place.is_made_of(schedules) and any done in tables.districts {
+        done.name == name and place.source.is_district(done, tables)
+      }
+    }
+
+    districts[district.name] = jurisdiction(district, taxes, schedules, proof_only(tables))
+  }
+
+  Rulebook { products: products.positions, schedules, districts, source: proof_only(tables) }
 }
 
 fn schedule(tax: Tax, authority: Authority, products: Names) -> Schedule fails BadTables {
@@ -311,35 +358,82 @@ fn timeline<T: Owned + Copy>(tax: Tax, take entries: List<Entry<T>>) -> Timeline
 
 // Returns the taxes in an order that puts each after those that it's charged on top of.
 fn bottom_first(taxes: [Tax]) -> List<Tax> fails BadTables {
+  claim if succeeds { has_no_repeats(taxes.map(tax => tax.name)) }
+  claim if succeeds {
+    every at, tax in result { taxes.has(tax) and rests_on_earlier(result, at) }
+  }
+
   names = Names.new(:tax, taxes.map(tax => tax.name))
   var edges = List<(Int, Int)>()
   for at, tax in taxes {
+    invariant every done in 0..at {
+      every lower in taxes[done].on_top_of { has_edge(edges, done, lower, names) }
+    }
+
     _ = Names.new(:tax, tax.on_top_of)
-    for lower in tax.on_top_of { edges.push((at, names.position(lower))) }
+    for count, lower in tax.on_top_of {
+      invariant every done in 0..at {
+        every each in taxes[done].on_top_of { has_edge(edges, done, each, names) }
+      }
+
+      invariant every each in tax.on_top_of[..count] { has_edge(edges, at, each, names) }
+
+      edges.push((at, names.position(lower)))
+    }
   }
 
-  match graph.dependency_order(List.filled_by(taxes.size, at => Int(at)), edges) {
-    :sorted(order) => order.map(at => taxes[at])
-    :cycle(cycle) => fail :circular(taxes[cycle[0]].name)
+  needs = graph.Graph.from_edges(taxes.size, edges) else panic("more than 2^30 taxes or layers")
+  order = needs.reverse_toposort() catch cycle { fail :circular(taxes[cycle.nodes[0]].name) }
+  ordered = order.map(at => taxes[at])
+  prove every at in 0..order.size { rests_on_earlier(ordered, at) } by {
+    prove every lower in ordered[at].on_top_of {
+      any k in 0..at { ordered[k].name == lower }
+    } by {
+      prove has_edge(edges, Int(order[at]), lower, names)
+      if names.positions.get(lower) is some(to) {
+        prove needs.has_edge(Int(order[at]), u32.wrap(to))
+        prove any k in 0..at { order[k] == to }
+      }
+    }
   }
+
+  ordered
 }
 
 // `taxes` and `schedules` are both bottom first.
-fn jurisdiction(district: District, taxes: Names, schedules: [Schedule]) -> Jurisdiction
-    fails BadTables {
+fn jurisdiction(
+  district: District,
+  taxes: Names,
+  schedules: [Schedule],
+  tables: ProofOnly<Tables>,
+) -> Jurisdiction fails BadTables {
+  proved require are_ready(schedules, taxes, tables)
+  claim if succeeds {
+    result.is_made_of(schedules) and result.source.is_district(district, tables)
+  }
+
   _ = Names.new(:tax, district.taxes)
   charged = district.taxes.map(name => taxes.position(name))
+  prove every at, each in charged {
+    each < schedules.size and schedules[each].name == district.taxes[at]
+  }
 
-  var authorities = List<Authority>()
-  for at in charged { authorities.push_unique(schedules[at].authority) }
+  authorities = authorities_of(charged, schedules)
+  spec listed = charged
+  order = charged.sorted()
+  spec source = Place { taxes: order.map(at => schedules[at].tax), authorities }
+  proof is_whole_district(source, district, listed, order, schedules, taxes, tables)
 
   var layers = List<Layer>(), placed = Map<Text, Size>()
-  for at in charged.sorted() {
-    invariant are_stacked(layers, authorities.size)
-      and every _, lower in placed { lower < layers.size }
+  for done, at in order {
+    invariant layers.size == done and are_stacked(layers, authorities.size)
+    invariant is_index(placed, source.taxes[..done].map(tax => tax.name))
+    invariant every i, layer in layers { layer.is_for(source.taxes[i], source, schedules) }
 
     tax = schedules[at]
+    proof lower_taxes_are_placed(source, done, placed)
     on_top_of = tax.on_top_of.filter_map(name => placed.get(name))
+    prove on_top_of == source.under(source.taxes[done])
     depth = 1 + (on_top_of.map(lower => layers[lower].depth).max() else 0)
     authority = authorities.find(tax.authority) else never
     placed[tax.name] = layers.size
@@ -347,7 +441,28 @@ fn jurisdiction(district: District, taxes: Names, schedules: [Schedule]) -> Juri
   }
 
   depth = layers.map(layer => layer.depth).max() else 0
-  Jurisdiction { authorities, layers, scale: scale_for(depth), depth: proof_only(depth) }
+  Jurisdiction {
+    authorities,
+    layers,
+    scale: scale_for(depth),
+    depth: proof_only(depth),
+    source: proof_only(source),
+  }
+}
+
+// Returns the authorities of some of the schedules, in the order that those first name them.
+fn authorities_of(charged: [Size], schedules: [Schedule]) -> List<Authority> {
+  proved require every at in charged { at < schedules.size }
+  claim lists_authorities(result, charged, schedules)
+
+  var authorities = List<Authority>()
+  for done, at in charged {
+    invariant lists_authorities(authorities, charged[..done], schedules)
+
+    authorities.push_unique(schedules[at].authority)
+  }
+
+  authorities
 }
 
 // A list of names of one kind, with no repeats.
@@ -360,7 +475,7 @@ spec fn is_index(positions: Map<Text, Size>, names: [Text]) -> Bool {
 }
 
 fn Names.new(kind: Kind, names: [Text]) -> Names fails BadTables {
-  claim if succeeds { result.names == names }
+  claim if succeeds { result.names == names and has_no_repeats(names) }
 
   var positions = Map<Text, Size>()
   for at, text in names {

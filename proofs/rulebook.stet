@@ -109,3 +109,138 @@ proof fn thresholds_are_kept(
     prove made.value_for(key, day) == some(rows[at].1.value)
   }
 }
+
+spec fn has_edge(edges: [(Int, Int)], upper: Int, lower: Text, names: Names) -> Bool {
+  names.positions.get(lower) is some(at) and any edge in edges { edge.0 == upper and edge.1 == at }
+}
+
+spec fn rests_on_earlier(taxes: [Tax], at: Int) -> Bool {
+  0 <= at < taxes.size and every lower in taxes[at].on_top_of {
+    any k in 0..at { taxes[k].name == lower }
+  }
+}
+
+// No tax is on top of itself, or of one that comes after it.
+spec fn is_bottom_first(taxes: [Tax]) -> Bool {
+  every later in 0..taxes.size {
+    every at in 0..=later { not taxes[at].on_top_of.has(taxes[later].name) }
+  }
+}
+
+// What a district needs of the schedules, and of `taxes`, which has their names.
+spec fn are_ready(schedules: [Schedule], taxes: Names, tables: Tables) -> Bool {
+  has_no_repeats(tables.authorities.map(authority => authority.name))
+    and is_bottom_first(schedules.map(each => each.tax))
+    and taxes.names.size == schedules.size
+    and every at, each in schedules {
+      each.name == taxes.names[at]
+        and each.name == each.tax.name
+        and each.on_top_of == each.tax.on_top_of
+        and each.authority.name == each.tax.authority
+        and tables.taxes.has(each.tax)
+        and tables.authorities.has(each.authority)
+    }
+}
+
+proof fn schedules_are_ready(schedules: [Schedule], ordered: [Tax], taxes: Names, tables: Tables) {
+  require has_no_repeats(tables.authorities.map(authority => authority.name))
+  require every at, tax in ordered { tables.taxes.has(tax) and rests_on_earlier(ordered, at) }
+  require taxes.names == ordered.map(tax => tax.name), schedules.size == ordered.size
+  require every at, each in schedules {
+    each.tax == ordered[at]
+      and each.is_faithful(tables.products)
+      and tables.authorities.has(each.authority)
+  }
+
+  claim are_ready(schedules, taxes, tables)
+
+  prove has_no_repeats(taxes.names)
+  prove is_bottom_first(ordered)
+}
+
+spec fn lists_authorities(
+  authorities: [Authority],
+  charged: [Size],
+  schedules: [Schedule],
+) -> Bool {
+  every at in charged {
+    at < schedules.size and authorities.has(schedules[at].authority)
+  }
+    and every authority in authorities {
+      any each in schedules { each.authority == authority }
+    }
+    and every j in 0..authorities.size {
+      every i in 0..j { authorities[i] != authorities[j] }
+    }
+}
+
+proof fn is_whole_district(
+  place: Place,
+  district: District,
+  charged: [Size],
+  order: [Size],
+  schedules: [Schedule],
+  taxes: Names,
+  tables: Tables,
+) {
+  require are_ready(schedules, taxes, tables), has_no_repeats(district.taxes)
+  require charged.size == district.taxes.size
+  require every at, each in charged {
+    each < schedules.size and schedules[each].name == district.taxes[at]
+  }
+
+  require lists_authorities(place.authorities, charged, schedules)
+  require order == charged.sorted(), place.taxes.size == order.size
+  require every i, at in order { at < schedules.size and place.taxes[i] == schedules[at].tax }
+  claim place.is_district(district, tables) and is_bottom_first(place.taxes)
+  claim has_no_repeats(place.taxes.map(tax => tax.name))
+
+  prove every j in 0..charged.size {
+    every i in 0..j { charged[i] != charged[j] }
+  }
+
+  prove every j in 0..order.size {
+    every i in 0..j { order[i] < order[j] }
+  }
+
+  prove has_no_repeats(place.taxes.map(tax => tax.name))
+  prove is_bottom_first(place.taxes)
+  prove every authority in place.authorities { tables.authorities.has(authority) }
+  prove has_no_repeats(place.authorities.map(authority => authority.name))
+  prove every at in charged { order.has(at) }
+  prove every at in order { charged.has(at) }
+  prove every name in district.taxes {
+    any tax in place.taxes { tax.name == name }
+  }
+
+  prove every tax in place.taxes { district.taxes.has(tax.name) and tables.taxes.has(tax) }
+  prove every tax in place.taxes {
+    any authority in place.authorities { authority.name == tax.authority }
+  }
+}
+
+// By the time that a tax is placed, so are all of the district's that it's on top of.
+proof fn lower_taxes_are_placed(place: Place, done: Int, placed: Map<Text, Size>) {
+  require 0 <= done < place.taxes.size, is_bottom_first(place.taxes)
+  require is_index(placed, place.taxes[..done].map(tax => tax.name))
+  claim place.taxes[done].on_top_of.filter_map(name => placed.get(name))
+    == place.under(place.taxes[done])
+
+  prove every name in place.taxes[done].on_top_of {
+    placed.get(name) == place.taxes.find_where(lower => lower.name == name)
+  }
+
+  lookups_agree(place.taxes[done].on_top_of, placed, place.taxes)
+}
+
+proof fn lookups_agree(names: [Text], placed: Map<Text, Size>, taxes: [Tax]) {
+  require every name in names {
+    placed.get(name) == taxes.find_where(lower => lower.name == name)
+  }
+
+  decreases names.size
+  claim names.filter_map(name => placed.get(name))
+    == names.filter_map(name => taxes.find_where(lower => lower.name == name))
+
+  if names.size > 0 { lookups_agree(names[..names.size - 1], placed, taxes) }
+}
