@@ -5,7 +5,7 @@ import time { Date }
 import ./dated { Period }
 import ./exact { Cents }
 import ./fraction { Fraction, total }
-import ./invoice { Basis }
+import ./invoice { Assessment, Basis, Invoice, Line }
 import ./stack { Cutoff }
 import ./tables { Authority, District, Millionths, Tables, Tax }
 
@@ -25,6 +25,10 @@ pub spec fn is_unambiguous(tables: Tables) -> Bool {
 // A district's taxes, and the authorities that they're owed to.
 pub spec data Place { taxes: List<Tax>, authorities: List<Authority> }
 
+pub spec fn Place.is_named(self, name: Text, tables: Tables) -> Bool {
+  any district in tables.districts { district.name == name and @is_district(district, tables) }
+}
+
 // Whether it has each of them once, just as the tables give them.
 pub spec fn Place.is_district(self, district: District, tables: Tables) -> Bool {
   opaque
@@ -43,6 +47,49 @@ pub spec fn Place.is_district(self, district: District, tables: Tables) -> Bool 
 // Where the taxes are that `tax` is on top of. It leaves out those that the district doesn't have.
 pub spec fn Place.under(self, tax: Tax) -> [Int] {
   tax.on_top_of.filter_map(name => @taxes.find_where(lower => lower.name == name))
+}
+
+// Whether the amounts follow from the tables and the invoice.
+pub spec fn is_right(assessment: Assessment, tables: Tables, invoice: Invoice) -> Bool {
+  any working: Working {
+    working.is_for(tables, invoice) and working.rounds_to(assessment, invoice)
+  }
+}
+
+// An invoice's exact taxes, as an auditor would ask to see them. It has an item for each line.
+pub spec data Working { place: Place, items: List<Item> }
+
+pub spec fn Working.is_for(self, tables: Tables, invoice: Invoice) -> Bool {
+  @place.is_named(invoice.district, tables)
+    and @items.size == invoice.lines.size
+    and every at, line in invoice.lines {
+      tables.products.has(line.product) and @place.charges(@items[at], line, invoice.sale_date)
+    }
+}
+
+pub spec fn Working.rounds_to(self, assessment: Assessment, invoice: Invoice) -> Bool {
+  assessment.authorities == @place.authorities.map(authority => authority.name)
+    and every a, authority in @place.authorities {
+      is_rounded_for(authority, column(assessment, a), @owed_to(authority, invoice))
+    }
+}
+
+// What an assessment gives one of its authorities on each line.
+pub spec fn column(assessment: Assessment, authority: Int) -> [Cents] {
+  assessment.lines.map(line => line.taxes.get(authority) else 0)
+}
+
+// What an authority is owed on each line.
+pub spec fn Working.owed_to(self, authority: Authority, invoice: Invoice) -> [Fraction] {
+  opaque
+
+  claim result.size == @items.size
+  claim every at, item in @items {
+    result[at] == @place.owed_to(authority, item, invoice.lines.get(at)?.quantity else 0)
+  }
+
+  range_list(0, @items.size)
+    .map(at => @place.owed_to(authority, @items[at], invoice.lines.get(at)?.quantity else 0))
 }
 
 pub spec fn is_in_force(period: Period, day: Date) -> Bool {
@@ -66,6 +113,44 @@ pub spec fn threshold_for(tax: Tax, product: Text?, day: Date) -> Cutoff? {
     row => row.product == product and is_in_force(row.period, day)
   )
   Cutoff { unit_price: row.unit_price, taxed: row.taxed }
+}
+
+// Whether the item has the line's price, and each tax on it is as its rows for that day say.
+pub spec fn Place.charges(self, item: Item, line: Line, day: Date) -> Bool {
+  opaque
+  item.has_price(line.unit_price, line.price_is)
+    and item.taxes.size == @taxes.size
+    and every at, amount in item.taxes {
+      amount >= 0 and @is_tax_on(item, line, day, @taxes[at], amount)
+    }
+}
+
+pub spec fn Place.is_tax_on(
+  self,
+  item: Item,
+  line: Line,
+  day: Date,
+  tax: Tax,
+  amount: Int,
+) -> Bool {
+  rate = rate_on(tax, day) else return false
+  if is_exempt(tax, line.product, day) { return amount == 0 }
+  below = @under(tax).sum(lower => item.taxes.get(lower) else 0)
+  item.is_due(amount, rate, threshold_on(tax, line.product, day), below, line.price_is)
+}
+
+// All of an authority's taxes on a number of items.
+pub spec fn Place.owed_to(self, authority: Authority, item: Item, quantity: Int) -> Fraction {
+  each_item = range_list(0, @taxes.size).sum(at => @part_for(authority, item, at))
+  Fraction { top: each_item * quantity, bottom: max(item.parts, 1) }
+}
+
+pub spec fn Place.part_for(self, authority: Authority, item: Item, at: Int) -> Int {
+  if @taxes.get(at) is some(tax) and tax.authority == authority.name {
+    item.taxes.get(at) else 0
+  } else {
+    0
+  }
 }
 
 // The exact net price of one item, and each tax on it. They're in parts, of which a cent has

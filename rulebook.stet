@@ -25,13 +25,36 @@ pub type Rulebook {
   claim every schedule in @schedules { schedule.is_faithful(@source.products) }
   claim every district in @source.districts { @districts.has(district.name) }
   claim every name, place in @districts {
-    place.is_made_of(@schedules) and any district in @source.districts {
-      district.name == name and place.source.is_district(district, @source)
-    }
+    place.is_made_of(@schedules) and place.source.is_named(name, @source)
   }
 
 // The tables that it was compiled from.
 pub spec fn Rulebook.tables(self) -> Tables { @source }
+
+pub spec fn Rulebook.place(self, district: Text) -> Place {
+  @districts.get(district)?.source else Place { taxes: [], authorities: [] }
+}
+
+// Whether the stack has each of a place's taxes, as it applies to a product on a day.
+pub spec fn is_stack_of(stack: Stack, place: Place, product: Text, day: Date) -> Bool {
+  stack.authority_count == place.authorities.size
+    and stack.levies.size == place.taxes.size
+    and every at, levy in stack.levies {
+      is_placed(levy, place.taxes[at], place) and has_terms_of(levy, place.taxes[at], product, day)
+    }
+}
+
+pub spec fn is_placed(levy: Levy, tax: Tax, place: Place) -> Bool {
+  levy.on_top_of == place.under(tax)
+    and levy.authority < place.authorities.size
+    and place.authorities[levy.authority].name == tax.authority
+}
+
+pub spec fn has_terms_of(levy: Levy, tax: Tax, product: Text, day: Date) -> Bool {
+  rate = rate_on(tax, day) else return false
+  levy.threshold == threshold_on(tax, product, day)
+    and levy.millionths == if is_exempt(tax, product, day) { 0 } else { rate }
+}
 
 // What one tax charges over time.
 type Schedule {
@@ -136,17 +159,28 @@ spec fn Layer.places(self, levy: Levy) -> Bool {
 
 // Returns those who are owed taxes in a district, in the order that its taxes first name them.
 pub fn Rulebook.authorities(self, district: Str) -> [Authority] fails BadInvoice {
+  claim if succeeds {
+    result == @place(district).authorities and @place(district).is_named(district, @tables())
+  }
+
   @jurisdiction(district).authorities
 }
 
 // Returns the taxes that apply to a product in a district on a day.
 pub fn Rulebook.stack(self, district: Str, day: Date, product: Str) -> Stack fails BadInvoice {
-  claim if succeeds { result.is_sound() }
+  claim if succeeds {
+    result.is_sound() and is_stack_of(result, @place(district), product, day)
+  }
+
+  claim if succeeds { @tables().products.has(product) }
 
   place = @jurisdiction(district)
   id = @products.get(product) else fail :unknown_product(product)
-  levies = place.layers.map(layer => @schedules[layer.schedule].levy(layer, day, id))
+  names: ProofOnly<List<Text>> = proof_only(@source.products)
+  levies = place.layers.map(layer => @schedules[layer.schedule].levy(layer, day, id, names))
   prove every at in 0..levies.size { place.layers[at].places(levies[at]) }
+  prove every at, levy in levies { has_terms_of(levy, place.source.taxes[at], product, day) }
+  prove every at, levy in levies { is_placed(levy, place.source.taxes[at], place.source) }
   prove are_stacked(place.layers, place.authorities.size)
   Stack { levies, authority_count: place.authorities.size, scale: place.scale, depth: place.depth }
 }
@@ -155,9 +189,19 @@ fn Rulebook.jurisdiction(self, district: Str) -> read Jurisdiction fails BadInvo
   @districts.get(district) else fail :unknown_district(district)
 }
 
-fn Schedule.levy(self, layer: Layer, day: Date, product: ProductId) -> Levy fails BadInvoice {
+fn Schedule.levy(
+  self,
+  layer: Layer,
+  day: Date,
+  product: ProductId,
+  products: ProofOnly<List<Text>>,
+) -> Levy fails BadInvoice {
+  proved require product < products.size and @is_faithful(products)
+  claim if succeeds { has_terms_of(result, @tax, products[product], day) }
   claim if succeeds { layer.places(result) }
 
+  prove exempts(@exemptions, @tax, products, product, day)
+    and limits(@thresholds, @tax, products, product, day)
   rate = @rates.on(day) else fail :no_rate(@name)
   is_lifted = @exemptions.in_force(product, day) is not none
   Levy {
@@ -219,9 +263,7 @@ export fn compile(tables: Tables) -> Rulebook fails BadTables {
   for at, district in tables.districts {
     invariant every done in tables.districts[..at] { districts.has(done.name) }
     invariant every name, place in districts {
-      place.is_made_of(schedules) and any done in tables.districts {
-        done.name == name and place.source.is_district(done, tables)
-      }
+      place.is_made_of(schedules) and place.source.is_named(name, tables)
     }
 
     districts[district.name] = jurisdiction(district, taxes, schedules, proof_only(tables))

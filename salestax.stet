@@ -1,14 +1,20 @@
 // Works out the taxes on an invoice, for a caller in C.
 
-import ./exact { Cents, Exact, TooLarge, to_cents }
+part proofs/salestax
+
+import time { Date }
+import ./exact { Cents, Exact, TooLarge, to_cents, values }
+import ./fraction { Fraction }
 import ./invoice { Amounts, Assessment, BadInvoice, Invoice, Line }
-import ./rulebook { Rulebook }
+import ./law { Item, Place, Working, column, has_no_repeats, is_right, is_rounded_for }
+import ./rulebook { Rulebook, has_terms_of, is_placed, is_stack_of }
 import ./shares { round_taxes }
-import ./stack { Stack }
+import ./stack { Owed, Stack, owed_to, part_for }
 import ./tables { Authority }
 
 // Returns what's owed to each of the district's authorities, on each line and in all.
 export fn assess(rules: Rulebook, invoice: Invoice) -> Assessment fails BadInvoice {
+  claim if succeeds { is_right(result, rules.tables(), invoice) }
   claim if succeeds { result.lines.size == invoice.lines.size }
   claim if succeeds {
     every at in 0..invoice.lines.size { keeps_price(result.lines[at], invoice.lines[at]) }
@@ -22,8 +28,11 @@ export fn assess(rules: Rulebook, invoice: Invoice) -> Assessment fails BadInvoi
   claim if succeeds { is_total_of(result.total, result.lines) }
 
   authorities = rules.authorities(invoice.district)
-  owed = exact_taxes(rules, invoice, authorities.size)
-  settle(invoice.lines, authorities, owed) catch TooLarge {} { fail :too_large }
+  taxes = exact_taxes(rules, invoice, authorities.size)
+  assessment = settle(invoice.lines, authorities, taxes.owed) catch TooLarge {} { fail :too_large }
+  prove taxes.working.is_for(rules.tables(), invoice)
+    and taxes.working.rounds_to(assessment, invoice)
+  assessment
 }
 
 spec fn keeps_price(amounts: Amounts, line: Line) -> Bool {
@@ -69,12 +78,39 @@ fn negated(amounts: Amounts) -> Amounts {
   Amounts { net: -amounts.net, taxes: amounts.taxes.map(tax => -tax), gross: -amounts.gross }
 }
 
-// Returns what each authority is owed on each line, before any rounding.
-fn exact_taxes(rules: Rulebook, invoice: Invoice, authority_count: Size) -> List<List<Exact>>
+// What each authority is owed on each line, before any rounding.
+type ExactTaxes { owed: List<List<Exact>>, working: ProofOnly<Working> }
+
+fn exact_taxes(rules: Rulebook, invoice: Invoice, authority_count: Size) -> ExactTaxes
     fails BadInvoice {
+  spec place = rules.place(invoice.district)
+  proved require place.is_named(invoice.district, rules.tables())
+    and authority_count == place.authorities.size
+  claim if succeeds {
+    result.working.place == place
+      and result.working.is_for(rules.tables(), invoice)
+      and result.owed.size == authority_count
+      and every a, authority in place.authorities {
+        values(result.owed[a]) == result.working.owed_to(authority, invoice)
+      }
+  }
+
   var stacks = Map<Text, Stack>(), owed = List.filled(authority_count, List<Exact>())
-  for line in invoice.lines {
-    invariant every _, stack in stacks { stack.is_sound() }
+  spec var working = Working { place, items: [] }
+  for at, line in invoice.lines {
+    invariant every product, stack in stacks {
+      stack.is_sound()
+        and is_stack_of(stack, place, product, invoice.sale_date)
+        and rules.tables().products.has(product)
+    }
+
+    invariant working.place == place and working.items.size == at and owed.size == authority_count
+    invariant every done, item in working.items {
+      rules.tables().products.has(invoice.lines[done].product)
+        and place.charges(item, invoice.lines[done], invoice.sale_date)
+    }
+
+    invariant has_columns_of(owed, working, invoice.lines)
 
     stack = stacks.get_or_insert_by(line.product, () => {
       rules.stack(invoice.district, invoice.sale_date, line.product)
@@ -85,24 +121,72 @@ fn exact_taxes(rules: Rulebook, invoice: Invoice, authority_count: Size) -> List
       :gross => stack.taxes_within(line.unit_price)
     }
 
-    for a, tax in per_item.amounts { owed[a].push(tax.times(line.quantity)) }
+    proof stack_follows_tables(stack, place, line, invoice.sale_date, per_item.item)
+    proof authorities_get_their_taxes(stack, place, line, invoice.sale_date, per_item)
+    spec before = owed
+    push_line(edit owed, per_item.amounts, line.quantity)
+    proof one_more_line(before, owed, working, invoice.lines, per_item)
+    spec working = Working { place, items: working.items + [per_item.item] }
   }
 
-  owed
+  prove every a, authority in place.authorities {
+    values(owed[a]) == working.owed_to(authority, invoice)
+  } by {
+    columns_are_owed(owed, working, invoice, a)
+  }
+
+  ExactTaxes { owed, working: proof_only(working) }
+}
+
+// Adds a line to each authority's column.
+fn push_line(edit owed: List<List<Exact>>, per_item: [Exact], quantity: Int) {
+  proved require per_item.size == owed.size
+  claim owed.size == old owed.size
+  claim every a in 0..owed.size { has_one_more(owed[a], (old owed)[a], per_item[a], quantity) }
+
+  for a, tax in per_item {
+    invariant owed.size == per_item.size and every b in a..owed.size { owed[b] == (old owed)[b] }
+    invariant every b in 0..a { has_one_more(owed[b], (old owed)[b], per_item[b], quantity) }
+
+    owed[a].push(tax.times(quantity))
+  }
 }
 
 fn settle(lines: [Line], authorities: [Authority], owed: [List<Exact>]) -> Assessment
     fails TooLarge {
+  proved require owed.size == authorities.size and every each in owed { each.size == lines.size }
+  claim if succeeds {
+    result.authorities == authorities.map(authority => authority.name)
+  }
+
+  claim if succeeds {
+    every a, authority in authorities {
+      is_rounded_for(authority, column(result, a), values(owed[a]))
+    }
+  }
+
   columns = round_taxes(lines, authorities, owed)
-  amounts = List.filled_by(lines.size, at => balance(lines[at], columns.map(column => column[at])))
+  amounts = List.filled_by(lines.size, at => balance(lines[at], columns.map(each => each[at])))
+  prove every at, line in amounts {
+    adds_up(line, authorities.size)
+      and every a in 0..columns.size { line.taxes[a] == columns[a][at] }
+  }
+
   total = add_up(amounts, authorities)
-  Assessment { authorities: authorities.map(authority => authority.name), lines: amounts, total }
+  assessment = Assessment {
+    authorities: authorities.map(authority => authority.name),
+    lines: amounts,
+    total,
+  }
+
+  prove every a in 0..columns.size { column(assessment, a) == columns[a] }
+  assessment
 }
 
 // The price that the caller gave stands, so it's the other side that absorbs the rounding.
 fn balance(line: Line, take taxes: List<Cents>) -> Amounts fails TooLarge {
   claim if succeeds {
-    keeps_price(result, line) and adds_up(result, (old taxes).size)
+    keeps_price(result, line) and result.taxes == old taxes and adds_up(result, (old taxes).size)
   }
 
   price = to_cents(i128(line.unit_price) * line.quantity)

@@ -1,0 +1,105 @@
+part of salestax
+
+proof fn stack_follows_tables(stack: Stack, place: Place, line: Line, day: Date, item: Item) {
+  require is_stack_of(stack, place, line.product, day),
+    stack.charges(item, line.unit_price, line.price_is)
+  claim place.charges(item, line, day)
+
+  prove every at, amount in item.taxes {
+    amount >= 0 and place.is_tax_on(item, line, day, place.taxes[at], amount)
+  } by {
+    levy = stack.levies[at]
+    prove is_placed(levy, place.taxes[at], place)
+      and has_terms_of(levy, place.taxes[at], line.product, day)
+    prove levy.below(item.taxes)
+      == place.under(place.taxes[at]).sum(lower => item.taxes.get(lower) else 0)
+    prove item.is_due(
+      amount,
+      levy.millionths,
+      levy.threshold,
+      levy.below(item.taxes),
+      line.price_is,
+    )
+  }
+}
+
+spec fn scaled(amount: Exact, quantity: Int) -> Fraction {
+  Fraction { top: amount.numerator.value() * quantity, bottom: amount.denominator.value() }
+}
+
+proof fn authorities_get_their_taxes(
+  stack: Stack,
+  place: Place,
+  line: Line,
+  day: Date,
+  owed: Owed,
+) {
+  require is_stack_of(stack, place, line.product, day), stack.collects(owed)
+  require owed.item.parts > 0, owed.item.taxes.size == place.taxes.size
+  require has_no_repeats(place.authorities.map(authority => authority.name))
+  claim every a, authority in place.authorities {
+    scaled(owed.amounts[a], line.quantity) == place.owed_to(authority, owed.item, line.quantity)
+  } by {
+    names = place.authorities.map(each => each.name)
+    prove every b, other in place.authorities { (other.name == authority.name) == (a == b) } by {
+      prove names[a] == authority.name and names[b] == other.name
+    }
+
+    sum_same(
+      range_list(0, place.taxes.size),
+      at => part_for(a, stack.levies, owed.item.taxes, at),
+      at => place.part_for(authority, owed.item, at),
+    )
+  }
+}
+
+spec fn has_one_more(after: [Exact], before: [Exact], per_item: Exact, quantity: Int) -> Bool {
+  after.size == before.size + 1
+    and after[..before.size] == before
+    and after[before.size].value() == scaled(per_item, quantity)
+}
+
+// Whether each authority's column has what it's owed on the items so far.
+spec fn has_columns_of(owed: [List<Exact>], working: Working, lines: [Line]) -> Bool {
+  opaque
+  owed.size == working.place.authorities.size
+    and working.items.size <= lines.size
+    and every a, authority in working.place.authorities {
+      owed[a].size == working.items.size and every at, item in working.items {
+        owed[a][at].value() == working.place.owed_to(authority, item, lines[at].quantity)
+      }
+    }
+}
+
+proof fn one_more_line(
+  before: [List<Exact>],
+  after: [List<Exact>],
+  working: Working,
+  lines: [Line],
+  per_item: Owed,
+) {
+  require has_columns_of(before, working, lines), working.items.size < lines.size
+  require after.size == before.size,
+    per_item.amounts.size == before.size,
+    before.size == working.place.authorities.size
+
+  spec quantity = lines[working.items.size].quantity
+
+  require every a in 0..after.size {
+    has_one_more(after[a], before[a], per_item.amounts[a], quantity)
+  }
+
+  require every a, authority in working.place.authorities {
+    scaled(per_item.amounts[a], quantity)
+      == working.place.owed_to(authority, per_item.item, quantity)
+  }
+
+  claim has_columns_of(after, Working { ..working, items: working.items + [per_item.item] }, lines)
+}
+
+proof fn columns_are_owed(owed: [List<Exact>], working: Working, invoice: Invoice, a: Int) {
+  require has_columns_of(owed, working, invoice.lines),
+    0 <= a < owed.size,
+    a < working.place.authorities.size
+  claim values(owed[a]) == working.owed_to(working.place.authorities[a], invoice)
+}
