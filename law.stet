@@ -3,9 +3,9 @@
 
 import time { Date }
 import ./dated { Period }
-import ./exact { Cents }
+import ./exact { Cents, fits }
 import ./fraction { Fraction, total }
-import ./invoice { Assessment, Basis, Invoice, Line }
+import ./invoice { Assessment, BadInvoice, Basis, Invoice, Line }
 import ./stack { Cutoff }
 import ./tables { Authority, District, Millionths, Tables, Tax }
 
@@ -44,6 +44,10 @@ pub spec fn Place.is_district(self, district: District, tables: Tables) -> Bool 
     and every authority in @authorities { tables.authorities.has(authority) }
 }
 
+pub spec fn Place.lacks_rate(self, name: Text, day: Date) -> Bool {
+  any tax in @taxes { tax.name == name and rate_on(tax, day) is none }
+}
+
 // Where the taxes are that `tax` is on top of. It leaves out those that the district doesn't have.
 pub spec fn Place.under(self, tax: Tax) -> [Int] {
   tax.on_top_of.filter_map(name => @taxes.find_where(lower => lower.name == name))
@@ -53,6 +57,22 @@ pub spec fn Place.under(self, tax: Tax) -> [Int] {
 pub spec fn is_right(assessment: Assessment, tables: Tables, invoice: Invoice) -> Bool {
   any working: Working {
     working.is_for(tables, invoice) and working.rounds_to(assessment, invoice)
+  }
+}
+
+// Whether the invoice really has this problem.
+pub spec fn is_fault(problem: BadInvoice, tables: Tables, invoice: Invoice) -> Bool {
+  match problem {
+    :unknown_district(name) => name == invoice.district
+      and every district in tables.districts { district.name != name }
+    :unknown_product(name) => not tables.products.has(name)
+      and any line in invoice.lines { line.product == name }
+    :no_rate(name) => invoice.lines.size > 0 and any place: Place {
+      place.is_named(invoice.district, tables) and place.lacks_rate(name, invoice.sale_date)
+    }
+    :too_large => any working: Working {
+      working.is_for(tables, invoice) and not fits(working.bulk(invoice))
+    }
   }
 }
 
@@ -72,6 +92,12 @@ pub spec fn Working.rounds_to(self, assessment: Assessment, invoice: Invoice) ->
     and every a, authority in @place.authorities {
       is_rounded_for(authority, column(assessment, a), @owed_to(authority, invoice))
     }
+}
+
+// What the prices and taxes come to, if every tax is rounded up and returns are counted as sales.
+pub spec fn Working.bulk(self, invoice: Invoice) -> Int {
+  invoice.lines.sum(line => (line.unit_price * line.quantity).abs())
+    + @place.authorities.sum(authority => bulk(@owed_to(authority, invoice)))
 }
 
 // What an assessment gives one of its authorities on each line.

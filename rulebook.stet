@@ -31,6 +31,8 @@ pub type Rulebook {
 // The tables that it was compiled from.
 pub spec fn Rulebook.tables(self) -> Tables { @source }
 
+pub spec fn Rulebook.has_district(self, name: Text) -> Bool { @districts.has(name) }
+
 pub spec fn Rulebook.place(self, district: Text) -> Place {
   @districts.get(district)?.source else Place { taxes: [], authorities: [] }
 }
@@ -163,6 +165,14 @@ pub fn Rulebook.authorities(self, district: Str) -> [Authority] fails BadInvoice
     result == @place(district).authorities and @place(district).is_named(district, @tables())
   }
 
+  claim if fails problem {
+    problem is :unknown_district(name)
+      and name == district
+      and every each in @tables().districts { each.name != name }
+  }
+
+  claim fails == not @has_district(district)
+
   @jurisdiction(district).authorities
 }
 
@@ -173,6 +183,14 @@ pub fn Rulebook.stack(self, district: Str, day: Date, product: Str) -> Stack fai
   }
 
   claim if succeeds { @tables().products.has(product) }
+  claim if fails problem {
+    match problem {
+      :unknown_district(_) => not @has_district(district)
+      :unknown_product(name) => name == product and not @tables().products.has(name)
+      :no_rate(name) => @place(district).lacks_rate(name, day)
+      :too_large => false
+    }
+  }
 
   place = @jurisdiction(district)
   id = @products.get(product) else fail :unknown_product(product)
@@ -199,6 +217,9 @@ fn Schedule.levy(
   proved require product < products.size and @is_faithful(products)
   claim if succeeds { has_terms_of(result, @tax, products[product], day) }
   claim if succeeds { layer.places(result) }
+  claim if fails problem {
+    problem == :no_rate(@tax.name) and rate_on(@tax, day) is none
+  }
 
   prove exempts(@exemptions, @tax, products, product, day)
     and limits(@thresholds, @tax, products, product, day)

@@ -1,12 +1,14 @@
 // Works out the taxes on an invoice, for a caller in C.
 
-part proofs/salestax
+part proofs/salestax, proofs/limits
 
 import time { Date }
-import ./exact { Cents, Exact, TooLarge, to_cents, values }
-import ./fraction { Fraction }
+import ./exact { Cents, Exact, TooLarge, fits, to_cents, values }
+import ./fraction { Fraction, up_is_furthest }
 import ./invoice { Amounts, Assessment, BadInvoice, Invoice, Line }
-import ./law { Item, Place, Working, column, has_no_repeats, is_right, is_rounded_for }
+import ./law {
+  Item, Place, Working, column, bulk, has_no_repeats, is_close, is_fault, is_right, is_rounded_for,
+}
 import ./rulebook { Rulebook, has_terms_of, is_placed, is_stack_of }
 import ./shares { round_taxes }
 import ./stack { Owed, Stack, owed_to, part_for }
@@ -15,6 +17,7 @@ import ./tables { Authority }
 // Returns what's owed to each of the district's authorities, on each line and in all.
 export fn assess(rules: Rulebook, invoice: Invoice) -> Assessment fails BadInvoice {
   claim if succeeds { is_right(result, rules.tables(), invoice) }
+  claim if fails problem { is_fault(problem, rules.tables(), invoice) }
   claim if succeeds { result.lines.size == invoice.lines.size }
   claim if succeeds {
     every at in 0..invoice.lines.size { keeps_price(result.lines[at], invoice.lines[at]) }
@@ -29,6 +32,7 @@ export fn assess(rules: Rulebook, invoice: Invoice) -> Assessment fails BadInvoi
 
   authorities = rules.authorities(invoice.district)
   taxes = exact_taxes(rules, invoice, authorities.size)
+  proof bulks_agree(taxes.owed, taxes.working, invoice)
   assessment = settle(invoice.lines, authorities, taxes.owed) catch TooLarge {} { fail :too_large }
   prove taxes.working.is_for(rules.tables(), invoice)
     and taxes.working.rounds_to(assessment, invoice)
@@ -84,6 +88,7 @@ type ExactTaxes { owed: List<List<Exact>>, working: ProofOnly<Working> }
 fn exact_taxes(rules: Rulebook, invoice: Invoice, authority_count: Size) -> ExactTaxes
     fails BadInvoice {
   spec place = rules.place(invoice.district)
+  proved require rules.has_district(invoice.district)
   proved require place.is_named(invoice.district, rules.tables())
     and authority_count == place.authorities.size
   claim if succeeds {
@@ -94,6 +99,8 @@ fn exact_taxes(rules: Rulebook, invoice: Invoice, authority_count: Size) -> Exac
         values(result.owed[a]) == result.working.owed_to(authority, invoice)
       }
   }
+
+  claim if fails problem { is_fault(problem, rules.tables(), invoice) }
 
   var stacks = Map<Text, Stack>(), owed = List.filled(authority_count, List<Exact>())
   spec var working = Working { place, items: [] }
@@ -165,13 +172,22 @@ fn settle(lines: [Line], authorities: [Authority], owed: [List<Exact>]) -> Asses
     }
   }
 
+  claim if fails { not fits(bulk_of(lines, owed)) }
+
+  proof columns_fit(lines, owed)
   columns = round_taxes(lines, authorities, owed)
+  proof lines_fit(lines, owed, columns)
   amounts = List.filled_by(lines.size, at => balance(lines[at], columns.map(each => each[at])))
   prove every at, line in amounts {
     adds_up(line, authorities.size)
       and every a in 0..columns.size { line.taxes[a] == columns[a][at] }
   }
 
+  prove every at, line in amounts { weight(line) <= weight_at(lines, columns, at) } by {
+    prove line.taxes == row(columns, at)
+  }
+
+  proof weights_add_up(amounts, lines, columns)
   total = add_up(amounts, authorities)
   assessment = Assessment {
     authorities: authorities.map(authority => authority.name),
@@ -189,6 +205,11 @@ fn balance(line: Line, take taxes: List<Cents>) -> Amounts fails TooLarge {
     keeps_price(result, line) and result.taxes == old taxes and adds_up(result, (old taxes).size)
   }
 
+  claim if fails {
+    not fits((line.unit_price * line.quantity).abs() + sizes(old taxes))
+  }
+
+  proof sum_is_smaller(taxes)
   price = to_cents(i128(line.unit_price) * line.quantity)
   tax = taxes.sum(cents => i128(cents))
   match line.price_is {
@@ -203,6 +224,9 @@ fn add_up(lines: [Amounts], authorities: [Authority]) -> Amounts fails TooLarge 
     is_total_of(result, lines) and adds_up(result, authorities.size)
   }
 
+  claim if fails { not fits(lines.sum(line => weight(line))) }
+
+  proof totals_fit(lines, authorities.size)
   total = Amounts {
     net: to_cents(lines.sum(line => i128(line.net))),
     taxes: List.filled_by(authorities.size, a => total_tax(lines, a)),
@@ -216,22 +240,8 @@ fn add_up(lines: [Amounts], authorities: [Authority]) -> Amounts fails TooLarge 
 fn total_tax(lines: [Amounts], authority: Size) -> Cents fails TooLarge {
   proved require every line in lines { authority < line.taxes.size }
   claim if succeeds { result == lines.sum(line => tax_of(line, authority)) }
+  claim if fails { not fits(lines.sum(line => weight(line))) }
 
+  proof tax_total_fits(lines, authority)
   to_cents(lines.sum(line => i128(line.taxes[authority])))
-}
-
-// Summing the taxes by line gives the same as summing them by authority.
-proof fn totals_add_up(total: Amounts, lines: [Amounts]) {
-  require is_total_of(total, lines), every line in lines { adds_up(line, total.taxes.size) }
-  claim adds_up(total, total.taxes.size)
-
-  columns = range_list(0, total.taxes.size)
-
-  sum_by_rows_or_columns(
-    lines,
-    columns,
-    (line, a) => tax_of(line, a),
-    line => line.gross - line.net,
-    a => tax_of(total, a),
-  )
 }

@@ -103,3 +103,19 @@ proof fn columns_are_owed(owed: [List<Exact>], working: Working, invoice: Invoic
     a < working.place.authorities.size
   claim values(owed[a]) == working.owed_to(working.place.authorities[a], invoice)
 }
+
+// Summing the taxes by line gives the same as summing them by authority.
+proof fn totals_add_up(total: Amounts, lines: [Amounts]) {
+  require is_total_of(total, lines), every line in lines { adds_up(line, total.taxes.size) }
+  claim adds_up(total, total.taxes.size)
+
+  columns = range_list(0, total.taxes.size)
+
+  sum_by_rows_or_columns(
+    lines,
+    columns,
+    (line, a) => tax_of(line, a),
+    line => line.gross - line.net,
+    a => tax_of(total, a),
+  )
+}
