@@ -446,7 +446,11 @@ fn bottom_first(taxes: [Tax]) -> List<Tax> fails BadTables {
   }
 
   needs = graph.Graph.from_edges(taxes.size, edges) else panic("more than 2^30 taxes or layers")
-  order = needs.reverse_toposort() catch cycle { fail :circular(taxes[cycle.nodes[0]].name) }
+  order = needs.reverse_toposort() catch cycle {
+    at = cycle.nodes.first() else panic("a cycle has a tax")
+    fail :circular((taxes.get(at) else panic("a cycle has only taxes")).name)
+  }
+
   ordered = order.map(at => taxes[at])
   prove every at in 0..order.size { rests_on_earlier(ordered, at) } by {
     prove every lower in ordered[at].on_top_of {
@@ -490,6 +494,7 @@ fn jurisdiction(
   var layers = List<Layer>(), placed = Map<Text, Size>()
   for done, at in order {
     invariant layers.size == done and are_stacked(layers, authorities.size)
+    invariant every layer in layers { layer.depth <= done }
     invariant is_index(placed, source.taxes[..done].map(tax => tax.name))
     invariant every i, layer in layers { layer.is_for(source.taxes[i], source, schedules) }
 

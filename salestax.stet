@@ -2,6 +2,9 @@
 
 part proofs/salestax, proofs/limits
 
+// A panic would abort the batch job, so every index, sum and conversion has to be proved safe.
+must only panic explicitly
+
 import time { Date }
 import ./exact { Cents, Exact, TooLarge, fits, to_cents, values }
 import ./fraction { Fraction, up_is_furthest }

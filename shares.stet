@@ -17,6 +17,7 @@ pub fn round_taxes(
   owed: [List<Exact>],
 ) -> List<List<Cents>> fails TooLarge {
   require owed.size == authorities.size
+  proved require every column in owed { column.size == lines.size }
   claim if succeeds {
     result.size == owed.size
       and every a in 0..owed.size { is_rounded_for(authorities[a], result[a], values(owed[a])) }
@@ -46,7 +47,7 @@ pub fn round_taxes(
       lines.size,
       at => is_all_tax(lines[at], columns.sum(column => i128(column[at]))),
     )
-    top_up(edit columns[a], owed[a], round_total(owed[a], authority.rounding), is_full)
+    top_up(edit columns[a], owed[a], authority.rounding, is_full)
   }
 
   columns
@@ -85,28 +86,43 @@ fn is_all_tax(line: Line, tax: i128) -> Bool {
   line.price_is is :gross and if price < 0 { tax <= price } else { tax >= price }
 }
 
-// Brings shares that were rounded toward zero up to `due`, which is the rounded sum of `owed`.
+// Brings shares that were rounded toward zero up to the rounded sum of `owed`.
 // The cents go to the shares that lost the most, or to the earlier of two that lost the same. Full
 // lines come last, or every authority could take its cent from the same one-cent line.
-fn top_up(edit shares: List<Cents>, owed: [Exact], due: Cents, is_full: [Bool]) fails TooLarge {
-  proved require is_close(shares, values(owed))
-  claim if succeeds { shares.sum() == due and is_close(shares, values(owed)) }
+fn top_up(edit shares: List<Cents>, owed: [Exact], rounding: Rounding, is_full: [Bool])
+    fails TooLarge {
+  proved require is_close(shares, values(owed)) and is_full.size == owed.size
+  claim if succeeds {
+    shares.sum() == total(values(owed)).rounded(rounding) and is_close(shares, values(owed))
+  }
+
   claim if fails { not fits(bulk(values(owed))) }
 
+  due = round_total(owed, rounding)
+  proof enough_have_lost(shares, values(owed), rounding, 1)
+  proof enough_have_lost(shares, values(owed), rounding, -1)
   left = Int(due - shares.sum(share => i128(share)))
 
   // If the cents that are left are negative, they go to returns.
   cent = left.sign()
   losses = List.filled_by(owed.size, at => owed[at].minus(shares[at]).times(cent))
+  prove every at in 0..owed.size {
+    (losses[at].numerator.value() > 0) == has_lost(shares, values(owed), at, cent)
+  }
+
   var queue = List.filled_by(owed.size, at => at)
+  prove queue == range_list(0, owed.size)
   queue.retain(at => losses[at].numerator.sign() > 0)
+
+  // Each loss is under a cent, so there are enough of them.
+  proof losers_are_queued(shares, values(owed), cent, losses, queue)
+  prove every at in queue { 0 <= at < owed.size }
   queue.sort_with((a, b) => if is_full[a] == is_full[b] {
     losses[a].is_above(losses[b])
   } else {
     is_full[b]
   })
 
-  // Each loss is under a cent, so there are enough of them.
   prove every j in 0..queue.size {
     every i in 0..j { queue[i] != queue[j] }
   }
