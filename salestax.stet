@@ -8,6 +8,7 @@ must only panic explicitly
 import time { Date }
 import ./exact { Cents, Exact, TooLarge, fits, to_cents, values }
 import ./fraction { Fraction, up_is_furthest }
+import ./harms { does_no_harm, goes_with_the_goods, spares_the_exempt }
 import ./invoice { Amounts, Assessment, BadInvoice, Invoice, Line }
 import ./law {
   Item, Place, Working, column, bulk, has_no_repeats, is_close, is_fault, is_right, is_rounded_for,
@@ -21,6 +22,8 @@ import ./tables { Authority }
 export fn assess(rules: Rulebook, invoice: Invoice) -> Assessment fails BadInvoice {
   claim if succeeds { is_right(result, rules.tables(), invoice) }
   claim if fails problem { is_fault(problem, rules.tables(), invoice) }
+  claim if succeeds { goes_with_the_goods(result, invoice) }
+  claim if succeeds { spares_the_exempt(result, rules.tables(), invoice) }
   claim if succeeds { result.lines.size == invoice.lines.size }
   claim if succeeds {
     every at in 0..invoice.lines.size { keeps_price(result.lines[at], invoice.lines[at]) }
@@ -37,8 +40,7 @@ export fn assess(rules: Rulebook, invoice: Invoice) -> Assessment fails BadInvoi
   taxes = exact_taxes(rules, invoice, authorities.size)
   proof bulks_agree(taxes.owed, taxes.working, invoice)
   assessment = settle(invoice.lines, authorities, taxes.owed) catch TooLarge {} { fail :too_large }
-  prove taxes.working.is_for(rules.tables(), invoice)
-    and taxes.working.rounds_to(assessment, invoice)
+  proof does_no_harm(assessment, rules.tables(), invoice, taxes.working)
   assessment
 }
 
