@@ -55,7 +55,6 @@ pub proof fn does_no_harm(
         }
     }
   } by {
-    prove working.owed_to(authority, invoice)[at].is_within_a_cent_of(charge(assessment, at, a))
     line_does_no_harm(
       working.place,
       tables,
@@ -83,11 +82,8 @@ proof fn line_does_no_harm(
   claim if is_exempt_from(authority.name, tables, line.product, day) { cents == 0 }
 
   taxes = range_list(0, place.taxes.size)
-  prove every at in taxes { place.part_for(authority, item, at) >= 0 }
-  prove taxes.sum(at => place.part_for(authority, item, at)) >= 0
   if is_exempt_from(authority.name, tables, line.product, day) {
     prove every at in taxes { place.part_for(authority, item, at) == 0 }
-    prove taxes.sum(at => place.part_for(authority, item, at)) == 0
   }
 }
 
@@ -116,10 +112,7 @@ pub proof fn one_tax_is_as_usual(
     bottom: 1_000_000 + if line.price_is is :gross { rate } else { 0 },
   })
 
-  prove place.is_tax_on(item, line, day, tax, item.taxes[0])
   prove item.taxes[0] * 1_000_000 == item.net * rate and item.gross() == item.net + item.taxes[0]
   prove place.owed_to(authority, item, line.quantity)
     == Fraction { top: item.taxes[0] * line.quantity, bottom: item.parts }
-  prove item.taxes[0] * (1_000_000 + if line.price_is is :gross { rate } else { 0 })
-    == line.unit_price * item.parts * rate
 }

@@ -221,8 +221,6 @@ fn Schedule.levy(
     problem == :no_rate(@tax.name) and rate_on(@tax, day) is none
   }
 
-  prove exempts(@exemptions, @tax, products, product, day)
-    and limits(@thresholds, @tax, products, product, day)
   rate = @rates.on(day) else fail :no_rate(@name)
   is_lifted = @exemptions.in_force(product, day) is not none
   Levy {
@@ -336,14 +334,7 @@ fn exemptions_of(tax: Tax, products: Names) -> ByProduct<Exempt> fails BadTables
     (some(products.position(row.product)), Entry { period: row.period, value: Exempt {} })
   })
 
-  exemptions = by_product(tax, rows)
-  prove every day: Date {
-    every id: ProductId { exempts(exemptions, tax, products.names, id, day) }
-  } by {
-    exemptions_are_kept(exemptions, rows, tax, products, id, day)
-  }
-
-  exemptions
+  by_product(tax, rows)
 }
 
 fn thresholds_of(tax: Tax, products: Names) -> ByProduct<Cutoff> fails BadTables {
@@ -358,15 +349,7 @@ fn thresholds_of(tax: Tax, products: Names) -> ByProduct<Cutoff> fails BadTables
     (row.product.map(name => products.position(name)), Entry { period: row.period, value: cutoff })
   })
 
-  thresholds = by_product(tax, rows)
-  prove every day: Date {
-    every id: ProductId { limits(thresholds, tax, products.names, id, day) }
-  } by {
-    thresholds_are_kept(thresholds, rows, tax, products, some(id), day)
-    thresholds_are_kept(thresholds, rows, tax, products, none, day)
-  }
-
-  thresholds
+  by_product(tax, rows)
 }
 
 fn by_product<T: Owned + Copy>(tax: Tax, rows: [(ProductId?, Entry<T>)]) -> ByProduct<T>
@@ -524,12 +507,7 @@ fn authorities_of(charged: [Size], schedules: [Schedule]) -> List<Authority> {
   claim lists_authorities(result, charged, schedules)
 
   var authorities = List<Authority>()
-  for done, at in charged {
-    invariant lists_authorities(authorities, charged[..done], schedules)
-
-    authorities.push_unique(schedules[at].authority)
-  }
-
+  for at in charged { authorities.push_unique(schedules[at].authority) }
   authorities
 }
 

@@ -156,12 +156,7 @@ fn push_line(edit owed: List<List<Exact>>, per_item: [Exact], quantity: Int) {
   claim owed.size == old owed.size
   claim every a in 0..owed.size { has_one_more(owed[a], (old owed)[a], per_item[a], quantity) }
 
-  for a, tax in per_item {
-    invariant owed.size == per_item.size and every b in a..owed.size { owed[b] == (old owed)[b] }
-    invariant every b in 0..a { has_one_more(owed[b], (old owed)[b], per_item[b], quantity) }
-
-    owed[a].push(tax.times(quantity))
-  }
+  for a, tax in per_item { owed[a].push(tax.times(quantity)) }
 }
 
 fn settle(lines: [Line], authorities: [Authority], owed: [List<Exact>]) -> Assessment

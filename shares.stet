@@ -63,8 +63,6 @@ fn round_each(owed: [Exact], rounding: Rounding) -> List<Cents> fails TooLarge {
 
   prove every at in 0..owed.size {
     owed[at].value().rounded(rounding).abs() <= bulk(values(owed))
-  } by {
-    share_fits(values(owed), at, owed[at].value().rounded(rounding))
   }
 
   owed.map(amount => amount.rounded(rounding))

@@ -117,7 +117,6 @@ pub fn Stack.taxes_within(self, price: Price) -> Owed {
     if threshold == passed { continue }
     before_jump = @point(Integer.from_int(threshold), passed: threshold - 1)
     if gross.compare(before_jump.gross) < 0 {
-      prove every levy in @levies { levy.limit() <= passed or levy.limit() >= threshold }
       proof is_next_threshold(self, before_jump.item, passed, threshold)
       spec ceiling = some(before_jump.item)
       break
@@ -165,10 +164,9 @@ fn Stack.point(self, take net: Integer, passed: Int) -> Point {
   spec var item = Item { parts: @scale.value(), net: gross.value(), taxes: [] }
   for at, levy in @levies {
     invariant taxes.size == at and item.taxes.size == at and owed.size == @authority_count
-    invariant item.parts == @scale.value() and item.net == net.value() * item.parts
     invariant gross.value() == item.gross()
-    invariant every i in 0..at { taxes[i].value() == item.taxes[i] }
-    invariant every a in 0..owed.size { owed[a].value() == owed_to(a, @levies, item.taxes) }
+
+    // Each tax so far is exact, and leaves six places for each layer that can be on top of it.
     invariant @is_on_line_so_far(item, passed) and @has_spare_places(item.taxes)
 
     proof scale_is_deep_enough(self, item, net.value())

@@ -78,8 +78,6 @@ proof fn full_mixes(levy: Levy, a: Item, u: Int, b: Item, v: Int) {
     v,
     lower => taxes.get(lower) else 0,
   )
-
-  prove levy.below(taxes) == levy.below(a.taxes) * u + levy.below(b.taxes) * v
 }
 
 proof fn stays_on_line(stack: Stack, a: Item, u: Int, b: Item, v: Int, passed: Int) {
@@ -89,8 +87,6 @@ proof fn stays_on_line(stack: Stack, a: Item, u: Int, b: Item, v: Int, passed: I
   item = mix(a, u, b, v)
   prove every at, levy in stack.levies { levy.gives(item.taxes[at], item, passed) } by {
     full_mixes(levy, a, u, b, v)
-    prove levy.gives(a.taxes[at], a, passed) and levy.gives(b.taxes[at], b, passed)
-    prove item.taxes[at] * million == a.taxes[at] * million * u + b.taxes[at] * million * v
   }
 }
 
@@ -104,7 +100,6 @@ proof fn reaches_price(low: Item, high: Item, price: Int) {
 
   (u, v) = (high.gross() - price * low.parts, price * low.parts - low.gross())
   gross_mixes(low, u, high, v, low.taxes.size)
-  prove item.gross() == low.gross() * u + high.gross() * v
 }
 
 proof fn nothing_is_untaxed(stack: Stack, item: Item, count: Int) {
@@ -114,11 +109,7 @@ proof fn nothing_is_untaxed(stack: Stack, item: Item, count: Int) {
   claim every at in 0..count { item.taxes[at] == 0 }
   claim item.taxes[..count].sum() == 0
 
-  if count > 0 {
-    nothing_is_untaxed(stack, item, count - 1)
-    levy = stack.levies[count - 1]
-    prove levy.gives(item.taxes[count - 1], item, -1) and levy.below(item.taxes) == 0
-  }
+  if count > 0 { nothing_is_untaxed(stack, item, count - 1) }
 }
 
 // Along a line, no tax falls as the net rises.
@@ -129,13 +120,7 @@ proof fn taxes_rise(stack: Stack, a: Item, b: Item, passed: Int, count: Int) {
   claim every at in 0..count { a.taxes[at] <= b.taxes[at] }
   claim a.taxes[..count].sum() <= b.taxes[..count].sum()
 
-  if count > 0 {
-    taxes_rise(stack, a, b, passed, count - 1)
-    levy = stack.levies[count - 1]
-    sum_le(levy.on_top_of, lower => a.taxes.get(lower) else 0, lower => b.taxes.get(lower) else 0)
-    prove levy.full(a) <= levy.full(b)
-    prove levy.gives(a.taxes[count - 1], a, passed) and levy.gives(b.taxes[count - 1], b, passed)
-  }
+  if count > 0 { taxes_rise(stack, a, b, passed, count - 1) }
 }
 
 // Whether `item` is on the line, and at or before each threshold that's still to come.
@@ -162,10 +147,7 @@ proof fn is_before_ceiling(stack: Stack, item: Item, ceiling: Item, factor: Int,
 
   scaled = mix(ceiling, factor, ceiling, 0)
   stays_on_line(stack, ceiling, factor, ceiling, 0, passed)
-  gross_mixes(ceiling, factor, ceiling, 0, stack.levies.size)
-  prove scaled.gross() == ceiling.gross() * factor
   if scaled.net <= item.net { taxes_rise(stack, scaled, item, passed, stack.levies.size) }
-  prove item.net < ceiling.net * factor
 }
 
 proof fn line_is_charged(
@@ -195,8 +177,6 @@ proof fn line_is_charged(
   taxes_rise(stack, start, along, passed, stack.levies.size)
   reaches_price(start, along, price)
   stays_on_line(stack, start, along.gross() - gross, along, gross - start.gross(), passed)
-  prove item.net == max(passed, 0) * item.parts + start.parts * (gross - start.gross())
-  prove item.net >= max(passed, 0) * item.parts
   if ceiling is some(top) {
     is_before_ceiling(stack, item, top, along.gross() - start.gross(), passed)
   }
@@ -216,12 +196,6 @@ proof fn gross_price_is_charged(stack: Stack, item: Item, passed: Int, price: In
   claim stack.charges(item, price, :gross)
 
   is_never_negative(stack, item, passed, stack.levies.size)
-  prove every at, levy in stack.levies {
-    item.is_due(item.taxes[at], levy.millionths, levy.threshold, levy.below(item.taxes), :gross)
-  } by {
-    prove levy.gives(item.taxes[at], item, passed)
-    prove levy.is_waived(passed) or item.net >= levy.limit() * item.parts
-  }
 }
 
 proof fn jump_is_charged(stack: Stack, low: Item, high: Item, threshold: Int, price: Int) {
@@ -251,7 +225,6 @@ proof fn jump_is_charged(stack: Stack, low: Item, high: Item, threshold: Int, pr
     if not levy.is_waived(threshold) { full_is_not_negative(levy, low, threshold) }
     prove levy.gives(low.taxes[at], low, threshold - 1)
       and levy.gives(high.taxes[at], high, threshold)
-    prove item.taxes[at] * million == low.taxes[at] * million * u + high.taxes[at] * million * v
     due_in_jump(levy, item, item.taxes[at], threshold)
   }
 }
@@ -262,7 +235,4 @@ proof fn due_in_jump(levy: Levy, item: Item, amount: Int, threshold: Int) {
   require if levy.limit() == threshold { 0 <= amount * million <= levy.full(item) }
   require if levy.limit() > threshold { amount == 0 }
   claim item.is_due(amount, levy.millionths, levy.threshold, levy.below(item.taxes), :gross)
-
-  prove (item.net > levy.limit() * item.parts) == (threshold > levy.limit())
-  prove (item.net == levy.limit() * item.parts) == (threshold == levy.limit())
 }

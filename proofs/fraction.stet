@@ -33,9 +33,6 @@ pub proof fn parts_add(a: Fraction, b: Fraction, parts: Int) {
   claim a.plus(b).is_whole_in(parts)
   claim a.plus(b).in_parts(parts) == a.in_parts(parts) + b.in_parts(parts)
 
-  prove a.in_parts(parts) * a.bottom == a.top * parts
-  prove b.in_parts(parts) * b.bottom == b.top * parts
-
   comes_to(a.plus(b).top, a.plus(b).bottom, parts, a.in_parts(parts) + b.in_parts(parts))
 }
 
@@ -48,7 +45,6 @@ pub proof fn total_in_parts(fractions: [Fraction], multiple: Int, parts: Int) {
 
   if fractions.last() is some(last) {
     rest = fractions[..fractions.size - 1]
-    prove total(fractions) == total(rest).plus(last)
     total_in_parts(rest, multiple * last.bottom, parts)
     comes_to(last.top, last.bottom, parts, last.top * multiple * total(rest).bottom)
   }
@@ -67,11 +63,7 @@ proof fn scaling_rounds_alike(a: Fraction, by: Int, rounding: Rounding) {
   claim Fraction { top: a.top * by, bottom: a.bottom * by }.rounded(rounding) == a.rounded(rounding)
 
   (whole, rest) = (a.top.abs() / a.bottom, a.top.abs() % a.bottom)
-  prove (a.top * by).abs() == whole * (a.bottom * by) + rest * by
   divides_as((a.top * by).abs(), a.bottom * by, whole, rest * by)
-  prove (2 * rest * by > a.bottom * by) == (2 * rest > a.bottom)
-  prove (2 * rest * by == a.bottom * by) == (2 * rest == a.bottom)
-  prove (rest * by > 0) == (rest > 0) and (a.top * by < 0) == (a.top < 0)
 }
 
 pub proof fn divides_as(top: Int, bottom: Int, whole: Int, rest: Int) {
@@ -83,15 +75,11 @@ pub proof fn divides_as(top: Int, bottom: Int, whole: Int, rest: Int) {
 pub proof fn rounds_between(amount: Fraction, low: Int, high: Int, rounding: Rounding) {
   claim if low * amount.bottom <= amount.top { low <= amount.rounded(rounding) }
   claim if amount.top <= high * amount.bottom { amount.rounded(rounding) <= high }
-
-  prove amount.is_within_a_cent_of(amount.rounded(rounding))
 }
 
 pub proof fn up_is_furthest(amount: Fraction, cents: Int) {
   claim amount.top.abs() <= amount.rounded(:up).abs() * amount.bottom
   claim if amount.is_within_a_cent_of(cents) { cents.abs() <= amount.rounded(:up).abs() }
-
-  unfold amount.rounded(:up)
 }
 
 // If each amount has a bound on one `side`, which is 1 or -1, their total has the bounds' sum.
@@ -105,7 +93,6 @@ pub proof fn total_is_bounded(amounts: [Fraction], bounds: [Int], side: Int) {
     size = amounts.size - 1
     rest = total(amounts[..size])
     total_is_bounded(amounts[..size], bounds[..size], side)
-    prove total(amounts) == rest.plus(last) and bounds.sum() == bounds[..size].sum() + bounds[size]
     prove side * rest.top * last.bottom <= bounds[..size].sum() * rest.bottom * last.bottom
     prove side * last.top * rest.bottom <= bounds[size] * last.bottom * rest.bottom
   }

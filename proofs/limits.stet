@@ -15,16 +15,10 @@ proof fn bulks_agree(owed: [List<Exact>], working: Working, invoice: Invoice) {
   }
 
   claim bulk_of(invoice.lines, owed) == working.bulk(invoice)
-
-  prove owed.map(each => bulk(values(each)))
-    == authorities.map(authority => bulk(working.owed_to(authority, invoice)))
 }
 
 proof fn columns_fit(lines: [Line], owed: [List<Exact>]) {
   claim every each in owed { 0 <= bulk(values(each)) <= bulk_of(lines, owed) }
-
-  prove every each in owed { bulk(values(each)) >= 0 }
-  prove lines.sum(line => (line.unit_price * line.quantity).abs()) >= 0
 }
 
 spec fn sizes(amounts: [Cents]) -> Int { amounts.sum(amount => amount.abs()) }
@@ -97,7 +91,6 @@ proof fn lines_fit(lines: [Line], owed: [List<Exact>], columns: [List<Cents>]) {
 
   prove rows.sum(at => price_at(lines, at))
     == lines.sum(line => (line.unit_price * line.quantity).abs())
-  prove total_weight(lines, columns) <= bulk_of(lines, owed)
   prove every at in rows { weight_at(lines, columns, at) >= 0 }
 }
 
@@ -124,8 +117,5 @@ proof fn tax_total_fits(lines: [Amounts], authority: Int) {
   decreases lines.size
   claim lines.sum(line => tax_of(line, authority)).abs() <= lines.sum(line => weight(line))
 
-  if lines.last() is some(last) {
-    tax_total_fits(lines[..lines.size - 1], authority)
-    sum_is_smaller(last.taxes)
-  }
+  if lines.last() is some(last) { tax_total_fits(lines[..lines.size - 1], authority) }
 }

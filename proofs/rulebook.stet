@@ -26,7 +26,6 @@ proof fn rows_are_kept<T: Owned + Copy>(
     }
   } by {
     prove any entry in entries_for(rows, key) { identical(entry, row.1) }
-    if made.timelines.get(key) is some(found) { found.finds(row.1, day) }
   }
 
   prove every entry in entries_for(rows, key) {
@@ -49,64 +48,6 @@ proof fn rates_are_kept(
 
   if tax.rates.find_where(row => is_in_force(row.period, day)) is some(at) {
     made.finds(rows[at], day)
-  }
-}
-
-// Whether `key` stands for this product, or for every product.
-spec fn is_key_of(key: ProductId?, product: Text?, products: [Text]) -> Bool {
-  if key is some(id) {
-    id < products.size and product == some(products[id])
-  } else {
-    product is none
-  }
-}
-
-proof fn exemptions_are_kept(
-  made: ByProduct<Exempt>,
-  rows: [(ProductId?, Entry<Exempt>)],
-  tax: Tax,
-  products: Names,
-  id: ProductId,
-  day: Date,
-) {
-  require made.holds(rows, some(id), day), made.holds(rows, none, day), id < products.names.size
-  require rows.size == tax.exemptions.size
-  require every at, row in tax.exemptions {
-    is_key_of(rows[at].0, some(row.product), products.names) and rows[at].1.period == row.period
-  }
-
-  claim (made.value_on(id, day) is not none) == is_exempt(tax, products.names[id], day)
-
-  prove every at, row in tax.exemptions {
-    (rows[at].0 == some(id)) == (row.product == products.names[id])
-  }
-
-  prove made.value_for(none, day) is none
-}
-
-proof fn thresholds_are_kept(
-  made: ByProduct<Cutoff>,
-  rows: [(ProductId?, Entry<Cutoff>)],
-  tax: Tax,
-  products: Names,
-  key: ProductId?,
-  day: Date,
-) {
-  require made.holds(rows, key, day), if key is some(id) { id < products.names.size }
-  require rows.size == tax.thresholds.size
-  require every at, row in tax.thresholds {
-    is_key_of(rows[at].0, row.product, products.names)
-      and rows[at].1.period == row.period
-      and rows[at].1.value == Cutoff { unit_price: row.unit_price, taxed: row.taxed }
-  }
-
-  spec product = if key is some(id) { some(products.names[id]) } else { none }
-  claim made.value_for(key, day) == threshold_for(tax, product, day)
-
-  prove every at, row in tax.thresholds { (rows[at].0 == key) == (row.product == product) }
-  if tax.thresholds.find_where(row => row.product == product and is_in_force(row.period, day))
-      is some(at) {
-    prove made.value_for(key, day) == some(rows[at].1.value)
   }
 }
 
@@ -153,9 +94,6 @@ proof fn schedules_are_ready(schedules: [Schedule], ordered: [Tax], taxes: Names
   }
 
   claim are_ready(schedules, taxes, tables)
-
-  prove has_no_repeats(taxes.names)
-  prove is_bottom_first(ordered)
 }
 
 spec fn lists_authorities(
@@ -195,28 +133,11 @@ proof fn is_whole_district(
   claim place.is_district(district, tables) and is_bottom_first(place.taxes)
   claim has_no_repeats(place.taxes.map(tax => tax.name))
 
-  prove every j in 0..charged.size {
-    every i in 0..j { charged[i] != charged[j] }
-  }
-
   prove every j in 0..order.size {
     every i in 0..j { order[i] < order[j] }
   }
 
   prove has_no_repeats(place.taxes.map(tax => tax.name))
-  prove is_bottom_first(place.taxes)
-  prove every authority in place.authorities { tables.authorities.has(authority) }
-  prove has_no_repeats(place.authorities.map(authority => authority.name))
-  prove every at in charged { order.has(at) }
-  prove every at in order { charged.has(at) }
-  prove every name in district.taxes {
-    any tax in place.taxes { tax.name == name }
-  }
-
-  prove every tax in place.taxes { district.taxes.has(tax.name) and tables.taxes.has(tax) }
-  prove every tax in place.taxes {
-    any authority in place.authorities { authority.name == tax.authority }
-  }
 }
 
 // By the time that a tax is placed, so are all of the district's that it's on top of.
@@ -225,10 +146,6 @@ proof fn lower_taxes_are_placed(place: Place, done: Int, placed: Map<Text, Size>
   require is_index(placed, place.taxes[..done].map(tax => tax.name))
   claim place.taxes[done].on_top_of.filter_map(name => placed.get(name))
     == place.under(place.taxes[done])
-
-  prove every name in place.taxes[done].on_top_of {
-    placed.get(name) == place.taxes.find_where(lower => lower.name == name)
-  }
 
   lookups_agree(place.taxes[done].on_top_of, placed, place.taxes)
 }

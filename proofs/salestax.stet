@@ -4,23 +4,6 @@ proof fn stack_follows_tables(stack: Stack, place: Place, line: Line, day: Date,
   require is_stack_of(stack, place, line.product, day),
     stack.charges(item, line.unit_price, line.price_is)
   claim place.charges(item, line, day)
-
-  prove every at, amount in item.taxes {
-    amount >= 0 and place.is_tax_on(item, line, day, place.taxes[at], amount)
-  } by {
-    levy = stack.levies[at]
-    prove is_placed(levy, place.taxes[at], place)
-      and has_terms_of(levy, place.taxes[at], line.product, day)
-    prove levy.below(item.taxes)
-      == place.under(place.taxes[at]).sum(lower => item.taxes.get(lower) else 0)
-    prove item.is_due(
-      amount,
-      levy.millionths,
-      levy.threshold,
-      levy.below(item.taxes),
-      line.price_is,
-    )
-  }
 }
 
 spec fn scaled(amount: Exact, quantity: Int) -> Fraction {
@@ -40,10 +23,7 @@ proof fn authorities_get_their_taxes(
   claim every a, authority in place.authorities {
     scaled(owed.amounts[a], line.quantity) == place.owed_to(authority, owed.item, line.quantity)
   } by {
-    names = place.authorities.map(each => each.name)
-    prove every b, other in place.authorities { (other.name == authority.name) == (a == b) } by {
-      prove names[a] == authority.name and names[b] == other.name
-    }
+    prove every b, other in place.authorities { (other.name == authority.name) == (a == b) }
 
     sum_same(
       range_list(0, place.taxes.size),

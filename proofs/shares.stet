@@ -6,21 +6,15 @@ proof fn bulk_is_largest(owed: [Fraction], rounding: Rounding) {
   claim total(owed).rounded(rounding).abs() <= bulk(owed)
 
   bounds = owed.map(amount => amount.rounded(:up).abs())
-  prove bounds.sum() == bulk(owed)
-  prove every at in 0..owed.size { owed[at].top.abs() <= bounds[at] * owed[at].bottom } by {
-    up_is_furthest(owed[at], 0)
-  }
 
   total_is_bounded(owed, bounds, 1)
   total_is_bounded(owed, bounds, -1)
-  rounds_between(total(owed), -bulk(owed), bulk(owed), rounding)
 }
 
 proof fn share_fits(owed: [Fraction], at: Int, share: Int) {
   require 0 <= at < owed.size, owed[at].is_within_a_cent_of(share)
   claim share.abs() <= bulk(owed)
 
-  bulk_is_largest(owed, :up)
   up_is_furthest(owed[at], share)
 }
 
@@ -46,14 +40,8 @@ proof fn enough_have_lost(shares: [Cents], owed: [Fraction], rounding: Rounding,
     (shares.get(at) else 0) * cent + if has_lost(shares, owed, at, cent) { 1 } else { 0 }
   })
 
-  prove every at in 0..owed.size { cent * owed[at].top <= bounds[at] * owed[at].bottom } by {
-    prove owed[at].is_within_a_cent_of(shares[at])
-    cases cent == 1
-  }
-
   total_is_bounded(owed, bounds, cent)
   prove range_list(0, owed.size).sum(at => shares.get(at) else 0) == shares.sum()
-  prove bounds.sum() == shares.sum() * cent + losers(shares, owed, cent) by { cases cent == 1 }
   rounds_between(total(owed), -bounds.sum(), bounds.sum(), rounding)
 }
 

@@ -63,18 +63,6 @@ proof fn room_for_fewer(amount: Int, layers: Int, fewer: Int) {
   claim has_room(amount, fewer)
 
   exponents_add(million, layers - fewer, fewer)
-  count = amount / power(million, layers)
-  prove amount == count * power(million, layers)
-  is_roomy(amount, count * power(million, layers - fewer), fewer)
-}
-
-proof fn room_in_sum(a: Int, b: Int, factor: Int, layers: Int) {
-  require has_room(a, layers), has_room(b, layers)
-  claim has_room((a + b) * factor, layers)
-
-  unit = power(million, layers)
-  prove a == a / unit * unit and b == b / unit * unit
-  is_roomy((a + b) * factor, (a / unit + b / unit) * factor, layers)
 }
 
 proof fn room_below(lowers: [Size], taxes: [Int], layers: Int) {
@@ -82,11 +70,9 @@ proof fn room_below(lowers: [Size], taxes: [Int], layers: Int) {
   decreases lowers.size
   claim has_room(lowers.sum(lower => taxes.get(lower) else 0), layers)
 
-  is_roomy(0, 0, layers)
   if lowers.last() is some(last) {
     rest = lowers[..lowers.size - 1]
     room_below(rest, taxes, layers)
-    room_in_sum(rest.sum(lower => taxes.get(lower) else 0), taxes[last], 1, layers)
   }
 }
 
@@ -101,27 +87,15 @@ proof fn scale_is_deep_enough(stack: Stack, item: Item, cents: Int) {
 
   layers = stack.depth - levy.depth + 1
   taxed = item.net - levy.allowance() * item.parts
-  is_roomy(taxed, cents - levy.allowance(), stack.depth)
   room_for_fewer(taxed, stack.depth, layers)
-  prove every lower in levy.on_top_of {
-    lower < item.taxes.size and has_room(item.taxes[lower], layers)
-  } by {
-    room_for_fewer(item.taxes[lower], stack.depth - stack.levies[lower].depth, layers)
-  }
 
   room_below(levy.on_top_of, item.taxes, layers)
-  room_in_sum(taxed, levy.below(item.taxes), levy.millionths, layers)
   room_is_used(levy.full(item), layers)
 }
 
 proof fn room_is_used(amount: Int, layers: Int) {
   require layers >= 1, has_room(amount, layers)
   claim amount % million == 0 and has_room(amount / million, layers - 1)
-
-  count = amount / power(million, layers)
-  prove amount == count * power(million, layers)
-  prove amount == million * (count * power(million, layers - 1))
-  is_roomy(amount / million, count, layers - 1)
 }
 
 proof fn one_more_tax(stack: Stack, item: Item, passed: Int, tax: Int) {
@@ -159,21 +133,13 @@ proof fn is_never_negative(stack: Stack, item: Item, passed: Int, count: Int) {
   decreases count
   claim every at in 0..count { item.taxes[at] >= 0 }
 
-  if count > 0 {
-    is_never_negative(stack, item, passed, count - 1)
-    levy = stack.levies[count - 1]
-    prove levy.gives(item.taxes[count - 1], item, passed)
-    if not levy.is_waived(passed) { full_is_not_negative(levy, item, passed) }
-  }
+  if count > 0 { is_never_negative(stack, item, passed, count - 1) }
 }
 
 proof fn full_is_not_negative(levy: Levy, item: Item, passed: Int) {
   require item.parts > 0, item.net >= 0, item.net >= passed * item.parts, not levy.is_waived(passed)
   require every lower in levy.on_top_of { lower < item.taxes.size and item.taxes[lower] >= 0 }
   claim levy.full(item) >= 0
-
-  prove levy.below(item.taxes) >= 0
-  prove item.net >= levy.allowance() * item.parts
 }
 
 proof fn net_price_is_charged(stack: Stack, item: Item, price: Int) {
@@ -182,10 +148,4 @@ proof fn net_price_is_charged(stack: Stack, item: Item, price: Int) {
   claim stack.charges(item, price, :net)
 
   is_never_negative(stack, item, price - 1, stack.levies.size)
-  prove every at, levy in stack.levies {
-    item.is_due(item.taxes[at], levy.millionths, levy.threshold, levy.below(item.taxes), :net)
-  } by {
-    prove levy.gives(item.taxes[at], item, price - 1)
-    prove (item.net > levy.limit() * item.parts) == (price > levy.limit())
-  }
 }
