@@ -9,50 +9,6 @@ import ./invoice { Assessment, BadInvoice, Basis, Invoice, Line }
 import ./stack { Cutoff }
 import ./tables { Authority, District, Millionths, Tables, Tax }
 
-pub spec fn has_no_repeats(names: [Text]) -> Bool {
-  every later in 0..names.size {
-    every earlier in 0..later { names[earlier] != names[later] }
-  }
-}
-
-// No name means two things.
-pub spec fn is_unambiguous(tables: Tables) -> Bool {
-  has_no_repeats(tables.authorities.map(authority => authority.name))
-    and has_no_repeats(tables.taxes.map(tax => tax.name))
-    and has_no_repeats(tables.districts.map(district => district.name))
-}
-
-// A district's taxes, and the authorities that they're owed to.
-pub spec data Place { taxes: List<Tax>, authorities: List<Authority> }
-
-pub spec fn Place.is_named(self, name: Text, tables: Tables) -> Bool {
-  any district in tables.districts { district.name == name and @is_district(district, tables) }
-}
-
-// Whether it has each of them once, just as the tables give them.
-pub spec fn Place.is_district(self, district: District, tables: Tables) -> Bool {
-  opaque
-  has_no_repeats(@taxes.map(tax => tax.name))
-    and has_no_repeats(@authorities.map(authority => authority.name))
-    and every name in district.taxes {
-      any tax in @taxes { tax.name == name }
-    }
-    and every tax in @taxes { district.taxes.has(tax.name) and tables.taxes.has(tax) }
-    and every tax in @taxes {
-      any authority in @authorities { authority.name == tax.authority }
-    }
-    and every authority in @authorities { tables.authorities.has(authority) }
-}
-
-pub spec fn Place.lacks_rate(self, name: Text, day: Date) -> Bool {
-  any tax in @taxes { tax.name == name and rate_on(tax, day) is none }
-}
-
-// Where the taxes are that `tax` is on top of. It leaves out those that the district doesn't have.
-pub spec fn Place.under(self, tax: Tax) -> [Int] {
-  tax.on_top_of.filter_map(name => @taxes.find_where(lower => lower.name == name))
-}
-
 // Whether the amounts follow from the tables and the invoice.
 pub spec fn is_right(assessment: Assessment, tables: Tables, invoice: Invoice) -> Bool {
   any working: Working {
@@ -94,12 +50,6 @@ pub spec fn Working.rounds_to(self, assessment: Assessment, invoice: Invoice) ->
     }
 }
 
-// What the prices and taxes come to, if every tax is rounded up and returns are counted as sales.
-pub spec fn Working.bulk(self, invoice: Invoice) -> Int {
-  invoice.lines.sum(line => (line.unit_price * line.quantity).abs())
-    + @place.authorities.sum(authority => bulk(@owed_to(authority, invoice)))
-}
-
 // What an assessment gives one of its authorities on each line.
 pub spec fn column(assessment: Assessment, authority: Int) -> [Cents] {
   assessment.lines.map(line => line.taxes.get(authority) else 0)
@@ -118,27 +68,52 @@ pub spec fn Working.owed_to(self, authority: Authority, invoice: Invoice) -> [Fr
     .map(at => @place.owed_to(authority, @items[at], invoice.lines.get(at)?.quantity else 0))
 }
 
-pub spec fn is_in_force(period: Period, day: Date) -> Bool {
-  period.first <= day and (period.last is none or period.last is some(last) and day <= last)
+// What the prices and taxes come to, if every tax is rounded up and returns are counted as sales.
+pub spec fn Working.bulk(self, invoice: Invoice) -> Int {
+  invoice.lines.sum(line => (line.unit_price * line.quantity).abs())
+    + @place.authorities.sum(authority => bulk(@owed_to(authority, invoice)))
 }
 
-pub spec fn rate_on(tax: Tax, day: Date) -> Millionths? {
-  tax.rates.first_where(row => is_in_force(row.period, day))?.millionths
+// What some amounts come to if they're all rounded up, and returns are counted as sales.
+pub spec fn bulk(amounts: [Fraction]) -> Int { amounts.sum(amount => amount.rounded(:up).abs()) }
+
+// `owed` is what an authority is owed on each line, and `shares` is what it's given.
+pub spec fn is_rounded_for(authority: Authority, shares: [Cents], owed: [Fraction]) -> Bool {
+  is_close(shares, owed) and match authority.rounds_by {
+    :line => every at in 0..owed.size { shares[at] == owed[at].rounded(authority.rounding) }
+    :invoice => shares.sum() == total(owed).rounded(authority.rounding)
+  }
 }
 
-pub spec fn is_exempt(tax: Tax, product: Text, day: Date) -> Bool {
-  any row in tax.exemptions { row.product == product and is_in_force(row.period, day) }
+// Each share is less than a cent away from what's owed.
+pub spec fn is_close(shares: [Cents], owed: [Fraction]) -> Bool {
+  shares.size == owed.size and every at in 0..owed.size { owed[at].is_within_a_cent_of(shares[at]) }
 }
 
-pub spec fn threshold_on(tax: Tax, product: Text, day: Date) -> Cutoff? {
-  threshold_for(tax, some(product), day) else threshold_for(tax, none, day)
+// A district's taxes, and the authorities that they're owed to.
+pub spec data Place { taxes: List<Tax>, authorities: List<Authority> }
+
+pub spec fn Place.is_named(self, name: Text, tables: Tables) -> Bool {
+  any district in tables.districts { district.name == name and @is_district(district, tables) }
 }
 
-pub spec fn threshold_for(tax: Tax, product: Text?, day: Date) -> Cutoff? {
-  row = try tax.thresholds.first_where(
-    row => row.product == product and is_in_force(row.period, day)
-  )
-  Cutoff { unit_price: row.unit_price, taxed: row.taxed }
+// Whether it has each of them once, just as the tables give them.
+pub spec fn Place.is_district(self, district: District, tables: Tables) -> Bool {
+  opaque
+  has_no_repeats(@taxes.map(tax => tax.name))
+    and has_no_repeats(@authorities.map(authority => authority.name))
+    and every name in district.taxes {
+      any tax in @taxes { tax.name == name }
+    }
+    and every tax in @taxes { district.taxes.has(tax.name) and tables.taxes.has(tax) }
+    and every tax in @taxes {
+      any authority in @authorities { authority.name == tax.authority }
+    }
+    and every authority in @authorities { tables.authorities.has(authority) }
+}
+
+pub spec fn Place.lacks_rate(self, name: Text, day: Date) -> Bool {
+  any tax in @taxes { tax.name == name and rate_on(tax, day) is none }
 }
 
 // Whether the item has the line's price, and each tax on it is as its rows for that day say.
@@ -163,6 +138,11 @@ pub spec fn Place.is_tax_on(
   if is_exempt(tax, line.product, day) { return amount == 0 }
   below = @under(tax).sum(lower => item.taxes.get(lower) else 0)
   item.is_due(amount, rate, threshold_on(tax, line.product, day), below, line.price_is)
+}
+
+// Where the taxes are that `tax` is on top of. It leaves out those that the district doesn't have.
+pub spec fn Place.under(self, tax: Tax) -> [Int] {
+  tax.on_top_of.filter_map(name => @taxes.find_where(lower => lower.name == name))
 }
 
 // All of an authority's taxes on a number of items.
@@ -211,18 +191,38 @@ pub spec fn Item.is_due(
   amount == 0
 }
 
-// `owed` is what an authority is owed on each line, and `shares` is what it's given.
-pub spec fn is_rounded_for(authority: Authority, shares: [Cents], owed: [Fraction]) -> Bool {
-  is_close(shares, owed) and match authority.rounds_by {
-    :line => every at in 0..owed.size { shares[at] == owed[at].rounded(authority.rounding) }
-    :invoice => shares.sum() == total(owed).rounded(authority.rounding)
+pub spec fn rate_on(tax: Tax, day: Date) -> Millionths? {
+  tax.rates.first_where(row => is_in_force(row.period, day))?.millionths
+}
+
+pub spec fn is_exempt(tax: Tax, product: Text, day: Date) -> Bool {
+  any row in tax.exemptions { row.product == product and is_in_force(row.period, day) }
+}
+
+pub spec fn threshold_on(tax: Tax, product: Text, day: Date) -> Cutoff? {
+  threshold_for(tax, some(product), day) else threshold_for(tax, none, day)
+}
+
+pub spec fn threshold_for(tax: Tax, product: Text?, day: Date) -> Cutoff? {
+  row = try tax.thresholds.first_where(
+    row => row.product == product and is_in_force(row.period, day)
+  )
+  Cutoff { unit_price: row.unit_price, taxed: row.taxed }
+}
+
+pub spec fn is_in_force(period: Period, day: Date) -> Bool {
+  period.first <= day and (period.last is none or period.last is some(last) and day <= last)
+}
+
+// No name means two things.
+pub spec fn is_unambiguous(tables: Tables) -> Bool {
+  has_no_repeats(tables.authorities.map(authority => authority.name))
+    and has_no_repeats(tables.taxes.map(tax => tax.name))
+    and has_no_repeats(tables.districts.map(district => district.name))
+}
+
+pub spec fn has_no_repeats(names: [Text]) -> Bool {
+  every later in 0..names.size {
+    every earlier in 0..later { names[earlier] != names[later] }
   }
 }
-
-// Each share is less than a cent away from what's owed.
-pub spec fn is_close(shares: [Cents], owed: [Fraction]) -> Bool {
-  shares.size == owed.size and every at in 0..owed.size { owed[at].is_within_a_cent_of(shares[at]) }
-}
-
-// What some amounts come to if they're all rounded up, and returns are counted as sales.
-pub spec fn bulk(amounts: [Fraction]) -> Int { amounts.sum(amount => amount.rounded(:up).abs()) }

@@ -8,7 +8,7 @@ import time { Date }
 import ./dated { Entry, Timeline }
 import ./invoice { BadInvoice }
 import ./law {
-  Place, has_no_repeats, is_unambiguous, is_exempt, is_in_force, rate_on, threshold_for,
+  Place, has_no_repeats, is_exempt, is_in_force, is_unambiguous, rate_on, threshold_for,
   threshold_on,
 }
 import ./stack { Cutoff, Levy, Stack, scale_for }
@@ -69,42 +69,6 @@ type Schedule {
   tax: ProofOnly<Tax>,
 }
 
-// Whether it gives the same answers as the rows of the tax that it was made from.
-spec fn Schedule.is_faithful(self, products: [Text]) -> Bool {
-  opaque
-  @name == @tax.name
-    and @on_top_of == @tax.on_top_of
-    and @authority.name == @tax.authority
-    and every day: Date { @rates.value_on(day) == rate_on(@tax, day) }
-    and every day: Date {
-      every id: ProductId { exempts(@exemptions, @tax, products, id, day) }
-    }
-    and every day: Date {
-      every id: ProductId { limits(@thresholds, @tax, products, id, day) }
-    }
-}
-
-spec fn exempts(
-  exemptions: ByProduct<Exempt>,
-  tax: Tax,
-  products: [Text],
-  id: ProductId,
-  day: Date,
-) -> Bool {
-  id >= products.size
-    or (exemptions.value_on(id, day) is not none) == is_exempt(tax, products[id], day)
-}
-
-spec fn limits(
-  thresholds: ByProduct<Cutoff>,
-  tax: Tax,
-  products: [Text],
-  id: ProductId,
-  day: Date,
-) -> Bool {
-  id >= products.size or thresholds.value_on(id, day) == threshold_on(tax, products[id], day)
-}
-
 // The key none has the rows that are for every product.
 type ByProduct<T: Owned + Copy> { timelines: Map<ProductId?, Timeline<T>> }
 
@@ -124,39 +88,12 @@ type Jurisdiction {
   claim @scale.value() == power(1_000_000, @depth) and are_stacked(@layers, @authorities.size)
   claim every layer in @layers { layer.depth <= @depth }
 
-// Whether it has a layer for each of its place's taxes, which is joined up as that tax says.
-spec fn Jurisdiction.is_made_of(self, schedules: [Schedule]) -> Bool {
-  @authorities == @source.authorities
-    and @layers.size == @source.taxes.size
-    and every at, layer in @layers { layer.is_for(@source.taxes[at], @source, schedules) }
-}
-
-spec fn Layer.is_for(self, tax: Tax, place: Place, schedules: [Schedule]) -> Bool {
-  @schedule < schedules.size
-    and schedules[@schedule].tax == tax
-    and @authority < place.authorities.size
-    and place.authorities[@authority].name == tax.authority
-    and @on_top_of == place.under(tax)
-}
-
-spec fn are_stacked(layers: [Layer], authority_count: Int) -> Bool {
-  every at, layer in layers {
-    layer.authority < authority_count
-      and layer.depth >= 1
-      and every lower in layer.on_top_of { lower < at and layers[lower].depth < layer.depth }
-  }
-}
-
 // A tax in a district.
 type Layer {
   schedule: Size,         // A position in the rulebook's schedules.
   authority: Size,        // A position in the district's authorities.
   on_top_of: List<Size>,  // The positions of earlier layers.
   depth: Size,            // How many taxes are in the longest chain that ends with this one.
-}
-
-spec fn Layer.places(self, levy: Levy) -> Bool {
-  levy.authority == @authority and levy.on_top_of == @on_top_of and levy.depth == @depth
 }
 
 // Returns those who are owed taxes in a district, in the order that its taxes first name them.
@@ -236,25 +173,6 @@ fn ByProduct.in_force(self, product: ProductId, day: Date) -> T? {
   claim identical(result, @value_on(product, day))
 
   @timelines.get(some(product))?.on(day) else @timelines.get(none)?.on(day)
-}
-
-spec fn ByProduct.value_on(self, product: ProductId, day: Date) -> T? {
-  @value_for(some(product), day) else @value_for(none, day)
-}
-
-spec fn ByProduct.value_for(self, key: ProductId?, day: Date) -> T? {
-  @timelines.get(key)?.value_on(day)
-}
-
-// Whether it finds each of these rows while that's in force, and nothing else.
-spec fn ByProduct.holds(self, rows: [(ProductId?, Entry<T>)], key: ProductId?, day: Date) -> Bool {
-  (@value_for(key, day) is none)
-      == every row in rows { not (row.0 == key and is_in_force(row.1.period, day)) }
-    and every row in rows {
-      if row.0 == key and is_in_force(row.1.period, day) {
-        identical(@value_for(key, day), some(row.1.value))
-      }
-    }
 }
 
 // Checks the tables, and compiles them.
@@ -514,11 +432,6 @@ fn authorities_of(charged: [Size], schedules: [Schedule]) -> List<Authority> {
 // A list of names of one kind, with no repeats.
 type Names { kind: Kind, positions: Map<Text, Size>, names: ProofOnly<List<Text>> }
   claim is_index(@positions, @names)
-
-spec fn is_index(positions: Map<Text, Size>, names: [Text]) -> Bool {
-  every at, name in names { positions.get(name) is some(found) and found == at }
-    and every name, at in positions { at < names.size and names[at] == name }
-}
 
 fn Names.new(kind: Kind, names: [Text]) -> Names fails BadTables {
   claim if succeeds { result.names == names and has_no_repeats(names) }

@@ -11,7 +11,7 @@ import ./fraction { Fraction, up_is_furthest }
 import ./harms { does_no_harm, goes_with_the_goods, spares_the_exempt }
 import ./invoice { Amounts, Assessment, BadInvoice, Invoice, Line }
 import ./law {
-  Item, Place, Working, column, bulk, has_no_repeats, is_close, is_fault, is_right, is_rounded_for,
+  Item, Place, Working, bulk, column, has_no_repeats, is_close, is_fault, is_right, is_rounded_for,
 }
 import ./rulebook { Rulebook, has_terms_of, is_placed, is_stack_of }
 import ./shares { round_taxes }
