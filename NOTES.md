@@ -19,7 +19,9 @@ SPEC.md is silent on these. Each says what the library does today.
 ## Other rules that a user would notice
 - When an invoice's total is shared out, each line gets its whole cents, and the cents that are left go to the lines that lost the most, or to the earlier of two that lost the same. A line whose price includes tax, and is already all tax, comes last.
 - An assessment lists authorities in the order that the district's taxes first name them, even those that are owed nothing. They share out their totals in that order too.
+- If a price that includes tax is inside the jump at a threshold, each tax that begins there gets the same fraction of its full amount.
 - A tax that's on top of another and is charged on the excess over a threshold is charged on all of the other tax. At or under the threshold it's charged on nothing.
 - A product that's exempt from a tax is still refused if that tax has no rate on the sale date. An invoice with no lines needs no rates.
 - Quantities are whole numbers, prices are whole cents and never negative, and rates are whole millionths. A discount is a line with a negative quantity.
+- Tables or an invoice with several faults are refused for just one of them.
 - An invoice is refused if an amount on it would be more than 2^63 - 1 cents either way.

@@ -55,23 +55,37 @@ An impossible value, such as February 30, a negative price or a name that isn't 
 [NOTES.md](NOTES.md) has the finer points, and the choices that the specification left open.
 
 ## What's proved
-For every invoice that's assessed:
+These hold for any tables that `compile` accepts, and any invoice. [law.stet](law.stet) says what a right assessment is, in terms of the caller's own tables, and the claims are on `assess` and `credit_note` in [salestax.stet](salestax.stet).
+
+If the invoice is assessed:
 - Net price and taxes add up exactly to the gross, on each line and in the total. Each total is the sum of its lines.
 - A price that includes tax is the line's gross, and a net price is its net, times the quantity.
-- A credit note reverses every amount exactly, for the same authorities.
+- It's charged each of its district's taxes once, and no others, by the rates, exemptions and thresholds that are in force on the sale date.
+- Before rounding, each tax is exactly its rate of the net price, or of the excess over its threshold, plus the taxes that it's on top of. It's nothing on an exempt product, or on a net price that isn't over its threshold.
+- For a price that includes tax, the same is true of an exact net that adds up with its taxes to that price. The one exception is a price inside the jump at a threshold. Its net is the threshold, and each tax that begins there is between nothing and its full amount.
+- Each authority gets the sum of its exact taxes, rounded once and in its own way, on each line or on the invoice as it requires. On no line is that a cent or more from the exact amount.
+- No authority pays toward a sale or charges on a return, and none gets even a spare cent on a product that's exempt from all of its taxes.
 
-And for two of the steps:
-- Looking up a date among a tax's rates, exemptions or thresholds finds the row in force on that day, and finds none only if there isn't one. That the right rows and the sale date reach that lookup, and that its answer is used, is only tested.
-- Rounding leaves each line's tax less than a cent from the amount that was worked out for it. When an invoice's tax is shared out, the shares add up to it exactly.
+If it's refused, the reason is true. The district or the product isn't in the tables, or that tax of the district's has no rate on the sale date. It's only refused as too large if its prices and taxes come to more than 2^63 - 1 cents, with taxes rounded up on each line and returns counted as sales.
+
+A credit note reverses every amount exactly, for the same authorities.
+
+No index, sum or conversion in this library's own code can fail, and no layer of tax loses a decimal place. `compile` can panic on purpose, if there are more than 2^30 taxes or `on_top_of` entries, or if Stet's graph library reports a cycle that isn't made of taxes.
+
+The proofs stop at Stet's libraries, whose claims they take as given. One of those isn't proved by Stet either: that a sort only compares its list's own items. They don't show that a call ends, or has enough memory and stack.
 
 ## What's only tested
-- The exact amounts: stacking, compounding, exemptions, thresholds and working backward.
-- That each authority's way of rounding is followed, and which lines get an invoice's spare cents.
+- Which lines get an invoice's spare cents, and the order of an assessment's authorities.
+- How a price inside a jump is split, if several taxes begin at the same threshold.
+- Which tables are refused and why, and that the rest aren't.
+- That an invoice near the 64-bit limit is refused only if an amount on it really doesn't fit.
 - That returning every item gives the same amounts as the credit note.
-- Which tables and invoices are refused, and that the rest aren't.
-- The C interface and the batch job, in test/hosts.sh.
+- The C interface, threads that share a rulebook, and the batch job, in test/hosts.sh.
+- That an invoice whose 50,000 products each have a threshold doesn't take quadratic time, in the same script.
 
-The first two are compared with a plain version, model.tests, on generated tables and invoices. The values that C passes in are checked on every call, and so are the indexes and sums that aren't proved safe.
+The first four are compared with a plain version, model.tests, on generated tables and invoices, as are all of the amounts. Those include tables with mistakes, days with no rate, and prices on both sides of the last cent that fits.
+
+The values that C passes in are checked on every call.
 
 ## Speed
 The arithmetic is exact, with no limit on lines or layers. With the sample's four taxes, a line takes about 10 microseconds, and one invoice of a million lines takes about 650 MB. Call it from a thread that has more than 1 MB of stack left.
