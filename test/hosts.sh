@@ -15,6 +15,9 @@ dist/tests 1000000
 link hosts/c/speed.c dist/speed
 dist/speed
 
+link hosts/c/growth.c dist/growth
+dist/growth
+
 link hosts/c/batch.c dist/batch
 dist/batch < hosts/c/sales.txt > dist/sales.out
 diff hosts/c/sales.expected dist/sales.out
