@@ -215,6 +215,23 @@ test "a price that falls in the jump at a threshold keeps the threshold as its n
   ]
 }
 
+test "working backward finds the right one of many thresholds" {
+  // Two taxes of 1% begin at each of 100.00, 200.00 and so on, up to 2,000.00.
+  tables = town_with(List.filled_by(40, n => Tax {
+    ..over("tax {n}", 10_000, 10_000 * (n % 20 + 1), :whole_price),
+    authority: "state",
+  }))
+
+  step = each(1..=20)
+  (threshold, before, after) = (10_000 * step, 200 * step * (step - 1), 200 * step * step)
+  for tax in [before, before + 1, after - 1, after] {
+    expect taxes_on(tables, gross(threshold + tax)) == [tax]
+  }
+
+  halfway = after + 100 * step
+  expect taxes_on(tables, gross(threshold + 5000 + halfway)) == [halfway]
+}
+
 test "a threshold can be the lowest price or the highest" {
   most = Int.max_value()
   tables = town_with([over("a", 250_000, 0, :whole_price), over("b", 250_000, most, :excess)])

@@ -106,20 +106,25 @@ pub fn Stack.taxes_within(self, price: Price) -> Owed {
   var start = @point(Integer.from_int(0), passed: -1), passed = -1
   proof nothing_is_untaxed(self, start.item, @levies.size)
 
-  // If a threshold stops the search, this is the item at it.
-  spec var ceiling: Item? = none
+  // This is a binary search. The price is past the thresholds before `low`, and short of those from
+  // `high` on. `ceiling` is the item at the first of those, if there is one.
   thresholds = @thresholds()
-  for at, threshold in thresholds {
-    invariant ceiling is none and passed == if at == 0 { -1 } else { thresholds[at - 1] }
+  var low = 0, high = thresholds.size
+  spec var ceiling: Item? = none
+  while low < high {
+    invariant 0 <= low <= high <= thresholds.size
+    invariant passed == if low == 0 { -1 } else { thresholds[low - 1] }
     invariant @is_point(start) and @is_on_line(start.item, passed)
     invariant start.net.value() == max(passed, 0) and start.gross.value() <= gross.value()
+    invariant @is_ceiling(ceiling, thresholds.get(high), gross.value())
 
-    if threshold == passed { continue }
+    middle = (low + high) / 2
+    threshold = thresholds[middle]
     before_jump = @point(Integer.from_int(threshold), passed: threshold - 1)
     if gross.compare(before_jump.gross) < 0 {
-      proof is_next_threshold(self, before_jump.item, passed, threshold)
       spec ceiling = some(before_jump.item)
-      break
+      high = middle
+      continue
     }
 
     start = @point(Integer.from_int(threshold), passed: threshold)
@@ -129,7 +134,10 @@ pub fn Stack.taxes_within(self, price: Price) -> Owed {
     }
 
     passed = threshold
+    low = middle + 1
   }
+
+  proof line_ends_at_ceiling(self, ceiling, thresholds, high, passed, gross.value())
 
   // Any second point on this line would do. With one that's a cent along, the denominator depends
   // only on the rates, so products with different thresholds can share it.
@@ -138,17 +146,13 @@ pub fn Stack.taxes_within(self, price: Price) -> Owed {
   @between(start, along, gross)
 }
 
-// Returns the prices at which taxes begin, lowest first.
+// Returns the prices at which taxes begin, once each and lowest first.
 fn Stack.thresholds(self) -> List<Price> {
-  claim every j in 0..result.size {
-    every i in 0..j { result[i] <= result[j] }
-  }
+  claim @has_thresholds(result)
 
-  claim every levy in @levies {
-    if levy.threshold is some(cutoff) { result.has(cutoff.unit_price) }
-  }
-
-  @levies.filter_map(levy => levy.threshold?.unit_price).sorted()
+  var prices = @levies.filter_map(levy => levy.threshold?.unit_price).sorted()
+  prices.dedup()
+  prices
 }
 
 // A net price in cents, with the gross and what each authority is owed in parts.

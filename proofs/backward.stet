@@ -130,11 +130,42 @@ spec fn Stack.is_within_line(self, item: Item, passed: Int) -> Bool {
   }
 }
 
-proof fn is_next_threshold(stack: Stack, item: Item, passed: Int, threshold: Int) {
-  require stack.is_on_line(item, threshold - 1), item.parts > 0, item.net == threshold * item.parts
-  require passed < threshold
-  require every levy in stack.levies { levy.limit() <= passed or levy.limit() >= threshold }
-  claim stack.is_within_line(item, passed)
+// Whether the prices rise, and each levy's threshold is among them.
+spec fn Stack.has_thresholds(self, prices: [Price]) -> Bool {
+  every j in 0..prices.size {
+    every i in 0..j { prices[i] < prices[j] }
+  }
+    and every levy in @levies {
+      if levy.threshold is some(cutoff) { prices.has(cutoff.unit_price) }
+    }
+}
+
+// Whether `ceiling` is the item just before the jump at a threshold, and costs more than `gross`.
+// With no threshold, there's no ceiling.
+spec fn Stack.is_ceiling(self, ceiling: Item?, threshold: Price?, gross: Int) -> Bool {
+  limit = threshold else return ceiling is none
+  ceiling is some(top)
+    and @is_on_line(top, limit - 1)
+    and top.parts == @scale.value()
+    and top.net == limit * top.parts
+    and gross < top.gross()
+}
+
+proof fn line_ends_at_ceiling(
+  stack: Stack,
+  ceiling: Item?,
+  thresholds: [Price],
+  next: Int,
+  passed: Int,
+  gross: Int,
+) {
+  require stack.is_sound(), stack.has_thresholds(thresholds), 0 <= next <= thresholds.size
+  require passed == if next == 0 { -1 } else { thresholds[next - 1] }
+  require stack.is_ceiling(ceiling, thresholds.get(next), gross)
+  claim match ceiling {
+    some(top) => stack.is_within_line(top, passed)
+    none => every levy in stack.levies { not levy.is_waived(passed) }
+  }
 }
 
 // An item that costs less than one within a line is before the next threshold.
