@@ -33,6 +33,7 @@ pub fn round_taxes(
     round_each(owed[a], rounding)
   })
 
+  var line_taxes = List.filled_by(lines.size, at => columns.sum(column => i128(column[at])))
   for a, authority in authorities {
     invariant columns.size == owed.size
       and every b in 0..owed.size { is_close(columns[b], values(owed[b])) }
@@ -42,12 +43,14 @@ pub fn round_taxes(
       }
     }
 
+    invariant line_taxes.size == lines.size
+      and every at, tax in line_taxes { tax == columns.sum(column => column.get(at) else 0) }
+
     if authority.rounds_by is :line { continue }
-    is_full = List.filled_by(
-      lines.size,
-      at => is_all_tax(lines[at], columns.sum(column => i128(column[at]))),
-    )
+    is_full = List.filled_by(lines.size, at => is_all_tax(lines[at], line_taxes[at]))
+    others = List.filled_by(lines.size, at => line_taxes[at] - columns[a][at])
     top_up(edit columns[a], owed[a], authority.rounding, is_full)
+    line_taxes = List.filled_by(lines.size, at => others[at] + columns[a][at])
   }
 
   columns
