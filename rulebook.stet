@@ -386,7 +386,8 @@ fn jurisdiction(
     each < schedules.size and schedules[each].name == district.taxes[at]
   }
 
-  authorities = authorities_of(charged, schedules)
+  owed = authorities_of(charged, schedules)
+  authorities = owed.keys()
   spec listed = charged
   order = charged.sorted()
   spec source = Place { taxes: order.map(at => schedules[at].tax), authorities }
@@ -404,7 +405,7 @@ fn jurisdiction(
     on_top_of = tax.on_top_of.filter_map(name => placed.get(name))
     prove on_top_of == source.under(source.taxes[done])
     depth = 1 + (on_top_of.map(lower => layers[lower].depth).max() else 0)
-    authority = authorities.find(tax.authority) else never
+    authority = owed.position(tax.authority) else never
     placed[tax.name] = layers.size
     layers.push(Layer { schedule: at, authority, on_top_of, depth })
   }
@@ -420,13 +421,11 @@ fn jurisdiction(
 }
 
 // Returns the authorities of some of the schedules, in the order that those first name them.
-fn authorities_of(charged: [Size], schedules: [Schedule]) -> List<Authority> {
+fn authorities_of(charged: [Size], schedules: [Schedule]) -> Set<Authority> {
   proved require every at in charged { at < schedules.size }
-  claim lists_authorities(result, charged, schedules)
+  claim lists_authorities(result.keys(), charged, schedules)
 
-  var authorities = List<Authority>()
-  for at in charged { authorities.push_unique(schedules[at].authority) }
-  authorities
+  Set.of(charged.map(at => schedules[at].authority))
 }
 
 // A list of names of one kind, with no repeats.
