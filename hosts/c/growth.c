@@ -7,8 +7,9 @@
 #include <time.h>
 #include "districts.h"
 
-// Searches and cache misses make a tax up to about 3 times as slow in the largest district.
-enum { fewest = 64, most = 32768, limit = 10 };
+// Searches and malloc make a tax up to about 6 times as slow in the largest district. Quadratic time
+// makes it 19 times or more.
+enum { fewest = 64, most = 32768, limit = 15 };
 static char digits[most][8];
 static salestax_Text names[most];
 static salestax_Authority authorities[most];
