@@ -97,7 +97,7 @@ pub spec fn Place.is_named(self, name: Text, tables: Tables) -> Bool {
   any district in tables.districts { district.name == name and @is_district(district, tables) }
 }
 
-// Whether it has each of them once, just as the tables give them.
+// Whether it has each of them once and no others, just as the tables give them.
 pub spec fn Place.is_district(self, district: District, tables: Tables) -> Bool {
   opaque
   has_no_repeats(@taxes.map(tax => tax.name))
@@ -109,7 +109,9 @@ pub spec fn Place.is_district(self, district: District, tables: Tables) -> Bool 
     and every tax in @taxes {
       any authority in @authorities { authority.name == tax.authority }
     }
-    and every authority in @authorities { tables.authorities.has(authority) }
+    and every authority in @authorities {
+      tables.authorities.has(authority) and any tax in @taxes { tax.authority == authority.name }
+    }
 }
 
 pub spec fn Place.lacks_rate(self, name: Text, day: Date) -> Bool {

@@ -194,7 +194,7 @@ spec fn lists_authorities(
     at < schedules.size and authorities.has(schedules[at].authority)
   }
     and every authority in authorities {
-      any each in schedules { each.authority == authority }
+      any at in charged { at < schedules.size and schedules[at].authority == authority }
     }
     and every j in 0..authorities.size {
       every i in 0..j { authorities[i] != authorities[j] }
