@@ -50,7 +50,8 @@ An impossible value, such as February 30, a negative price or a name that isn't 
 - **Thresholds.** A tax with a threshold is only charged on an item whose net price is more than that, and then on the `whole_price` or just the `excess`. A product's own threshold comes before the tax's general one.
 - **Prices that include tax.** Each line says whether its price is `net` or `gross`. For a gross price, the library solves exactly for the taxes inside it, and the net is what's left once they're rounded.
 - **Rounding.** Nothing is rounded until an authority's taxes on a line have been added up. It then rounds each `line`, or the `invoice`'s total, `half_up`, `half_even`, `up` or `down`. A total is shared among the lines by largest remainder.
-- **Returns.** A negative quantity is a return, and is rounded as the sale would be. Give it the date of the sale.
+- **Returns.** A negative quantity is a return, and is rounded as the sale would be. Give it the date of the sale. To reverse a whole invoice, use `salestax_credit_note`, since spare cents can fall differently on lines in another order.
+- **Discounts.** Take a discount off the unit price. A negative line of its own would be compared with thresholds as a separate item.
 
 [NOTES.md](NOTES.md) has the finer points, and the choices that the specification left open.
 
@@ -79,7 +80,7 @@ The proofs stop at Stet's libraries, whose claims they take as given. One of tho
 - How a price inside a jump is split, if several taxes begin at the same threshold.
 - Which tables are refused and why, and that the rest aren't.
 - That an invoice near the 64-bit limit is refused only if an amount on it really doesn't fit.
-- That returning every item gives the same amounts as the credit note.
+- That returning every item, in the same order, gives the same amounts as the credit note.
 - The C interface, threads that share a rulebook, and the batch job, in test/hosts.sh.
 - That an invoice whose 50,000 products each have a threshold doesn't take quadratic time, in the same script.
 

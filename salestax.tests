@@ -160,6 +160,12 @@ test "a threshold is for each item's net price, and not the line's or the taxed 
   expect taxes_on(tables, net(2000, 5)) == [1000, 600]
 }
 
+test "a negative line meets a threshold by its own price, so it's no way to give a discount" {
+  tables = town_with([over("state", 40_000, 11_000, :whole_price)])
+  expect sell(tables, [net(12_000), net(2000, -1)]).total.taxes == [480]
+  expect sell(tables, [net(10_000)]).total.taxes == [0]
+}
+
 test "a product's own threshold comes first while it's in force, and an exemption before both" {
   var tables = town_with([over("state", 100_000, 1000, :excess)])
   august = during("2026-08-01", "2026-08-31")
@@ -272,6 +278,31 @@ test "nor do they take it from a line that a later authority has used up" {
   // The state's loss is 0.32 of a cent on the tools, and 0.26 on the coats.
   sold = sell(tables, [gross(1, 1, "tools"), gross(7, 1, "coats")])
   expect sold.lines.map(line => line.taxes) == [[0, 1], [3, 1]]
+}
+
+test "an authority's spare cent isn't moved to make room for a later authority's" {
+  var tables = town_with([flat_tax("state", 60_000), flat_tax("city", 10_000)])
+  tables.taxes[1].exemptions = [Exemption { period: since("2020-01-01"), product: "bread" }]
+  for edit authority in tables.authorities {
+    authority.rounds_by = :invoice
+    authority.rounding = :up
+  }
+
+  // The city's cent can only go on the tools. The state's could go on either line.
+  basket = [gross(1, 1, "tools"), net(217, 1, "bread")]
+  expect sell(tables, basket).lines[0] == Amounts { net: -1, taxes: [1, 1], gross: 1 }
+  tables.districts[0].taxes = ["city", "state"]
+  expect sell(tables, basket).lines[0] == Amounts { net: 0, taxes: [1, 0], gross: 1 }
+}
+
+test "returning every item in another order can refund a different total" {
+  var tables = town_with([flat_tax("state", 50_000), flat_tax("city", 150_000)])
+  tables.authorities[0].rounds_by = :invoice
+
+  // The state is owed 50.5 cents on each line, and its spare cent goes to the first.
+  expect sell(tables, [net(1010), gross(1212)]).total.gross == 2425
+  expect sell(tables, [net(1010, -1), gross(1212, -1)]).total.gross == -2425
+  expect sell(tables, [gross(1212, -1), net(1010, -1)]).total.gross == -2424
 }
 
 test "a credit note reverses every amount, as returning every item does" {
