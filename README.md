@@ -61,7 +61,7 @@ These hold for any tables that `compile` accepts, and any invoice. [law.stet](la
 If the invoice is assessed:
 - Net price and taxes add up exactly to the gross, on each line and in the total. Each total is the sum of its lines.
 - A price that includes tax is the line's gross, and a net price is its net, times the quantity.
-- It's charged each of its district's taxes once, and no others, by the rates, exemptions and thresholds that are in force on the sale date.
+- It's charged each of its district's taxes once, and no others, by the rates, exemptions and thresholds that are in force on the sale date. It lists each of those taxes' authorities once, and no others.
 - Before rounding, each tax is exactly its rate of the net price, or of the excess over its threshold, plus the taxes that it's on top of. It's nothing on an exempt product, or on a net price that isn't over its threshold.
 - For a price that includes tax, the same is true of an exact net that adds up with its taxes to that price. The one exception is a price inside the jump at a threshold. Its net is the threshold, and each tax that begins there is between nothing and its full amount.
 - Each authority gets the sum of its exact taxes, rounded once and in its own way, on each line or on the invoice as it requires. On no line is that a cent or more from the exact amount.
@@ -82,11 +82,11 @@ The proofs stop at Stet's libraries, whose claims they take as given. One of tho
 - That an invoice near the 64-bit limit is refused only if an amount on it really doesn't fit.
 - That returning every item, in the same order, gives the same amounts as the credit note.
 - The C interface, threads that share a rulebook, and the batch job, in test/hosts.sh.
-- That an invoice whose 50,000 products each have a threshold doesn't take quadratic time, in the same script.
+- That an invoice whose 50,000 products each have a threshold doesn't take quadratic time, and nor does a district with 32,768 taxes, thresholds and authorities, in the same script.
 
 The first four are compared with a plain version, model.tests, on generated tables and invoices, as are all of the amounts. Those include tables with mistakes, days with no rate, and prices on both sides of the last cent that fits.
 
-The values that C passes in are checked on every call.
+The numbers, dates, names and choices that C passes in are checked on every call. Its pointers, sizes, capacities, `is_some` flags and rulebook are trusted.
 
 ## Speed
-The arithmetic is exact, with no limit on lines or layers. With the sample's four taxes, a line takes about 10 microseconds, and one invoice of a million lines takes about 650 MB. Call it from a thread that has more than 1 MB of stack left.
+The arithmetic is exact, with no limit on lines or layers. With the sample's four taxes, a line takes about 10 microseconds, and one invoice of a million lines takes about 680 MB. Time grows about in step with the lines, and with the district's taxes. A chain of taxes on taxes takes longer, since each link adds six digits to every amount, so a line under a chain of 1,000 takes 5 to 10 ms. Call it from a thread that has more than 1 MB of stack left.
