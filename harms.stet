@@ -80,11 +80,6 @@ proof fn line_does_no_harm(
   require place.owed_to(authority, item, line.quantity).is_within_a_cent_of(cents)
   claim cents == 0 or cents.sign() == line.quantity.sign()
   claim if is_exempt_from(authority.name, tables, line.product, day) { cents == 0 }
-
-  taxes = range_list(0, place.taxes.size)
-  if is_exempt_from(authority.name, tables, line.product, day) {
-    prove every at in taxes { place.part_for(authority, item, at) == 0 }
-  }
 }
 
 // Nobody is over- or undercharged in the plainest case, where a district has one tax. It's the rate

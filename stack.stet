@@ -112,6 +112,7 @@ pub fn Stack.taxes_within(self, price: Price) -> Owed {
   var low = 0, high = thresholds.size
   spec var ceiling: Item? = none
   while low < high {
+    // The price stays between `start` and `ceiling`, which close in until they're on one line.
     invariant 0 <= low <= high <= thresholds.size
     invariant passed == if low == 0 { -1 } else { thresholds[low - 1] }
     invariant @is_point(start) and @is_on_line(start.item, passed)

@@ -93,6 +93,8 @@ pub proof fn total_is_bounded(amounts: [Fraction], bounds: [Int], side: Int) {
     size = amounts.size - 1
     rest = total(amounts[..size])
     total_is_bounded(amounts[..size], bounds[..size], side)
+
+    // Over a common denominator, the two bounds add up.
     prove side * rest.top * last.bottom <= bounds[..size].sum() * rest.bottom * last.bottom
     prove side * last.top * rest.bottom <= bounds[size] * last.bottom * rest.bottom
   }

@@ -14,8 +14,6 @@ proof fn bulk_is_largest(owed: [Fraction], rounding: Rounding) {
 proof fn share_fits(owed: [Fraction], at: Int, share: Int) {
   require 0 <= at < owed.size, owed[at].is_within_a_cent_of(share)
   claim share.abs() <= bulk(owed)
-
-  up_is_furthest(owed[at], share)
 }
 
 // Whether a share falls short of what's owed, in the direction of `cent`.

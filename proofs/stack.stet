@@ -61,8 +61,6 @@ proof fn is_roomy(amount: Int, count: Int, layers: Int) {
 proof fn room_for_fewer(amount: Int, layers: Int, fewer: Int) {
   require has_room(amount, layers), 0 <= fewer <= layers
   claim has_room(amount, fewer)
-
-  exponents_add(million, layers - fewer, fewer)
 }
 
 proof fn room_below(lowers: [Size], taxes: [Int], layers: Int) {
