@@ -48,9 +48,15 @@ pub fn round_taxes(
 
     if authority.rounds_by is :line { continue }
     is_full = List.filled_by(lines.size, at => is_all_tax(lines[at], line_taxes[at]))
-    others = List.filled_by(lines.size, at => line_taxes[at] - columns[a][at])
+    spec earlier = columns
+    before = columns[a]
     top_up(edit columns[a], owed[a], authority.rounding, is_full)
-    line_taxes = List.filled_by(lines.size, at => others[at] + columns[a][at])
+
+    // `else never` has to be proved, where a plain + would be let off as a counter's.
+    line_taxes = List.filled_by(lines.size, at => {
+      proof line_tax_is_bounded(earlier, at)
+      line_taxes[at].checked_add(i128(columns[a][at]) - before[at]) else never
+    })
   }
 
   columns

@@ -11,6 +11,13 @@ proof fn bulk_is_largest(owed: [Fraction], rounding: Rounding) {
   total_is_bounded(owed, bounds, -1)
 }
 
+proof fn line_tax_is_bounded(columns: [List<Cents>], at: Int) {
+  decreases columns.size
+  claim columns.sum(column => column.get(at) else 0).abs() <= columns.size * (1 << 63)
+
+  if columns.size > 0 { line_tax_is_bounded(columns[..columns.size - 1], at) }
+}
+
 proof fn share_fits(owed: [Fraction], at: Int, share: Int) {
   require 0 <= at < owed.size, owed[at].is_within_a_cent_of(share)
   claim share.abs() <= bulk(owed)
