@@ -1,29 +1,38 @@
 # Notes
 
 ## Open questions
-SPEC.md is silent on these. Each says what the library does today.
-
-1. **Is a tax on a tax charged on the exact amount, or on the rounded one?** On the exact amount. An authority that rounds by invoice has no rounded amount on a line to build on.
-2. **What if a price that includes tax matches no net price?** If 4% is due on the whole of anything over 110.00, no net price comes to 112.00. The net is then held at the threshold, and the other 2.00 goes to the taxes that begin there. So the sale is never refused, and the seller keeps nothing that was collected as tax.
-3. **What if rounding makes the taxes more than a price that includes them?** Two authorities that round up are each owed a cent of a one-cent sale. They get it and the price stands, so the net is minus one cent. That can also happen where another line had room, since an authority that rounds by invoice doesn't move its spare cent for a later one. Moving it would avoid some negative nets, and only refusing the sale or underpaying an authority would avoid them all.
-4. **Does a tax with no rate on the sale date charge nothing?** No, the invoice is refused, so that a hole in a table can't pass for a tax holiday. A tax that hasn't begun, or was repealed, needs a rate of 0 for those days.
-5. **Should a discount on a line of its own lower the price that's compared with a threshold?** It doesn't, since a negative line is the return of a separate item. If 4% is due on anything over 110.00, a coat at 120.00 and a line of minus 20.00 are charged 4.80, and a coat at 100.00 nothing. So the caller has to take a discount off the unit price. The alternative is a discount field on each line.
-6. **May the order of an invoice's lines change what the customer pays?** It can, if net and gross prices are mixed. A spare cent goes to the earlier of two lines that tie, and the customer pays it on a net price, but the seller on a gross one. So a sale of 24.25 that's returned in another order can refund 24.24. The authorities' totals stay the same, and `credit_note` is always exact. The alternative is to break ties by what the lines hold.
+1. **Should a kept assessment that holds -2^63 be refused as not the invoice's?** No call returns that amount, since it couldn't be reversed. So it's an impossible value, like a negative price or February 30. It stops any call that's given it, before the call can refuse anything, and the `salestax_try_` form reports it. Refusing it would take a second type of assessment, or a looser one for every call.
 
 ## Rules that must always hold
-1. Net price and taxes add up exactly to the gross, in cents, on each line and in the totals.
-2. A price that includes tax never changes, and nor does a net price.
+1. Net price and taxes add up exactly to the gross, in cents, on each line and in the totals. That goes for a sale, every credit note and what still stands.
+2. A price that includes tax never changes, and nor does a net price. On every credit note, and on what still stands, each item counts at exactly its price.
 3. The rates, exemptions and thresholds used are those in force on the sale date.
 4. A full credit note reverses every amount exactly.
-5. Each authority is owed its exact tax, rounded once, by line or by invoice as it requires.
-6. No line is charged a cent or more away from its exact tax, so an exempt line is charged nothing.
+5. On a sale, each authority is owed its exact tax, rounded once, by line or by invoice as it requires.
+6. No line of a sale is charged a cent or more away from its exact tax, so an exempt line is charged nothing.
+7. Once k of a line's n items have come back, each authority has refunded k/n of what that line paid it, to the nearest cent, with a half going to the even cent. That's so however it rounds sales.
+8. However a sale comes back, in any parts and order, its notes add up to exactly its full credit note, on every line and for every authority.
+9. On no line does a note move an authority's tax the wrong way, or the notes together refund more than that authority was paid.
+10. What still stands is the sale plus its notes so far.
 
 ## Other rules that a user would notice
+### Sales
+- A tax on a tax is charged on the exact amount, and not the rounded one.
+- If a price that includes tax matches no net price, the net is held at the threshold, and the rest goes to the taxes that begin there. Each gets the same fraction of its full amount. So if 4% is due on the whole of anything over 110.00, a price of 112.00 has a net of 110.00.
+- If rounding makes the taxes more than a price that includes them, the authorities get them and the price stands, so the net is negative. That can happen even where another line had room, since an authority that rounds by invoice doesn't move its spare cent for a later one.
+- An invoice is refused if one of its district's taxes has no rate on the sale date, even if the products are exempt from it. A tax that hasn't begun, or was repealed, needs a rate of 0 for those days. An invoice with no lines needs no rates.
+- A negative line is a separate item, and doesn't lower another line's price when that's compared with a threshold.
 - When an invoice's total is shared out, each line gets its whole cents, and the cents that are left go to the lines that lost the most, or to the earlier of two that lost the same. A line whose price includes tax, and is already all tax, comes last.
+- So if net and gross prices are mixed, the order of the lines can change what the customer pays, though not the authorities' totals. The customer pays a spare cent on a net price, and the seller on a gross one.
 - An assessment lists authorities in the order that the district's taxes first name them, even those that are owed nothing. They share out their totals in that order too.
-- If a price that includes tax is inside the jump at a threshold, each tax that begins there gets the same fraction of its full amount.
 - A tax that's on top of another and is charged on the excess over a threshold is charged on all of the other tax. At or under the threshold it's charged on nothing.
-- A product that's exempt from a tax is still refused if that tax has no rate on the sale date. An invoice with no lines needs no rates.
 - Quantities are whole numbers, prices are whole cents and never negative, and rates are whole millionths.
 - Tables or an invoice with several faults are refused for just one of them.
 - An invoice is refused if an amount on it would be more than 2^63 - 1 cents either way.
+
+### Returns
+- On a note or on what still stands, the side that isn't the price is whatever makes the line add up, even if that gives a tiny price's net the other sign.
+- A count of zero still has to name one of the sale's lines.
+- On a line of no items, any count but zero is refused as more than the line holds, whatever its sign.
+- A note, or what still stands, is refused as too large just if an amount on it would be more than 2^63 - 1 cents either way. It doesn't matter what the earlier returns come to.
+- A return with several faults is refused for just one of them.
