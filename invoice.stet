@@ -37,3 +37,30 @@ BadInvoice is Shown {
 
 // Says what's wrong, in English.
 export fn BadInvoice.message(self) -> Text { "{self}" }
+
+// Some of a line's items, coming back. `line` is its position in the invoice, from 0, and `count`
+// is zero or has the sign of its quantity.
+pub data Return { line: Int, count: Int }
+
+// The first three hold the line's position.
+pub type BadReturn =
+  | unknown_line(Int)
+  | wrong_sign(Int)   // A count has the opposite sign to the line's quantity.
+  | too_many(Int)     // More would have come back than the line holds.
+  | wrong_assessment  // The assessment can't be this invoice's.
+  | too_large         // An amount in the result doesn't fit in 64 bits.
+
+BadReturn is Shown {
+  fn text(self) -> Text {
+    match self {
+      :unknown_line(at) => "the sale has no line {at}"
+      :wrong_sign(at) => "a count has the opposite sign to the quantity of line {at}"
+      :too_many(at) => "more would have come back than line {at} holds"
+      :wrong_assessment => "the assessment can't be this invoice's"
+      :too_large => "an amount doesn't fit in 64 bits of cents"
+    }
+  }
+}
+
+// Says what's wrong, in English.
+export fn BadReturn.message(self) -> Text { "{self}" }

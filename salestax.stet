@@ -1,6 +1,6 @@
 // Works out the taxes on an invoice, for a caller in C.
 
-part proofs/salestax, proofs/limits
+part returns, proofs/salestax, proofs/limits
 
 // A panic would abort the batch job, so every index, sum and conversion has to be proved safe.
 must only panic explicitly
@@ -9,7 +9,7 @@ import time { Date }
 import ./exact { Cents, Exact, TooLarge, fits, to_cents, values }
 import ./fraction { Fraction, up_is_furthest }
 import ./harms { does_no_harm, goes_with_the_goods, spares_the_exempt }
-import ./invoice { Amounts, Assessment, BadInvoice, Invoice, Line }
+import ./invoice { Amounts, Assessment, BadInvoice, BadReturn, Invoice, Line, Return }
 import ./law {
   Item, Place, Working, bulk, column, has_no_repeats, is_close, is_fault, is_right, is_rounded_for,
 }
@@ -188,7 +188,7 @@ fn settle(lines: [Line], authorities: [Authority], owed: [List<Exact>]) -> Asses
   }
 
   proof weights_add_up(amounts, lines, columns)
-  total = add_up(amounts, authorities)
+  total = add_up(amounts, authorities.size)
   assessment = Assessment {
     authorities: authorities.map(authority => authority.name),
     lines: amounts,
@@ -218,18 +218,18 @@ fn balance(line: Line, take taxes: List<Cents>) -> Amounts fails TooLarge {
   }
 }
 
-fn add_up(lines: [Amounts], authorities: [Authority]) -> Amounts fails TooLarge {
-  proved require every line in lines { adds_up(line, authorities.size) }
+fn add_up(lines: [Amounts], authority_count: Size) -> Amounts fails TooLarge {
+  proved require every line in lines { adds_up(line, authority_count) }
   claim if succeeds {
-    is_total_of(result, lines) and adds_up(result, authorities.size)
+    is_total_of(result, lines) and adds_up(result, authority_count)
   }
 
   claim if fails { not fits(lines.sum(line => weight(line))) }
 
-  proof totals_fit(lines, authorities.size)
+  proof totals_fit(lines, authority_count)
   total = Amounts {
     net: to_cents(lines.sum(line => i128(line.net))),
-    taxes: List.filled_by(authorities.size, a => total_tax(lines, a)),
+    taxes: List.filled_by(authority_count, a => total_tax(lines, a)),
     gross: to_cents(lines.sum(line => i128(line.gross))),
   }
 

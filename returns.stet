@@ -1,0 +1,76 @@
+// Credits part of a sale, by sharing out what it was charged. Nothing here needs the tables.
+
+part of salestax
+
+// Returns the sale plus the credit notes for these returns. The full credit note for that cancels
+// the rest of the sale.
+export fn still_standing(invoice: Invoice, sale: Assessment, returns: [Return]) -> Assessment
+    fails BadReturn {
+  if not could_be_for(sale, invoice.lines) { fail :wrong_assessment }
+  returned = count_by_line(invoice.lines, returns)
+  sold = invoice.lines.map(line => line.quantity)
+  portion(invoice.lines, sale, returned, sold) catch TooLarge {} { fail :too_large }
+}
+
+// The caller kept the assessment, so it may have been damaged, or mixed up with another.
+fn could_be_for(sale: Assessment, lines: [Line]) -> Bool {
+  if sale.lines.size != lines.size or sale.total.taxes.size != sale.authorities.size {
+    return false
+  }
+
+  for at, line in lines {
+    if not could_be_on(sale.lines[at], line, sale.authorities.size) { return false }
+  }
+
+  total = add_up(sale.lines, sale.authorities.size) catch TooLarge {} { return false }
+  total == sale.total
+}
+
+fn could_be_on(amounts: Amounts, line: Line, authority_count: Size) -> Bool {
+  price = if line.price_is is :gross { amounts.gross } else { amounts.net }
+  price == i128(line.unit_price) * line.quantity
+    and amounts.taxes.size == authority_count
+    and amounts.net + amounts.taxes.sum(tax => i128(tax)) == amounts.gross
+    and amounts.taxes.all(tax => tax == 0 or tax.sign() == line.quantity.sign())
+}
+
+// Returns how many of each line's items have come back.
+fn count_by_line(lines: [Line], returns: [Return]) -> List<Int> fails BadReturn {
+  var counts = List.filled(lines.size, i128(0))
+  for entry in returns {
+    line = lines.get(entry.line) else fail :unknown_line(entry.line)
+    if entry.count.sign() * line.quantity.sign() < 0 { fail :wrong_sign(entry.line) }
+    counts[entry.line] += entry.count
+  }
+
+  for at, line in lines {
+    if counts[at].abs() > i128(line.quantity).abs() { fail :too_many(at) }
+  }
+
+  counts.map(count => Int(count))
+}
+
+// The part of a sale that's refunded as each line's returns go from one count to another.
+fn portion(lines: [Line], sale: Assessment, from: [Int], to: [Int]) -> Assessment fails TooLarge {
+  amounts =
+    List.filled_by(lines.size, at => { line_portion(lines[at], sale.lines[at], from[at], to[at]) })
+
+  total = add_up(amounts, sale.authorities.size)
+  Assessment { authorities: sale.authorities, lines: amounts, total }
+}
+
+// It's the running refund that's rounded, and not the step, so that the steps add up to the whole.
+fn line_portion(line: Line, paid: Amounts, from: Int, to: Int) -> Amounts fails TooLarge {
+  taxes: List<Cents> = paid.taxes.map(tax => {
+    share(tax, to, line.quantity) - share(tax, from, line.quantity)
+  })
+
+  balance(Line { ..line, quantity: to - from }, taxes)
+}
+
+// How much of a line's tax goes with `count` of its items.
+fn share(tax: Cents, count: Int, quantity: Int) -> Cents {
+  if count == 0 { return 0 }
+  cents = (tax * i128(count).abs()).div_round(i128(quantity).abs(), :half_even) else never
+  Int(cents)
+}

@@ -1,0 +1,177 @@
+// Amounts are written as the net, each authority's tax, and the gross.
+
+import ./helpers { day, during, flat_tax, since }
+import ./invoice { Amounts, Assessment, BadReturn, Invoice, Line, Return }
+import ./rulebook { compile }
+import ./salestax { assess, credit_note, still_standing }
+import ./tables { Authority, District, Exemption, Price, Rate, Tables, Tax, Threshold }
+
+// The tables in hosts/c/districts.h.
+fn sample_tables() -> Tables {
+  period = since("2020-01-01")
+  bread = Exemption { period, product: "bread" }
+  Tables {
+    products: ["tools", "bread", "coats", "watches"],
+    authorities: [
+      Authority { name: "realm", rounds_by: :invoice, rounding: :half_up },
+      Authority { name: "shire", rounds_by: :line, rounding: :half_even },
+      Authority { name: "port", rounds_by: :line, rounding: :up },
+    ],
+    taxes: [
+      Tax {
+        name: "goods",
+        authority: "realm",
+        rates: [
+          Rate { period: during("2020-01-01", "2026-12-31"), millionths: 50_000 },
+          Rate { period: since("2027-01-01"), millionths: 60_000 },
+        ],
+        exemptions: [bread],
+      },
+      Tax {
+        ..flat_tax("realm", 100_000),
+        thresholds: [Threshold { period, product: none, unit_price: 100_000, taxed: :excess }],
+      },
+      Tax {
+        ..flat_tax("shire", 75_000),
+        on_top_of: ["goods"],
+        exemptions: [bread],
+        thresholds: [
+          Threshold { period, product: "coats", unit_price: 11_000, taxed: :whole_price },
+        ],
+      },
+      Tax { ..flat_tax("port", 3750), on_top_of: ["goods", "shire"] },
+    ],
+    districts: [
+      District { name: "uplands", taxes: ["goods", "realm"] },
+      District { name: "harbor", taxes: ["goods", "realm", "shire", "port"] },
+    ],
+  }
+}
+
+fn net(quantity: Int, product: Str, unit_price: Price) -> Line {
+  Line { product, quantity, unit_price, price_is: :net }
+}
+
+fn gross(quantity: Int, product: Str, unit_price: Price) -> Line {
+  Line { product, quantity, unit_price, price_is: :gross }
+}
+
+fn back(count: Int, line: Int) -> Return { Return { line, count } }
+
+fn row(amounts: Amounts) -> List<Int> {
+  var cents: List<Int> = [amounts.net]
+  for tax in amounts.taxes { cents.push(tax) }
+  cents + [amounts.gross]
+}
+
+fn rows(assessment: Assessment) -> List<List<Int>> { assessment.lines.map(line => row(line)) }
+
+// What a caller keeps of a sale.
+type Kept { invoice: Invoice, sale: Assessment, returns: List<Return> = [] }
+
+fn sell(district: Str, lines: [Line], date: Str = "2027-01-06") -> Kept {
+  invoice = Invoice { district, sale_date: day(date), lines }
+  Kept { invoice, sale: assess(compile(sample_tables()), invoice) }
+}
+
+fn Kept.standing(self, more: [Return] = []) -> Assessment {
+  still_standing(@invoice, @sale, @returns + more)
+}
+
+fn three_tools() -> Kept { sell("harbor", [net(3, "tools", 1999)]) }
+fn seven_tools() -> Kept { sell("harbor", [gross(7, "tools", 999)]) }
+
+fn basket() -> Kept {
+  sell("harbor", [gross(4, "bread", 349), net(2, "coats", 12_000), gross(2, "watches", 125_000)])
+}
+
+const most = Int.max_value()
+const least = Int.min_value()
+const e18 = 1_000_000_000_000_000_000
+
+test "the whole sale stands until something comes back, and nothing once it all has" {
+  kept = basket()
+  expect kept.standing() == kept.sale and kept.standing([back(0, 1)]) == kept.sale
+  left = kept.standing([back(2, 2), back(1, 0), back(2, 1), back(3, 0)])
+  expect left.authorities == ["realm", "shire", "port"]
+  expect rows(left) + [row(left.total)] == List.filled(4, [0, 0, 0, 0, 0])
+  expect row(sell("uplands", []).standing().total) == [0, 0, 0]
+}
+
+test "it's the refund that's rounded to the even cent, and what stands is the rest" {
+  // Half of 5 cents is refunded as 2, and half of 7 as 4.
+  sign = each(1, -1)
+  kept = sell("uplands", [net(2 * sign, "tools", 50), net(2 * sign, "tools", 70)], "2026-12-31")
+  expect kept.standing([back(sign, 0), back(sign, 1)]).lines.map(line => line.taxes)
+    == [[3 * sign], [3 * sign]]
+}
+
+test "a return is refused for its line, its sign or its size, in English" {
+  kept = sell("uplands", [net(2, "tools", 50), net(-2, "tools", 50), net(0, "tools", 50)])
+  expect kept.standing([back(0, 3)]) fails BadReturn.unknown_line(3)
+  expect kept.standing([back(1, least)]) fails BadReturn.unknown_line(least)
+  expect kept.standing([back(3, 0), back(-1, 0)]) fails BadReturn.wrong_sign(0)
+  expect kept.standing([back(1, 1)]) fails BadReturn.wrong_sign(1)
+  expect kept.standing([back(2, 0), back(1, 0)]) fails BadReturn.too_many(0)
+  expect kept.standing([back(most, 0), back(most, 0), back(2, 0)]) fails BadReturn.too_many(0)
+  expect kept.standing([back(least, 1), back(least, 1)]) fails BadReturn.too_many(1)
+  expect kept.standing([back(each(1, -1), 2)]) fails BadReturn.too_many(2)
+  expect kept.standing([back(0, 2)]) == kept.sale
+  expect BadReturn.too_many(2).message() == "more would have come back than line 2 holds"
+}
+
+fn Kept.expect_mismatch(self) { expect @standing() fails BadReturn.wrong_assessment }
+
+test "an assessment is refused with another invoice, or once it's been changed" {
+  var kept = three_tools()
+  Kept { ..kept, invoice: seven_tools().invoice }.expect_mismatch()
+  Kept { ..kept, invoice: basket().invoice }.expect_mismatch()
+  kept.sale.lines[0].taxes[2] = 27
+  kept.expect_mismatch()
+}
+
+test "an assessment is refused if its totals, or its number of authorities, are wrong" {
+  var kept = basket()
+  match each(0..6) {
+    0 => kept.sale.total.net += 1
+    1 => kept.sale.total.taxes.swap(0, 1)
+    2 => kept.sale.total.taxes.push(0)
+    3 => kept.sale.lines[1].taxes.push(0)
+    4 => kept.sale.authorities.push("guild")
+    else => kept.sale.authorities.clear()
+  }
+
+  kept.expect_mismatch()
+}
+
+// A sale of one line, whatever the tables would say of it.
+fn charged(line: Line, amounts: Amounts) -> Kept {
+  authorities = List.filled_by(amounts.taxes.size, a => "authority {a}")
+  Kept {
+    invoice: Invoice { district: "moon", sale_date: day("1999-01-01"), lines: [line] },
+    sale: Assessment { authorities, lines: [amounts], total: amounts },
+  }
+}
+
+test "an assessment that adds up is refused if a tax goes against the goods, or has none" {
+  charged(net(1, "tools", 9), Amounts { net: 9, taxes: [2, -1], gross: 10 }).expect_mismatch()
+  charged(net(-1, "tools", 9), Amounts { net: -9, taxes: [1], gross: -8 }).expect_mismatch()
+  charged(net(0, "tools", 9), Amounts { net: 0, taxes: [1], gross: 1 }).expect_mismatch()
+}
+
+test "an assessment that would only add up by overflowing isn't the invoice's" {
+  charged(net(4, "tools", 1 << 62), Amounts { net: 0, taxes: [], gross: 0 }).expect_mismatch()
+  charged(net(1, "tools", 2), Amounts { net: 2, taxes: [most, most], gross: 0 }).expect_mismatch()
+
+  var kept = sell("uplands", [net(most, "bread", 1)])
+  kept.invoice.lines += kept.invoice.lines
+  kept.sale.lines += kept.sale.lines
+  kept.sale.total = Amounts { net: -2, taxes: [0], gross: -2 }
+  kept.expect_mismatch()
+}
+
+test "what stands is too large only if its own total is" {
+  kept = sell("uplands", [6, -6, 6].map(n => net(n * e18, "bread", 1)))
+  expect kept.standing([back(-6 * e18, 1)]) fails BadReturn.too_large
+  expect kept.standing([back(6 * e18, 0), back(6 * e18, 2)]).total.gross == -6 * e18
+}
