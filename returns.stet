@@ -2,6 +2,20 @@
 
 part of salestax
 
+// Returns the credit note for what comes back `now`, after the `earlier` returns of the same sale.
+export fn partial_credit_note(
+  invoice: Invoice,
+  sale: Assessment,
+  earlier: [Return],
+  now: [Return],
+) -> Assessment fails BadReturn {
+  if not could_be_for(sale, invoice.lines) { fail :wrong_assessment }
+  before = count_by_line(invoice.lines, earlier)
+  after = count_by_line(invoice.lines, earlier + now)
+  refund = portion(invoice.lines, sale, before, after) catch TooLarge {} { fail :too_large }
+  credit_note(refund)
+}
+
 // Returns the sale plus the credit notes for these returns. The full credit note for that cancels
 // the rest of the sale.
 export fn still_standing(invoice: Invoice, sale: Assessment, returns: [Return]) -> Assessment

@@ -3,7 +3,7 @@
 import ./helpers { day, during, flat_tax, since }
 import ./invoice { Amounts, Assessment, BadReturn, Invoice, Line, Return }
 import ./rulebook { compile }
-import ./salestax { assess, credit_note, still_standing }
+import ./salestax { assess, credit_note, partial_credit_note, still_standing }
 import ./tables { Authority, District, Exemption, Price, Rate, Tables, Tax, Threshold }
 
 // The tables in hosts/c/districts.h.
@@ -76,6 +76,12 @@ fn sell(district: Str, lines: [Line], date: Str = "2027-01-06") -> Kept {
 
 fn Kept.standing(self, more: [Return] = []) -> Assessment {
   still_standing(@invoice, @sale, @returns + more)
+}
+
+fn Kept.credit(edit self, now: [Return]) -> Assessment {
+  note = partial_credit_note(@invoice, @sale, @returns, now)
+  @returns.extend(now)
+  note
 }
 
 fn three_tools() -> Kept { sell("harbor", [net(3, "tools", 1999)]) }
@@ -174,4 +180,105 @@ test "what stands is too large only if its own total is" {
   kept = sell("uplands", [6, -6, 6].map(n => net(n * e18, "bread", 1)))
   expect kept.standing([back(-6 * e18, 1)]) fails BadReturn.too_large
   expect kept.standing([back(6 * e18, 0), back(6 * e18, 2)]).total.gross == -6 * e18
+}
+
+test "items that come back one at a time refund just what was paid" {
+  var kept = three_tools()
+  expect row(kept.sale.total) == [5997, 360, 477, 26, 6860]
+  expect row(kept.credit([back(1, 0)]).total) == [-1999, -120, -159, -9, -2287]
+  expect row(kept.credit([back(1, 0)]).total) == [-1999, -120, -159, -8, -2286]
+  expect row(kept.credit([back(1, 0)]).total) == [-1999, -120, -159, -9, -2287]
+  expect row(kept.standing().total) == [0, 0, 0, 0, 0]
+  expect kept.credit([back(1, 0)]) fails BadReturn.too_many(0)
+}
+
+test "a line's counts add up, and crediting what stands is the same as returning the rest" {
+  var kept = seven_tools()
+  expect row(kept.sale.total) == [6113, 367, 486, 27, 6993]
+  expect row(kept.credit([back(2, 0)]).total) == [-1746, -105, -139, -8, -1998]
+  expect row(kept.credit([back(1, 0), back(3, 0)]).total) == [-3493, -210, -278, -15, -3996]
+  left = kept.standing()
+  expect row(left.total) == [874, 52, 69, 4, 999]
+  expect credit_note(left) == kept.credit([back(1, 0)])
+}
+
+test "a note is zero on the lines that it doesn't touch" {
+  var kept = basket()
+  expect row(kept.sale.total) == [242_471, 16_173, 19_166, 1037, 278_847]
+  note = kept.credit([back(1, 2), back(3, 0)])
+  expect note.authorities == ["realm", "shire", "port"]
+  expect rows(note)
+    == [[-1043, 0, 0, -4, -1047], [0, 0, 0, 0, 0], [-108_541, -7366, -8629, -464, -125_000]]
+  expect row(kept.standing().total) == [132_887, 8807, 10_537, 569, 152_800]
+
+  nothing = kept.credit([])
+  expect rows(nothing) + [row(nothing.total)] == List.filled(4, [0, 0, 0, 0, 0])
+}
+
+test "half a cent is refunded to the even cent, though the authority rounds sales half up" {
+  var kept = sell("uplands", [net(2, "tools", 50), net(2, "tools", 70)], "2026-12-31")
+  expect rows(kept.sale) == [[100, 5, 105], [140, 7, 147]]
+  expect rows(kept.credit([back(1, 0), back(1, 1)])) == [[-50, -2, -52], [-70, -4, -74]]
+  expect rows(kept.credit([back(1, 0), back(1, 1)])) == [[-50, -3, -53], [-70, -3, -73]]
+}
+
+test "a line refunds what it paid, even if its twin got the invoice's spare cent" {
+  var kept = sell("uplands", List.filled(3, net(1, "tools", 10)))
+  expect kept.sale.lines.map(line => line.taxes) == [[1], [1], [0]]
+  expect row(kept.credit([back(1, 2)]).total) == [-10, 0, -10]
+  expect row(kept.credit([back(1, 0)]).total) == [-10, -1, -11]
+  expect row(kept.credit([back(1, 1)]).total) == [-10, -1, -11]
+}
+
+test "a negative line is undone in parts too, and a refused return doesn't count" {
+  var kept = sell("uplands", [net(1, "tools", 5000), net(-3, "coats", 1005)])
+  expect rows(kept.sale) == [[5000, 300, 5300], [-3015, -181, -3196]]
+  expect row(kept.credit([back(-1, 1)]).total) == [1005, 60, 1065]
+  expect kept.credit([back(1, 1)]) fails BadReturn.wrong_sign(1)
+  expect kept.credit([back(-3, 1)]) fails BadReturn.too_many(1)
+  expect kept.credit([back(1, 2)]) fails BadReturn.unknown_line(2)
+  expect kept.credit([back(1, -1)]) fails BadReturn.unknown_line(-1)
+  expect row(kept.credit([back(1, 0), back(-2, 1)]).total) == [-2990, -179, -3169]
+  expect rows(kept.standing()) == [[0, 0, 0], [0, 0, 0]]
+}
+
+test "earlier returns are refused as new ones are" {
+  Kept { invoice, sale, .. } = three_tools()
+  expect partial_credit_note(invoice, sale, [back(1, 1)], []) fails BadReturn.unknown_line(1)
+  expect partial_credit_note(invoice, sale, [back(4, 0)], []) fails BadReturn.too_many(0)
+  expect partial_credit_note(invoice, sale, [back(-1, 0)], [back(2, 0)]) fails BadReturn.wrong_sign(
+    0
+  )
+}
+
+test "a tiny price's net can have the other sign" {
+  var kept = charged(gross(2, "tools", 1), Amounts { net: 0, taxes: [1, 1], gross: 2 })
+  expect row(kept.credit([back(1, 0)]).total) == [-1, 0, 0, -1]
+  expect row(kept.standing().total) == [-1, 1, 1, 1]
+  expect row(kept.credit([back(1, 0)]).total) == [1, -1, -1, -1]
+}
+
+test "huge counts are exact" {
+  var kept = sell("uplands", [net(7 * e18, "tools", 1)])
+  expect row(kept.credit([back(3 * e18, 0)]).total)
+    == [-3 * e18, -18 * (e18 / 100), -318 * (e18 / 100)]
+}
+
+test "a line can hold the lowest quantity, which has no opposite" {
+  var kept = charged(net(least, "tools", 0), Amounts { net: 0, taxes: [-most], gross: -most })
+  expect kept.credit([back(least, 0)]) == credit_note(kept.sale)
+  expect kept.credit([back(-1, 0)]) fails BadReturn.too_many(0)
+}
+
+test "a note is too large only if an amount on it is" {
+  var kept = sell("uplands", [6, -6, 6].map(n => net(n * e18, "bread", 1)))
+  (first, second, third) = (back(6 * e18, 0), back(-6 * e18, 1), back(6 * e18, 2))
+  expect kept.credit([first, third]) fails BadReturn.too_large
+  expect partial_credit_note(kept.invoice, kept.sale, [], [first, third, second])
+    == credit_note(kept.sale)
+
+  // After two of these, the notes so far come to more than fits.
+  expect kept.credit([first]).total.gross == -6 * e18
+  expect kept.credit([third]).total.gross == -6 * e18
+  expect kept.credit([second]).total.gross == 6 * e18
 }
