@@ -6,10 +6,12 @@ import time { Date }
 import ./dated { Period }
 import ./exact { Rounding }
 import ./helpers { day }
-import ./invoice { BadInvoice, Basis, Invoice, Line }
-import ./model { expected, invoice_faults, table_faults }
+import ./invoice { Amounts, Assessment, BadInvoice, BadReturn, Basis, Invoice, Line, Return }
+import ./model {
+  expected, expected_note, expected_standing, invoice_faults, return_faults, table_faults,
+}
 import ./rulebook { Rulebook, compile }
-import ./salestax { assess, credit_note }
+import ./salestax { assess, credit_note, partial_credit_note, still_standing }
 import ./tables {
   Authority, BadTables, District, Exemption, Rate, Scope, Tables, Tax, Taxed, Threshold,
 }
@@ -310,4 +312,198 @@ test "working back from a gross finds the net that it came from, apart from roun
   for at, amounts in assess(rules, Invoice { ..invoice, lines: grosses }).lines {
     expect (amounts.net - nets[at].unit_price).abs() < max(2 * amounts.taxes.size, 1)
   }
+}
+
+// Compares both calls with the plain version, and returns the note's refusal if there is one.
+fn compare_return(
+  invoice: Invoice,
+  sale: Assessment,
+  earlier: [Return],
+  now: [Return],
+) -> BadReturn? {
+  compare_standing(invoice, sale, earlier + now)
+  faults = return_faults(invoice, sale, earlier, now)
+  note = partial_credit_note(invoice, sale, earlier, now) catch problem {
+    if faults.is_empty() {
+      expect problem is :too_large and expected_note(invoice, sale, earlier, now) is none
+    } else {
+      expect faults.has(problem)
+    }
+
+    return problem
+  }
+
+  expect faults == []
+  expect expected_note(invoice, sale, earlier, now) == note
+  none
+}
+
+fn compare_standing(invoice: Invoice, sale: Assessment, returns: [Return]) {
+  faults = return_faults(invoice, sale, returns, [])
+  left = still_standing(invoice, sale, returns) catch problem {
+    if faults.is_empty() {
+      expect problem is :too_large and expected_standing(invoice, sale, returns) is none
+    } else {
+      expect faults.has(problem)
+    }
+
+    return
+  }
+
+  expect faults == []
+  expect expected_standing(invoice, sale, returns) == left
+}
+
+// Splits a whole sale among four returns, any of which may be empty or name a line several times.
+fn any_returns(edit rng: Rng, invoice: Invoice) -> List<List<Return>> {
+  var returns = List.filled(4, List<Return>())
+  for at, line in invoice.lines {
+    var left = line.quantity
+    for divisor in [0, 2, 2, 3, 7] {
+      count = if divisor == 0 { left.sign() * rng.below(2) } else { left / divisor }
+      if rng.below(2) == 0 { continue }
+      returns[rng.below(4)].push(Return { line: at, count })
+      left -= count
+    }
+
+    returns[rng.below(4)].push(Return { line: at, count: left })
+  }
+
+  for edit entries in returns { rng.shuffle(edit entries) }
+  returns
+}
+
+// An invoice with a few of most items, so that their shares often end in half a cent.
+fn any_basket(edit rng: Rng) -> Invoice {
+  var invoice = any_invoice(edit rng)
+  for edit line in invoice.lines { line.quantity *= 1 + rng.below(8) }
+  invoice
+}
+
+fn add(edit sum: Amounts, more: Amounts) {
+  sum.net += more.net
+  sum.gross += more.gross
+  for a, tax in more.taxes { sum.taxes[a] += tax }
+}
+
+test "however a sale comes back, its notes cancel it, and never refund more than was paid" (
+  seed: Int,
+) {
+  var rng = random.new(seed)
+  invoice = any_basket(edit rng)
+  sale = assess(compile(any_tables(edit rng)), invoice)
+  var left = copy sale, earlier = List<Return>()
+  for now in any_returns(edit rng, invoice) {
+    expect compare_return(invoice, sale, earlier, now) is none
+    note = partial_credit_note(invoice, sale, earlier, now)
+    add(edit left.total, note.total)
+    for at, line in invoice.lines {
+      add(edit left.lines[at], note.lines[at])
+      expect note.lines[at].taxes.all(tax => tax * line.quantity.sign() <= 0)
+      expect left.lines[at].taxes.all(tax => tax * line.quantity.sign() >= 0)
+    }
+
+    earlier += now
+    expect still_standing(invoice, sale, earlier) == left
+  }
+
+  for row in left.lines + [left.total] {
+    expect row.net == 0 and row.gross == 0 and row.taxes.all(tax => tax == 0)
+  }
+}
+
+// Makes one change to an assessment or its invoice, after which they seldom match.
+fn damage(edit rng: Rng, edit invoice: Invoice, edit sale: Assessment) {
+  at = rng.below(invoice.lines.size)
+  change = pick(edit rng, [1, -1])
+  match rng.below(8) {
+    0 => _ = invoice.lines.pop()
+    1 => invoice.lines[at].quantity *= pick(edit rng, [-1, 0, 2])
+    2 => invoice.lines[at].price_is = pick(edit rng, Basis.all)
+    3 => sale.lines[at].gross += change
+    4 => sale.total.net += change
+    5 => sale.lines[at].taxes.push(0)
+    6 => _ = sale.authorities.pop()
+    else => {
+      // Everything still adds up, but the tax may now go the wrong way.
+      more = Amounts {
+        net: 0,
+        taxes: sale.authorities.map(_ => change),
+        gross: change * sale.authorities.size,
+      }
+
+      add(edit sale.lines[at], more)
+      add(edit sale.total, more)
+    }
+  }
+}
+
+fn compare_faulty_return(seed: Int) -> BadReturn? {
+  var rng = random.new(seed)
+  var invoice = any_basket(edit rng)
+  var sale = assess(compile(any_tables(edit rng)), invoice)
+  var returns = any_returns(edit rng, invoice)
+  for _ in 0..rng.below(4) {
+    count = pick(edit rng, [0, 1, -1, 3, most, -most - 1])
+    line = if rng.below(6) == 0 { -1 } else { rng.below(invoice.lines.size + 1) }
+    returns[rng.below(2)].push(Return { line, count })
+  }
+
+  if invoice.lines.size > 0 and rng.below(3) == 0 { damage(edit rng, edit invoice, edit sale) }
+  compare_return(invoice, sale, returns[0], returns[1])
+}
+
+test "a return is refused just if it has a fault, and for one that it has" (seed: Int) {
+  _ = compare_faulty_return(seed)
+}
+
+// Each line comes with its opposite, so the sale's total is zero, and a part of it may not fit.
+fn compare_huge_return(seed: Int) -> BadReturn? {
+  var rng = random.new(seed)
+  var invoice = Invoice { district: "moon", sale_date: nth_day(0), lines: [] }
+  var rows = List<Amounts>()
+  for _ in 0..=rng.below(3) {
+    quantity = pick(edit rng, [2, 7, any_huge(edit rng)])
+    unit_price = any_huge(edit rng) / quantity
+    (price, price_is) = (unit_price * quantity, pick(edit rng, Basis.all))
+
+    // The side that isn't the price is at the limit, or well short of it.
+    room = if price_is is :net { most - price } else { most }
+    first = room / pick(edit rng, [1, 2, 3])
+    second = if price_is is :net { room - first } else { pick(edit rng, [price / 3, price]) }
+    (net, gross) = if price_is is :net { (price, most) } else { (price - first - second, price) }
+    for sign in [1, -1] {
+      invoice.lines.push(Line { product: "toys", quantity: sign * quantity, unit_price, price_is })
+      rows.push(Amounts {
+        net: sign * net,
+        taxes: [sign * first, sign * second],
+        gross: sign * gross,
+      })
+    }
+  }
+
+  sale = Assessment {
+    authorities: ["a", "b"],
+    lines: rows,
+    total: Amounts { net: 0, taxes: [0, 0], gross: 0 },
+  }
+
+  returns = any_returns(edit rng, invoice)
+  compare_return(invoice, sale, returns[0], returns[1] + returns[2])
+}
+
+test "a huge return is exact, or has an amount that doesn't fit" (seed: Int) {
+  expect compare_huge_return(seed) is none | some(:too_large)
+}
+
+test "the faulty and huge returns have every kind of fault, and some have none" {
+  refusals = List.filled_by(100, seed => compare_faulty_return(seed))
+  expect refusals.any(each => each is some(:unknown_line(_)))
+  expect refusals.any(each => each is some(:wrong_sign(_)))
+  expect refusals.any(each => each is some(:too_many(_)))
+  expect refusals.any(each => each is some(:wrong_assessment))
+  expect refusals.any(each => each is none)
+
+  huge = List.filled_by(60, seed => compare_huge_return(seed))
+  expect huge.any(each => each is some(:too_large)) and huge.any(each => each is none)
 }

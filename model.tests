@@ -5,7 +5,7 @@ import big { Integer }
 import time { Date }
 import ./dated { Period }
 import ./exact { Cents, Rounding }
-import ./invoice { Amounts, Assessment, BadInvoice, Invoice, Line }
+import ./invoice { Amounts, Assessment, BadInvoice, BadReturn, Invoice, Line, Return }
 import ./tables { Authority, BadTables, Kind, Name, Row, Tables, Tax, Threshold }
 
 // A fraction in lowest terms.
@@ -207,6 +207,99 @@ fn amounts(net: Ratio, taxes: [Ratio]) -> Amounts? {
 fn in_cents(amount: Ratio) -> Cents? {
   if amount.abs().exceeds(whole(Int.max_value())) { return none }
   amount.top.to_int() else panic("it fits")
+}
+
+fn count_on(at: Int, returns: [Return]) -> Ratio {
+  total(returns.filter(entry => entry.line == at).map(entry => whole(entry.count)))
+}
+
+// The net, each tax and the gross.
+fn figures(row: Amounts) -> List<Ratio> {
+  [whole(row.net)] + row.taxes.map(tax => whole(tax)) + [whole(row.gross)]
+}
+
+fn is_for(sale: Assessment, invoice: Invoice) -> Bool {
+  if sale.lines.size != invoice.lines.size { return false }
+  for row in sale.lines + [sale.total] {
+    if row.taxes.size != sale.authorities.size { return false }
+    if total(figures(row)[..row.taxes.size + 1]) != whole(row.gross) { return false }
+  }
+
+  for at, line in invoice.lines {
+    row = sale.lines[at]
+    if price_of(line) != whole(if line.price_is is :net { row.net } else { row.gross }) {
+      return false
+    }
+
+    if line.quantity >= 0 and row.taxes.any(tax => tax < 0) { return false }
+    if line.quantity <= 0 and row.taxes.any(tax => tax > 0) { return false }
+  }
+
+  rows = sale.lines.map(row => figures(row))
+  figures(sale.total) == List.filled_by(sale.authorities.size + 2, a => column_total(rows, a))
+}
+
+// Returns each reason, other than the result's size, to refuse a return.
+pub fn return_faults(
+  invoice: Invoice,
+  sale: Assessment,
+  earlier: [Return],
+  now: [Return],
+) -> List<BadReturn> {
+  var faults = List<BadReturn>()
+  if not is_for(sale, invoice) { faults.push(:wrong_assessment) }
+  for entry in earlier + now {
+    if not 0 <= entry.line < invoice.lines.size {
+      faults.push(:unknown_line(entry.line))
+    } else if whole(entry.count).times(whole(invoice.lines[entry.line].quantity)).top.negative {
+      faults.push(:wrong_sign(entry.line))
+    }
+  }
+
+  for at, line in invoice.lines {
+    counts = [count_on(at, earlier), count_on(at, earlier + now)]
+    if counts.any(count => count.abs().exceeds(whole(line.quantity).abs())) {
+      faults.push(:too_many(at))
+    }
+  }
+
+  faults
+}
+
+// The net and each tax that these returns have refunded on each line.
+fn refunded(invoice: Invoice, sale: Assessment, returns: [Return]) -> List<List<Ratio>> {
+  List.filled_by(sale.lines.size, at => {
+    (line, count) = (invoice.lines[at], count_on(at, returns))
+    part = if line.quantity == 0 { whole(0) } else { count.over(whole(line.quantity)) }
+    taxes = sale.lines[at].taxes.map(tax => whole(tax).times(part).round(:half_even))
+    included = if line.price_is is :gross { total(taxes) } else { whole(0) }
+    [count.times(whole(line.unit_price)).minus(included)] + taxes
+  })
+}
+
+// Returns none if an amount is too large.
+fn difference(sale: Assessment, left: [List<Ratio>], right: [List<Ratio>]) -> Assessment? {
+  width = sale.authorities.size + 1
+  rows =
+    List.filled_by(left.size, at => List.filled_by(width, a => left[at][a].minus(right[at][a])))
+  var lines = List<Amounts>()
+  for row in rows { lines.push(try amounts(row[0], row[1..])) }
+  totals = List.filled_by(width, a => column_total(rows, a))
+  Assessment { authorities: sale.authorities, lines, total: try amounts(totals[0], totals[1..]) }
+}
+
+// These two are for a return that has no faults.
+pub fn expected_note(
+  invoice: Invoice,
+  sale: Assessment,
+  earlier: [Return],
+  now: [Return],
+) -> Assessment? {
+  difference(sale, refunded(invoice, sale, earlier), refunded(invoice, sale, earlier + now))
+}
+
+pub fn expected_standing(invoice: Invoice, sale: Assessment, returns: [Return]) -> Assessment? {
+  difference(sale, sale.lines.map(row => figures(row)), refunded(invoice, sale, returns))
 }
 
 // Returns each reason to refuse some tables.
