@@ -12,6 +12,10 @@ link hosts/c/tests.c dist/tests
 dist/tests
 dist/tests 1000000
 
+link hosts/c/returns.c dist/returns
+dist/returns
+dist/returns 200000
+
 link hosts/c/speed.c dist/speed
 dist/speed
 
