@@ -52,6 +52,44 @@ line 6: the tax 'goods' has no rate on the sale date
 line 7: there's no district 'moon'
 END
 
+dist/batch < hosts/c/returns.txt > dist/returns.out
+diff hosts/c/returns.expected dist/returns.out
+
+# A refused return is reported and doesn't count, and the returns after it are still credited. A line
+# that can't be read prints nothing.
+status=0
+huge=6000000000000000000
+dist/batch > dist/bad.out 2> dist/bad.err <<END || status=$?
+returns uplands 2027-01-06 tools 1 5000 net coats -3 1005 net / 1 -1 / 1 1 / 1 -3 / 0 1 2 1 / -1 1 / 0 1 1 -2
+returns uplands 2027-01-06 tools 1 5000 net / 0 1 / 0
+returns uplands 2027-01-06 tools 1 5000 net / 0 / 1
+returns uplands 2027-02-30 tools 1 5000 net / 0 1
+returns uplands 2027-01-06 bread $huge 1 net bread -$huge 1 net bread $huge 1 net / 0 $huge 2 $huge / 1 -$huge
+END
+test "$status" = 1
+awk '$1 == "total" { $1 = $1; print }' dist/bad.out > dist/bad.totals
+diff - dist/bad.totals <<'END'
+total 19.85 1.19 21.04
+total 10.05 0.60 10.65
+total -29.90 -1.79 -31.69
+total 0.00 0.00 0.00
+total 60000000000000000.00 0.00 60000000000000000.00
+total 60000000000000000.00 0.00 60000000000000000.00
+END
+usage='expected returns DISTRICT YYYY-MM-DD [PRODUCT QUANTITY CENTS net|gross]... [/ [LINE COUNT]...]...'
+grep -q "^line 4: .*isn't a valid Date" dist/bad.err
+grep -v '^line 4: ' dist/bad.err > dist/bad.rest
+diff - dist/bad.rest <<END
+line 1: Return 2: a count has the opposite sign to the quantity of line 1
+line 1: Return 3: more would have come back than line 1 holds
+line 1: Return 4: the sale has no line 2
+line 1: Return 5: the sale has no line -1
+line 2: $usage
+line 3: $usage
+line 5: Return 1: an amount doesn't fit in 64 bits of cents
+line 5: What still stands: an amount doesn't fit in 64 bits of cents
+END
+
 # The README's example works as it's written.
 awk '/^```/ { is_c = $0 == "```c"; next } is_c' README.md > dist/example.c
 link dist/example.c dist/example

@@ -1,9 +1,11 @@
 // An invoicing batch job. It reads an invoice from each line of its input, and prints it:
 //
 //     sale|credit DISTRICT YYYY-MM-DD [PRODUCT QUANTITY CENTS net|gross]...
+//     returns DISTRICT YYYY-MM-DD [PRODUCT QUANTITY CENTS net|gross]... [/ [LINE COUNT]...]...
 //
-// `credit` prints the full credit note for that sale. A bad invoice is reported and skipped, and
-// the exit status is then 1.
+// `credit` prints the full credit note for that sale. `returns` prints the sale, a credit note for
+// each return that follows a slash, and what still stands. Its lines are numbered from 0. A bad
+// invoice or return is reported and skipped, and the exit status is then 1.
 #include <errno.h>
 #include <inttypes.h>
 #include <stdio.h>
@@ -28,8 +30,7 @@ static const char *next_word(void) {
   return word ? word : "";
 }
 
-static bool read_number(int64_t *number) {
-  const char *word = next_word();
+static bool read_number(const char *word, int64_t *number) {
   char *end;
   errno = 0;
   *number = strtoll(word, &end, 10);
@@ -42,13 +43,35 @@ static bool read_date(salestax_Date *date) {
                 &date->year, &date->month, &date->day, &extra) == 3;
 }
 
-// The invoice borrows the input's words, and needs room in its list for them all.
-static bool read_invoice(salestax_Invoice *invoice) {
+// A sale's returns, one after another. Each has the entries up to its end.
+typedef struct { salestax_Return *entries; size_t *ends, count; } Returns;
+
+static bool is_slash(const char *word) { return strcmp(word, "/") == 0; }
+
+// Reads what follows the first slash.
+static bool read_returns(Returns *returns) {
+  for (size_t size = 0;;) {
+    const char *word = next_word();
+    if (!*word || is_slash(word)) {
+      returns->ends[returns->count++] = size;
+      if (!*word) return true;
+    } else {
+      salestax_Return entry;
+      if (!read_number(word, &entry.line) || !read_number(next_word(), &entry.count)) return false;
+      returns->entries[size++] = entry;
+    }
+  }
+}
+
+// The invoice borrows the input's words, and needs room in its list for them all. So do its returns,
+// which are NULL if it can't have any.
+static bool read_invoice(salestax_Invoice *invoice, Returns *returns) {
   invoice->district = text(next_word());
   if (!read_date(&invoice->sale_date)) return false;
   for (const char *product; *(product = next_word());) {
+    if (returns && is_slash(product)) return read_returns(returns);
     salestax_Line line = {.product = text(product)};
-    if (!read_number(&line.quantity) || !read_number(&line.unit_price)) return false;
+    if (!read_number(next_word(), &line.quantity) || !read_number(next_word(), &line.unit_price)) return false;
     const char *basis = next_word();
     if (strcmp(basis, "net") == 0) line.price_is = salestax_Basis_net;
     else if (strcmp(basis, "gross") == 0) line.price_is = salestax_Basis_gross;
@@ -85,7 +108,48 @@ static void print(const char *title, const salestax_Invoice *invoice, const sale
   print_row("total", &owed->total);
 }
 
-static bool issue(const salestax_Rulebook *rules, const salestax_Invoice *invoice, bool is_credit) {
+// Prints a note or what still stands, or reports why it was refused. Then frees it.
+static bool print_part(const char *title, const salestax_Invoice *invoice, salestax_AssessmentOrBadReturn part) {
+  if (part.kind == salestax_AssessmentOrBadReturn_failed) {
+    salestax_Text why = salestax_BadReturn_message(&part.failed);
+    fprintf(stderr, "line %zu: %s: %.*s\n", line_number, title, (int)why.size, why.data);
+    salestax_drop_Text(&why);
+    return false;
+  }
+
+  char heading[64];
+  snprintf(heading, sizeof heading, "%s of the sale", title);
+  print(heading, invoice, &part.ok);
+  salestax_drop_Assessment(&part.ok);
+  return true;
+}
+
+// The invoice and its assessment have been through the library, so these calls can't abort.
+static bool print_returns(const salestax_Invoice *invoice, const salestax_Assessment *sale, const Returns *returns) {
+  // It keeps one running count for each line, so a note takes no longer after many others.
+  salestax_Return *so_far = calloc(invoice->lines.size + 1, sizeof *so_far);
+  if (!so_far) return refuse(strerror(errno), strlen(strerror(errno)));
+  for (size_t i = 0; i < invoice->lines.size; i++) so_far[i].line = (int64_t)i;
+  salestax_ReturnSlice earlier = {so_far, invoice->lines.size};
+
+  bool ok = true;
+  for (size_t n = 0, start = 0; n < returns->count; start = returns->ends[n++]) {
+    salestax_ReturnSlice now = {returns->entries + start, returns->ends[n] - start};
+    char title[32];
+    snprintf(title, sizeof title, "Return %zu", n + 1);
+    if (print_part(title, invoice, salestax_partial_credit_note(invoice, sale, earlier, now))) {
+      for (size_t i = 0; i < now.size; i++) so_far[now.data[i].line].count += now.data[i].count;
+    } else {
+      ok = false;
+    }
+  }
+
+  ok &= print_part("What still stands", invoice, salestax_still_standing(invoice, sale, earlier));
+  free(so_far);
+  return ok;
+}
+
+static bool issue(const salestax_Rulebook *rules, const salestax_Invoice *invoice, bool is_credit, const Returns *returns) {
   // The plain salestax_assess would abort the whole batch at a date such as February 30.
   salestax_AssessmentOrBadInvoice sale;
   if (salestax_try_assess(NULL, rules, invoice, &sale) != salestax_RETURNED) {
@@ -108,8 +172,24 @@ static bool issue(const salestax_Rulebook *rules, const salestax_Invoice *invoic
     print("Sale", invoice, &sale.ok);
   }
 
+  bool ok = !returns || print_returns(invoice, &sale.ok, returns);
   salestax_drop_Assessment(&sale.ok);
-  return true;
+  return ok;
+}
+
+static bool handle_returns(const salestax_Rulebook *rules, salestax_Invoice *invoice, size_t size) {
+  static const char usage[] =
+    "expected returns DISTRICT YYYY-MM-DD [PRODUCT QUANTITY CENTS net|gross]... [/ [LINE COUNT]...]...";
+
+  // An entry takes at least 4 bytes, as in " 0 1", and a return at least 2.
+  Returns returns = {calloc(size / 4 + 1, sizeof *returns.entries), calloc(size / 2 + 1, sizeof *returns.ends), 0};
+  bool is_issued;
+  if (!returns.entries || !returns.ends) is_issued = refuse(strerror(errno), strlen(strerror(errno)));
+  else if (!read_invoice(invoice, &returns)) is_issued = refuse(usage, strlen(usage));
+  else is_issued = issue(rules, invoice, false, &returns);
+  free(returns.entries);
+  free(returns.ends);
+  return is_issued;
 }
 
 static bool handle(const salestax_Rulebook *rules, char *input, size_t size) {
@@ -122,9 +202,14 @@ static bool handle(const salestax_Rulebook *rules, char *input, size_t size) {
   salestax_Invoice invoice = {.lines = {.data = calloc(size / 10 + 1, sizeof(salestax_Line))}};
   if (!invoice.lines.data) return refuse(strerror(errno), strlen(strerror(errno)));
 
-  bool is_credit = strcmp(kind, "credit") == 0;
-  bool is_read = (is_credit || strcmp(kind, "sale") == 0) && read_invoice(&invoice);
-  bool is_issued = is_read ? issue(rules, &invoice, is_credit) : refuse(usage, strlen(usage));
+  bool is_credit = strcmp(kind, "credit") == 0, is_issued;
+  if (strcmp(kind, "returns") == 0) {
+    is_issued = handle_returns(rules, &invoice, size);
+  } else {
+    bool is_read = (is_credit || strcmp(kind, "sale") == 0) && read_invoice(&invoice, NULL);
+    is_issued = is_read ? issue(rules, &invoice, is_credit, NULL) : refuse(usage, strlen(usage));
+  }
+
   free(invoice.lines.data);
   return is_issued;
 }
