@@ -12,8 +12,7 @@ export fn partial_credit_note(
   if not could_be_for(sale, invoice.lines) { fail :wrong_assessment }
   before = count_by_line(invoice.lines, earlier)
   after = count_by_line(invoice.lines, earlier + now)
-  refund = portion(invoice.lines, sale, before, after) catch TooLarge {} { fail :too_large }
-  credit_note(refund)
+  difference(invoice.lines, sale, before, after) catch TooLarge {} { fail :too_large }
 }
 
 // Returns the sale plus the credit notes for these returns. The full credit note for that cancels
@@ -23,7 +22,7 @@ export fn still_standing(invoice: Invoice, sale: Assessment, returns: [Return]) 
   if not could_be_for(sale, invoice.lines) { fail :wrong_assessment }
   returned = count_by_line(invoice.lines, returns)
   sold = invoice.lines.map(line => line.quantity)
-  portion(invoice.lines, sale, returned, sold) catch TooLarge {} { fail :too_large }
+  difference(invoice.lines, sale, sold, returned) catch TooLarge {} { fail :too_large }
 }
 
 // The caller kept the assessment, so it may have been damaged, or mixed up with another.
@@ -64,22 +63,24 @@ fn count_by_line(lines: [Line], returns: [Return]) -> List<Int> fails BadReturn 
   counts.map(count => Int(count))
 }
 
-// The part of a sale that's refunded as each line's returns go from one count to another.
-fn portion(lines: [Line], sale: Assessment, from: [Int], to: [Int]) -> Assessment fails TooLarge {
-  amounts =
-    List.filled_by(lines.size, at => { line_portion(lines[at], sale.lines[at], from[at], to[at]) })
+// What `counts` of each line's items come to, minus what `less` of them come to.
+fn difference(lines: [Line], sale: Assessment, counts: [Int], less: [Int]) -> Assessment
+    fails TooLarge {
+  amounts = List.filled_by(lines.size, at => {
+    line_difference(lines[at], sale.lines[at], counts[at], less[at])
+  })
 
   total = add_up(amounts, sale.authorities.size)
   Assessment { authorities: sale.authorities, lines: amounts, total }
 }
 
 // It's the running refund that's rounded, and not the step, so that the steps add up to the whole.
-fn line_portion(line: Line, paid: Amounts, from: Int, to: Int) -> Amounts fails TooLarge {
+fn line_difference(line: Line, paid: Amounts, count: Int, less: Int) -> Amounts fails TooLarge {
   taxes: List<Cents> = paid.taxes.map(tax => {
-    share(tax, to, line.quantity) - share(tax, from, line.quantity)
+    share(tax, count, line.quantity) - share(tax, less, line.quantity)
   })
 
-  balance(Line { ..line, quantity: to - from }, taxes)
+  balance(line.unit_price * (i128(count) - less), line.price_is, taxes)
 }
 
 // How much of a line's tax goes with `count` of its items.

@@ -9,7 +9,7 @@ import time { Date }
 import ./exact { Cents, Exact, TooLarge, fits, to_cents, values }
 import ./fraction { Fraction, up_is_furthest }
 import ./harms { does_no_harm, goes_with_the_goods, spares_the_exempt }
-import ./invoice { Amounts, Assessment, BadInvoice, BadReturn, Invoice, Line, Return }
+import ./invoice { Amounts, Assessment, BadInvoice, BadReturn, Basis, Invoice, Line, Return }
 import ./law {
   Item, Place, Working, bulk, column, has_no_repeats, is_close, is_fault, is_right, is_rounded_for,
 }
@@ -45,8 +45,11 @@ export fn assess(rules: Rulebook, invoice: Invoice) -> Assessment fails BadInvoi
 }
 
 spec fn keeps_price(amounts: Amounts, line: Line) -> Bool {
-  price = if line.price_is is :gross { amounts.gross } else { amounts.net }
-  price == line.unit_price * line.quantity
+  price_in(amounts, line.price_is) == line.unit_price * line.quantity
+}
+
+spec fn price_in(amounts: Amounts, price_is: Basis) -> Int {
+  if price_is is :gross { amounts.gross } else { amounts.net }
 }
 
 spec fn adds_up(amounts: Amounts, authority_count: Int) -> Bool {
@@ -177,7 +180,11 @@ fn settle(lines: [Line], authorities: [Authority], owed: [List<Exact>]) -> Asses
   proof columns_fit(lines, owed)
   columns = round_taxes(lines, authorities, owed)
   proof lines_fit(lines, owed, columns)
-  amounts = List.filled_by(lines.size, at => balance(lines[at], columns.map(each => each[at])))
+  amounts = List.filled_by(lines.size, at => {
+    line = lines[at]
+    balance(i128(line.unit_price) * line.quantity, line.price_is, columns.map(each => each[at]))
+  })
+
   prove every at, line in amounts {
     adds_up(line, authorities.size)
       and every a in 0..columns.size { line.taxes[a] == columns[a][at] }
@@ -200,21 +207,21 @@ fn settle(lines: [Line], authorities: [Authority], owed: [List<Exact>]) -> Asses
 }
 
 // The price that the caller gave stands, so it's the other side that absorbs the rounding.
-fn balance(line: Line, take taxes: List<Cents>) -> Amounts fails TooLarge {
+fn balance(price: i128, price_is: Basis, take taxes: List<Cents>) -> Amounts fails TooLarge {
   claim if succeeds {
-    keeps_price(result, line) and result.taxes == old taxes and adds_up(result, (old taxes).size)
+    price_in(result, price_is) == price
+      and result.taxes == old taxes
+      and adds_up(result, (old taxes).size)
   }
 
-  claim if fails {
-    not fits((line.unit_price * line.quantity).abs() + sizes(old taxes))
-  }
+  claim if fails { not fits(max(price, -price) + sizes(old taxes)) }
 
   proof sum_is_smaller(taxes)
-  price = to_cents(i128(line.unit_price) * line.quantity)
-  tax = taxes.sum(cents => i128(cents))
-  match line.price_is {
-    :net => Amounts { net: price, taxes, gross: to_cents(price + tax) }
-    :gross => Amounts { net: to_cents(price - tax), taxes, gross: price }
+  cents = to_cents(price)
+  tax = taxes.sum(each => i128(each))
+  match price_is {
+    :net => Amounts { net: cents, taxes, gross: to_cents(cents + tax) }
+    :gross => Amounts { net: to_cents(cents - tax), taxes, gross: cents }
   }
 }
 
