@@ -1,11 +1,13 @@
-// Says what a right assessment is, for claims. None of this is built, and it calls none of the
-// code.
+// Says what a right assessment is, and a right return, for claims. None of this is built, and it
+// calls none of the code.
+
+part proofs/law
 
 import time { Date }
 import ./dated { Period }
 import ./exact { Cents, fits }
 import ./fraction { Fraction, total }
-import ./invoice { Assessment, BadInvoice, Basis, Invoice, Line }
+import ./invoice { Amounts, Assessment, BadInvoice, BadReturn, Basis, Invoice, Line, Return }
 import ./stack { Cutoff }
 import ./tables { Authority, District, Millionths, Tables, Tax }
 
@@ -226,5 +228,119 @@ pub spec fn is_unambiguous(tables: Tables) -> Bool {
 pub spec fn has_no_repeats(names: [Text]) -> Bool {
   every later in 0..names.size {
     every earlier in 0..later { names[earlier] != names[later] }
+  }
+}
+
+pub spec fn keeps_price(amounts: Amounts, line: Line) -> Bool {
+  price_in(amounts, line.price_is) == line.unit_price * line.quantity
+}
+
+pub spec fn price_in(amounts: Amounts, price_is: Basis) -> Int {
+  if price_is is :gross { amounts.gross } else { amounts.net }
+}
+
+pub spec fn adds_up(amounts: Amounts, authority_count: Int) -> Bool {
+  amounts.taxes.size == authority_count and amounts.net + amounts.taxes.sum() == amounts.gross
+}
+
+pub spec fn is_total_of(total: Amounts, lines: [Amounts]) -> Bool {
+  total.net == lines.sum(line => line.net)
+    and total.gross == lines.sum(line => line.gross)
+    and every a in 0..total.taxes.size { total.taxes[a] == lines.sum(line => tax_of(line, a)) }
+}
+
+pub spec fn tax_of(amounts: Amounts, authority: Int) -> Int { amounts.taxes.get(authority) else 0 }
+
+// Whether it's the credit note for what comes back `now`. It's the step from what the earlier
+// returns have refunded to what they all have.
+pub spec fn is_note(
+  note: Assessment,
+  invoice: Invoice,
+  sale: Assessment,
+  earlier: [Return],
+  now: [Return],
+) -> Bool {
+  has_form_of(note, sale)
+    and sale.lines.size == invoice.lines.size
+    and every at, line in invoice.lines {
+      price_in(note.lines[at], line.price_is) == -count_on(at, now) * line.unit_price
+        and every a, paid in sale.lines[at].taxes {
+          tax_of(note.lines[at], a)
+            == refunded(paid, count_on(at, earlier), line.quantity)
+              - refunded(paid, count_on(at, earlier) + count_on(at, now), line.quantity)
+        }
+    }
+}
+
+// Whether it's the sale, less what these returns have refunded.
+pub spec fn is_standing(
+  left: Assessment,
+  invoice: Invoice,
+  sale: Assessment,
+  entries: [Return],
+) -> Bool {
+  has_form_of(left, sale)
+    and sale.lines.size == invoice.lines.size
+    and every at, line in invoice.lines {
+      price_in(left.lines[at], line.price_is)
+          == (line.quantity - count_on(at, entries)) * line.unit_price
+        and every a, paid in sale.lines[at].taxes {
+          tax_of(left.lines[at], a) == paid - refunded(paid, count_on(at, entries), line.quantity)
+        }
+    }
+}
+
+// What an authority has refunded of what a line paid it, once `count` of its items have come back.
+pub spec fn refunded(paid: Int, count: Int, quantity: Int) -> Int {
+  opaque
+  if quantity == 0 { return 0 }
+  Fraction { top: paid * count.abs(), bottom: quantity.abs() }.rounded(:half_even)
+}
+
+pub spec fn count_on(line: Int, entries: [Return]) -> Int {
+  entries.sum(entry => if entry.line == line { entry.count } else { 0 })
+}
+
+pub spec fn has_form_of(part: Assessment, sale: Assessment) -> Bool {
+  part.authorities == sale.authorities and part.lines.size == sale.lines.size and is_balanced(part)
+}
+
+pub spec fn is_balanced(assessment: Assessment) -> Bool {
+  every amounts in assessment.lines { adds_up(amounts, assessment.authorities.size) }
+    and adds_up(assessment.total, assessment.authorities.size)
+    and is_total_of(assessment.total, assessment.lines)
+}
+
+// Whether the assessment could be for these lines, as far as can be told without the tables.
+pub spec fn is_plausible(sale: Assessment, lines: [Line]) -> Bool {
+  sale.lines.size == lines.size
+    and is_balanced(sale)
+    and every at, line in lines { is_plausible_on(sale.lines[at], line) }
+}
+
+pub spec fn is_plausible_on(amounts: Amounts, line: Line) -> Bool {
+  keeps_price(amounts, line)
+    and every tax in amounts.taxes { tax == 0 or tax.sign() == line.quantity.sign() }
+}
+
+// Whether all of these can come back from a sale of these lines.
+pub spec fn are_allowed(entries: [Return], lines: [Line]) -> Bool {
+  every entry in entries {
+    0 <= entry.line < lines.size and not goes_against(entry, lines)
+  } and every at, line in lines { count_on(at, entries).abs() <= line.quantity.abs() }
+}
+
+spec fn goes_against(entry: Return, lines: [Line]) -> Bool {
+  line = lines.get(entry.line) else return false
+  entry.count < 0 < line.quantity or line.quantity < 0 < entry.count
+}
+
+// Whether the returns really have this problem. Only the first three kinds can be theirs.
+pub spec fn is_return_fault(problem: BadReturn, entries: [Return], lines: [Line]) -> Bool {
+  match problem {
+    :unknown_line(at) => not 0 <= at < lines.size and any entry in entries { entry.line == at }
+    :wrong_sign(at) => any entry in entries { entry.line == at and goes_against(entry, lines) }
+    :too_many(at) => 0 <= at < lines.size and count_on(at, entries).abs() > lines[at].quantity.abs()
+    :wrong_assessment | :too_large => false
   }
 }

@@ -9,24 +9,56 @@ export fn partial_credit_note(
   earlier: [Return],
   now: [Return],
 ) -> Assessment fails BadReturn {
+  claim if succeeds {
+    is_plausible(sale, invoice.lines) and are_allowed(earlier + now, invoice.lines)
+  }
+
+  claim if succeeds { is_note(result, invoice, sale, earlier, now) }
+  claim if fails problem {
+    match problem {
+      :wrong_assessment => not is_plausible(sale, invoice.lines)
+      // An Assessment can hold any amount that fits.
+      :too_large => every note: Assessment { not is_note(note, invoice, sale, earlier, now) }
+      else => is_return_fault(problem, earlier, invoice.lines)
+        or is_return_fault(problem, earlier + now, invoice.lines)
+    }
+  }
+
   if not could_be_for(sale, invoice.lines) { fail :wrong_assessment }
   before = count_by_line(invoice.lines, earlier)
   after = count_by_line(invoice.lines, earlier + now)
+  proof notes_are_differences(invoice, sale, earlier, now, before, after)
   difference(invoice.lines, sale, before, after) catch TooLarge {} { fail :too_large }
 }
 
-// Returns the sale plus the credit notes for these returns. The full credit note for that cancels
-// the rest of the sale.
-export fn still_standing(invoice: Invoice, sale: Assessment, returns: [Return]) -> Assessment
+// Returns the sale plus the credit notes for its returns so far. The full credit note for that
+// cancels the rest of the sale.
+export fn still_standing(invoice: Invoice, sale: Assessment, so_far: [Return]) -> Assessment
     fails BadReturn {
+  claim if succeeds {
+    is_plausible(sale, invoice.lines) and are_allowed(so_far, invoice.lines)
+  }
+
+  claim if succeeds { is_standing(result, invoice, sale, so_far) }
+  claim if fails problem {
+    match problem {
+      :wrong_assessment => not is_plausible(sale, invoice.lines)
+      :too_large => every left: Assessment { not is_standing(left, invoice, sale, so_far) }
+      else => is_return_fault(problem, so_far, invoice.lines)
+    }
+  }
+
   if not could_be_for(sale, invoice.lines) { fail :wrong_assessment }
-  returned = count_by_line(invoice.lines, returns)
+  returned = count_by_line(invoice.lines, so_far)
   sold = invoice.lines.map(line => line.quantity)
+  proof what_stands_is_a_difference(invoice, sale, so_far, sold, returned)
   difference(invoice.lines, sale, sold, returned) catch TooLarge {} { fail :too_large }
 }
 
 // The caller kept the assessment, so it may have been damaged, or mixed up with another.
 fn could_be_for(sale: Assessment, lines: [Line]) -> Bool {
+  claim result == is_plausible(sale, lines)
+
   if sale.lines.size != lines.size or sale.total.taxes.size != sale.authorities.size {
     return false
   }
@@ -40,6 +72,8 @@ fn could_be_for(sale: Assessment, lines: [Line]) -> Bool {
 }
 
 fn could_be_on(amounts: Amounts, line: Line, authority_count: Size) -> Bool {
+  claim result == (adds_up(amounts, authority_count) and is_plausible_on(amounts, line))
+
   price = if line.price_is is :gross { amounts.gross } else { amounts.net }
   price == i128(line.unit_price) * line.quantity
     and amounts.taxes.size == authority_count
@@ -48,9 +82,21 @@ fn could_be_on(amounts: Amounts, line: Line, authority_count: Size) -> Bool {
 }
 
 // Returns how many of each line's items have come back.
-fn count_by_line(lines: [Line], returns: [Return]) -> List<Int> fails BadReturn {
+fn count_by_line(lines: [Line], entries: [Return]) -> List<Int> fails BadReturn {
+  claim if succeeds { are_allowed(entries, lines) and are_within(result, lines) }
+  claim if succeeds { are_counts_of(result, entries) }
+  claim if fails problem { is_return_fault(problem, entries, lines) }
+
   var counts = List.filled(lines.size, i128(0))
-  for entry in returns {
+  for done, entry in entries {
+    invariant counts.size == lines.size
+    invariant every at, count in counts {
+      count == count_on(at, entries[..done])
+        and -done * (1 << 63) <= count <= done * (1 << 63)
+        and (if lines[at].quantity > 0 { count >= 0 })
+        and (if lines[at].quantity < 0 { count <= 0 })
+    }
+
     line = lines.get(entry.line) else fail :unknown_line(entry.line)
     if entry.count.sign() * line.quantity.sign() < 0 { fail :wrong_sign(entry.line) }
     counts[entry.line] += entry.count
@@ -66,16 +112,29 @@ fn count_by_line(lines: [Line], returns: [Return]) -> List<Int> fails BadReturn 
 // What `counts` of each line's items come to, minus what `less` of them come to.
 fn difference(lines: [Line], sale: Assessment, counts: [Int], less: [Int]) -> Assessment
     fails TooLarge {
+  proved require is_plausible(sale, lines) and are_within(counts, lines) and are_within(less, lines)
+  claim if succeeds { is_difference(result, lines, sale, counts, less) }
+  claim if fails {
+    every part: Assessment { not is_difference(part, lines, sale, counts, less) }
+  }
+
   amounts = List.filled_by(lines.size, at => {
     line_difference(lines[at], sale.lines[at], counts[at], less[at])
   })
 
+  proof only_one_difference(amounts, lines, sale, counts, less)
   total = add_up(amounts, sale.authorities.size)
   Assessment { authorities: sale.authorities, lines: amounts, total }
 }
 
 // It's the running refund that's rounded, and not the step, so that the steps add up to the whole.
 fn line_difference(line: Line, paid: Amounts, count: Int, less: Int) -> Amounts fails TooLarge {
+  proved require is_within(count, line.quantity) and is_within(less, line.quantity)
+  claim if succeeds { is_line_difference(result, line, paid, count, less) }
+  claim if fails {
+    every amounts: Amounts { not is_line_difference(amounts, line, paid, count, less) }
+  }
+
   taxes: List<Cents> = paid.taxes.map(tax => {
     share(tax, count, line.quantity) - share(tax, less, line.quantity)
   })
@@ -85,7 +144,16 @@ fn line_difference(line: Line, paid: Amounts, count: Int, less: Int) -> Amounts 
 
 // How much of a line's tax goes with `count` of its items.
 fn share(tax: Cents, count: Int, quantity: Int) -> Cents {
+  proved require is_within(count, quantity)
+  claim result == refunded(tax, count, quantity)
+  claim min(tax, 0) <= result <= max(tax, 0)
+
+  proof refund_is_within(tax, count, quantity)
   if count == 0 { return 0 }
   cents = (tax * i128(count).abs()).div_round(i128(quantity).abs(), :half_even) else never
+  proof nearest_is_rounded(
+    Fraction { top: tax * i128(count).abs(), bottom: i128(quantity).abs() },
+    cents,
+  )
   Int(cents)
 }

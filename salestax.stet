@@ -1,17 +1,20 @@
 // Works out the taxes on an invoice, for a caller in C.
 
-part returns, proofs/salestax, proofs/limits
+part returns, proofs/salestax, proofs/limits, proofs/returns
 
 // A panic would abort the batch job, so every index, sum and conversion has to be proved safe.
 must only panic explicitly
 
 import time { Date }
 import ./exact { Cents, Exact, TooLarge, fits, to_cents, values }
-import ./fraction { Fraction, up_is_furthest }
+import ./fraction { Fraction, nearest_is_rounded, up_is_furthest }
 import ./harms { does_no_harm, goes_with_the_goods, spares_the_exempt }
 import ./invoice { Amounts, Assessment, BadInvoice, BadReturn, Basis, Invoice, Line, Return }
 import ./law {
-  Item, Place, Working, bulk, column, has_no_repeats, is_close, is_fault, is_right, is_rounded_for,
+  Item, Place, Working, adds_up, are_allowed, bulk, column, count_on, has_form_of, has_no_repeats,
+  is_close, is_fault, is_note, is_plausible, is_plausible_on, is_return_fault, is_right,
+  is_rounded_for, is_standing, is_total_of, is_within, keeps_price, price_in, refund_is_within,
+  refunded, tax_of,
 }
 import ./rulebook { Rulebook, has_terms_of, is_placed, is_stack_of }
 import ./shares { round_taxes }
@@ -43,26 +46,6 @@ export fn assess(rules: Rulebook, invoice: Invoice) -> Assessment fails BadInvoi
   proof does_no_harm(assessment, rules.tables(), invoice, taxes.working)
   assessment
 }
-
-spec fn keeps_price(amounts: Amounts, line: Line) -> Bool {
-  price_in(amounts, line.price_is) == line.unit_price * line.quantity
-}
-
-spec fn price_in(amounts: Amounts, price_is: Basis) -> Int {
-  if price_is is :gross { amounts.gross } else { amounts.net }
-}
-
-spec fn adds_up(amounts: Amounts, authority_count: Int) -> Bool {
-  amounts.taxes.size == authority_count and amounts.net + amounts.taxes.sum() == amounts.gross
-}
-
-spec fn is_total_of(total: Amounts, lines: [Amounts]) -> Bool {
-  total.net == lines.sum(line => line.net)
-    and total.gross == lines.sum(line => line.gross)
-    and every a in 0..total.taxes.size { total.taxes[a] == lines.sum(line => tax_of(line, a)) }
-}
-
-spec fn tax_of(amounts: Amounts, authority: Int) -> Int { amounts.taxes.get(authority) else 0 }
 
 // Returns the full credit note for a sale. It needs no tables, so it's exact even if they've been
 // corrected since.
@@ -215,6 +198,12 @@ fn balance(price: i128, price_is: Basis, take taxes: List<Cents>) -> Amounts fai
   }
 
   claim if fails { not fits(max(price, -price) + sizes(old taxes)) }
+  claim if fails {
+    not fits(price)
+      or not fits(
+        if price_is is :net { price + (old taxes).sum() } else { price - (old taxes).sum() }
+      )
+  }
 
   proof sum_is_smaller(taxes)
   cents = to_cents(price)
@@ -232,6 +221,7 @@ fn add_up(lines: [Amounts], authority_count: Size) -> Amounts fails TooLarge {
   }
 
   claim if fails { not fits(lines.sum(line => weight(line))) }
+  claim if fails { not has_totals_that_fit(lines, authority_count) }
 
   proof totals_fit(lines, authority_count)
   total = Amounts {
@@ -248,6 +238,7 @@ fn total_tax(lines: [Amounts], authority: Size) -> Cents fails TooLarge {
   proved require every line in lines { authority < line.taxes.size }
   claim if succeeds { result == lines.sum(line => tax_of(line, authority)) }
   claim if fails { not fits(lines.sum(line => weight(line))) }
+  claim if fails { not fits(lines.sum(line => tax_of(line, authority))) }
 
   proof tax_total_fits(lines, authority)
   to_cents(lines.sum(line => i128(line.taxes[authority])))

@@ -99,3 +99,20 @@ pub proof fn total_is_bounded(amounts: [Fraction], bounds: [Int], side: Int) {
     prove side * last.top * rest.bottom <= bounds[size] * last.bottom * rest.bottom
   }
 }
+
+// Only one whole number is the nearest, with ties going to the even one.
+pub proof fn nearest_is_rounded(amount: Fraction, cents: Int) {
+  spec twice_the_gap = 2 * (cents * amount.bottom - amount.top).abs()
+
+  require twice_the_gap < amount.bottom or twice_the_gap == amount.bottom and cents % 2 == 0
+
+  claim amount.rounded(:half_even) == cents
+
+  whole = if cents.abs() * amount.bottom <= amount.top.abs() {
+    cents.abs()
+  } else {
+    cents.abs() - 1
+  }
+
+  divides_as(amount.top.abs(), amount.bottom, whole, amount.top.abs() - whole * amount.bottom)
+}

@@ -1,0 +1,111 @@
+// Why one function gives both a note and what still stands, and only fails if there's no answer.
+
+part of salestax
+
+spec fn are_within(counts: [Int], lines: [Line]) -> Bool {
+  counts.size == lines.size and every at, line in lines { is_within(counts[at], line.quantity) }
+}
+
+spec fn are_counts_of(counts: [Int], entries: [Return]) -> Bool {
+  every at, count in counts { count == count_on(at, entries) }
+}
+
+spec fn has_totals_that_fit(lines: [Amounts], authority_count: Int) -> Bool {
+  fits(lines.sum(line => line.net))
+    and fits(lines.sum(line => line.gross))
+    and every a in 0..authority_count { fits(lines.sum(line => tax_of(line, a))) }
+}
+
+spec fn is_difference(
+  part: Assessment,
+  lines: [Line],
+  sale: Assessment,
+  counts: [Int],
+  less: [Int],
+) -> Bool {
+  has_form_of(part, sale) and are_line_differences(part.lines, lines, sale, counts, less)
+}
+
+spec fn are_line_differences(
+  amounts: [Amounts],
+  lines: [Line],
+  sale: Assessment,
+  counts: [Int],
+  less: [Int],
+) -> Bool {
+  amounts.size == lines.size == sale.lines.size == counts.size == less.size
+    and every at, line in lines {
+      is_line_difference(amounts[at], line, sale.lines[at], counts[at], less[at])
+    }
+}
+
+spec fn is_line_difference(
+  amounts: Amounts,
+  line: Line,
+  paid: Amounts,
+  count: Int,
+  less: Int,
+) -> Bool {
+  adds_up(amounts, paid.taxes.size)
+    and price_in(amounts, line.price_is) == (count - less) * line.unit_price
+    and every a, tax in paid.taxes {
+      amounts.taxes[a] == refunded(tax, count, line.quantity) - refunded(tax, less, line.quantity)
+    }
+}
+
+proof fn only_one_difference(
+  amounts: [Amounts],
+  lines: [Line],
+  sale: Assessment,
+  counts: [Int],
+  less: [Int],
+) {
+  require are_line_differences(amounts, lines, sale, counts, less)
+  claim every part: Assessment {
+    if is_difference(part, lines, sale, counts, less) {
+      has_totals_that_fit(amounts, sale.authorities.size)
+    }
+  } by {
+    prove if is_difference(part, lines, sale, counts, less) { part.lines == amounts }
+  }
+}
+
+proof fn notes_are_differences(
+  invoice: Invoice,
+  sale: Assessment,
+  earlier: [Return],
+  now: [Return],
+  before: [Int],
+  after: [Int],
+) {
+  require is_plausible(sale, invoice.lines), before.size == after.size == invoice.lines.size
+  require are_counts_of(before, earlier), are_counts_of(after, earlier + now)
+  claim every note: Assessment {
+    is_note(note, invoice, sale, earlier, now)
+      == is_difference(note, invoice.lines, sale, before, after)
+  }
+
+  prove every at, count in after { count == before[at] + count_on(at, now) }
+}
+
+proof fn what_stands_is_a_difference(
+  invoice: Invoice,
+  sale: Assessment,
+  entries: [Return],
+  sold: [Int],
+  returned: [Int],
+) {
+  require is_plausible(sale, invoice.lines), sold.size == returned.size == invoice.lines.size
+  require are_counts_of(returned, entries),
+    every at, line in invoice.lines { sold[at] == line.quantity }
+  claim every left: Assessment {
+    is_standing(left, invoice, sale, entries)
+      == is_difference(left, invoice.lines, sale, sold, returned)
+  }
+
+  prove every at, line in invoice.lines {
+    every paid in sale.lines[at].taxes { refunded(paid, line.quantity, line.quantity) == paid }
+  } by {
+    refund_is_within(paid, line.quantity, line.quantity)
+  }
+}
