@@ -326,7 +326,8 @@ pub spec fn is_plausible_on(amounts: Amounts, line: Line) -> Bool {
 // Whether all of these can come back from a sale of these lines.
 pub spec fn are_allowed(entries: [Return], lines: [Line]) -> Bool {
   every entry in entries {
-    0 <= entry.line < lines.size and not goes_against(entry, lines)
+    0 <= entry.line < lines.size
+      and (entry.count == 0 or entry.count.sign() == lines[entry.line].quantity.sign())
   } and every at, line in lines { count_on(at, entries).abs() <= line.quantity.abs() }
 }
 
@@ -340,7 +341,10 @@ pub spec fn is_return_fault(problem: BadReturn, entries: [Return], lines: [Line]
   match problem {
     :unknown_line(at) => not 0 <= at < lines.size and any entry in entries { entry.line == at }
     :wrong_sign(at) => any entry in entries { entry.line == at and goes_against(entry, lines) }
-    :too_many(at) => 0 <= at < lines.size and count_on(at, entries).abs() > lines[at].quantity.abs()
+    :too_many(at) => 0 <= at < lines.size
+      and (count_on(at, entries).abs() > lines[at].quantity.abs()
+        or lines[at].quantity == 0
+          and any entry in entries { entry.line == at and entry.count != 0 })
     :wrong_assessment | :too_large => false
   }
 }

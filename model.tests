@@ -253,6 +253,8 @@ pub fn return_faults(
       faults.push(:unknown_line(entry.line))
     } else if whole(entry.count).times(whole(invoice.lines[entry.line].quantity)).top.negative {
       faults.push(:wrong_sign(entry.line))
+    } else if entry.count != 0 and invoice.lines[entry.line].quantity == 0 {
+      faults.push(:too_many(entry.line))
     }
   }
 

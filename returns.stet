@@ -99,6 +99,9 @@ fn count_by_line(lines: [Line], entries: [Return]) -> List<Int> fails BadReturn 
 
     line = lines.get(entry.line) else fail :unknown_line(entry.line)
     if entry.count.sign() * line.quantity.sign() < 0 { fail :wrong_sign(entry.line) }
+
+    // A line of no items has no sign, so counts on it could otherwise cancel each other.
+    if line.quantity == 0 and entry.count != 0 { fail :too_many(entry.line) }
     counts[entry.line] += entry.count
   }
 

@@ -126,6 +126,12 @@ test "a return is refused for its line, its sign or its size, in English" {
   expect BadReturn.too_many(2).message() == "more would have come back than line 2 holds"
 }
 
+test "counts on a line of no items can't cancel each other" {
+  var kept = sell("uplands", [net(0, "tools", 50)])
+  expect kept.standing([back(-1, 0), back(1, 0)]) fails BadReturn.too_many(0)
+  expect kept.credit([back(1, 0), back(-1, 0)]) fails BadReturn.too_many(0)
+}
+
 fn Kept.expect_mismatch(self) { expect @standing() fails BadReturn.wrong_assessment }
 
 test "an assessment is refused with another invoice, or once it's been changed" {
