@@ -1,10 +1,17 @@
 // What must never happen to a seller, a customer or an authority. These are proved of any
-// assessment that law.stet calls right, so they check that file too.
+// assessment or note that law.stet calls right, so they check that file too.
+
+part proofs/harms
 
 import time { Date }
+import ./exact { Cents }
 import ./fraction { Fraction }
-import ./invoice { Assessment, Invoice, Line }
-import ./law { Item, Place, Working, column, is_exempt, rate_on, threshold_on }
+import ./invoice { Amounts, Assessment, Invoice, Line, Return }
+import ./law {
+  Item, Place, Working, adds_up, are_allowed, column, count_on, has_form_of, is_balanced, is_exempt,
+  is_line_difference, is_note, is_plausible, is_plausible_on, is_standing, is_within, rate_on,
+  refund_grows, refund_is_within, refunded, tax_of, threshold_on,
+}
 import ./tables { Authority, Tables }
 
 // No authority pays toward a sale, or charges for a return or for nothing.
@@ -110,4 +117,128 @@ pub proof fn one_tax_is_as_usual(
   prove item.taxes[0] * 1_000_000 == item.net * rate and item.gross() == item.net + item.taxes[0]
   prove place.owed_to(authority, item, line.quantity)
     == Fraction { top: item.taxes[0] * line.quantity, bottom: item.parts }
+}
+
+// A credit note, and the returns that it was asked for with.
+pub spec data Credit { earlier: List<Return>, now: List<Return>, note: Assessment }
+
+// Whether these are a sale's notes, in order. Each was told of the returns before it, in any order
+// or grouping.
+pub spec fn is_history(credits: [Credit], invoice: Invoice, sale: Assessment) -> Bool {
+  is_plausible(sale, invoice.lines) and every n, credit in credits {
+    are_allowed(credit.earlier + credit.now, invoice.lines)
+      and is_note(credit.note, invoice, sale, credit.earlier, credit.now)
+      and every at in 0..invoice.lines.size {
+        count_on(at, credit.earlier) == returned(at, credits[..n])
+      }
+  }
+}
+
+spec fn returned(line: Int, credits: [Credit]) -> Int {
+  credits.sum(credit => count_on(line, credit.now))
+}
+
+// One of the amounts on a line, or in the total.
+pub spec type Figure = net | tax(Int) | gross
+
+spec fn figure_in(amounts: Amounts, figure: Figure) -> Int {
+  match figure {
+    :net => amounts.net
+    :tax(authority) => tax_of(amounts, authority)
+    :gross => amounts.gross
+  }
+}
+
+spec fn figure_on(assessment: Assessment, line: Int, figure: Figure) -> Int {
+  if assessment.lines.get(line) is some(amounts) { figure_in(amounts, figure) } else { 0 }
+}
+
+spec fn credited(credits: [Credit], line: Int, figure: Figure) -> Int {
+  credits.sum(credit => figure_on(credit.note, line, figure))
+}
+
+// However a sale comes back, its notes add up to its full credit note, on each line and in total.
+pub proof fn notes_cancel_the_sale(
+  credits: [Credit],
+  invoice: Invoice,
+  sale: Assessment,
+  figure: Figure,
+) {
+  require is_history(credits, invoice, sale)
+  require every at, line in invoice.lines { returned(at, credits) == line.quantity }
+  claim every at in 0..invoice.lines.size {
+    credited(credits, at, figure) == -figure_on(sale, at, figure)
+  }
+
+  claim credits.sum(credit => figure_in(credit.note.total, figure))
+    == -figure_in(sale.total, figure)
+
+  prove every at, line in invoice.lines {
+    credited(credits, at, figure) == -figure_on(sale, at, figure)
+  } by {
+    notes_add_up(credits, invoice, sale, at, figure)
+    all_is_refunded(line, sale.lines[at], figure)
+  }
+
+  totals_follow_lines(credits, sale, figure)
+}
+
+// The notes never refund more than an authority was paid on a line, at any point.
+pub proof fn nobody_is_overpaid(
+  credits: [Credit],
+  invoice: Invoice,
+  sale: Assessment,
+  at: Int,
+  authority: Int,
+) {
+  require is_history(credits, invoice, sale), 0 <= at < invoice.lines.size
+  claim is_within(-credited(credits, at, :tax(authority)), charge(sale, at, authority))
+
+  notes_add_up(credits, invoice, sale, at, :tax(authority))
+  refund_is_within(
+    tax_of(sale.lines[at], authority),
+    returned(at, credits),
+    invoice.lines[at].quantity,
+  )
+}
+
+// No note charges more tax for giving goods back, or refunds any on a line that it doesn't touch.
+pub proof fn no_note_goes_the_wrong_way(
+  credit: Credit,
+  invoice: Invoice,
+  sale: Assessment,
+  at: Int,
+  authority: Int,
+) {
+  require is_plausible(sale, invoice.lines), are_allowed(credit.earlier + credit.now, invoice.lines)
+  require is_note(credit.note, invoice, sale, credit.earlier, credit.now),
+    0 <= at < invoice.lines.size
+  claim is_within(-charge(credit.note, at, authority), charge(sale, at, authority))
+  claim if count_on(at, credit.now) == 0 { charge(credit.note, at, authority) == 0 }
+
+  (paid, quantity) = (tax_of(sale.lines[at], authority), invoice.lines[at].quantity)
+  (before, now) = (count_on(at, credit.earlier), count_on(at, credit.now))
+  counts_grow(credit.earlier, credit.now, invoice.lines, at)
+  note_is_a_step(credit, invoice, sale, at, :tax(authority))
+  refund_is_within(paid, before + now, quantity)
+  refund_grows(paid, before, before + now, quantity)
+}
+
+// What stands is the sale plus its notes, so its full credit note cancels the rest.
+pub proof fn what_stands_is_the_rest(
+  left: Assessment,
+  so_far: [Return],
+  credits: [Credit],
+  invoice: Invoice,
+  sale: Assessment,
+  figure: Figure,
+) {
+  require is_history(credits, invoice, sale), is_standing(left, invoice, sale, so_far)
+  require every at in 0..invoice.lines.size { count_on(at, so_far) == returned(at, credits) }
+  claim every at in 0..invoice.lines.size {
+    figure_on(left, at, figure) == figure_on(sale, at, figure) + credited(credits, at, figure)
+  } by {
+    notes_add_up(credits, invoice, sale, at, figure)
+    standing_is_unrefunded(left, invoice, sale, so_far, at, figure)
+  }
 }

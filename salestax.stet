@@ -12,9 +12,9 @@ import ./harms { does_no_harm, goes_with_the_goods, spares_the_exempt }
 import ./invoice { Amounts, Assessment, BadInvoice, BadReturn, Basis, Invoice, Line, Return }
 import ./law {
   Item, Place, Working, adds_up, are_allowed, bulk, column, count_on, has_form_of, has_no_repeats,
-  is_close, is_fault, is_note, is_plausible, is_plausible_on, is_return_fault, is_right,
-  is_rounded_for, is_standing, is_total_of, is_within, keeps_price, price_in, refund_is_within,
-  refunded, tax_of,
+  is_balanced, is_close, is_fault, is_line_difference, is_note, is_plausible, is_plausible_on,
+  is_return_fault, is_right, is_rounded_for, is_standing, is_total_of, is_within, keeps_price,
+  price_in, refund_is_within, refunded, tax_of,
 }
 import ./rulebook { Rulebook, has_terms_of, is_placed, is_stack_of }
 import ./shares { round_taxes }
@@ -39,11 +39,15 @@ export fn assess(rules: Rulebook, invoice: Invoice) -> Assessment fails BadInvoi
   claim if succeeds { adds_up(result.total, result.authorities.size) }
   claim if succeeds { is_total_of(result.total, result.lines) }
 
+  // So a return is never refused for a true assessment.
+  claim if succeeds { is_plausible(result, invoice.lines) }
+
   authorities = rules.authorities(invoice.district)
   taxes = exact_taxes(rules, invoice, authorities.size)
   proof bulks_agree(taxes.owed, taxes.working, invoice)
   assessment = settle(invoice.lines, authorities, taxes.owed) catch TooLarge {} { fail :too_large }
   proof does_no_harm(assessment, rules.tables(), invoice, taxes.working)
+  proof sales_are_plausible(assessment, invoice)
   assessment
 }
 

@@ -39,20 +39,6 @@ spec fn are_line_differences(
     }
 }
 
-spec fn is_line_difference(
-  amounts: Amounts,
-  line: Line,
-  paid: Amounts,
-  count: Int,
-  less: Int,
-) -> Bool {
-  adds_up(amounts, paid.taxes.size)
-    and price_in(amounts, line.price_is) == (count - less) * line.unit_price
-    and every a, tax in paid.taxes {
-      amounts.taxes[a] == refunded(tax, count, line.quantity) - refunded(tax, less, line.quantity)
-    }
-}
-
 proof fn only_one_difference(
   amounts: [Amounts],
   lines: [Line],
@@ -107,5 +93,17 @@ proof fn what_stands_is_a_difference(
     every paid in sale.lines[at].taxes { refunded(paid, line.quantity, line.quantity) == paid }
   } by {
     refund_is_within(paid, line.quantity, line.quantity)
+  }
+}
+
+proof fn sales_are_plausible(sale: Assessment, invoice: Invoice) {
+  require sale.lines.size == invoice.lines.size,
+    is_balanced(sale),
+    goes_with_the_goods(sale, invoice)
+  require every at, line in invoice.lines { keeps_price(sale.lines[at], line) }
+  claim is_plausible(sale, invoice.lines)
+
+  prove every at, amounts in sale.lines {
+    every a, tax in amounts.taxes { column(sale, a)[at] == tax }
   }
 }

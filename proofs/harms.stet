@@ -1,0 +1,179 @@
+// Each note is a step in one running refund, so the notes add up to that refund.
+
+part of harms
+
+spec fn running_refund(line: Line, paid: Amounts, count: Int, figure: Figure) -> Int {
+  taxes = paid.taxes.sum(tax => refunded(tax, count, line.quantity))
+  match figure {
+    :net => count * line.unit_price - if line.price_is is :gross { taxes } else { 0 }
+    :tax(authority) => refunded(tax_of(paid, authority), count, line.quantity)
+    :gross => count * line.unit_price + if line.price_is is :net { taxes } else { 0 }
+  }
+}
+
+proof fn nothing_is_refunded(line: Line, paid: Amounts, figure: Figure) {
+  claim running_refund(line, paid, 0, figure) == 0
+
+  prove every tax: Int { refunded(tax, 0, line.quantity) == 0 } by {
+    refund_is_within(tax, 0, line.quantity)
+  }
+}
+
+proof fn all_is_refunded(line: Line, paid: Amounts, figure: Figure) {
+  require adds_up(paid, paid.taxes.size), is_plausible_on(paid, line)
+  claim running_refund(line, paid, line.quantity, figure) == figure_in(paid, figure)
+
+  refund_is_within(0, line.quantity, line.quantity)
+  prove every tax in paid.taxes { refunded(tax, line.quantity, line.quantity) == tax } by {
+    refund_is_within(tax, line.quantity, line.quantity)
+  }
+}
+
+// If the price and each tax are a step from one count to another, so is the other side.
+proof fn all_figures_step(
+  amounts: Amounts,
+  line: Line,
+  paid: Amounts,
+  count: Int,
+  less: Int,
+  figure: Figure,
+) {
+  require is_line_difference(amounts, line, paid, count, less)
+  claim figure_in(amounts, figure)
+    == running_refund(line, paid, count, figure) - running_refund(line, paid, less, figure)
+
+  taxes_step(amounts.taxes, paid.taxes, count, less, line.quantity)
+  prove refunded(0, count, line.quantity) == 0 and refunded(0, less, line.quantity) == 0
+}
+
+proof fn taxes_step(taxes: [Cents], paid: [Cents], count: Int, less: Int, quantity: Int) {
+  require taxes.size == paid.size
+  require every a, tax in paid {
+    taxes[a] == refunded(tax, count, quantity) - refunded(tax, less, quantity)
+  }
+
+  decreases paid.size
+  claim taxes.sum()
+    == paid.sum(tax => refunded(tax, count, quantity))
+      - paid.sum(tax => refunded(tax, less, quantity))
+
+  if paid.size > 0 {
+    taxes_step(taxes[..paid.size - 1], paid[..paid.size - 1], count, less, quantity)
+  }
+}
+
+proof fn note_is_a_step(
+  credit: Credit,
+  invoice: Invoice,
+  sale: Assessment,
+  at: Int,
+  figure: Figure,
+) {
+  require is_plausible(sale, invoice.lines), 0 <= at < invoice.lines.size
+  require is_note(credit.note, invoice, sale, credit.earlier, credit.now)
+
+  spec before = count_on(at, credit.earlier)
+  spec after = before + count_on(at, credit.now)
+
+  claim figure_on(credit.note, at, figure)
+    == running_refund(invoice.lines[at], sale.lines[at], before, figure)
+      - running_refund(invoice.lines[at], sale.lines[at], after, figure)
+
+  all_figures_step(credit.note.lines[at], invoice.lines[at], sale.lines[at], before, after, figure)
+}
+
+proof fn standing_is_unrefunded(
+  left: Assessment,
+  invoice: Invoice,
+  sale: Assessment,
+  so_far: [Return],
+  at: Int,
+  figure: Figure,
+) {
+  require is_plausible(sale, invoice.lines),
+    is_standing(left, invoice, sale, so_far),
+    0 <= at < invoice.lines.size
+  claim figure_on(left, at, figure)
+    == figure_on(sale, at, figure)
+      - running_refund(invoice.lines[at], sale.lines[at], count_on(at, so_far), figure)
+
+  (line, paid) = (invoice.lines[at], sale.lines[at])
+  all_is_refunded(line, paid, figure)
+  prove every tax in paid.taxes { refunded(tax, line.quantity, line.quantity) == tax } by {
+    refund_is_within(tax, line.quantity, line.quantity)
+  }
+
+  all_figures_step(left.lines[at], line, paid, line.quantity, count_on(at, so_far), figure)
+}
+
+proof fn counts_grow(earlier: [Return], now: [Return], lines: [Line], at: Int) {
+  require are_allowed(earlier + now, lines), 0 <= at < lines.size
+
+  spec after = count_on(at, earlier) + count_on(at, now)
+
+  claim is_within(after, lines[at].quantity)
+  claim is_within(count_on(at, earlier), after)
+
+  prove count_on(at, earlier + now) == after
+  prove every entry in earlier { (earlier + now).has(entry) }
+  prove every entry in now { (earlier + now).has(entry) }
+}
+
+proof fn notes_add_up(
+  credits: [Credit],
+  invoice: Invoice,
+  sale: Assessment,
+  at: Int,
+  figure: Figure,
+) {
+  require is_history(credits, invoice, sale), 0 <= at < invoice.lines.size
+  decreases credits.size
+  claim is_within(returned(at, credits), invoice.lines[at].quantity)
+  claim credited(credits, at, figure)
+    == -running_refund(invoice.lines[at], sale.lines[at], returned(at, credits), figure)
+
+  if credits.last() is some(last) {
+    notes_add_up(credits[..credits.size - 1], invoice, sale, at, figure)
+    counts_grow(last.earlier, last.now, invoice.lines, at)
+    note_is_a_step(last, invoice, sale, at, figure)
+  } else {
+    nothing_is_refunded(invoice.lines[at], sale.lines[at], figure)
+  }
+}
+
+proof fn total_is_of_lines(assessment: Assessment, figure: Figure) {
+  require is_balanced(assessment)
+  claim figure_in(assessment.total, figure)
+    == range_list(0, assessment.lines.size).sum(at => figure_on(assessment, at, figure))
+
+  prove figure_in(assessment.total, figure)
+      == assessment.lines.sum(amounts => figure_in(amounts, figure)) by {
+    cases figure
+  }
+}
+
+proof fn totals_follow_lines(credits: [Credit], sale: Assessment, figure: Figure) {
+  require is_balanced(sale), every credit in credits { has_form_of(credit.note, sale) }
+  require every at in 0..sale.lines.size {
+    credited(credits, at, figure) == -figure_on(sale, at, figure)
+  }
+
+  claim credits.sum(credit => figure_in(credit.note.total, figure))
+    == -figure_in(sale.total, figure)
+
+  rows = range_list(0, sale.lines.size)
+  total_is_of_lines(sale, figure)
+  prove every credit in credits {
+    figure_in(credit.note.total, figure) == rows.sum(at => figure_on(credit.note, at, figure))
+  } by {
+    total_is_of_lines(credit.note, figure)
+  }
+
+  sum_by_rows_or_columns(
+    credits,
+    rows,
+    (credit, at) => figure_on(credit.note, at, figure),
+    credit => figure_in(credit.note.total, figure),
+    at => -figure_on(sale, at, figure),
+  )
+}
