@@ -1,12 +1,13 @@
 # Layered Sales Tax
-A library for C programs, which works out stacked and compounding sales taxes from dated rate tables. It goes forward from net prices or backward from prices that include tax, and returns what each authority is owed on each line of an invoice. The caller keeps the customers and prints the invoices.
+A library for C programs, which works out stacked and compounding sales taxes from dated rate tables. It goes forward from net prices or backward from prices that include tax, and returns what each authority is owed on each line of an invoice. It also credits a sale, whole or a few items at a time. The caller keeps the customers and prints the invoices.
 
 ## Try it
-This builds the library and a small batch job, and prints some invoices in made-up districts.
+This builds the library and a small batch job, and prints some invoices and returns in made-up districts. [batch.c](hosts/c/batch.c) describes its input.
 ```sh
 stet release salestax.stet --lib c -o out
 cc -O2 -iquote out hosts/c/batch.c out/salestax_rt.c out/salestax_try.c out/libsalestax.a -pthread -o out/batch
 out/batch < hosts/c/sales.txt
+out/batch < hosts/c/returns.txt
 ```
 
 ## Call it from C
@@ -37,11 +38,84 @@ int main(void) {
 | `salestax_compile` | A rulebook, which keeps its own copy of the tables, or what's wrong with them |
 | `salestax_assess` | The net, each authority's tax and the gross, for each line and in total, or why the invoice is refused |
 | `salestax_credit_note` | The full reversal of an assessment. It needs no tables, so keep a sale's amounts, and it's exact even if the tables are corrected later |
-| `salestax_BadTables_message`, `salestax_BadInvoice_message` | A refusal in English |
+| `salestax_partial_credit_note` | The credit note for some of a sale's items, or why the return is refused |
+| `salestax_still_standing` | A sale plus its credit notes so far, or why that's refused |
+| `salestax_BadTables_message`, `salestax_BadInvoice_message`, `salestax_BadReturn_message` | A refusal in English |
 
 out/salestax.h describes every type. Free each result with its `salestax_drop_` function. A text that comes back has a size, and no zero byte after it.
 
-An impossible value, such as February 30, a negative price or a name that isn't UTF-8, **aborts the process** in a plain call. So use a call's `salestax_try_` form on data from outside. It returns a status, and `salestax_stopped()` says why.
+An impossible value, such as February 30, a negative price, an amount of -2^63 or a name that isn't UTF-8, **aborts the process** in a plain call. So use a call's `salestax_try_` form on data from outside. It returns a status, and `salestax_stopped()` says why.
+
+## Credit part of a sale
+The library remembers nothing, so **keep these for each sale:**
+- Its invoice, with the lines in their order.
+- The assessment that `salestax_assess` returned for it. Always pass that one, and not what still stands.
+- Every return that you've credited, or just each line's running count. Leave out any that was refused. The library can't tell if you forget one, and would refund those items again, so credit a sale's returns one at a time, and save each with its note.
+
+You don't need the tables or the rulebook. A return is a list of lines' positions, from 0, each with a count of items. A line's counts add up, and each is zero or has the sign of its quantity. Here three tools are sold, one comes back, then another, and then the rest of the sale is canceled.
+```c
+#include <stdio.h>
+#include "districts.h"
+
+static void show(const char *title, const salestax_Assessment *owed) {
+  printf("%s: %lld, of which the port has %lld\n", title, (long long)owed->total.gross, (long long)owed->total.taxes.data[2]);
+}
+
+static int refuse(const salestax_BadReturn *problem) {
+  salestax_Text why = salestax_BadReturn_message(problem);
+  fprintf(stderr, "%.*s\n", (int)why.size, why.data);
+  salestax_drop_Text(&why);
+  return 1;
+}
+
+int main(void) {
+  salestax_RulebookOrBadTables rules = salestax_compile(&district_tables);
+  if (rules.kind != salestax_RulebookOrBadTables_ok) return 1;
+
+  salestax_Line line = {.product = TEXT("tools"), .quantity = 3, .unit_price = 1999, .price_is = salestax_Basis_net};
+  salestax_Invoice invoice = {.district = TEXT("harbor"), .sale_date = {2027, 1, 6}, .lines = {&line, 1, 0}};
+  salestax_AssessmentOrBadInvoice sale;
+  if (salestax_try_assess(NULL, &rules.ok, &invoice, &sale) != salestax_RETURNED) return 1;
+  if (sale.kind != salestax_AssessmentOrBadInvoice_ok) return 1;
+  salestax_drop_Rulebook(&rules.ok);
+  show("sale", &sale.ok);  // 6860, of which the port has 26
+
+  salestax_Return returns[] = {{.line = 0, .count = 1}, {.line = 0, .count = 1}};
+  salestax_ReturnSlice earlier = {returns, 0};
+  salestax_AssessmentOrBadReturn note, left;
+  for (size_t n = 0; n < 2; n++) {
+    salestax_ReturnSlice now = {&returns[n], 1};
+    if (salestax_try_partial_credit_note(NULL, &invoice, &sale.ok, earlier, now, &note) != salestax_RETURNED) return 1;
+    if (note.kind != salestax_AssessmentOrBadReturn_ok) return refuse(&note.failed);
+    earlier.size++;
+    show("note", &note.ok);  // -2287 and -9, and then -2286 and -8
+    salestax_drop_Assessment(&note.ok);
+  }
+
+  if (salestax_try_still_standing(NULL, &invoice, &sale.ok, earlier, &left) != salestax_RETURNED) return 1;
+  if (left.kind != salestax_AssessmentOrBadReturn_ok) return refuse(&left.failed);
+  show("stands", &left.ok);  // 2287 and 9
+
+  // This is the same as the note for the last tool, so record it as that tool's return.
+  salestax_Assessment rest = salestax_credit_note(&left.ok);
+  show("rest", &rest);  // -2287 and -9
+
+  salestax_drop_Assessment(&rest);
+  salestax_drop_Assessment(&left.ok);
+  salestax_drop_Assessment(&sale.ok);
+}
+```
+A note and what stands are both assessments, with the sale's authorities and a line for each of its lines. Once k of a line's n items have come back, exactly k times its price has been refunded, and each authority has refunded k/n of what that line paid it, to the nearest cent, with a half going to the even cent. A note is the step from the earlier returns to those plus the new ones.
+
+| Refusal | Why |
+|-|-|
+| `unknown_line` | The sale has no such line |
+| `wrong_sign` | A count has the opposite sign to its line's quantity |
+| `too_many` | More would have come back than the line holds |
+| `wrong_assessment` | The assessment can't be this invoice's. Its number of lines or a line's price differs, it doesn't add up, it hasn't one tax for each authority, or a tax goes against its line's quantity or is on a line of no items |
+| `too_large` | An amount in the result doesn't fit in 64 bits |
+
+The first three hold the line's position, and apply to earlier returns too.
 
 ## How taxes are worked out
 - **Dates.** Each rate, exemption and threshold has a period, which includes its first and last days. Periods of one tax for the same thing can't overlap.
@@ -50,13 +124,13 @@ An impossible value, such as February 30, a negative price or a name that isn't 
 - **Thresholds.** A tax with a threshold is only charged on an item whose net price is more than that, and then on the `whole_price` or just the `excess`. A product's own threshold comes before the tax's general one.
 - **Prices that include tax.** Each line says whether its price is `net` or `gross`. For a gross price, the library solves exactly for the taxes inside it, and the net is what's left once they're rounded.
 - **Rounding.** Nothing is rounded until an authority's taxes on a line have been added up. It then rounds each `line`, or the `invoice`'s total, `half_up`, `half_even`, `up` or `down`. A total is shared among the lines by largest remainder.
-- **Returns.** A negative quantity is a return, and is rounded as the sale would be. Give it the date of the sale. To reverse a whole invoice, use `salestax_credit_note`, since spare cents can fall differently on lines in another order.
+- **Negative quantities.** A negative line is a return that's rounded as a sale of its own would be, so it may not match what was paid. To reverse a sale that you've kept, use `salestax_credit_note` or `salestax_partial_credit_note`.
 - **Discounts.** Take a discount off the unit price. A negative line of its own would be compared with thresholds as a separate item.
 
 [NOTES.md](NOTES.md) has the finer points, and the choices that the specification left open.
 
 ## What's proved
-These hold for any tables that `compile` accepts, and any invoice. [law.stet](law.stet) says what a right assessment is, in terms of the caller's own tables, and the claims are on `assess` and `credit_note` in [salestax.stet](salestax.stet).
+These hold for any tables that `compile` accepts, and any invoice. [law.stet](law.stet) says what a right assessment is, in terms of the caller's own tables, and what a right return is. The claims are on the calls in [salestax.stet](salestax.stet) and [returns.stet](returns.stet), and those about a series of notes are in [harms.stet](harms.stet).
 
 If the invoice is assessed:
 - Net price and taxes add up exactly to the gross, on each line and in the total. Each total is the sum of its lines.
@@ -69,7 +143,16 @@ If the invoice is assessed:
 
 If it's refused, the reason is true. The district or the product isn't in the tables, or that tax of the district's has no rate on the sale date. It's only refused as too large if its prices and taxes come to more than 2^63 - 1 cents, with taxes rounded up on each line and returns counted as sales.
 
-A credit note reverses every amount exactly, for the same authorities.
+A full credit note reverses every amount exactly, for the same authorities.
+
+For a partial credit note and for what still stands, with any invoice, assessment and returns:
+- Each authority's refund on a line is k/n of what it was paid there, rounded as above, and each item counts at exactly its price. Net and taxes add up to the gross, on each line and in the total, and each total is the sum of its lines.
+- No note moves an authority's tax the wrong way on any line.
+- A call is refused just if there's one of the five faults, and for one that there is. An assessment from `assess` is never refused as not its invoice's.
+
+If each note is told truly of the returns before it:
+- The notes never refund more than an authority was paid on a line, and each line of what stands is the sale's plus the notes'.
+- Once everything has come back, in any parts and order, the notes add up to exactly the full credit note, in every amount on every line and in the total.
 
 No index, sum or conversion in this library's own code can fail, and no layer of tax loses a decimal place. `compile` can panic on purpose, if there are more than 2^30 taxes or `on_top_of` entries, or if Stet's graph library reports a cycle that isn't made of taxes.
 
@@ -80,13 +163,14 @@ The proofs stop at Stet's libraries, whose claims they take as given. One of tho
 - How a price inside a jump is split, if several taxes begin at the same threshold.
 - Which tables are refused and why, and that the rest aren't.
 - That an invoice near the 64-bit limit is refused only if an amount on it really doesn't fit.
-- That returning every item, in the same order, gives the same amounts as the credit note.
+- That an invoice with every quantity negated, in the same order, gives the same amounts as the credit note.
 - The C interface, threads that share a rulebook, and the batch job, in test/hosts.sh.
 - That an invoice whose 50,000 products each have a threshold doesn't take quadratic time, and nor does a district with 32,768 taxes, thresholds and authorities, in the same script.
+- That a return's time grows in step with the lines and entries, also in that script.
 
-The first four are compared with a plain version, model.tests, on generated tables and invoices, as are all of the amounts. Those include tables with mistakes, days with no rate, and prices on both sides of the last cent that fits.
+The first four are compared with a plain version, model.tests, on generated tables and invoices, as are all of the amounts. Those include tables with mistakes, days with no rate, and prices on both sides of the last cent that fits. So are returns, including faulty and huge ones.
 
 The numbers, dates, names and choices that C passes in are checked on every call. Its pointers, sizes, capacities, `is_some` flags and rulebook are trusted.
 
 ## Speed
-The arithmetic is exact, with no limit on lines or layers. With the sample's four taxes, a line takes about 10 microseconds, and one invoice of a million lines takes about 680 MB. Time grows about in step with the lines, and with the district's taxes. A chain of taxes on taxes takes longer, since each link adds six digits to every amount, so a line under a chain of 1,000 takes 5 to 10 ms. Call it from a thread that has more than 1 MB of stack left.
+The arithmetic is exact, with no limit on lines or layers. With the sample's four taxes, a line takes about 10 microseconds, and one invoice of a million lines takes about 680 MB. Time grows about in step with the lines, and with the district's taxes. A chain of taxes on taxes takes longer, since each link adds six digits to every amount, so a line under a chain of 1,000 takes 5 to 10 ms. A note, or what still stands, takes about 0.6 microseconds for each of the sale's lines, whatever the counts, and its time grows in step with the lines and the entries. Call it from a thread that has more than 1 MB of stack left.

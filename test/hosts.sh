@@ -90,7 +90,21 @@ line 5: Return 1: an amount doesn't fit in 64 bits of cents
 line 5: What still stands: an amount doesn't fit in 64 bits of cents
 END
 
-# The README's example works as it's written.
-awk '/^```/ { is_c = $0 == "```c"; next } is_c' README.md > dist/example.c
-link dist/example.c dist/example
-test "$(dist/example)" = "1000 + 60 tax"
+# The README's examples work as they're written.
+run_example() {
+  awk -v n="$1" '/^```/ { is_c = $0 == "```c" && ++seen == n; next } is_c' README.md > dist/example.c
+  link dist/example.c dist/example
+  dist/example > dist/example.out
+}
+
+run_example 1
+test "$(cat dist/example.out)" = "1000 + 60 tax"
+
+run_example 2
+diff - dist/example.out <<'END'
+sale: 6860, of which the port has 26
+note: -2287, of which the port has -9
+note: -2286, of which the port has -8
+stands: 2287, of which the port has 9
+rest: -2287, of which the port has -9
+END
