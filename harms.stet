@@ -4,7 +4,6 @@
 part proofs/harms
 
 import time { Date }
-import ./exact { Cents }
 import ./fraction { Fraction }
 import ./invoice { Amounts, Assessment, Invoice, Line, Return }
 import ./law {

@@ -27,7 +27,6 @@ export fn partial_credit_note(
   if not could_be_for(sale, invoice.lines) { fail :wrong_assessment }
   before = count_by_line(invoice.lines, earlier)
   after = count_by_line(invoice.lines, earlier + now)
-  proof notes_are_differences(invoice, sale, earlier, now, before, after)
   difference(invoice.lines, sale, before, after) catch TooLarge {} { fail :too_large }
 }
 
@@ -89,7 +88,6 @@ fn count_by_line(lines: [Line], entries: [Return]) -> List<Int> fails BadReturn 
 
   var counts = List.filled(lines.size, i128(0))
   for done, entry in entries {
-    invariant counts.size == lines.size
     invariant every at, count in counts {
       count == count_on(at, entries[..done])
         and -done * (1 << 63) <= count <= done * (1 << 63)
@@ -151,7 +149,6 @@ fn share(tax: Cents, count: Int, quantity: Int) -> Cents {
   claim result == refunded(tax, count, quantity)
   claim min(tax, 0) <= result <= max(tax, 0)
 
-  proof refund_is_within(tax, count, quantity)
   if count == 0 { return 0 }
   cents = (tax * i128(count).abs()).div_round(i128(quantity).abs(), :half_even) else never
   proof nearest_is_rounded(

@@ -162,6 +162,7 @@ fn settle(lines: [Line], authorities: [Authority], owed: [List<Exact>]) -> Asses
     }
   }
 
+  claim if succeeds { is_balanced(result) }
   claim if fails { not fits(bulk_of(lines, owed)) }
 
   proof columns_fit(lines, owed)

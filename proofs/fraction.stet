@@ -107,12 +107,4 @@ pub proof fn nearest_is_rounded(amount: Fraction, cents: Int) {
   require twice_the_gap < amount.bottom or twice_the_gap == amount.bottom and cents % 2 == 0
 
   claim amount.rounded(:half_even) == cents
-
-  whole = if cents.abs() * amount.bottom <= amount.top.abs() {
-    cents.abs()
-  } else {
-    cents.abs() - 1
-  }
-
-  divides_as(amount.top.abs(), amount.bottom, whole, amount.top.abs() - whole * amount.bottom)
 }

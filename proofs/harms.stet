@@ -11,22 +11,11 @@ spec fn running_refund(line: Line, paid: Amounts, count: Int, figure: Figure) ->
   }
 }
 
-proof fn nothing_is_refunded(line: Line, paid: Amounts, figure: Figure) {
-  claim running_refund(line, paid, 0, figure) == 0
-
-  prove every tax: Int { refunded(tax, 0, line.quantity) == 0 } by {
-    refund_is_within(tax, 0, line.quantity)
-  }
-}
-
 proof fn all_is_refunded(line: Line, paid: Amounts, figure: Figure) {
   require adds_up(paid, paid.taxes.size), is_plausible_on(paid, line)
   claim running_refund(line, paid, line.quantity, figure) == figure_in(paid, figure)
 
-  refund_is_within(0, line.quantity, line.quantity)
-  prove every tax in paid.taxes { refunded(tax, line.quantity, line.quantity) == tax } by {
-    refund_is_within(tax, line.quantity, line.quantity)
-  }
+  prove every tax in paid.taxes { refunded(tax, line.quantity, line.quantity) == tax }
 }
 
 // If the price and each tax are a step from one count to another, so is the other side.
@@ -41,25 +30,6 @@ proof fn all_figures_step(
   require is_line_difference(amounts, line, paid, count, less)
   claim figure_in(amounts, figure)
     == running_refund(line, paid, count, figure) - running_refund(line, paid, less, figure)
-
-  taxes_step(amounts.taxes, paid.taxes, count, less, line.quantity)
-  prove refunded(0, count, line.quantity) == 0 and refunded(0, less, line.quantity) == 0
-}
-
-proof fn taxes_step(taxes: [Cents], paid: [Cents], count: Int, less: Int, quantity: Int) {
-  require taxes.size == paid.size
-  require every a, tax in paid {
-    taxes[a] == refunded(tax, count, quantity) - refunded(tax, less, quantity)
-  }
-
-  decreases paid.size
-  claim taxes.sum()
-    == paid.sum(tax => refunded(tax, count, quantity))
-      - paid.sum(tax => refunded(tax, less, quantity))
-
-  if paid.size > 0 {
-    taxes_step(taxes[..paid.size - 1], paid[..paid.size - 1], count, less, quantity)
-  }
 }
 
 proof fn note_is_a_step(
@@ -99,9 +69,6 @@ proof fn standing_is_unrefunded(
 
   (line, paid) = (invoice.lines[at], sale.lines[at])
   all_is_refunded(line, paid, figure)
-  prove every tax in paid.taxes { refunded(tax, line.quantity, line.quantity) == tax } by {
-    refund_is_within(tax, line.quantity, line.quantity)
-  }
 
   all_figures_step(left.lines[at], line, paid, line.quantity, count_on(at, so_far), figure)
 }
@@ -115,8 +82,6 @@ proof fn counts_grow(earlier: [Return], now: [Return], lines: [Line], at: Int) {
   claim is_within(count_on(at, earlier), after)
 
   prove count_on(at, earlier + now) == after
-  prove every entry in earlier { (earlier + now).has(entry) }
-  prove every entry in now { (earlier + now).has(entry) }
 }
 
 proof fn notes_add_up(
@@ -136,8 +101,6 @@ proof fn notes_add_up(
     notes_add_up(credits[..credits.size - 1], invoice, sale, at, figure)
     counts_grow(last.earlier, last.now, invoice.lines, at)
     note_is_a_step(last, invoice, sale, at, figure)
-  } else {
-    nothing_is_refunded(invoice.lines[at], sale.lines[at], figure)
   }
 }
 
@@ -147,9 +110,7 @@ proof fn total_is_of_lines(assessment: Assessment, figure: Figure) {
     == range_list(0, assessment.lines.size).sum(at => figure_on(assessment, at, figure))
 
   prove figure_in(assessment.total, figure)
-      == assessment.lines.sum(amounts => figure_in(amounts, figure)) by {
-    cases figure
-  }
+    == assessment.lines.sum(amounts => figure_in(amounts, figure))
 }
 
 proof fn totals_follow_lines(credits: [Credit], sale: Assessment, figure: Figure) {
@@ -163,11 +124,6 @@ proof fn totals_follow_lines(credits: [Credit], sale: Assessment, figure: Figure
 
   rows = range_list(0, sale.lines.size)
   total_is_of_lines(sale, figure)
-  prove every credit in credits {
-    figure_in(credit.note.total, figure) == rows.sum(at => figure_on(credit.note, at, figure))
-  } by {
-    total_is_of_lines(credit.note, figure)
-  }
 
   sum_by_rows_or_columns(
     credits,

@@ -30,7 +30,6 @@ pub proof fn refund_grows(paid: Int, before: Int, after: Int, quantity: Int) {
   claim is_within(refunded(paid, before, quantity), refunded(paid, after, quantity))
 
   if quantity != 0 {
-    prove is_within(paid * before.abs(), paid * after.abs())
     rounding_keeps_order(paid * before.abs(), paid * after.abs(), quantity.abs())
   }
 }

@@ -56,24 +56,6 @@ proof fn only_one_difference(
   }
 }
 
-proof fn notes_are_differences(
-  invoice: Invoice,
-  sale: Assessment,
-  earlier: [Return],
-  now: [Return],
-  before: [Int],
-  after: [Int],
-) {
-  require is_plausible(sale, invoice.lines), before.size == after.size == invoice.lines.size
-  require are_counts_of(before, earlier), are_counts_of(after, earlier + now)
-  claim every note: Assessment {
-    is_note(note, invoice, sale, earlier, now)
-      == is_difference(note, invoice.lines, sale, before, after)
-  }
-
-  prove every at, count in after { count == before[at] + count_on(at, now) }
-}
-
 proof fn what_stands_is_a_difference(
   invoice: Invoice,
   sale: Assessment,
@@ -91,8 +73,6 @@ proof fn what_stands_is_a_difference(
 
   prove every at, line in invoice.lines {
     every paid in sale.lines[at].taxes { refunded(paid, line.quantity, line.quantity) == paid }
-  } by {
-    refund_is_within(paid, line.quantity, line.quantity)
   }
 }
 
@@ -102,8 +82,4 @@ proof fn sales_are_plausible(sale: Assessment, invoice: Invoice) {
     goes_with_the_goods(sale, invoice)
   require every at, line in invoice.lines { keeps_price(sale.lines[at], line) }
   claim is_plausible(sale, invoice.lines)
-
-  prove every at, amounts in sale.lines {
-    every a, tax in amounts.taxes { column(sale, a)[at] == tax }
-  }
 }
