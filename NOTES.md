@@ -1,11 +1,11 @@
 # Notes
 
 ## Open questions
-1. **Should a kept assessment that holds -2^63 be refused as not the invoice's?** No call returns that amount, since it couldn't be reversed. So it's an impossible value, like a negative price or February 30. It stops any call that's given it, before the call can refuse anything, and the `salestax_try_` form reports it. Refusing it would take a second type of assessment, or a looser one for every call.
+1. **How should a returned item's share of a discount be rounded?** The ticket says only "to a whole cent". Rounding each note's share by itself would break rule 8: three tools with 1.00 off, returned one at a time, would give up only 0.99 of it. So it's the running share that's rounded, as a tax's is (rule 13), and those notes give up 0.33, 0.34 and 0.33. At a half it's the discount's share that goes to the even cent, and not the refund.
 
 ## Rules that must always hold
 1. Net price and taxes add up exactly to the gross, in cents, on each line and in the totals. That goes for a sale, every credit note and what still stands.
-2. A price that includes tax never changes, and nor does a net price. On every credit note, and on what still stands, each item counts at exactly its price.
+2. A price that includes tax never changes, and nor does a net price, apart from its line's discount. On every credit note, and on what still stands, items count at exactly their unit price less their share of the discount.
 3. The rates, exemptions and thresholds used are those in force on the sale date.
 4. A full credit note reverses every amount exactly.
 5. On a sale, each authority is owed its exact tax, rounded once, by line or by invoice as it requires.
@@ -14,6 +14,9 @@
 8. However a sale comes back, in any parts and order, its notes add up to exactly its full credit note, on every line and for every authority.
 9. On no line does a note move an authority's tax the wrong way, or the notes together refund more than that authority was paid.
 10. What still stands is the sale plus its notes so far.
+11. A discounted line is taxed exactly as its items would be at the lower price, even if that has a fraction of a cent.
+12. On a sale, exactly the discount comes off its line's price, toward zero and never past it, and no other line's price changes.
+13. Once k of a line's n items have come back, their share of its discount is k/n of it, to the nearest cent, with a half going to the even cent.
 
 ## Other rules that a user would notice
 ### Sales
@@ -26,7 +29,7 @@
 - So if net and gross prices are mixed, the order of the lines can change what the customer pays, though not the authorities' totals. The customer pays a spare cent on a net price, and the seller on a gross one.
 - An assessment lists authorities in the order that the district's taxes first name them, even those that are owed nothing. They share out their totals in that order too.
 - A tax that's on top of another and is charged on the excess over a threshold is charged on all of the other tax. At or under the threshold it's charged on nothing.
-- Quantities are whole numbers, prices are whole cents and never negative, and rates are whole millionths.
+- Quantities are whole numbers, unit prices are whole cents and never negative, and rates are whole millionths.
 - Tables or an invoice with several faults are refused for just one of them.
 - An invoice is refused if an amount on it would be more than 2^63 - 1 cents either way.
 
@@ -35,4 +38,5 @@
 - A count of zero still has to name one of the sale's lines.
 - On a line of no items, any count but zero is refused as more than the line holds, whatever its sign.
 - A note, or what still stands, is refused as too large just if an amount on it would be more than 2^63 - 1 cents either way. It doesn't matter what the earlier returns come to.
+- A kept amount of -2^63 is an impossible value, like a negative price or February 30, since it couldn't be reversed. It stops any call that's given it, before the call can refuse anything, and the `salestax_try_` form reports it.
 - A return with several faults is refused for just one of them.
