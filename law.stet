@@ -123,7 +123,7 @@ pub spec fn Place.lacks_rate(self, name: Text, day: Date) -> Bool {
 // Whether the item has the line's price, and each tax on it is as its rows for that day say.
 pub spec fn Place.charges(self, item: Item, line: Line, day: Date) -> Bool {
   opaque
-  item.has_price(line.unit_price, line.price_is)
+  item.has_price(item_price(line), line.price_is)
     and item.taxes.size == @taxes.size
     and every at, amount in item.taxes {
       amount >= 0 and @is_tax_on(item, line, day, @taxes[at], amount)
@@ -169,8 +169,9 @@ pub spec data Item { parts: Int, net: Int, taxes: List<Int> }
 
 pub spec fn Item.gross(self) -> Int { @net + @taxes.sum() }
 
-pub spec fn Item.has_price(self, cents: Int, price_is: Basis) -> Bool {
-  @parts > 0 and @net >= 0 and cents * @parts == if price_is is :net { @net } else { @gross() }
+pub spec fn Item.has_price(self, price: Fraction, price_is: Basis) -> Bool {
+  amount = if price_is is :net { @net } else { @gross() }
+  @parts > 0 and @net >= 0 and amount * price.bottom == price.top * @parts
 }
 
 // Whether a tax on this item is `amount`, if the taxes that it's on top of come to `below`.
@@ -229,6 +230,12 @@ pub spec fn has_no_repeats(names: [Text]) -> Bool {
   every later in 0..names.size {
     every earlier in 0..later { names[earlier] != names[later] }
   }
+}
+
+// What each of a line's items costs.
+pub spec fn item_price(line: Line) -> Fraction {
+  count = max(line.quantity.abs(), 1)
+  Fraction { top: line.unit_price * count, bottom: count }
 }
 
 pub spec fn keeps_price(amounts: Amounts, line: Line) -> Bool {

@@ -13,12 +13,12 @@ import ./invoice { Amounts, Assessment, BadInvoice, BadReturn, Basis, Invoice, L
 import ./law {
   Item, Place, Working, adds_up, are_allowed, bulk, column, count_on, has_form_of, has_no_repeats,
   is_balanced, is_close, is_fault, is_line_difference, is_note, is_plausible, is_plausible_on,
-  is_return_fault, is_right, is_rounded_for, is_standing, is_total_of, is_within, keeps_price,
-  price_in, refund_is_within, refunded, tax_of,
+  is_return_fault, is_right, is_rounded_for, is_standing, is_total_of, is_within, item_price,
+  keeps_price, price_in, refund_is_within, refunded, tax_of,
 }
 import ./rulebook { Rulebook, has_terms_of, is_placed, is_stack_of }
 import ./shares { round_taxes }
-import ./stack { Owed, Stack, owed_to, part_for }
+import ./stack { Lot, Owed, Stack, owed_to, part_for }
 import ./tables { Authority }
 
 // Returns what's owed to each of the district's authorities, on each line and in all.
@@ -118,17 +118,18 @@ fn exact_taxes(rules: Rulebook, invoice: Invoice, authority_count: Size) -> Exac
       rules.stack(invoice.district, invoice.sale_date, line.product)
     })
 
-    per_item = match line.price_is {
-      :net => stack.taxes_on(line.unit_price)
-      :gross => stack.taxes_within(line.unit_price)
+    lot = lot_of(line)
+    on_lot = match line.price_is {
+      :net => stack.taxes_on(lot)
+      :gross => stack.taxes_within(lot)
     }
 
-    proof stack_follows_tables(stack, place, line, invoice.sale_date, per_item.item)
-    proof authorities_get_their_taxes(stack, place, line, invoice.sale_date, per_item)
+    proof stack_follows_tables(stack, place, line, invoice.sale_date, on_lot.item)
+    proof authorities_get_their_taxes(stack, place, line, invoice.sale_date, on_lot)
     spec before = owed
-    push_line(edit owed, per_item.amounts, line.quantity)
-    proof one_more_line(before, owed, working, invoice.lines, per_item)
-    spec working = Working { place, items: working.items + [per_item.item] }
+    push_line(edit owed, on_lot.amounts, line.quantity.sign())
+    proof one_more_line(before, owed, working, invoice.lines, on_lot)
+    spec working = Working { place, items: working.items + [on_lot.item] }
   }
 
   prove every a, authority in place.authorities {
@@ -140,13 +141,21 @@ fn exact_taxes(rules: Rulebook, invoice: Invoice, authority_count: Size) -> Exac
   ExactTaxes { owed, working: proof_only(working) }
 }
 
-// Adds a line to each authority's column.
-fn push_line(edit owed: List<List<Exact>>, per_item: [Exact], quantity: Int) {
-  proved require per_item.size == owed.size
-  claim owed.size == old owed.size
-  claim every a in 0..owed.size { has_one_more(owed[a], (old owed)[a], per_item[a], quantity) }
+// A line's items, without its sign. A line of none is priced as one item, and its sign is zero.
+fn lot_of(line: Line) -> Lot {
+  claim result.unit_price() == item_price(line)
 
-  for a, tax in per_item { owed[a].push(tax.times(quantity)) }
+  count = max(i128(line.quantity).abs(), 1)
+  Lot { cents: line.unit_price * count, count }
+}
+
+// Adds a line to each authority's column.
+fn push_line(edit owed: List<List<Exact>>, on_lot: [Exact], sign: Int) {
+  proved require on_lot.size == owed.size
+  claim owed.size == old owed.size
+  claim every a in 0..owed.size { has_one_more(owed[a], (old owed)[a], on_lot[a], sign) }
+
+  for a, tax in on_lot { owed[a].push(tax.times(sign)) }
 }
 
 fn settle(lines: [Line], authorities: [Authority], owed: [List<Exact>]) -> Assessment

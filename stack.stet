@@ -1,4 +1,4 @@
-// Works out the exact taxes on one item, from the taxes that apply to it on its sale date.
+// Works out the exact taxes on a line's items, from the taxes that apply to them on the sale date.
 
 part proofs/stack, proofs/backward
 
@@ -37,11 +37,20 @@ pub spec fn Stack.is_sound(self) -> Bool {
 // Returns the scale for a stack whose longest chain of taxes on taxes has `depth` of them.
 pub fn scale_for(depth: Size) -> Integer { Integer.from_int(million).pow(depth) }
 
-// What each authority is owed on an item.
+// Some like items, and what they cost together. Each has an equal share of that, which needn't be a
+// whole number of cents.
+pub data Lot { cents: i128, count: Count } where 0 <= cents < count * (1 << 63)
+
+pub type Count = i128 where 1 <= it <= 1 << 63
+
+pub spec fn Lot.unit_price(self) -> Fraction { Fraction { top: @cents, bottom: @count } }
+
+// What each authority is owed on a whole lot, and one of its items. The count is in no denominator,
+// so lines with different quantities are still quick to add up.
 pub data Owed { amounts: List<Exact>, item: ProofOnly<Item> }
 
 // Whether the item has this price, and each of its taxes is what the levy calls for.
-pub spec fn Stack.charges(self, item: Item, price: Int, price_is: Basis) -> Bool {
+pub spec fn Stack.charges(self, item: Item, price: Fraction, price_is: Basis) -> Bool {
   item.has_price(price, price_is)
     and item.taxes.size == @levies.size
     and every at, levy in @levies {
@@ -60,11 +69,11 @@ pub spec fn Levy.below(self, taxes: [Int]) -> Int {
   @on_top_of.sum(lower => taxes.get(lower) else 0)
 }
 
-// Whether each authority has the sum of its taxes on the item.
-pub spec fn Stack.collects(self, owed: Owed) -> Bool {
+// Whether each authority has the sum of its taxes on `count` of the item.
+pub spec fn Stack.collects(self, owed: Owed, count: Int) -> Bool {
   owed.amounts.size == @authority_count and every a, amount in owed.amounts {
     amount.numerator.value() == owed_to(a, @levies, owed.item.taxes)
-      and amount.denominator.value() == owed.item.parts
+      and amount.denominator.value() * count == owed.item.parts
   }
 }
 
@@ -81,12 +90,14 @@ pub spec fn part_for(authority: Int, levies: [Levy], taxes: [Int], at: Int) -> I
 }
 
 // Returns what each authority is owed on top of a net price.
-pub fn Stack.taxes_on(self, net: Price) -> Owed {
+pub fn Stack.taxes_on(self, lot: Lot) -> Owed {
   proved require @is_sound()
-  claim @charges(result.item, net, :net) and @collects(result)
+  claim @charges(result.item, lot.unit_price(), :net) and @collects(result, lot.count)
 
-  point = @point(Integer.from_int(net), passed: net - 1)
-  proof net_price_is_charged(self, point.item, net)
+  // This is the last whole cent that's under an item's price.
+  passed = if lot.cents == 0 { -1 } else { Int((lot.cents - 1) / lot.count) }
+  point = @point(Integer.from_i128(lot.cents), passed, lot.count)
+  proof net_price_is_charged(self, point.item, passed, lot.unit_price())
   Owed {
     amounts: point.owed.map(numerator => Exact { numerator, denominator: @scale }),
     item: point.item,
@@ -98,11 +109,12 @@ pub fn Stack.taxes_on(self, net: Price) -> Owed {
 // The taxes and the gross rise in straight lines from one threshold to the next, so this finds the
 // line that the price lies on. At a threshold they may jump, and a price inside the jump
 // matches no net price. It's treated as one more straight line, along which the net stays put.
-pub fn Stack.taxes_within(self, price: Price) -> Owed {
+pub fn Stack.taxes_within(self, lot: Lot) -> Owed {
   proved require @is_sound()
-  claim @charges(result.item, price, :gross) and @collects(result)
+  claim @charges(result.item, lot.unit_price(), :gross) and @collects(result, lot.count)
 
-  gross = @scale.mul_int(price)
+  spec price = lot.unit_price()
+  (gross, count) = (@scale.mul(Integer.from_i128(lot.cents)), Integer.from_i128(lot.count))
   var start = @point(Integer.from_int(0), passed: -1), passed = -1
   proof nothing_is_untaxed(self, start.item, @levies.size)
 
@@ -115,36 +127,37 @@ pub fn Stack.taxes_within(self, price: Price) -> Owed {
     // The price stays between `start` and `ceiling`, which close in until they're on one line.
     invariant 0 <= low <= high <= thresholds.size
     invariant passed == if low == 0 { -1 } else { thresholds[low - 1] }
-    invariant @is_point(start) and @is_on_line(start.item, passed)
-    invariant start.net.value() == max(passed, 0) and start.gross.value() <= gross.value()
-    invariant @is_ceiling(ceiling, thresholds.get(high), gross.value())
+    invariant @is_point(start, 1) and @is_on_line(start.item, passed)
+    invariant start.net.value() == max(passed, 0)
+      and start.gross.value() * lot.count <= gross.value()
+    invariant @is_ceiling(ceiling, thresholds.get(high), price)
 
     middle = (low + high) / 2
     threshold = thresholds[middle]
     before_jump = @point(Integer.from_int(threshold), passed: threshold - 1)
-    if gross.compare(before_jump.gross) < 0 {
+    if gross.compare(before_jump.gross.mul(count)) < 0 {
       spec ceiling = some(before_jump.item)
       high = middle
       continue
     }
 
     start = @point(Integer.from_int(threshold), passed: threshold)
-    if gross.compare(start.gross) < 0 {
+    if gross.compare(start.gross.mul(count)) < 0 {
       proof jump_is_charged(self, before_jump.item, start.item, threshold, price)
-      return @between(before_jump, start, gross)
+      return @between(before_jump, start, gross, count)
     }
 
     passed = threshold
     low = middle + 1
   }
 
-  proof line_ends_at_ceiling(self, ceiling, thresholds, high, passed, gross.value())
+  proof line_ends_at_ceiling(self, ceiling, thresholds, high, passed, price)
 
   // Any second point on this line would do. With one that's a cent along, the denominator depends
   // only on the rates, so products with different thresholds can share it.
   along = @point(start.net.add_int(1), passed)
   proof line_is_charged(self, start.item, along.item, ceiling, passed, price)
-  @between(start, along, gross)
+  @between(start, along, gross, count)
 }
 
 // Returns the prices at which taxes begin, once each and lowest first.
@@ -159,14 +172,14 @@ fn Stack.thresholds(self) -> List<Price> {
 // A net price in cents, with the gross and what each authority is owed in parts.
 type Point { net: Integer, gross: Integer, owed: List<Integer>, item: ProofOnly<Item> }
 
-// A tax with a threshold is charged if that's no more than `passed`.
-fn Stack.point(self, take net: Integer, passed: Int) -> Point {
+// `net` is for `count` items. A tax with a threshold is charged if that's no more than `passed`.
+fn Stack.point(self, take net: Integer, passed: Int, count: Count = 1) -> Point {
   proved require @is_sound()
-  claim result.net == net and @is_point(result) and @is_on_line(result.item, passed)
+  claim result.net == net and @is_point(result, count) and @is_on_line(result.item, passed)
 
   var taxes = List<Integer>(), owed = List.filled(@authority_count, Integer.from_int(0))
   var gross = net.mul(@scale)
-  spec var item = Item { parts: @scale.value(), net: gross.value(), taxes: [] }
+  spec var item = Item { parts: count * @scale.value(), net: gross.value(), taxes: [] }
   for at, levy in @levies {
     invariant taxes.size == at and item.taxes.size == at and owed.size == @authority_count
     invariant gross.value() == item.gross()
@@ -174,12 +187,12 @@ fn Stack.point(self, take net: Integer, passed: Int) -> Point {
     // Each tax so far is exact, and leaves six places for each layer that can be on top of it.
     invariant @is_on_line_so_far(item, passed) and @has_spare_places(item.taxes)
 
-    proof scale_is_deep_enough(self, item, net.value())
+    proof scale_is_deep_enough(self, item, net.value(), count)
     is_waived = levy.threshold is some(cutoff) and cutoff.unit_price > passed
     tax = if is_waived {
       Integer.from_int(0)
     } else {
-      levy.tax(net, taxes, @scale, proof_only(item))
+      levy.tax(net, count, taxes, @scale, proof_only(item))
     }
 
     owed[levy.authority] = owed[levy.authority].add(tax)
@@ -192,16 +205,18 @@ fn Stack.point(self, take net: Integer, passed: Int) -> Point {
   Point { net, gross, owed, item: proof_only(item) }
 }
 
-// Returns what's owed where the straight line through two points reaches `gross`.
-fn Stack.between(self, low: Point, high: Point, gross: Integer) -> Owed {
-  proved require @is_point(low) and @is_point(high) and @is_sound()
-  proved require low.gross.value() < high.gross.value()
-  claim result.item == reaching(low.item, high.item, gross.value()) and @collects(result)
+// Returns what's owed on `count` items that come to `gross`, on the straight line through two
+// points.
+fn Stack.between(self, low: Point, high: Point, gross: Integer, count: Integer) -> Owed {
+  proved require @is_point(low, 1) and @is_point(high, 1) and @is_sound()
+  proved require low.gross.value() < high.gross.value() and count.value() > 0
+  claim result.item == reaching(low.item, high.item, gross.value(), count.value())
+  claim @collects(result, count.value())
 
-  (from_low, to_high) = (gross.sub(low.gross), high.gross.sub(gross))
+  (from_low, to_high) = (gross.sub(low.gross.mul(count)), high.gross.mul(count).sub(gross))
   denominator = high.gross.sub(low.gross).mul(@scale)
   spec item = mix(low.item, to_high.value(), high.item, from_low.value())
-  prove item.parts == denominator.value()
+  prove item.parts == denominator.value() * count.value()
   prove every a in 0..@authority_count {
     owed_to(a, @levies, item.taxes)
       == low.owed[a].value() * to_high.value() + high.owed[a].value() * from_low.value()
@@ -216,15 +231,17 @@ fn Stack.between(self, low: Point, high: Point, gross: Integer) -> Owed {
   Owed { amounts, item: proof_only(item) }
 }
 
-// Returns this tax on a net price in cents, given the taxes before it.
+// Returns this tax on `count` items whose net prices come to `net` cents, given the taxes before
+// it.
 fn Levy.tax(
   self,
   net: Integer,
+  count: Count,
   earlier: [Integer],
   scale: Integer,
   item: ProofOnly<Item>,
 ) -> Integer {
-  proved require item.parts == scale.value() and item.net == net.value() * item.parts
+  proved require item.parts == count * scale.value() and item.net == net.value() * scale.value()
   proved require earlier.size == item.taxes.size
     and every i in 0..earlier.size { earlier[i].value() == item.taxes[i] }
   proved require every lower in @on_top_of { lower < earlier.size }
@@ -237,7 +254,7 @@ fn Levy.tax(
     0
   }
 
-  var base = net.sub_int(allowance).mul(scale)
+  var base = net.sub(Integer.from_i128(allowance * count)).mul(scale)
   for at, lower in @on_top_of {
     invariant base.value()
       == item.net

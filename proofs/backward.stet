@@ -18,11 +18,12 @@ spec fn mix(a: Item, u: Int, b: Item, v: Int) -> Item {
   }
 }
 
-// Where the straight line through two items reaches `gross`, which is in their parts.
-spec fn reaching(low: Item, high: Item, gross: Int) -> Item {
+// The item on the straight line through two others, of which `count` come to `gross` of their
+// parts.
+spec fn reaching(low: Item, high: Item, gross: Int, count: Int) -> Item {
   require low.taxes.size == high.taxes.size
 
-  mix(low, high.gross() - gross, high, gross - low.gross())
+  mix(low, high.gross() * count - gross, high, gross - low.gross() * count)
 }
 
 proof fn sums_mix<T: Exact>(
@@ -90,15 +91,16 @@ proof fn stays_on_line(stack: Stack, a: Item, u: Int, b: Item, v: Int, passed: I
   }
 }
 
-proof fn reaches_price(low: Item, high: Item, price: Int) {
+proof fn reaches_price(low: Item, high: Item, price: Fraction) {
   require low.taxes.size == high.taxes.size, low.parts == high.parts, low.parts > 0
   require low.gross() < high.gross()
 
-  spec item = reaching(low, high, price * low.parts)
-  claim item.parts == (high.gross() - low.gross()) * low.parts and item.parts > 0
-  claim item.gross() == price * item.parts
+  spec item = reaching(low, high, price.top * low.parts, price.bottom)
+  claim item.parts == (high.gross() - low.gross()) * price.bottom * low.parts and item.parts > 0
+  claim item.gross() * price.bottom == price.top * item.parts
 
-  (u, v) = (high.gross() - price * low.parts, price * low.parts - low.gross())
+  gross = price.top * low.parts
+  (u, v) = (high.gross() * price.bottom - gross, gross - low.gross() * price.bottom)
   gross_mixes(low, u, high, v, low.taxes.size)
 }
 
@@ -140,15 +142,19 @@ spec fn Stack.has_thresholds(self, prices: [Price]) -> Bool {
     }
 }
 
-// Whether `ceiling` is the item just before the jump at a threshold, and costs more than `gross`.
+spec fn costs_more(item: Item, price: Fraction) -> Bool {
+  price.top * item.parts < item.gross() * price.bottom
+}
+
+// Whether `ceiling` is the item just before the jump at a threshold, and costs more than `price`.
 // With no threshold, there's no ceiling.
-spec fn Stack.is_ceiling(self, ceiling: Item?, threshold: Price?, gross: Int) -> Bool {
+spec fn Stack.is_ceiling(self, ceiling: Item?, threshold: Price?, price: Fraction) -> Bool {
   limit = threshold else return ceiling is none
   ceiling is some(top)
     and @is_on_line(top, limit - 1)
     and top.parts == @scale.value()
     and top.net == limit * top.parts
-    and gross < top.gross()
+    and costs_more(top, price)
 }
 
 proof fn line_ends_at_ceiling(
@@ -157,11 +163,11 @@ proof fn line_ends_at_ceiling(
   thresholds: [Price],
   next: Int,
   passed: Int,
-  gross: Int,
+  price: Fraction,
 ) {
   require stack.is_sound(), stack.has_thresholds(thresholds), 0 <= next <= thresholds.size
   require passed == if next == 0 { -1 } else { thresholds[next - 1] }
-  require stack.is_ceiling(ceiling, thresholds.get(next), gross)
+  require stack.is_ceiling(ceiling, thresholds.get(next), price)
   claim match ceiling {
     some(top) => stack.is_within_line(top, passed)
     none => every levy in stack.levies { not levy.is_waived(passed) }
@@ -187,39 +193,39 @@ proof fn line_is_charged(
   along: Item,
   ceiling: Item?,
   passed: Int,
-  price: Int,
+  price: Fraction,
 ) {
   require stack.is_sound(), stack.is_on_line(start, passed), stack.is_on_line(along, passed)
   require start.parts > 0, start.net == max(passed, 0) * start.parts
   require along.parts == start.parts, along.net == start.net + start.parts
-  require start.gross() <= price * start.parts
+  require not costs_more(start, price)
   require match ceiling {
-    some(top) => stack.is_within_line(top, passed)
-      and top.parts == start.parts
-      and price * top.parts < top.gross()
+    some(top) =>
+      stack.is_within_line(top, passed) and top.parts == start.parts and costs_more(top, price)
     none => every levy in stack.levies { not levy.is_waived(passed) }
   }
 
   claim start.gross() < along.gross()
-  claim stack.charges(reaching(start, along, price * start.parts), price, :gross)
+  claim stack.charges(reaching(start, along, price.top * start.parts, price.bottom), price, :gross)
 
-  gross = price * start.parts
-  item = reaching(start, along, gross)
+  gross = price.top * start.parts
+  (u, v) = (along.gross() * price.bottom - gross, gross - start.gross() * price.bottom)
+  item = mix(start, u, along, v)
   taxes_rise(stack, start, along, passed, stack.levies.size)
   reaches_price(start, along, price)
-  stays_on_line(stack, start, along.gross() - gross, along, gross - start.gross(), passed)
+  stays_on_line(stack, start, u, along, v, passed)
   if ceiling is some(top) {
-    is_before_ceiling(stack, item, top, along.gross() - start.gross(), passed)
+    is_before_ceiling(stack, item, top, (along.gross() - start.gross()) * price.bottom, passed)
   }
 
   gross_price_is_charged(stack, item, passed, price)
 }
 
-proof fn gross_price_is_charged(stack: Stack, item: Item, passed: Int, price: Int) {
+proof fn gross_price_is_charged(stack: Stack, item: Item, passed: Int, price: Fraction) {
   require stack.is_sound(), stack.is_on_line(item, passed)
   require item.parts > 0,
     item.net >= max(passed, 0) * item.parts,
-    item.gross() == price * item.parts
+    item.gross() * price.bottom == price.top * item.parts
   require every levy in stack.levies {
     if levy.is_waived(passed) { item.net < levy.limit() * item.parts }
   }
@@ -229,14 +235,15 @@ proof fn gross_price_is_charged(stack: Stack, item: Item, passed: Int, price: In
   is_never_negative(stack, item, passed, stack.levies.size)
 }
 
-proof fn jump_is_charged(stack: Stack, low: Item, high: Item, threshold: Int, price: Int) {
+proof fn jump_is_charged(stack: Stack, low: Item, high: Item, threshold: Int, price: Fraction) {
   require stack.is_sound(), stack.is_on_line(low, threshold - 1), stack.is_on_line(high, threshold)
   require threshold >= 0, low.parts > 0, low.net == threshold * low.parts
   require high.parts == low.parts, high.net == low.net
-  require low.gross() <= price * low.parts < high.gross()
-  claim stack.charges(reaching(low, high, price * low.parts), price, :gross)
+  require not costs_more(low, price), costs_more(high, price)
+  claim stack.charges(reaching(low, high, price.top * low.parts, price.bottom), price, :gross)
 
-  (u, v) = (high.gross() - price * low.parts, price * low.parts - low.gross())
+  gross = price.top * low.parts
+  (u, v) = (high.gross() * price.bottom - gross, gross - low.gross() * price.bottom)
   item = mix(low, u, high, v)
   reaches_price(low, high, price)
   prove item.net == threshold * item.parts

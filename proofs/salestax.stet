@@ -2,7 +2,7 @@ part of salestax
 
 proof fn stack_follows_tables(stack: Stack, place: Place, line: Line, day: Date, item: Item) {
   require is_stack_of(stack, place, line.product, day),
-    stack.charges(item, line.unit_price, line.price_is)
+    stack.charges(item, item_price(line), line.price_is)
   claim place.charges(item, line, day)
 }
 
@@ -17,7 +17,8 @@ proof fn authorities_get_their_taxes(
   day: Date,
   owed: Owed,
 ) {
-  require is_stack_of(stack, place, line.product, day), stack.collects(owed)
+  require is_stack_of(stack, place, line.product, day),
+    stack.collects(owed, item_price(line).bottom)
   require owed.item.parts > 0, owed.item.taxes.size == place.taxes.size
   require has_no_repeats(place.authorities.map(authority => authority.name))
   claim every a, authority in place.authorities {

@@ -30,8 +30,8 @@ spec fn Stack.is_on_line_so_far(self, item: Item, passed: Int) -> Bool {
     and every at in 0..item.taxes.size { @levies[at].gives(item.taxes[at], item, passed) }
 }
 
-spec fn Stack.is_point(self, point: Point) -> Bool {
-  point.item.parts == @scale.value()
+spec fn Stack.is_point(self, point: Point, count: Int) -> Bool {
+  point.item.parts == count * @scale.value()
     and point.item.net == point.net.value() * @scale.value()
     and point.item.taxes.size == @levies.size
     and point.gross.value() == point.item.gross()
@@ -75,9 +75,9 @@ proof fn room_below(lowers: [Size], taxes: [Int], layers: Int) {
 }
 
 // The next tax on a whole number of cents is a whole number of parts, with places to spare.
-proof fn scale_is_deep_enough(stack: Stack, item: Item, cents: Int) {
+proof fn scale_is_deep_enough(stack: Stack, item: Item, cents: Int, count: Int) {
   require stack.is_sound(), stack.has_spare_places(item.taxes), item.taxes.size < stack.levies.size
-  require item.parts == stack.scale.value(), item.net == cents * item.parts
+  require item.parts == count * stack.scale.value(), item.net == cents * stack.scale.value()
 
   spec levy = stack.levies[item.taxes.size]
   claim levy.full(item) % million == 0
@@ -85,6 +85,7 @@ proof fn scale_is_deep_enough(stack: Stack, item: Item, cents: Int) {
 
   layers = stack.depth - levy.depth + 1
   taxed = item.net - levy.allowance() * item.parts
+  is_roomy(taxed, cents - levy.allowance() * count, stack.depth)
   room_for_fewer(taxed, stack.depth, layers)
 
   room_below(levy.on_top_of, item.taxes, layers)
@@ -140,10 +141,13 @@ proof fn full_is_not_negative(levy: Levy, item: Item, passed: Int) {
   claim levy.full(item) >= 0
 }
 
-proof fn net_price_is_charged(stack: Stack, item: Item, price: Int) {
-  require stack.is_sound(), stack.is_on_line(item, price - 1)
-  require price >= 0, item.parts > 0, item.net == price * item.parts
+proof fn net_price_is_charged(stack: Stack, item: Item, passed: Int, price: Fraction) {
+  require stack.is_sound(), stack.is_on_line(item, passed)
+  require price.top >= 0, item.parts > 0, item.net * price.bottom == price.top * item.parts
+  require passed * price.bottom < price.top <= (passed + 1) * price.bottom
   claim stack.charges(item, price, :net)
 
-  is_never_negative(stack, item, price - 1, stack.levies.size)
+  prove item.net >= 0 and passed * item.parts < item.net <= (passed + 1) * item.parts
+
+  is_never_negative(stack, item, passed, stack.levies.size)
 }
