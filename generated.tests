@@ -98,6 +98,20 @@ fn any_invoice(edit rng: Rng) -> Invoice {
   Invoice { district: pick(edit rng, districts), sale_date: nth_day(rng.below(days)), lines }
 }
 
+// Takes a discount off about half of the lines. Some leave nothing, or put the items a fraction of
+// a cent from a threshold.
+fn discounted(edit rng: Rng, take invoice: Invoice) -> Invoice {
+  for edit line in invoice.lines {
+    if rng.below(2) == 0 { continue }
+    count = i128(line.quantity).abs()
+    lower = pick(edit rng, [0, 20, 21, 100, line.unit_price / 2, line.unit_price])
+    off = (line.unit_price - lower) * count + pick(edit rng, [-1, 0, 1, rng.below(50)])
+    line.discount = Int(max(0, min(off, min(line.unit_price * count, most))))
+  }
+
+  invoice
+}
+
 // Compares the library with the plain version, and returns the refusal if there is one. Nothing
 // says which fault is reported of an invoice that has several.
 fn compare(tables: Tables, rules: Rulebook, invoice: Invoice) -> BadInvoice? {
@@ -124,6 +138,28 @@ test "the library agrees with the plain version" (seed: Int) {
   for _ in 0..4 { expect compare(tables, rules, any_invoice(edit rng)) is none }
 }
 
+test "it agrees on discounted lines too" (seed: Int) {
+  var rng = random.new(seed)
+  tables = any_tables(edit rng)
+  rules = compile(tables)
+  for _ in 0..4 {
+    invoice = any_basket(edit rng)
+    expect compare(tables, rules, discounted(edit rng, invoice)) is none
+  }
+}
+
+test "a discount that divides by the quantity is the same as a lower unit price" (seed: Int) {
+  var rng = random.new(seed)
+  rules = compile(any_tables(edit rng))
+  plain = any_basket(edit rng)
+  lines = plain.lines.map(line => {
+    off = rng.below(200)
+    Line { ..line, unit_price: line.unit_price + off, discount: off * line.quantity.abs() }
+  })
+
+  expect assess(rules, Invoice { ..plain, lines }) == assess(rules, plain)
+}
+
 // Compares an invoice that may name what isn't there, on tables that have days with no rate.
 fn compare_faulty(seed: Int) -> BadInvoice? {
   var rng = random.new(seed)
@@ -131,6 +167,10 @@ fn compare_faulty(seed: Int) -> BadInvoice? {
   for edit tax in tables.taxes { tax.rates.retain(_ => rng.below(10) > 0) }
   for edit line in invoice.lines {
     if rng.below(16) == 0 { line.product = "toys" }
+    if rng.below(12) == 0 {
+      price = (line.unit_price * line.quantity).abs()
+      line.discount = pick(edit rng, [-1, -most - 1, most, price, price + 1])
+    }
   }
 
   if rng.below(10) == 0 { invoice.district = "moon" }
@@ -147,6 +187,7 @@ test "the faulty invoices have every kind of fault, and some have none" {
   expect refusals.any(each => each is some(:unknown_district(_)))
   expect refusals.any(each => each is some(:unknown_product(_)))
   expect refusals.any(each => each is some(:no_rate(_)))
+  expect refusals.any(each => each is some(:bad_discount(_)))
   expect refusals.any(each => each is none)
 }
 
@@ -244,6 +285,7 @@ test "huge prices, quantities, rates and thresholds are exact, or refused" (seed
     }
 
     _ = compare(tables, rules, invoice)
+    _ = compare(tables, rules, discounted(edit rng, invoice))
   }
 }
 
@@ -274,7 +316,8 @@ test "the last cent that fits is accepted, and the next is refused" (seed: Int) 
 test "returning every item gives exactly the credit note" (seed: Int) {
   var rng = random.new(seed)
   rules = compile(any_tables(edit rng))
-  sale = any_invoice(edit rng)
+  plain = any_invoice(edit rng)
+  sale = discounted(edit rng, plain)
   returns = Invoice {
     ..sale,
     lines: sale.lines.map(line => Line { ..line, quantity: -line.quantity }),

@@ -8,8 +8,8 @@ import ./fraction { Fraction }
 import ./invoice { Amounts, Assessment, Invoice, Line, Return }
 import ./law {
   Item, Place, Working, adds_up, are_allowed, column, count_on, has_form_of, is_balanced, is_exempt,
-  is_line_difference, is_note, is_plausible, is_plausible_on, is_standing, is_within, rate_on,
-  refund_grows, refund_is_within, refunded, tax_of, threshold_on,
+  is_line_difference, is_note, is_plausible, is_plausible_on, is_standing, is_within, line_price,
+  rate_on, refund_grows, refund_is_within, refunded, tax_of, threshold_on,
 }
 import ./tables { Authority, Tables }
 
@@ -109,7 +109,7 @@ pub proof fn one_tax_is_as_usual(
   require not is_exempt(tax, line.product, day), threshold_on(tax, line.product, day) is none
 
   claim place.owed_to(authority, item, line.quantity).equals(Fraction {
-    top: line.unit_price * line.quantity * rate,
+    top: line_price(line) * rate,
     bottom: 1_000_000 + if line.price_is is :gross { rate } else { 0 },
   })
 

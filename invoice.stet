@@ -7,7 +7,23 @@ import ./tables { Price }
 pub data Invoice { district: Text, sale_date: Date, lines: List<Line> }
 
 // A negative quantity is a return.
-pub data Line { product: Text, quantity: Int, unit_price: Price, price_is: Basis }
+pub data Line {
+  product: Text,
+  quantity: Int,
+  unit_price: Price,
+  price_is: Basis,
+  // Cents off the whole line, from zero up to all of its price. It's spread equally over the items.
+  discount: Int = 0,
+}
+
+pub fn Line.has_bad_discount(self) -> Bool {
+  @discount < 0 or @discount > @unit_price * i128(@quantity).abs()
+}
+
+// The line's net or gross, after its discount.
+pub fn Line.price(self) -> i128 {
+  i128(@unit_price) * @quantity - i128(@discount) * @quantity.sign()
+}
 
 // A gross price already includes its taxes.
 pub type Basis = net | gross
@@ -21,8 +37,9 @@ pub data Amounts { net: Cents, taxes: List<Cents>, gross: Cents }
 pub type BadInvoice =
   | unknown_district(Text)
   | unknown_product(Text)
-  | no_rate(Text)  // This tax of the district's has no rate on the sale date.
-  | too_large      // An amount doesn't fit in 64 bits.
+  | no_rate(Text)      // This tax of the district's has no rate on the sale date.
+  | too_large          // An amount doesn't fit in 64 bits.
+  | bad_discount(Int)  // The discount on this line, from 0, is negative or more than its price.
 
 BadInvoice is Shown {
   fn text(self) -> Text {
@@ -31,6 +48,7 @@ BadInvoice is Shown {
       :unknown_product(name) => "there's no product '{name}'"
       :no_rate(tax) => "the tax '{tax}' has no rate on the sale date"
       :too_large => "an amount doesn't fit in 64 bits of cents"
+      :bad_discount(at) => "the discount on line {at} is negative or more than the line's price"
     }
   }
 }

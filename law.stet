@@ -31,6 +31,7 @@ pub spec fn is_fault(problem: BadInvoice, tables: Tables, invoice: Invoice) -> B
     :too_large => any working: Working {
       working.is_for(tables, invoice) and not fits(working.bulk(invoice))
     }
+    :bad_discount(at) => invoice.lines.get(at) is some(line) and not has_fair_discount(line)
   }
 }
 
@@ -72,7 +73,7 @@ pub spec fn Working.owed_to(self, authority: Authority, invoice: Invoice) -> [Fr
 
 // What the prices and taxes come to, if every tax is rounded up and returns are counted as sales.
 pub spec fn Working.bulk(self, invoice: Invoice) -> Int {
-  invoice.lines.sum(line => (line.unit_price * line.quantity).abs())
+  invoice.lines.sum(line => line_price(line).abs())
     + @place.authorities.sum(authority => bulk(@owed_to(authority, invoice)))
 }
 
@@ -232,14 +233,23 @@ pub spec fn has_no_repeats(names: [Text]) -> Bool {
   }
 }
 
-// What each of a line's items costs.
+pub spec fn has_fair_discount(line: Line) -> Bool {
+  0 <= line.discount <= (line.unit_price * line.quantity).abs()
+}
+
+// A discount brings a line's price toward zero.
+pub spec fn line_price(line: Line) -> Int {
+  line.unit_price * line.quantity - line.discount * line.quantity.sign()
+}
+
+// What each of a line's items costs, with an equal share of the discount off.
 pub spec fn item_price(line: Line) -> Fraction {
   count = max(line.quantity.abs(), 1)
-  Fraction { top: line.unit_price * count, bottom: count }
+  Fraction { top: line.unit_price * count - line.discount, bottom: count }
 }
 
 pub spec fn keeps_price(amounts: Amounts, line: Line) -> Bool {
-  price_in(amounts, line.price_is) == line.unit_price * line.quantity
+  has_fair_discount(line) and price_in(amounts, line.price_is) == line_price(line)
 }
 
 pub spec fn price_in(amounts: Amounts, price_is: Basis) -> Int {

@@ -112,7 +112,7 @@ fn Sale.backward(self, price: Ratio) -> List<Ratio> {
 }
 
 fn owed_on(line: Line, sale: Sale, authorities: [Authority]) -> List<Ratio> {
-  price = whole(line.unit_price)
+  price = if line.quantity == 0 { whole(0) } else { price_of(line).over(whole(line.quantity)) }
   taxes = if line.price_is is :net { sale.forward(price, price) } else { sale.backward(price) }
   var owed = List.filled(authorities.size, whole(0))
   for at, tax in sale.taxes {
@@ -123,7 +123,17 @@ fn owed_on(line: Line, sale: Sale, authorities: [Authority]) -> List<Ratio> {
   owed
 }
 
-fn price_of(line: Line) -> Ratio { whole(line.unit_price).times(whole(line.quantity)) }
+fn full_price(line: Line) -> Ratio { whole(line.unit_price).times(whole(line.quantity)) }
+
+fn toward_zero(price: Ratio, off: Ratio) -> Ratio {
+  if price.top.negative { price.plus(off) } else { price.minus(off) }
+}
+
+fn price_of(line: Line) -> Ratio { toward_zero(full_price(line), whole(line.discount)) }
+
+fn is_discount_refused(line: Line) -> Bool {
+  line.discount < 0 or whole(line.discount).exceeds(full_price(line).abs())
+}
 
 fn column_total(rows: [List<Ratio>], a: Size) -> Ratio { total(rows.map(row => row[a])) }
 
@@ -156,8 +166,13 @@ fn taxes_of(tables: Tables, district: Str) -> List<Tax>? {
 
 // Returns each reason, other than its size, to refuse an invoice.
 pub fn invoice_faults(tables: Tables, invoice: Invoice) -> List<BadInvoice> {
-  taxes = taxes_of(tables, invoice.district) else return [:unknown_district(invoice.district)]
   var faults = List<BadInvoice>()
+  for at, line in invoice.lines {
+    if is_discount_refused(line) { faults.push(:bad_discount(at)) }
+  }
+
+  taxes = taxes_of(tables, invoice.district)
+    else return faults + [BadInvoice.unknown_district(invoice.district)]
   for line in invoice.lines {
     if not tables.products.has(line.product) { faults.push(:unknown_product(line.product)) }
     sale = Sale { taxes, day: invoice.sale_date, product: line.product }

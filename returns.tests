@@ -1,7 +1,7 @@
 // Amounts are written as the net, each authority's tax, and the gross.
 
 import ./helpers { day, during, flat_tax, since }
-import ./invoice { Amounts, Assessment, BadReturn, Invoice, Line, Return }
+import ./invoice { Amounts, Assessment, BadInvoice, BadReturn, Invoice, Line, Return }
 import ./rulebook { compile }
 import ./salestax { assess, credit_note, partial_credit_note, still_standing }
 import ./tables { Authority, District, Exemption, Price, Rate, Tables, Tax, Threshold }
@@ -55,6 +55,8 @@ fn net(quantity: Int, product: Str, unit_price: Price) -> Line {
 fn gross(quantity: Int, product: Str, unit_price: Price) -> Line {
   Line { product, quantity, unit_price, price_is: :gross }
 }
+
+fn Line.less(self, discount: Int) -> Line { Line { ..self, discount } }
 
 fn back(count: Int, line: Int) -> Return { Return { line, count } }
 
@@ -287,4 +289,48 @@ test "a note is too large only if an amount on it is" {
   expect kept.credit([first]).total.gross == -6 * e18
   expect kept.credit([third]).total.gross == -6 * e18
   expect kept.credit([second]).total.gross == 6 * e18
+}
+
+fn in_harbor(line: Line) -> List<Int> { row(sell("harbor", [line]).sale.total) }
+
+test "a discount comes off the net before it's compared with a threshold" {
+  expect in_harbor(net(1, "coats", 12_000).less(2000)) == [10_000, 600, 0, 40, 10_640]
+  expect in_harbor(net(1, "watches", 120_000).less(30_000)) == [90_000, 5400, 7155, 385, 102_940]
+}
+
+test "a discount is spread exactly, so a third of a cent can pass a threshold" {
+  expect in_harbor(net(3, "coats", 12_000).less(3000)) == [33_000, 1980, 0, 132, 35_112]
+  expect in_harbor(net(3, "coats", 12_000).less(2999)) == [33_001, 1980, 2624, 142, 37_747]
+}
+
+test "a discount comes off a gross price, which may then be inside a jump" {
+  expect in_harbor(gross(7, "tools", 999).less(500)) == [5676, 341, 451, 25, 6493]
+  expect in_harbor(gross(2, "coats", 13_000).less(1501)) == [22_000, 1320, 1087, 92, 24_499]
+}
+
+test "a discount brings just its own line toward zero, and may take it all the way" {
+  lines = [
+    net(1, "tools", 5000),
+    net(-3, "coats", 1005).less(100),
+    gross(2, "tools", 250).less(500),
+  ]
+  kept = sell("uplands", lines)
+  expect rows(kept.sale) == [[5000, 300, 5300], [-2915, -175, -3090], [0, 0, 0]]
+  expect row(kept.sale.total) == [2085, 125, 2210]
+}
+
+test "a discount that's negative or more than its line is refused, in English" {
+  (quantity, discount) = each((2, 501), (2, -1), (0, 1), (-2, 501), (-2, -1), (2, least))
+  lines = [net(1, "tools", 5000), net(quantity, "tools", 250).less(discount)]
+  expect sell("uplands", lines) fails BadInvoice.bad_discount(1)
+  expect BadInvoice.bad_discount(1).message()
+    == "the discount on line 1 is negative or more than the line's price"
+}
+
+test "only the amounts after a discount have to fit" {
+  expect row(sell("uplands", [net(2, "bread", 6 * e18).less(4 * e18 + 1)]).sale.total)
+    == [7_999_999_999_999_999_999, 799_999_999_999_980_000, 8_799_999_999_999_979_999]
+  expect sell("uplands", [gross(2, "bread", most).less(most)]).sale.total.gross == most
+  expect sell("uplands", [gross(2, "bread", most).less(most - 1)]) fails BadInvoice.too_large
+  expect sell("uplands", [net(least, "bread", 1).less(1)]).sale.total.gross == -most
 }

@@ -125,7 +125,7 @@ pub fn Rulebook.stack(self, district: Str, day: Date, product: Str) -> Stack fai
       :unknown_district(_) => not @has_district(district)
       :unknown_product(name) => name == product and not @tables().products.has(name)
       :no_rate(name) => @place(district).lacks_rate(name, day)
-      :too_large => false
+      :too_large | :bad_discount(_) => false
     }
   }
 

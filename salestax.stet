@@ -11,10 +11,11 @@ import ./fraction { Fraction, nearest_is_rounded, up_is_furthest }
 import ./harms { does_no_harm, goes_with_the_goods, spares_the_exempt }
 import ./invoice { Amounts, Assessment, BadInvoice, BadReturn, Basis, Invoice, Line, Return }
 import ./law {
-  Item, Place, Working, adds_up, are_allowed, bulk, column, count_on, has_form_of, has_no_repeats,
-  is_balanced, is_close, is_fault, is_line_difference, is_note, is_plausible, is_plausible_on,
-  is_return_fault, is_right, is_rounded_for, is_standing, is_total_of, is_within, item_price,
-  keeps_price, price_in, refund_is_within, refunded, tax_of,
+  Item, Place, Working, adds_up, are_allowed, bulk, column, count_on, has_fair_discount,
+  has_form_of, has_no_repeats, is_balanced, is_close, is_fault, is_line_difference, is_note,
+  is_plausible, is_plausible_on, is_return_fault, is_right, is_rounded_for, is_standing,
+  is_total_of, is_within, item_price, keeps_price, line_price, price_in, refund_is_within, refunded,
+  tax_of,
 }
 import ./rulebook { Rulebook, has_terms_of, is_placed, is_stack_of }
 import ./shares { round_taxes }
@@ -41,6 +42,10 @@ export fn assess(rules: Rulebook, invoice: Invoice) -> Assessment fails BadInvoi
 
   // So a return is never refused for a true assessment.
   claim if succeeds { is_plausible(result, invoice.lines) }
+
+  if invoice.lines.find_where(line => line.has_bad_discount()) is some(at) {
+    fail :bad_discount(at)
+  }
 
   authorities = rules.authorities(invoice.district)
   taxes = exact_taxes(rules, invoice, authorities.size)
@@ -84,6 +89,7 @@ fn exact_taxes(rules: Rulebook, invoice: Invoice, authority_count: Size) -> Exac
     fails BadInvoice {
   spec place = rules.place(invoice.district)
   proved require rules.has_district(invoice.district)
+  proved require every line in invoice.lines { has_fair_discount(line) }
   proved require place.is_named(invoice.district, rules.tables())
     and authority_count == place.authorities.size
   claim if succeeds {
@@ -143,10 +149,11 @@ fn exact_taxes(rules: Rulebook, invoice: Invoice, authority_count: Size) -> Exac
 
 // A line's items, without its sign. A line of none is priced as one item, and its sign is zero.
 fn lot_of(line: Line) -> Lot {
+  proved require has_fair_discount(line)
   claim result.unit_price() == item_price(line)
 
   count = max(i128(line.quantity).abs(), 1)
-  Lot { cents: line.unit_price * count, count }
+  Lot { cents: line.unit_price * count - line.discount, count }
 }
 
 // Adds a line to each authority's column.
@@ -179,7 +186,7 @@ fn settle(lines: [Line], authorities: [Authority], owed: [List<Exact>]) -> Asses
   proof lines_fit(lines, owed, columns)
   amounts = List.filled_by(lines.size, at => {
     line = lines[at]
-    balance(i128(line.unit_price) * line.quantity, line.price_is, columns.map(each => each[at]))
+    balance(line.price(), line.price_is, columns.map(each => each[at]))
   })
 
   prove every at, line in amounts {

@@ -89,7 +89,7 @@ fn round_total(owed: [Exact], rounding: Rounding) -> Cents fails TooLarge {
 
 // Whether another cent of tax would take the taxes past a price that has to include them.
 fn is_all_tax(line: Line, tax: i128) -> Bool {
-  price = i128(line.unit_price) * line.quantity
+  price = line.price()
   line.price_is is :gross and if price < 0 { tax <= price } else { tax >= price }
 }
 

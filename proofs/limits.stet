@@ -3,7 +3,7 @@
 part of salestax
 
 spec fn bulk_of(lines: [Line], owed: [List<Exact>]) -> Int {
-  lines.sum(line => (line.unit_price * line.quantity).abs()) + owed.sum(each => bulk(values(each)))
+  lines.sum(line => line_price(line).abs()) + owed.sum(each => bulk(values(each)))
 }
 
 proof fn bulks_agree(owed: [List<Exact>], working: Working, invoice: Invoice) {
@@ -36,7 +36,7 @@ spec fn weight(amounts: Amounts) -> Int {
 }
 
 spec fn price_at(lines: [Line], at: Int) -> Int {
-  if lines.get(at) is some(line) { (line.unit_price * line.quantity).abs() } else { 0 }
+  if lines.get(at) is some(line) { line_price(line).abs() } else { 0 }
 }
 
 spec fn weight_at(lines: [Line], columns: [List<Cents>], at: Int) -> Int {
@@ -89,8 +89,7 @@ proof fn lines_fit(lines: [Line], owed: [List<Exact>], columns: [List<Cents>]) {
     each => sizes(each),
   )
 
-  prove rows.sum(at => price_at(lines, at))
-    == lines.sum(line => (line.unit_price * line.quantity).abs())
+  prove rows.sum(at => price_at(lines, at)) == lines.sum(line => line_price(line).abs())
   prove every at in rows { weight_at(lines, columns, at) >= 0 }
 }
 
