@@ -433,7 +433,8 @@ test "however a sale comes back, its notes cancel it, and never refund more than
   seed: Int,
 ) {
   var rng = random.new(seed)
-  invoice = any_basket(edit rng)
+  plain = any_basket(edit rng)
+  invoice = discounted(edit rng, plain)
   sale = assess(compile(any_tables(edit rng)), invoice)
   var left = copy sale, earlier = List<Return>()
   for now in any_returns(edit rng, invoice) {
@@ -459,7 +460,7 @@ test "however a sale comes back, its notes cancel it, and never refund more than
 fn damage(edit rng: Rng, edit invoice: Invoice, edit sale: Assessment) {
   at = rng.below(invoice.lines.size)
   change = pick(edit rng, [1, -1])
-  match rng.below(8) {
+  match rng.below(9) {
     0 => _ = invoice.lines.pop()
     1 => invoice.lines[at].quantity *= pick(edit rng, [-1, 0, 2])
     2 => invoice.lines[at].price_is = pick(edit rng, Basis.all)
@@ -467,6 +468,7 @@ fn damage(edit rng: Rng, edit invoice: Invoice, edit sale: Assessment) {
     4 => sale.total.net += change
     5 => sale.lines[at].taxes.push(0)
     6 => _ = sale.authorities.pop()
+    7 => invoice.lines[at].discount += change
     else => {
       // Everything still adds up, but the tax may now go the wrong way.
       more = Amounts {
@@ -483,7 +485,8 @@ fn damage(edit rng: Rng, edit invoice: Invoice, edit sale: Assessment) {
 
 fn compare_faulty_return(seed: Int) -> BadReturn? {
   var rng = random.new(seed)
-  var invoice = any_basket(edit rng)
+  plain = any_basket(edit rng)
+  var invoice = discounted(edit rng, plain)
   var sale = assess(compile(any_tables(edit rng)), invoice)
   var returns = any_returns(edit rng, invoice)
   for _ in 0..rng.below(4) {
@@ -507,8 +510,19 @@ fn compare_huge_return(seed: Int) -> BadReturn? {
   var rows = List<Amounts>()
   for _ in 0..=rng.below(3) {
     quantity = pick(edit rng, [2, 7, any_huge(edit rng)])
-    unit_price = any_huge(edit rng) / quantity
-    (price, price_is) = (unit_price * quantity, pick(edit rng, Basis.all))
+    discount = pick(edit rng, [0, 0, 1, most - 3])
+    unit_price = Int((i128(any_huge(edit rng)) + discount) / quantity)
+    full_price = i128(unit_price) * quantity
+    price_is = pick(edit rng, Basis.all)
+    line = Line {
+      product: "toys",
+      quantity,
+      unit_price,
+      price_is,
+      discount: Int(min(discount, full_price)),
+    }
+
+    price = Int(full_price - line.discount)
 
     // The side that isn't the price is at the limit, or well short of it.
     room = if price_is is :net { most - price } else { most }
@@ -516,7 +530,7 @@ fn compare_huge_return(seed: Int) -> BadReturn? {
     second = if price_is is :net { room - first } else { pick(edit rng, [price / 3, price]) }
     (net, gross) = if price_is is :net { (price, most) } else { (price - first - second, price) }
     for sign in [1, -1] {
-      invoice.lines.push(Line { product: "toys", quantity: sign * quantity, unit_price, price_is })
+      invoice.lines.push(Line { ..line, quantity: sign * quantity })
       rows.push(Amounts {
         net: sign * net,
         taxes: [sign * first, sign * second],

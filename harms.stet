@@ -9,7 +9,7 @@ import ./invoice { Amounts, Assessment, Invoice, Line, Return }
 import ./law {
   Item, Place, Working, adds_up, are_allowed, column, count_on, has_form_of, is_balanced, is_exempt,
   is_line_difference, is_note, is_plausible, is_plausible_on, is_standing, is_within, line_price,
-  rate_on, refund_grows, refund_is_within, refunded, tax_of, threshold_on,
+  price_refunded, rate_on, refund_grows, refund_is_within, refunded, tax_of, threshold_on,
 }
 import ./tables { Authority, Tables }
 

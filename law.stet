@@ -280,7 +280,9 @@ pub spec fn is_note(
   has_form_of(note, sale)
     and sale.lines.size == invoice.lines.size
     and every at, line in invoice.lines {
-      price_in(note.lines[at], line.price_is) == -count_on(at, now) * line.unit_price
+      price_in(note.lines[at], line.price_is)
+          == price_refunded(line, count_on(at, earlier))
+            - price_refunded(line, count_on(at, earlier) + count_on(at, now))
         and every a, paid in sale.lines[at].taxes {
           tax_of(note.lines[at], a)
             == refunded(paid, count_on(at, earlier), line.quantity)
@@ -300,14 +302,20 @@ pub spec fn is_standing(
     and sale.lines.size == invoice.lines.size
     and every at, line in invoice.lines {
       price_in(left.lines[at], line.price_is)
-          == (line.quantity - count_on(at, entries)) * line.unit_price
+          == line_price(line) - price_refunded(line, count_on(at, entries))
         and every a, paid in sale.lines[at].taxes {
           tax_of(left.lines[at], a) == paid - refunded(paid, count_on(at, entries), line.quantity)
         }
     }
 }
 
+// How much of a line's price has been refunded, once `count` of its items have come back.
+pub spec fn price_refunded(line: Line, count: Int) -> Int {
+  count * line.unit_price - refunded(line.discount, count, line.quantity) * line.quantity.sign()
+}
+
 // What an authority has refunded of what a line paid it, once `count` of its items have come back.
+// The line's discount is shared out in the same way.
 pub spec fn refunded(paid: Int, count: Int, quantity: Int) -> Int {
   opaque
   if quantity == 0 { return 0 }

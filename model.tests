@@ -241,6 +241,7 @@ fn is_for(sale: Assessment, invoice: Invoice) -> Bool {
   }
 
   for at, line in invoice.lines {
+    if is_discount_refused(line) { return false }
     row = sale.lines[at]
     if price_of(line) != whole(if line.price_is is :net { row.net } else { row.gross }) {
       return false
@@ -290,7 +291,8 @@ fn refunded(invoice: Invoice, sale: Assessment, returns: [Return]) -> List<List<
     part = if line.quantity == 0 { whole(0) } else { count.over(whole(line.quantity)) }
     taxes = sale.lines[at].taxes.map(tax => whole(tax).times(part).round(:half_even))
     included = if line.price_is is :gross { total(taxes) } else { whole(0) }
-    [count.times(whole(line.unit_price)).minus(included)] + taxes
+    off = whole(line.discount).times(part).round(:half_even)
+    [toward_zero(count.times(whole(line.unit_price)), off).minus(included)] + taxes
   })
 }
 

@@ -74,7 +74,8 @@ fn could_be_on(amounts: Amounts, line: Line, authority_count: Size) -> Bool {
   claim result == (adds_up(amounts, authority_count) and is_plausible_on(amounts, line))
 
   price = if line.price_is is :gross { amounts.gross } else { amounts.net }
-  price == i128(line.unit_price) * line.quantity
+  not line.has_bad_discount()
+    and price == line.price()
     and amounts.taxes.size == authority_count
     and amounts.net + amounts.taxes.sum(tax => i128(tax)) == amounts.gross
     and amounts.taxes.all(tax => tax == 0 or tax.sign() == line.quantity.sign())
@@ -131,6 +132,7 @@ fn difference(lines: [Line], sale: Assessment, counts: [Int], less: [Int]) -> As
 // It's the running refund that's rounded, and not the step, so that the steps add up to the whole.
 fn line_difference(line: Line, paid: Amounts, count: Int, less: Int) -> Amounts fails TooLarge {
   proved require is_within(count, line.quantity) and is_within(less, line.quantity)
+  proved require has_fair_discount(line)
   claim if succeeds { is_line_difference(result, line, paid, count, less) }
   claim if fails {
     every amounts: Amounts { not is_line_difference(amounts, line, paid, count, less) }
@@ -140,19 +142,29 @@ fn line_difference(line: Line, paid: Amounts, count: Int, less: Int) -> Amounts 
     share(tax, count, line.quantity) - share(tax, less, line.quantity)
   })
 
-  balance(line.unit_price * (i128(count) - less), line.price_is, taxes)
+  balance(price_for(line, count) - price_for(line, less), line.price_is, taxes)
 }
 
-// How much of a line's tax goes with `count` of its items.
-fn share(tax: Cents, count: Int, quantity: Int) -> Cents {
-  proved require is_within(count, quantity)
-  claim result == refunded(tax, count, quantity)
-  claim min(tax, 0) <= result <= max(tax, 0)
+// What `count` of a line's items cost, less their share of its discount.
+fn price_for(line: Line, count: Int) -> i128 {
+  proved require is_within(count, line.quantity) and has_fair_discount(line)
+  claim result == price_refunded(line, count)
+  claim result.abs() < 1 << 126
 
-  if count == 0 { return 0 }
-  cents = (tax * i128(count).abs()).div_round(i128(quantity).abs(), :half_even) else never
+  discount = share(line.discount, count, line.quantity)
+  i128(line.unit_price) * count - discount * line.quantity.sign()
+}
+
+// How much of a line's tax or discount goes with `count` of its items.
+fn share(amount: Cents, count: Int, quantity: Int) -> Cents {
+  proved require is_within(count, quantity)
+  claim result == refunded(amount, count, quantity)
+  claim min(amount, 0) <= result <= max(amount, 0)
+
+  if amount == 0 or count == 0 { return 0 }
+  cents = (amount * i128(count).abs()).div_round(i128(quantity).abs(), :half_even) else never
   proof nearest_is_rounded(
-    Fraction { top: tax * i128(count).abs(), bottom: i128(quantity).abs() },
+    Fraction { top: amount * i128(count).abs(), bottom: i128(quantity).abs() },
     cents,
   )
   Int(cents)

@@ -334,3 +334,48 @@ test "only the amounts after a discount have to fit" {
   expect sell("uplands", [gross(2, "bread", most).less(most - 1)]) fails BadInvoice.too_large
   expect sell("uplands", [net(least, "bread", 1).less(1)]).sale.total.gross == -most
 }
+
+fn four_tools() -> Kept { sell("harbor", [net(4, "tools", 1999).less(1000)]) }
+
+test "items come back less their share of the discount" {
+  var kept = four_tools()
+  expect row(kept.sale.total) == [6996, 420, 556, 30, 8002]
+  expect row(kept.credit([back(1, 0)]).total) == [-1749, -105, -139, -8, -2001]
+  expect row(kept.standing().total) == [5247, 315, 417, 22, 6001]
+  expect row(kept.credit([back(2, 0)]).total) == [-3498, -210, -278, -14, -4000]
+}
+
+test "it's the running share of a discount that's rounded, so the notes cancel the sale" {
+  sign = each(1, -1)
+  var kept = sell("uplands", [gross(3 * sign, "tools", 1000).less(100)])
+  for refund in [967, 966, 967] {
+    expect kept.credit([back(sign, 0)]).total.gross == -refund * sign
+  }
+
+  expect row(kept.standing().total) == [0, 0, 0]
+}
+
+test "half a cent of a discount goes to the even cent" {
+  var kept = sell("uplands", [net(2, "bread", 101).less(5), net(2, "bread", 101).less(7)])
+  expect rows(kept.credit([back(1, 0), back(1, 1)])) == [[-99, 0, -99], [-97, 0, -97]]
+  expect rows(kept.credit([back(1, 0), back(1, 1)])) == [[-98, 0, -98], [-98, 0, -98]]
+}
+
+test "an assessment is refused once its invoice's discount has changed" {
+  var kept = four_tools()
+  kept.invoice.lines[0].discount = each(0, 8000, -1000)
+  kept.expect_mismatch()
+  expect kept.credit([back(1, 0)]) fails BadReturn.wrong_assessment
+}
+
+test "no assessment belongs to a discount that would be refused, even if its price matches" {
+  charged(net(1, "tools", 9).less(-1), Amounts { net: 10, taxes: [], gross: 10 }).expect_mismatch()
+  charged(net(1, "tools", 9).less(10), Amounts { net: -1, taxes: [], gross: -1 }).expect_mismatch()
+  charged(net(0, "tools", 9).less(1), Amounts { net: 0, taxes: [], gross: 0 }).expect_mismatch()
+}
+
+test "a note fits though its items wouldn't without their discount" {
+  var kept = sell("uplands", [net(2, "bread", 6 * e18).less(4 * e18 + 1)])
+  expect kept.standing([back(1, 0)]).total.net == 4 * e18 - 1
+  expect kept.credit([back(2, 0)]) == credit_note(kept.sale)
+}

@@ -14,8 +14,8 @@ import ./law {
   Item, Place, Working, adds_up, are_allowed, bulk, column, count_on, has_fair_discount,
   has_form_of, has_no_repeats, is_balanced, is_close, is_fault, is_line_difference, is_note,
   is_plausible, is_plausible_on, is_return_fault, is_right, is_rounded_for, is_standing,
-  is_total_of, is_within, item_price, keeps_price, line_price, price_in, refund_is_within, refunded,
-  tax_of,
+  is_total_of, is_within, item_price, keeps_price, line_price, price_in, price_refunded,
+  refund_is_within, refunded, tax_of,
 }
 import ./rulebook { Rulebook, has_terms_of, is_placed, is_stack_of }
 import ./shares { round_taxes }

@@ -5,9 +5,9 @@ part of harms
 spec fn running_refund(line: Line, paid: Amounts, count: Int, figure: Figure) -> Int {
   taxes = paid.taxes.sum(tax => refunded(tax, count, line.quantity))
   match figure {
-    :net => count * line.unit_price - if line.price_is is :gross { taxes } else { 0 }
+    :net => price_refunded(line, count) - if line.price_is is :gross { taxes } else { 0 }
     :tax(authority) => refunded(tax_of(paid, authority), count, line.quantity)
-    :gross => count * line.unit_price + if line.price_is is :net { taxes } else { 0 }
+    :gross => price_refunded(line, count) + if line.price_is is :net { taxes } else { 0 }
   }
 }
 

@@ -12,7 +12,7 @@ pub spec fn is_line_difference(
   less: Int,
 ) -> Bool {
   adds_up(amounts, paid.taxes.size)
-    and price_in(amounts, line.price_is) == (count - less) * line.unit_price
+    and price_in(amounts, line.price_is) == price_refunded(line, count) - price_refunded(line, less)
     and every a, tax in paid.taxes {
       amounts.taxes[a] == refunded(tax, count, line.quantity) - refunded(tax, less, line.quantity)
     }
