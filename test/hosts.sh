@@ -40,7 +40,7 @@ sale uplands 2027-01-01 tools 1 1060 gross coats -1 500 net
 END
 test "$status" = 1
 tail -n 5 hosts/c/sales.expected | diff - dist/bad.out
-usage='expected sale|credit DISTRICT YYYY-MM-DD [PRODUCT QUANTITY CENTS net|gross]...'
+usage='expected sale|credit|returns DISTRICT YYYY-MM-DD [PRODUCT QUANTITY CENTS net|gross [less CENTS]]...'
 head -n 1 dist/bad.err | grep -q "^line 1: .*isn't a valid Date"
 tail -n +2 dist/bad.err > dist/bad.rest
 diff - dist/bad.rest <<END
@@ -76,7 +76,7 @@ total 0.00 0.00 0.00
 total 60000000000000000.00 0.00 60000000000000000.00
 total 60000000000000000.00 0.00 60000000000000000.00
 END
-usage='expected returns DISTRICT YYYY-MM-DD [PRODUCT QUANTITY CENTS net|gross]... [/ [LINE COUNT]...]...'
+returns_usage='expected returns DISTRICT YYYY-MM-DD [PRODUCT QUANTITY CENTS net|gross [less CENTS]]... [/ [LINE COUNT]...]...'
 grep -q "^line 4: .*isn't a valid Date" dist/bad.err
 grep -v '^line 4: ' dist/bad.err > dist/bad.rest
 diff - dist/bad.rest <<END
@@ -84,10 +84,50 @@ line 1: Return 2: a count has the opposite sign to the quantity of line 1
 line 1: Return 3: more would have come back than line 1 holds
 line 1: Return 4: the sale has no line 2
 line 1: Return 5: the sale has no line -1
-line 2: $usage
-line 3: $usage
+line 2: $returns_usage
+line 3: $returns_usage
 line 5: Return 1: an amount doesn't fit in 64 bits of cents
 line 5: What still stands: an amount doesn't fit in 64 bits of cents
+END
+
+# A discount may follow any line, and needs one number that's no more than the line's price.
+status=0
+dist/batch > dist/less.out 2> dist/less.err <<END || status=$?
+sale uplands 2027-01-06 tools 1 5000 net coats -3 1005 net less 100 tools 2 250 gross less 500
+credit uplands 2027-01-06 bread 2 $huge net less 4000000000000000001
+returns harbor 2027-01-06 tools 4 1999 net less 1000 / 0 1 / 0 2
+sale uplands 2027-01-06 tools 1 5000 net tools 2 250 net less 501
+returns uplands 2027-01-06 tools 2 250 net less -1 / 0 1
+sale uplands 2027-01-06 tools 2 250 net less
+sale uplands 2027-01-06 tools 2 250 net less 1 less 1
+returns uplands 2027-01-06 tools 2 250 net less / 0 1
+refund uplands 2027-01-06
+END
+test "$status" = 1
+awk '/^ .*[0-9]$/ { $1 = $1; print }' dist/less.out > dist/less.rows
+diff - dist/less.rows <<'END'
+tools 50.00 3.00 53.00
+coats -29.15 -1.75 -30.90
+tools 0.00 0.00 0.00
+total 20.85 1.25 22.10
+bread -79999999999999999.99 -7999999999999800.00 -87999999999999799.99
+total -79999999999999999.99 -7999999999999800.00 -87999999999999799.99
+tools 69.96 4.20 5.56 0.30 80.02
+total 69.96 4.20 5.56 0.30 80.02
+tools -17.49 -1.05 -1.39 -0.08 -20.01
+total -17.49 -1.05 -1.39 -0.08 -20.01
+tools -34.98 -2.10 -2.78 -0.14 -40.00
+total -34.98 -2.10 -2.78 -0.14 -40.00
+tools 17.49 1.05 1.39 0.08 20.01
+total 17.49 1.05 1.39 0.08 20.01
+END
+diff - dist/less.err <<END
+line 4: the discount on line 1 is negative or more than the line's price
+line 5: the discount on line 0 is negative or more than the line's price
+line 6: $usage
+line 7: $usage
+line 8: $returns_usage
+line 9: $usage
 END
 
 # The README's examples work as they're written.

@@ -1,7 +1,9 @@
 // An invoicing batch job. It reads an invoice from each line of its input, and prints it:
 //
-//     sale|credit DISTRICT YYYY-MM-DD [PRODUCT QUANTITY CENTS net|gross]...
-//     returns DISTRICT YYYY-MM-DD [PRODUCT QUANTITY CENTS net|gross]... [/ [LINE COUNT]...]...
+//     sale|credit DISTRICT YYYY-MM-DD [PRODUCT QUANTITY CENTS net|gross [less CENTS]]...
+//     returns DISTRICT YYYY-MM-DD [PRODUCT QUANTITY CENTS net|gross [less CENTS]]... [/ [LINE COUNT]...]...
+//
+// `less` takes a discount off the whole of the line that it follows.
 //
 // `credit` prints the full credit note for that sale. `returns` prints the sale, a credit note for
 // each return that follows a slash, and what still stands. Its lines are numbered from 0. A bad
@@ -68,14 +70,19 @@ static bool read_returns(Returns *returns) {
 static bool read_invoice(salestax_Invoice *invoice, Returns *returns) {
   invoice->district = text(next_word());
   if (!read_date(&invoice->sale_date)) return false;
-  for (const char *product; *(product = next_word());) {
-    if (returns && is_slash(product)) return read_returns(returns);
-    salestax_Line line = {.product = text(product)};
+  for (const char *word = next_word(); *word;) {
+    if (returns && is_slash(word)) return read_returns(returns);
+    salestax_Line line = {.product = text(word)};
     if (!read_number(next_word(), &line.quantity) || !read_number(next_word(), &line.unit_price)) return false;
     const char *basis = next_word();
     if (strcmp(basis, "net") == 0) line.price_is = salestax_Basis_net;
     else if (strcmp(basis, "gross") == 0) line.price_is = salestax_Basis_gross;
     else return false;
+    word = next_word();
+    if (strcmp(word, "less") == 0) {
+      if (!read_number(next_word(), &line.discount)) return false;
+      word = next_word();
+    }
     invoice->lines.data[invoice->lines.size++] = line;
   }
   return true;
@@ -179,7 +186,7 @@ static bool issue(const salestax_Rulebook *rules, const salestax_Invoice *invoic
 
 static bool handle_returns(const salestax_Rulebook *rules, salestax_Invoice *invoice, size_t size) {
   static const char usage[] =
-    "expected returns DISTRICT YYYY-MM-DD [PRODUCT QUANTITY CENTS net|gross]... [/ [LINE COUNT]...]...";
+    "expected returns DISTRICT YYYY-MM-DD [PRODUCT QUANTITY CENTS net|gross [less CENTS]]... [/ [LINE COUNT]...]...";
 
   // An entry takes at least 4 bytes, as in " 0 1", and a return at least 2.
   Returns returns = {calloc(size / 4 + 1, sizeof *returns.entries), calloc(size / 2 + 1, sizeof *returns.ends), 0};
@@ -193,7 +200,8 @@ static bool handle_returns(const salestax_Rulebook *rules, salestax_Invoice *inv
 }
 
 static bool handle(const salestax_Rulebook *rules, char *input, size_t size) {
-  static const char usage[] = "expected sale|credit DISTRICT YYYY-MM-DD [PRODUCT QUANTITY CENTS net|gross]...";
+  static const char usage[] =
+    "expected sale|credit|returns DISTRICT YYYY-MM-DD [PRODUCT QUANTITY CENTS net|gross [less CENTS]]...";
   if (strlen(input) != size) return refuse(usage, strlen(usage));
   const char *kind = strtok(input, blanks);
   if (!kind) return true;
