@@ -43,13 +43,8 @@ static salestax_RulebookOrBadTables compile_tables(void) {
 
 static double cpu_seconds(void) { return (double)clock() / CLOCKS_PER_SEC; }
 
-// Sells one of each product, at `over` cents more than its threshold. Returns the time that it took.
-static double sell(const salestax_Rulebook *rules, salestax_Basis basis, int64_t over, int64_t tax) {
-  for (int i = 0; i < count; i++) {
-    lines[i] = (salestax_Line){
-      .product = products[i], .quantity = 1, .unit_price = thresholds[i].unit_price + over, .price_is = basis};
-  }
-
+// Returns the time that it took to assess the lines.
+static double assess(const salestax_Rulebook *rules, int64_t tax) {
   salestax_Invoice invoice = {.district = TEXT("town"), .sale_date = {2027, 1, 6}, .lines = {lines, count, 0}};
   double start = cpu_seconds();
   salestax_AssessmentOrBadInvoice sale = salestax_assess(rules, &invoice);
@@ -57,6 +52,30 @@ static double sell(const salestax_Rulebook *rules, salestax_Basis basis, int64_t
   assert(sale.kind == salestax_AssessmentOrBadInvoice_ok && sale.ok.total.taxes.data[0] == tax);
   salestax_drop_Assessment(&sale.ok);
   return took;
+}
+
+// Sells one of each product, at `over` cents more than its threshold. Returns the time that it took.
+static double sell(const salestax_Rulebook *rules, salestax_Basis basis, int64_t over, int64_t tax) {
+  for (int i = 0; i < count; i++) {
+    lines[i] = (salestax_Line){
+      .product = products[i], .quantity = 1, .unit_price = thresholds[i].unit_price + over, .price_is = basis};
+  }
+
+  return assess(rules, tax);
+}
+
+// Sells a different quantity of each product, with a discount that leaves the whole line one cent
+// over its items' thresholds.
+static double sell_discounted(const salestax_Rulebook *rules, salestax_Basis basis) {
+  int64_t total = 0;
+  for (int i = 0; i < count; i++) {
+    lines[i] = (salestax_Line){
+      .product = products[i], .quantity = i + 2, .unit_price = thresholds[i].unit_price + 1, .price_is = basis,
+      .discount = i + 1};
+    total += lines[i].quantity * thresholds[i].unit_price + 1;
+  }
+
+  return assess(rules, basis == salestax_Basis_net ? (total + 5) / 10 : count);
 }
 
 static bool is_quick(const char *what, double took, double usual) {
@@ -77,12 +96,16 @@ int main(void) {
 
   // Inside the jump at its threshold, each line's tax has a denominator of its own.
   double inside = sell(&rules.ok, salestax_Basis_gross, 7, 7 * count);
+  double less_net = sell_discounted(&rules.ok, salestax_Basis_net);
+  double less_gross = sell_discounted(&rules.ok, salestax_Basis_gross);
   salestax_drop_Rulebook(&rules.ok);
 
   bool ok = is_quick("compiling", compiling, usual);
   ok &= is_quick("prices under their thresholds", under, usual);
   ok &= is_quick("prices over them", over, usual);
   ok &= is_quick("prices inside their jumps", inside, usual);
+  ok &= is_quick("discounted net prices", less_net, usual);
+  ok &= is_quick("discounted gross prices", less_gross, usual);
 
   // This catches a slowdown of net prices too, and leaves room for a machine that's far slower.
   printf("net prices: %.2f s, which may be 5\n", usual);

@@ -62,6 +62,18 @@ static void a_bad_invoice_says_why(const salestax_Rulebook *rules) {
   salestax_drop_BadInvoice(&sale.failed);
 }
 
+static void a_bad_discount_is_a_result_that_names_its_line(const salestax_Rulebook *rules) {
+  salestax_Line lines[] = {
+    {.product = TEXT("tools"), .quantity = 1, .unit_price = 5000},
+    {.product = TEXT("tools"), .quantity = 2, .unit_price = 250, .discount = INT64_MIN},
+  };
+  salestax_Invoice invoice = harbor_invoice(lines, 2);
+  salestax_AssessmentOrBadInvoice sale = salestax_assess(rules, &invoice);
+  assert(sale.kind == salestax_AssessmentOrBadInvoice_failed && sale.failed.kind == salestax_BadInvoice_bad_discount);
+  assert(sale.failed.bad_discount == 1);
+  salestax_drop_BadInvoice(&sale.failed);
+}
+
 static void a_value_outside_its_type_stops_just_that_call(const salestax_Rulebook *rules) {
   salestax_Line line = {.product = TEXT("tools"), .quantity = 1, .unit_price = -1};
   salestax_Invoice invoice = harbor_invoice(&line, 1);
@@ -128,6 +140,7 @@ int main(int argc, char **argv) {
   } else {
     bad_tables_say_why();
     a_bad_invoice_says_why(&rules.ok);
+    a_bad_discount_is_a_result_that_names_its_line(&rules.ok);
     a_value_outside_its_type_stops_just_that_call(&rules.ok);
     a_sale_and_its_credit_note(&rules.ok);
     threads_can_share_a_rulebook(&rules.ok);
