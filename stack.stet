@@ -254,7 +254,13 @@ fn Levy.tax(
     0
   }
 
-  var base = net.sub(Integer.from_i128(allowance * count)).mul(scale)
+  // Most taxes have no allowance, and subtracting zero would still allocate.
+  var base = if allowance == 0 {
+    net.mul(scale)
+  } else {
+    net.sub(Integer.from_i128(allowance * count)).mul(scale)
+  }
+
   for at, lower in @on_top_of {
     invariant base.value()
       == item.net
