@@ -6,7 +6,7 @@ part proofs/law
 import time { Date }
 import ./dated { Period }
 import ./exact { Cents, fits }
-import ./fraction { Fraction, total }
+import ./fraction { Fraction, are_equal, equals_round_alike, total, totals_are_equal }
 import ./invoice { Amounts, Assessment, BadInvoice, BadReturn, Basis, Invoice, Line, Return }
 import ./stack { Cutoff }
 import ./tables { Authority, District, Millionths, Tables, Tax }

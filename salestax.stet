@@ -7,15 +7,15 @@ must only panic explicitly
 
 import time { Date }
 import ./exact { Cents, Exact, TooLarge, fits, to_cents, values }
-import ./fraction { Fraction, nearest_is_rounded, up_is_furthest }
+import ./fraction { Fraction, are_equal, nearest_is_rounded, up_is_furthest }
 import ./harms { does_no_harm, goes_with_the_goods, spares_the_exempt }
 import ./invoice { Amounts, Assessment, BadInvoice, BadReturn, Basis, Invoice, Line, Return }
 import ./law {
-  Item, Place, Working, adds_up, are_allowed, bulk, column, count_on, has_fair_discount,
-  has_form_of, has_no_repeats, is_balanced, is_close, is_fault, is_line_difference, is_note,
-  is_plausible, is_plausible_on, is_return_fault, is_right, is_rounded_for, is_standing,
-  is_total_of, is_within, item_price, keeps_price, line_price, price_in, price_refunded,
-  refund_is_within, refunded, tax_of,
+  Item, Place, Working, adds_up, are_allowed, bulk, column, count_on, equals_have_one_bulk,
+  equals_settle_alike, has_fair_discount, has_form_of, has_no_repeats, is_balanced, is_close,
+  is_fault, is_line_difference, is_note, is_plausible, is_plausible_on, is_return_fault, is_right,
+  is_rounded_for, is_standing, is_total_of, is_within, item_price, keeps_price, line_price,
+  price_in, price_refunded, refund_is_within, refunded, tax_of,
 }
 import ./rulebook { Rulebook, has_terms_of, is_placed, is_stack_of }
 import ./shares { round_taxes }
@@ -51,6 +51,7 @@ export fn assess(rules: Rulebook, invoice: Invoice) -> Assessment fails BadInvoi
   taxes = exact_taxes(rules, invoice, authorities.size)
   proof bulks_agree(taxes.owed, taxes.working, invoice)
   assessment = settle(invoice.lines, authorities, taxes.owed) catch TooLarge {} { fail :too_large }
+  proof working_is_rounded(assessment, taxes.owed, taxes.working, invoice)
   proof does_no_harm(assessment, rules.tables(), invoice, taxes.working)
   proof sales_are_plausible(assessment, invoice)
   assessment
@@ -97,7 +98,7 @@ fn exact_taxes(rules: Rulebook, invoice: Invoice, authority_count: Size) -> Exac
       and result.working.is_for(rules.tables(), invoice)
       and result.owed.size == authority_count
       and every a, authority in place.authorities {
-        values(result.owed[a]) == result.working.owed_to(authority, invoice)
+        are_equal(values(result.owed[a]), result.working.owed_to(authority, invoice))
       }
   }
 
@@ -139,7 +140,7 @@ fn exact_taxes(rules: Rulebook, invoice: Invoice, authority_count: Size) -> Exac
   }
 
   prove every a, authority in place.authorities {
-    values(owed[a]) == working.owed_to(authority, invoice)
+    are_equal(values(owed[a]), working.owed_to(authority, invoice))
   } by {
     columns_are_owed(owed, working, invoice, a)
   }

@@ -174,6 +174,13 @@ proof fn line_ends_at_ceiling(
   }
 }
 
+// `gross` is in `factor` times as many parts as `dearer` is.
+proof fn is_cheaper(gross: Int, dearer: Int, parts: Int, factor: Int, price: Fraction) {
+  require factor > 0, gross * price.bottom == price.top * (parts * factor)
+  require price.top * parts < dearer * price.bottom
+  claim gross < dearer * factor
+}
+
 // An item that costs less than one within a line is before the next threshold.
 proof fn is_before_ceiling(stack: Stack, item: Item, ceiling: Item, factor: Int, passed: Int) {
   require stack.is_sound(), stack.is_on_line(item, passed), stack.is_within_line(ceiling, passed)
@@ -215,7 +222,9 @@ proof fn line_is_charged(
   reaches_price(start, along, price)
   stays_on_line(stack, start, u, along, v, passed)
   if ceiling is some(top) {
-    is_before_ceiling(stack, item, top, (along.gross() - start.gross()) * price.bottom, passed)
+    factor = (along.gross() - start.gross()) * price.bottom
+    is_cheaper(item.gross(), top.gross(), top.parts, factor, price)
+    is_before_ceiling(stack, item, top, factor, passed)
   }
 
   gross_price_is_charged(stack, item, passed, price)
@@ -244,8 +253,29 @@ proof fn jump_is_charged(stack: Stack, low: Item, high: Item, threshold: Int, pr
 
   gross = price.top * low.parts
   (u, v) = (high.gross() * price.bottom - gross, gross - low.gross() * price.bottom)
-  item = mix(low, u, high, v)
   reaches_price(low, high, price)
+  mix_is_in_jump(stack, low, u, high, v, threshold, price)
+}
+
+proof fn mix_is_in_jump(
+  stack: Stack,
+  low: Item,
+  u: Int,
+  high: Item,
+  v: Int,
+  threshold: Int,
+  price: Fraction,
+) {
+  require stack.is_sound(), stack.is_on_line(low, threshold - 1), stack.is_on_line(high, threshold)
+  require threshold >= 0, low.parts > 0, low.net == threshold * low.parts
+  require high.parts == low.parts, high.net == low.net, u > 0, v >= 0
+
+  spec item = mix(low, u, high, v)
+
+  require item.parts > 0, item.gross() * price.bottom == price.top * item.parts
+
+  claim stack.charges(item, price, :gross)
+
   prove item.net == threshold * item.parts
   is_never_negative(stack, low, threshold - 1, stack.levies.size)
   is_never_negative(stack, high, threshold, stack.levies.size)

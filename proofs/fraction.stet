@@ -108,3 +108,25 @@ pub proof fn nearest_is_rounded(amount: Fraction, cents: Int) {
 
   claim amount.rounded(:half_even) == cents
 }
+
+pub spec fn are_equal(a: [Fraction], b: [Fraction]) -> Bool {
+  opaque
+  a.size == b.size and every at in 0..a.size { a[at].equals(b[at]) }
+}
+
+pub proof fn totals_are_equal(a: [Fraction], b: [Fraction]) {
+  require are_equal(a, b)
+  decreases a.size
+  claim total(a).equals(total(b))
+
+  if a.size > 0 {
+    last = a.size - 1
+    totals_are_equal(a[..last], b[..last])
+    sums_are_equal(total(a[..last]), a[last], total(b[..last]), b[last])
+  }
+}
+
+proof fn sums_are_equal(a: Fraction, more_a: Fraction, b: Fraction, more_b: Fraction) {
+  require a.equals(b), more_a.equals(more_b)
+  claim a.plus(more_a).equals(b.plus(more_b))
+}

@@ -41,3 +41,41 @@ proof fn rounding_keeps_order(near: Int, far: Int, bottom: Int) {
     Fraction { top: far, bottom }.rounded(:half_even),
   )
 }
+
+// It doesn't matter how the fractions are written.
+pub proof fn equals_settle_alike(
+  a: [Fraction],
+  b: [Fraction],
+  authority: Authority,
+  shares: [Cents],
+) {
+  require are_equal(a, b), is_rounded_for(authority, shares, a)
+  claim is_rounded_for(authority, shares, b)
+
+  totals_are_equal(a, b)
+  equals_round_alike(total(a), total(b), authority.rounding)
+  prove every at in 0..a.size {
+    a[at].rounded(authority.rounding) == b[at].rounded(authority.rounding)
+      and b[at].is_within_a_cent_of(shares[at])
+  } by {
+    equals_round_alike(a[at], b[at], authority.rounding)
+    equals_are_as_close(a[at], b[at], shares[at])
+  }
+}
+
+proof fn equals_are_as_close(a: Fraction, b: Fraction, cents: Int) {
+  require a.equals(b), a.is_within_a_cent_of(cents)
+  claim b.is_within_a_cent_of(cents)
+}
+
+pub proof fn equals_have_one_bulk(a: [Fraction], b: [Fraction]) {
+  require are_equal(a, b)
+  decreases a.size
+  claim a.size == b.size and bulk(a) == bulk(b)
+
+  if a.size > 0 {
+    last = a.size - 1
+    equals_have_one_bulk(a[..last], b[..last])
+    equals_round_alike(a[last], b[last], :up)
+  }
+}

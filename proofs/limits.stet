@@ -11,10 +11,16 @@ proof fn bulks_agree(owed: [List<Exact>], working: Working, invoice: Invoice) {
 
   require owed.size == authorities.size
   require every a, authority in authorities {
-    values(owed[a]) == working.owed_to(authority, invoice)
+    are_equal(values(owed[a]), working.owed_to(authority, invoice))
   }
 
   claim bulk_of(invoice.lines, owed) == working.bulk(invoice)
+
+  prove every a, authority in authorities {
+    bulk(values(owed[a])) == bulk(working.owed_to(authority, invoice))
+  } by {
+    equals_have_one_bulk(values(owed[a]), working.owed_to(authority, invoice))
+  }
 }
 
 proof fn columns_fit(lines: [Line], owed: [List<Exact>]) {

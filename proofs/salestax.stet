@@ -6,8 +6,8 @@ proof fn stack_follows_tables(stack: Stack, place: Place, line: Line, day: Date,
   claim place.charges(item, line, day)
 }
 
-spec fn scaled(amount: Exact, quantity: Int) -> Fraction {
-  Fraction { top: amount.numerator.value() * quantity, bottom: amount.denominator.value() }
+spec fn scaled(amount: Exact, sign: Int) -> Fraction {
+  Fraction { top: amount.numerator.value() * sign, bottom: amount.denominator.value() }
 }
 
 proof fn authorities_get_their_taxes(
@@ -22,7 +22,8 @@ proof fn authorities_get_their_taxes(
   require owed.item.parts > 0, owed.item.taxes.size == place.taxes.size
   require has_no_repeats(place.authorities.map(authority => authority.name))
   claim every a, authority in place.authorities {
-    scaled(owed.amounts[a], line.quantity) == place.owed_to(authority, owed.item, line.quantity)
+    scaled(owed.amounts[a], line.quantity.sign())
+      .equals(place.owed_to(authority, owed.item, line.quantity))
   } by {
     prove every b, other in place.authorities { (other.name == authority.name) == (a == b) }
 
@@ -34,10 +35,10 @@ proof fn authorities_get_their_taxes(
   }
 }
 
-spec fn has_one_more(after: [Exact], before: [Exact], per_item: Exact, quantity: Int) -> Bool {
+spec fn has_one_more(after: [Exact], before: [Exact], on_lot: Exact, sign: Int) -> Bool {
   after.size == before.size + 1
     and after[..before.size] == before
-    and after[before.size].value() == scaled(per_item, quantity)
+    and after[before.size].value() == scaled(on_lot, sign)
 }
 
 // Whether each authority's column has what it's owed on the items so far.
@@ -47,7 +48,7 @@ spec fn has_columns_of(owed: [List<Exact>], working: Working, lines: [Line]) -> 
     and working.items.size <= lines.size
     and every a, authority in working.place.authorities {
       owed[a].size == working.items.size and every at, item in working.items {
-        owed[a][at].value() == working.place.owed_to(authority, item, lines[at].quantity)
+        owed[a][at].value().equals(working.place.owed_to(authority, item, lines[at].quantity))
       }
     }
 }
@@ -57,32 +58,61 @@ proof fn one_more_line(
   after: [List<Exact>],
   working: Working,
   lines: [Line],
-  per_item: Owed,
+  on_lot: Owed,
 ) {
   require has_columns_of(before, working, lines), working.items.size < lines.size
   require after.size == before.size,
-    per_item.amounts.size == before.size,
+    on_lot.amounts.size == before.size,
     before.size == working.place.authorities.size
 
   spec quantity = lines[working.items.size].quantity
 
   require every a in 0..after.size {
-    has_one_more(after[a], before[a], per_item.amounts[a], quantity)
+    has_one_more(after[a], before[a], on_lot.amounts[a], quantity.sign())
   }
 
   require every a, authority in working.place.authorities {
-    scaled(per_item.amounts[a], quantity)
-      == working.place.owed_to(authority, per_item.item, quantity)
+    scaled(on_lot.amounts[a], quantity.sign())
+      .equals(working.place.owed_to(authority, on_lot.item, quantity))
   }
 
-  claim has_columns_of(after, Working { ..working, items: working.items + [per_item.item] }, lines)
+  claim has_columns_of(after, Working { ..working, items: working.items + [on_lot.item] }, lines)
 }
 
 proof fn columns_are_owed(owed: [List<Exact>], working: Working, invoice: Invoice, a: Int) {
   require has_columns_of(owed, working, invoice.lines),
     0 <= a < owed.size,
     a < working.place.authorities.size
-  claim values(owed[a]) == working.owed_to(working.place.authorities[a], invoice)
+  claim are_equal(values(owed[a]), working.owed_to(working.place.authorities[a], invoice))
+}
+
+proof fn working_is_rounded(
+  sale: Assessment,
+  owed: [List<Exact>],
+  working: Working,
+  invoice: Invoice,
+) {
+  spec authorities = working.place.authorities
+
+  require owed.size == authorities.size
+  require sale.authorities == authorities.map(authority => authority.name)
+  require every a, authority in authorities {
+    are_equal(values(owed[a]), working.owed_to(authority, invoice))
+      and is_rounded_for(authority, column(sale, a), values(owed[a]))
+  }
+
+  claim working.rounds_to(sale, invoice)
+
+  prove every a, authority in authorities {
+    is_rounded_for(authority, column(sale, a), working.owed_to(authority, invoice))
+  } by {
+    equals_settle_alike(
+      values(owed[a]),
+      working.owed_to(authority, invoice),
+      authority,
+      column(sale, a),
+    )
+  }
 }
 
 // Summing the taxes by line gives the same as summing them by authority.
