@@ -9,7 +9,8 @@ import ./invoice { Amounts, Assessment, Invoice, Line, Return }
 import ./law {
   Item, Place, Working, adds_up, are_allowed, column, count_on, has_form_of, is_balanced, is_exempt,
   is_line_difference, is_note, is_plausible, is_plausible_on, is_standing, is_within, line_price,
-  price_refunded, rate_on, refund_grows, refund_is_within, refunded, tax_of, threshold_on,
+  price_in, price_refund_grows, price_refund_is_close, price_refunded, rate_on, refund_grows,
+  refund_is_within, refunded, tax_of, threshold_on,
 }
 import ./tables { Authority, Tables }
 
@@ -31,6 +32,14 @@ pub spec fn spares_the_exempt(assessment: Assessment, tables: Tables, invoice: I
         charge(assessment, at, a) == 0
       }
     }
+  }
+}
+
+// Each line costs just its own discount less than its items would, and never goes past zero.
+pub spec fn saves_just_the_discount(assessment: Assessment, invoice: Invoice) -> Bool {
+  assessment.lines.size == invoice.lines.size and every at, line in invoice.lines {
+    (paid, full) = (price_in(assessment.lines[at], line.price_is), line.unit_price * line.quantity)
+    is_within(paid, full) and (full - paid).abs() == line.discount
   }
 }
 
@@ -116,6 +125,20 @@ pub proof fn one_tax_is_as_usual(
   prove item.taxes[0] * 1_000_000 == item.net * rate and item.gross() == item.net + item.taxes[0]
   prove place.owed_to(authority, item, line.quantity)
     == Fraction { top: item.taxes[0] * line.quantity, bottom: item.parts }
+}
+
+// It makes no difference to the taxes whether a price is reached by a discount or by the unit
+// price.
+pub proof fn discount_is_a_lower_price(
+  place: Place,
+  item: Item,
+  line: Line,
+  lower: Line,
+  day: Date,
+) {
+  require lower == Line { ..line, unit_price: lower.unit_price, discount: 0 }, line.quantity != 0
+  require line.discount == (line.unit_price - lower.unit_price) * line.quantity.abs()
+  claim place.charges(item, line, day) == place.charges(item, lower, day)
 }
 
 // A credit note, and the returns that it was asked for with.
@@ -221,6 +244,49 @@ pub proof fn no_note_goes_the_wrong_way(
   note_is_a_step(credit, invoice, sale, at, :tax(authority))
   refund_is_within(paid, before + now, quantity)
   refund_grows(paid, before, before + now, quantity)
+}
+
+spec fn price_figure(line: Line) -> Figure {
+  if line.price_is is :gross { :gross } else { :net }
+}
+
+// Nobody gains by buying at a discount and returning the goods. At any point, the notes have
+// refunded no more of a line's price than was paid, and are within half a cent of the returned
+// items' part.
+pub proof fn no_discount_is_refunded(
+  credits: [Credit],
+  invoice: Invoice,
+  sale: Assessment,
+  at: Int,
+) {
+  require is_history(credits, invoice, sale), 0 <= at < invoice.lines.size
+
+  spec line = invoice.lines[at]
+  spec paid = figure_on(sale, at, price_figure(line))
+  spec refund = -credited(credits, at, price_figure(line))
+
+  claim is_within(refund, paid)
+  claim 2 * (refund * line.quantity - paid * returned(at, credits)).abs() <= line.quantity.abs()
+
+  notes_add_up(credits, invoice, sale, at, price_figure(line))
+  all_is_refunded(line, sale.lines[at], price_figure(line))
+  price_refund_grows(line, returned(at, credits), line.quantity)
+  price_refund_is_close(line, returned(at, credits))
+  prove refund == price_refunded(line, returned(at, credits)) and paid == line_price(line)
+}
+
+// However a discount's shares are rounded, no note charges a price for giving goods back.
+pub proof fn no_return_has_a_price(credit: Credit, invoice: Invoice, sale: Assessment, at: Int) {
+  require is_plausible(sale, invoice.lines), are_allowed(credit.earlier + credit.now, invoice.lines)
+  require is_note(credit.note, invoice, sale, credit.earlier, credit.now),
+    0 <= at < invoice.lines.size
+
+  spec line = invoice.lines[at]
+  claim figure_on(credit.note, at, price_figure(line)) * line.quantity.sign() <= 0
+
+  before = count_on(at, credit.earlier)
+  counts_grow(credit.earlier, credit.now, invoice.lines, at)
+  price_refund_grows(line, before, before + count_on(at, credit.now))
 }
 
 // What stands is the sale plus its notes, so its full credit note cancels the rest.

@@ -8,7 +8,7 @@ must only panic explicitly
 import time { Date }
 import ./exact { Cents, Exact, TooLarge, fits, to_cents, values }
 import ./fraction { Fraction, are_equal, nearest_is_rounded, up_is_furthest }
-import ./harms { does_no_harm, goes_with_the_goods, spares_the_exempt }
+import ./harms { does_no_harm, goes_with_the_goods, saves_just_the_discount, spares_the_exempt }
 import ./invoice { Amounts, Assessment, BadInvoice, BadReturn, Basis, Invoice, Line, Return }
 import ./law {
   Item, Place, Working, adds_up, are_allowed, bulk, column, count_on, equals_have_one_bulk,
@@ -28,6 +28,7 @@ export fn assess(rules: Rulebook, invoice: Invoice) -> Assessment fails BadInvoi
   claim if fails problem { is_fault(problem, rules.tables(), invoice) }
   claim if succeeds { goes_with_the_goods(result, invoice) }
   claim if succeeds { spares_the_exempt(result, rules.tables(), invoice) }
+  claim if succeeds { saves_just_the_discount(result, invoice) }
   claim if succeeds { result.lines.size == invoice.lines.size }
   claim if succeeds {
     every at in 0..invoice.lines.size { keeps_price(result.lines[at], invoice.lines[at]) }
@@ -54,6 +55,7 @@ export fn assess(rules: Rulebook, invoice: Invoice) -> Assessment fails BadInvoi
   proof working_is_rounded(assessment, taxes.owed, taxes.working, invoice)
   proof does_no_harm(assessment, rules.tables(), invoice, taxes.working)
   proof sales_are_plausible(assessment, invoice)
+  proof discounts_are_saved(assessment, invoice)
   assessment
 }
 

@@ -34,6 +34,57 @@ pub proof fn refund_grows(paid: Int, before: Int, after: Int, quantity: Int) {
   }
 }
 
+pub proof fn price_refund_is_close(line: Line, count: Int) {
+  require is_within(count, line.quantity)
+  claim 2 * (price_refunded(line, count) * line.quantity - line_price(line) * count).abs()
+    <= line.quantity.abs()
+
+  if line.quantity != 0 {
+    rounding_is_close(line.discount * count.abs(), line.quantity.abs())
+  }
+}
+
+pub proof fn price_refund_grows(line: Line, before: Int, after: Int) {
+  require has_fair_discount(line), is_within(before, after), is_within(after, line.quantity)
+
+  spec sign = line.quantity.sign()
+  claim 0 <= price_refunded(line, before) * sign <= price_refunded(line, after) * sign
+
+  if line.quantity != 0 {
+    share_is_under_price(line.discount, line.unit_price, line.quantity.abs(), 0, before.abs())
+    share_is_under_price(
+      line.discount,
+      line.unit_price,
+      line.quantity.abs(),
+      before.abs(),
+      after.abs(),
+    )
+  }
+}
+
+// From `near` items to `far`, the share of a discount grows by no more than their price does.
+proof fn share_is_under_price(discount: Int, unit_price: Int, count: Int, near: Int, far: Int) {
+  require count > 0, 0 <= discount <= unit_price * count, 0 <= near <= far
+
+  spec step = refunded(discount, far, count) - refunded(discount, near, count)
+  claim step <= (far - near) * unit_price
+
+  rounding_is_close(discount * near, count)
+  rounding_is_close(discount * far, count)
+  if discount == unit_price * count {
+    prove refunded(discount, far, count) == far * unit_price
+    prove refunded(discount, near, count) == near * unit_price
+  } else if near < far {
+    prove (step - 1) * count <= (far - near) * discount
+    prove (far - near) * discount < (far - near) * unit_price * count
+  }
+}
+
+proof fn rounding_is_close(top: Int, bottom: Int) {
+  require bottom > 0
+  claim 2 * (Fraction { top, bottom }.rounded(:half_even) * bottom - top).abs() <= bottom
+}
+
 proof fn rounding_keeps_order(near: Int, far: Int, bottom: Int) {
   require is_within(near, far), bottom > 0
   claim is_within(

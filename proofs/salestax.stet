@@ -130,3 +130,8 @@ proof fn totals_add_up(total: Amounts, lines: [Amounts]) {
     a => tax_of(total, a),
   )
 }
+
+proof fn discounts_are_saved(sale: Assessment, invoice: Invoice) {
+  require is_plausible(sale, invoice.lines)
+  claim saves_just_the_discount(sale, invoice)
+}
