@@ -1,5 +1,5 @@
 # Layered Sales Tax
-A library for C programs, which works out stacked and compounding sales taxes from dated rate tables. It goes forward from net prices or backward from prices that include tax, and returns what each authority is owed on each line of an invoice. It also credits a sale, whole or a few items at a time. The caller keeps the customers and prints the invoices.
+A library for C programs, which works out stacked and compounding sales taxes from dated rate tables. It goes forward from net prices or backward from prices that include tax, and returns what each authority is owed on each line of an invoice. It also takes a discount off a line, and credits a sale, whole or a few items at a time. The caller keeps the customers and prints the invoices.
 
 ## Try it
 This builds the library and a small batch job, and prints some invoices and returns in made-up districts. [batch.c](hosts/c/batch.c) describes its input.
@@ -48,7 +48,7 @@ An impossible value, such as February 30, a negative price, an amount of -2^63 o
 
 ## Credit part of a sale
 The library remembers nothing, so **keep these for each sale:**
-- Its invoice, with the lines in their order.
+- Its invoice, with the lines in their order and their discounts.
 - The assessment that `salestax_assess` returned for it. Always pass that one, and not what still stands.
 - Every return that you've credited, or just each line's running count. Leave out any that was refused. The library can't tell if you forget one, and would refund those items again, so credit a sale's returns one at a time, and save each with its note.
 
@@ -105,17 +105,45 @@ int main(void) {
   salestax_drop_Assessment(&sale.ok);
 }
 ```
-A note and what stands are both assessments, with the sale's authorities and a line for each of its lines. Once k of a line's n items have come back, exactly k times its price has been refunded, and each authority has refunded k/n of what that line paid it, to the nearest cent, with a half going to the even cent. A note is the step from the earlier returns to those plus the new ones.
+A note and what stands are both assessments, with the sale's authorities and a line for each of its lines. Once k of a line's n items have come back, k times its unit price has been refunded, less k/n of its discount, and each authority has refunded k/n of what that line paid it. Each of those shares is rounded to the nearest cent, with a half going to the even cent. A note is the step from the earlier returns to those plus the new ones.
 
 | Refusal | Why |
 |-|-|
 | `unknown_line` | The sale has no such line |
 | `wrong_sign` | A count has the opposite sign to its line's quantity |
 | `too_many` | More would have come back than the line holds |
-| `wrong_assessment` | The assessment can't be this invoice's. Its number of lines or a line's price differs, it doesn't add up, it hasn't one tax for each authority, or a tax goes against its line's quantity or is on a line of no items |
+| `wrong_assessment` | The assessment can't be this invoice's. Its number of lines or a line's price after its discount differs, the invoice has a discount that would be refused, it doesn't add up, it hasn't one tax for each authority, or a tax goes against its line's quantity or is on a line of no items |
 | `too_large` | An amount in the result doesn't fit in 64 bits |
 
 The first three hold the line's position, and apply to earlier returns too.
+
+## Take a discount off a line
+Set a line's `discount` to the cents that come off the whole line. It comes off the gross if the price includes tax, and otherwise off the net. For no discount it has to be 0, which it is if an initializer leaves it out. Here 30.00 off three coats brings each down to 110.00, where the shire doesn't tax them.
+```c
+#include <stdio.h>
+#include "districts.h"
+
+int main(void) {
+  salestax_RulebookOrBadTables rules = salestax_compile(&district_tables);
+  if (rules.kind != salestax_RulebookOrBadTables_ok) return 1;
+
+  salestax_Line line = {
+    .product = TEXT("coats"), .quantity = 3, .unit_price = 12000, .price_is = salestax_Basis_net, .discount = 3000};
+  salestax_Invoice invoice = {.district = TEXT("harbor"), .sale_date = {2027, 1, 6}, .lines = {&line, 1, 0}};
+  salestax_AssessmentOrBadInvoice sale;
+  if (salestax_try_assess(NULL, &rules.ok, &invoice, &sale) != salestax_RETURNED) return 1;
+  if (sale.kind != salestax_AssessmentOrBadInvoice_ok) return 1;
+
+  salestax_Amounts total = sale.ok.total;
+  printf("%lld, and the shire has %lld\n", (long long)total.net, (long long)total.taxes.data[1]);  // 33000 and 0
+
+  salestax_drop_Assessment(&sale.ok);
+  salestax_drop_Rulebook(&rules.ok);
+}
+```
+In the batch job, that's `sale harbor 2027-01-06 coats 3 12000 net less 3000`.
+
+A discount may be the line's whole price. One that's larger, or negative, is refused as `bad_discount`, which holds the line's position, from 0. On a negative line a discount is still positive, and brings the amount toward zero. Only the amounts after it have to fit in 64 bits.
 
 ## How taxes are worked out
 - **Dates.** Each rate, exemption and threshold has a period, which includes its first and last days. Periods of one tax for the same thing can't overlap.
@@ -125,7 +153,7 @@ The first three hold the line's position, and apply to earlier returns too.
 - **Prices that include tax.** Each line says whether its price is `net` or `gross`. For a gross price, the library solves exactly for the taxes inside it, and the net is what's left once they're rounded.
 - **Rounding.** Nothing is rounded until an authority's taxes on a line have been added up. It then rounds each `line`, or the `invoice`'s total, `half_up`, `half_even`, `up` or `down`. A total is shared among the lines by largest remainder.
 - **Negative quantities.** A negative line is a return that's rounded as a sale of its own would be, so it may not match what was paid. To reverse a sale that you've kept, use `salestax_credit_note` or `salestax_partial_credit_note`.
-- **Discounts.** Take a discount off the unit price. A negative line of its own would be compared with thresholds as a separate item.
+- **Discounts.** A line's discount is spread equally over its items. Taxes and thresholds use that lower price exactly, even if it has a fraction of a cent. Don't give one as a negative line of its own, which would be compared with thresholds as a separate item.
 
 [NOTES.md](NOTES.md) has the finer points, and the choices that the specification left open.
 
@@ -134,24 +162,26 @@ These hold for any tables that `compile` accepts, and any invoice. [law.stet](la
 
 If the invoice is assessed:
 - Net price and taxes add up exactly to the gross, on each line and in the total. Each total is the sum of its lines.
-- A price that includes tax is the line's gross, and a net price is its net, times the quantity.
+- A price that includes tax is the line's gross, and a net price is its net, times the quantity and less exactly that line's discount. No discount is negative or takes its line past zero.
+- Below, an item's price is its unit price less an exactly equal share of the discount.
 - It's charged each of its district's taxes once, and no others, by the rates, exemptions and thresholds that are in force on the sale date. It lists each of those taxes' authorities once, and no others.
 - Before rounding, each tax is exactly its rate of the net price, or of the excess over its threshold, plus the taxes that it's on top of. It's nothing on an exempt product, or on a net price that isn't over its threshold.
 - For a price that includes tax, the same is true of an exact net that adds up with its taxes to that price. The one exception is a price inside the jump at a threshold. Its net is the threshold, and each tax that begins there is between nothing and its full amount.
 - Each authority gets the sum of its exact taxes, rounded once and in its own way, on each line or on the invoice as it requires. On no line is that a cent or more from the exact amount.
 - No authority pays toward a sale or charges on a return, and none gets even a spare cent on a product that's exempt from all of its taxes.
 
-If it's refused, the reason is true. The district or the product isn't in the tables, or that tax of the district's has no rate on the sale date. It's only refused as too large if its prices and taxes come to more than 2^63 - 1 cents, with taxes rounded up on each line and returns counted as sales.
+If it's refused, the reason is true. The district or the product isn't in the tables, that tax of the district's has no rate on the sale date, or that line's discount is negative or more than its price. It's only refused as too large if its discounted prices and taxes come to more than 2^63 - 1 cents, with taxes rounded up on each line and returns counted as sales.
 
 A full credit note reverses every amount exactly, for the same authorities.
 
 For a partial credit note and for what still stands, with any invoice, assessment and returns:
-- Each authority's refund on a line is k/n of what it was paid there, rounded as above, and each item counts at exactly its price. Net and taxes add up to the gross, on each line and in the total, and each total is the sum of its lines.
-- No note moves an authority's tax the wrong way on any line.
+- Each authority's refund on a line is k/n of what it was paid there, rounded as above, and the items count at their unit price less their share of the discount, rounded in the same way. Net and taxes add up to the gross, on each line and in the total, and each total is the sum of its lines.
+- No note moves an authority's tax the wrong way on any line, or the line's price.
 - A call is refused just if there's one of the five faults, and for one that there is. An assessment from `assess` is never refused as not its invoice's.
 
 If each note is told truly of the returns before it:
 - The notes never refund more than an authority was paid on a line, and each line of what stands is the sale's plus the notes'.
+- They never refund more of a line's price than was paid after its discount, and are always within half a cent of k/n of that.
 - Once everything has come back, in any parts and order, the notes add up to exactly the full credit note, in every amount on every line and in the total.
 
 No index, sum or conversion in this library's own code can fail, and no layer of tax loses a decimal place. `compile` can panic on purpose, if there are more than 2^30 taxes or `on_top_of` entries, or if Stet's graph library reports a cycle that isn't made of taxes.
@@ -165,7 +195,7 @@ The proofs stop at Stet's libraries, whose claims they take as given. One of tho
 - That an invoice near the 64-bit limit is refused only if an amount on it really doesn't fit.
 - That an invoice with every quantity negated, in the same order, gives the same amounts as the credit note.
 - The C interface, threads that share a rulebook, and the batch job, in test/hosts.sh.
-- That an invoice whose 50,000 products each have a threshold doesn't take quadratic time, and nor does a district with 32,768 taxes, thresholds and authorities, in the same script.
+- That an invoice whose 50,000 products each have a threshold, with or without a discount, doesn't take quadratic time, and nor does a district with 32,768 taxes, thresholds and authorities, in the same script.
 - That a return's time grows in step with the lines and entries, also in that script.
 
 The first four are compared with a plain version, model.tests, on generated tables and invoices, as are all of the amounts. Those include tables with mistakes, days with no rate, and prices on both sides of the last cent that fits. So are returns, including faulty and huge ones.

@@ -1,3 +1,4 @@
+// Tries returns and discounts on the sample tables.
 // Amounts are written as the net, each authority's tax, and the gross.
 
 import ./helpers { day, during, flat_tax, since }

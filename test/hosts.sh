@@ -148,3 +148,6 @@ note: -2286, of which the port has -8
 stands: 2287, of which the port has 9
 rest: -2287, of which the port has -9
 END
+
+run_example 3
+test "$(cat dist/example.out)" = "33000, and the shire has 0"
