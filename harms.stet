@@ -272,7 +272,6 @@ pub proof fn no_discount_is_refunded(
   all_is_refunded(line, sale.lines[at], price_figure(line))
   price_refund_grows(line, returned(at, credits), line.quantity)
   price_refund_is_close(line, returned(at, credits))
-  prove refund == price_refunded(line, returned(at, credits)) and paid == line_price(line)
 }
 
 // However a discount's shares are rounded, no note charges a price for giving goods back.

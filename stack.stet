@@ -126,6 +126,8 @@ pub fn Stack.taxes_within(self, lot: Lot) -> Owed {
   while low < high {
     // The price stays between `start` and `ceiling`, which close in until they're on one line.
     invariant 0 <= low <= high <= thresholds.size
+
+    // `start` is on the line after the last threshold that the price is known to be past.
     invariant passed == if low == 0 { -1 } else { thresholds[low - 1] }
     invariant @is_point(start, 1) and @is_on_line(start.item, passed)
     invariant start.net.value() == max(passed, 0)
@@ -182,7 +184,6 @@ fn Stack.point(self, take net: Integer, passed: Int, count: Count = 1) -> Point 
   spec var item = Item { parts: count * @scale.value(), net: gross.value(), taxes: [] }
   for at, levy in @levies {
     invariant taxes.size == at and item.taxes.size == at and owed.size == @authority_count
-    invariant gross.value() == item.gross()
 
     // Each tax so far is exact, and leaves six places for each layer that can be on top of it.
     invariant @is_on_line_so_far(item, passed) and @has_spare_places(item.taxes)

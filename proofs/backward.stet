@@ -276,7 +276,6 @@ proof fn mix_is_in_jump(
 
   claim stack.charges(item, price, :gross)
 
-  prove item.net == threshold * item.parts
   is_never_negative(stack, low, threshold - 1, stack.levies.size)
   is_never_negative(stack, high, threshold, stack.levies.size)
   prove every at, levy in stack.levies {

@@ -122,11 +122,5 @@ pub proof fn totals_are_equal(a: [Fraction], b: [Fraction]) {
   if a.size > 0 {
     last = a.size - 1
     totals_are_equal(a[..last], b[..last])
-    sums_are_equal(total(a[..last]), a[last], total(b[..last]), b[last])
   }
-}
-
-proof fn sums_are_equal(a: Fraction, more_a: Fraction, b: Fraction, more_b: Fraction) {
-  require a.equals(b), more_a.equals(more_b)
-  claim a.plus(more_a).equals(b.plus(more_b))
 }

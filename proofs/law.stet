@@ -69,6 +69,7 @@ proof fn share_is_under_price(discount: Int, unit_price: Int, count: Int, near: 
   spec step = refunded(discount, far, count) - refunded(discount, near, count)
   claim step <= (far - near) * unit_price
 
+  // Rounding both ends adds at most a cent, and adds nothing if the items are free.
   rounding_is_close(discount * near, count)
   rounding_is_close(discount * far, count)
   if discount == unit_price * count {
@@ -109,7 +110,6 @@ pub proof fn equals_settle_alike(
     a[at].rounded(authority.rounding) == b[at].rounded(authority.rounding)
       and b[at].is_within_a_cent_of(shares[at])
   } by {
-    equals_round_alike(a[at], b[at], authority.rounding)
     equals_are_as_close(a[at], b[at], shares[at])
   }
 }

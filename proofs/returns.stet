@@ -75,9 +75,7 @@ proof fn what_stands_is_a_difference(
     every paid in sale.lines[at].taxes { refunded(paid, line.quantity, line.quantity) == paid }
   }
 
-  prove every line in invoice.lines { price_refunded(line, line.quantity) == line_price(line) } by {
-    refund_is_within(line.discount, line.quantity, line.quantity)
-  }
+  prove every line in invoice.lines { price_refunded(line, line.quantity) == line_price(line) }
 }
 
 proof fn sales_are_plausible(sale: Assessment, invoice: Invoice) {

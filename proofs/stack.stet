@@ -85,7 +85,6 @@ proof fn scale_is_deep_enough(stack: Stack, item: Item, cents: Int, count: Int) 
 
   layers = stack.depth - levy.depth + 1
   taxed = item.net - levy.allowance() * item.parts
-  is_roomy(taxed, cents - levy.allowance() * count, stack.depth)
   room_for_fewer(taxed, stack.depth, layers)
 
   room_below(levy.on_top_of, item.taxes, layers)
