@@ -163,30 +163,31 @@ These hold for any tables that `compile` accepts, and any invoice. [law.stet](la
 If the invoice is assessed:
 - Net price and taxes add up exactly to the gross, on each line and in the total. Each total is the sum of its lines.
 - A price that includes tax is the line's gross, and a net price is its net, times the quantity and less exactly that line's discount. No discount is negative or takes its line past zero.
-- Below, an item's price is its unit price less an exactly equal share of the discount.
-- It's charged each of its district's taxes once, and no others, by the rates, exemptions and thresholds that are in force on the sale date. It lists each of those taxes' authorities once, and no others.
+- Each item is taxed at its unit price less an exactly equal share of its line's discount.
+- It's charged each of the district's taxes once, and no others, by the rates, exemptions and thresholds that are in force on the sale date. The assessment lists each of those taxes' authorities once, and no others.
 - Before rounding, each tax is exactly its rate of the net price, or of the excess over its threshold, plus the taxes that it's on top of. It's nothing on an exempt product, or on a net price that isn't over its threshold.
-- For a price that includes tax, the same is true of an exact net that adds up with its taxes to that price. The one exception is a price inside the jump at a threshold. Its net is the threshold, and each tax that begins there is between nothing and its full amount.
+- For a price that includes tax, the same is true of an exact net that adds up with its taxes to that price. The one exception is a price inside the jump at a threshold. Its exact net is the threshold, and each tax that begins there is between nothing and its full amount.
+- The net that's returned for a price that includes tax is what's left once the taxes are rounded. So it can be just under a threshold whose tax was charged, or negative on a tiny price.
 - Each authority gets the sum of its exact taxes, rounded once and in its own way, on each line or on the invoice as it requires. On no line is that a cent or more from the exact amount.
-- No authority pays toward a sale or charges on a return, and none gets even a spare cent on a product that's exempt from all of its taxes.
+- No tax has the opposite sign to its line's quantity, and no authority gets even a spare cent on a product that's exempt from all of its taxes.
 
-If it's refused, the reason is true. The district or the product isn't in the tables, that tax of the district's has no rate on the sale date, or that line's discount is negative or more than its price. It's only refused as too large if its discounted prices and taxes come to more than 2^63 - 1 cents, with taxes rounded up on each line and returns counted as sales.
+If it's refused, the reason is true. The district or the product isn't in the tables, that tax of the district's has no rate on the sale date, or that line's discount is negative or more than its price. It's only refused as too large if its discounted prices and taxes come to more than 2^63 - 1 cents, with taxes rounded up on each line and negative lines counted as positive.
 
-A full credit note reverses every amount exactly, for the same authorities.
+A full credit note reverses every amount that it's given exactly, for the same authorities. It doesn't check that they add up.
 
 For a partial credit note and for what still stands, with any invoice, assessment and returns:
 - Each authority's refund on a line is k/n of what it was paid there, rounded as above, and the items count at their unit price less their share of the discount, rounded in the same way. Net and taxes add up to the gross, on each line and in the total, and each total is the sum of its lines.
-- No note moves an authority's tax the wrong way on any line, or the line's price.
-- A call is refused just if there's one of the five faults, and for one that there is. An assessment from `assess` is never refused as not its invoice's.
+- No note moves an authority's tax or a line's price the wrong way. Here and below, that price is the net or the gross, whichever the invoice gave. On a tiny price, the other one can go the wrong way.
+- A call is refused just if it has one of the five faults in the table of refusals, and the reason that it gives is true. An assessment from `assess` is never refused as not its invoice's, but another sale's can pass too if its lines' prices match.
 
 If each note is told truly of the returns before it:
 - The notes never refund more than an authority was paid on a line, and each line of what stands is the sale's plus the notes'.
-- They never refund more of a line's price than was paid after its discount, and are always within half a cent of k/n of that.
+- They never refund more of a line's price than was paid after its discount, and are always within half a cent of the returned items' share of that.
 - Once everything has come back, in any parts and order, the notes add up to exactly the full credit note, in every amount on every line and in the total.
 
 No index, sum or conversion in this library's own code can fail, and no layer of tax loses a decimal place. `compile` can panic on purpose, if there are more than 2^30 taxes or `on_top_of` entries, or if Stet's graph library reports a cycle that isn't made of taxes.
 
-The proofs stop at Stet's libraries, whose claims they take as given. One of those isn't proved by Stet either: that a sort only compares its list's own items. They don't show that a call ends, or has enough memory and stack.
+The proofs stop at Stet's libraries, whose claims they take as given. Stet hasn't proved all of those either: a release counts 74 that it only assumes. The proofs don't show that a call ends, or has enough memory and stack.
 
 ## What's only tested
 - Which lines get an invoice's spare cents, and the order of an assessment's authorities.
@@ -194,6 +195,7 @@ The proofs stop at Stet's libraries, whose claims they take as given. One of tho
 - Which tables are refused and why, and that the rest aren't.
 - That an invoice near the 64-bit limit is refused only if an amount on it really doesn't fit.
 - That an invoice with every quantity negated, in the same order, gives the same amounts as the credit note.
+- The English messages for refusals.
 - The C interface, threads that share a rulebook, and the batch job, in test/hosts.sh.
 - That an invoice whose 50,000 products each have a threshold, with or without a discount, doesn't take quadratic time, and nor does a district with 32,768 taxes, thresholds and authorities, in the same script.
 - That a return's time grows in step with the lines and entries, also in that script.
