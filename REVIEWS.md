@@ -35,3 +35,24 @@ All of it went through the C interface of a release build.
 - Impossible dates, choices, prices and UTF-8, amounts of -2^63, damaged assessments, counts that would overflow, and faulty tables were each stopped or refused, apart from 4 above.
 - The batch job ran 100,000 lines, most of them mutated, under the address and undefined-behavior sanitizers.
 - A sale of a million discounted lines, with a return on each, took 16 s. Tables of 200,000 products, a chain of 200,000 taxes or 168,000 daily rates each compiled in under a second, and 200,000 tied lines were assessed as quickly. A cycle of 200,000 taxes was refused, and 200,000 lines in different jumps took 14 s.
+
+## 2027-01-06, at e19b4ae
+A second review of the same code, which looked where the first didn't. No new bug was found. The bug above is still unfixed.
+
+### For the owner to decide
+These follow the documents as they're written, but could hurt a user.
+1. **With a heap, one impossible value frees the rulebook and earlier results.** README.md recommends the `salestax_try_` calls for outside data, but doesn't explain their first argument. With one `salestax_Heap` passed to every call, an invoice dated February 30 made the next good one give `salestax_HEAP_LOST`, and an earlier sale's assessment became freed memory, whose contents had changed. salestax_rt.h warns of this, but README.md and salestax.h don't. NULL, which the examples pass, is safe.
+2. **A tax on the excess jumps at its threshold if it's on top of another.** With a 6% tax, and on top of it 10% of the excess over 1,000.00, a net of 1,000.00 comes to 1,060.00, and 1,000.01 to 1,066.01. That's NOTES.md's rule, but one cent of excess pays 6.00.
+3. **The batch job's `credit` and `returns` assess the sale again, by its current tables.** `uplands 2027-01-06 tools 1 50000 net` was sold for 530.00. With the rate in districts.h then corrected to 6.5%, it was credited 532.50, with no warning. README.md says to keep the assessment, but the sample that a caller might copy doesn't.
+4. **A negative line refunds at the rate of its own invoice's date.** Tools at 500.00 in uplands pay 25.00 on 2026-12-31, and as a negative line on 2027-01-06 get 30.00 back. README.md warns only that the rounding may differ.
+5. **What stands can be far from its own exact tax, if an authority rounds by invoice.** A ticket settled this for three lines, but it grows with the lines. In uplands, 1,000 lines of `tools 1 10 net` pay 6.00. Returning the first 600 refunds all of it, and 40.00 of goods stand with no tax, where 6% is 2.40.
+
+### What was tried
+All of it went through the C interface of a release build.
+- **Ownership.** Inputs were made unreadable after each call. The rulebook, assessments, notes and refusals' messages were still whole.
+- **Threads and limits.** Sixteen threads compiled, assessed, credited and were stopped at once, sharing a rulebook and a sale. Each kept its own reason for stopping. The five main calls were run out of memory at about 5,500 limits, with no crash or leak. Sales worked on a 64 KB stack, and on a coroutine's.
+- **Refused tables.** An independent checker agreed on which of 40,000 generated tables are refused, and that each reason, name and date is true. So it did on all 65,536 ways to put four taxes on top of each other. An impossible value in each nested field of the tables stopped the call.
+- **Dates.** Each day of 12 years from 0 to 9999 had its own rows, shuffled, and got its own rate, exemption and threshold, or was refused for having no rate.
+- **Big numbers,** which the proofs take as given. 1,500 stacks of up to 400 taxes, with rates up to 2^63 - 1, agreed with exact fractions. A total built to end in exactly half a cent, from 10,001 lines in 5,001 jumps, was rounded rightly in all four ways.
+- **Time.** Spare cents went to the right lines among 400,000, in five orders, in under a second each. The slowest invoices were 128,000 gross lines that each have different exemptions (14 s), and 16,000 lines in different jumps under a chain of 100 (16 s). In both, four times the lines took about five times as long.
+- **The batch job** read CRLF and repeated input rightly. It reported a full disk, unreadable input, a byte order mark, two invoices on a line and prices such as `10.00` or `1,000`, and billed nothing from its own output.
