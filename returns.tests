@@ -380,3 +380,11 @@ test "a note fits though its items wouldn't without their discount" {
   expect kept.standing([back(1, 0)]).total.net == 4 * e18 - 1
   expect kept.credit([back(2, 0)]) == credit_note(kept.sale)
 }
+
+test "a damaged record gets no full credit note that doesn't add up" {
+  var sale = sell("uplands", [net(3, "tools", 1000)]).sale
+  expect row(credit_note(sale).total) == [-3000, -180, -3180]
+  sale.total.gross = 99_999
+  note = credit_note(sale).total
+  expect note.net + note.taxes.sum() == note.gross
+}
