@@ -66,6 +66,7 @@ export fn credit_note(sale: Assessment) -> Assessment {
   claim result.authorities == sale.authorities and result.lines.size == sale.lines.size
   claim every at in 0..sale.lines.size { cancels(result.lines[at], sale.lines[at]) }
   claim cancels(result.total, sale.total)
+  claim is_balanced(result)
 
   Assessment {
     authorities: sale.authorities,
