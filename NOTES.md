@@ -4,10 +4,10 @@
 1. **How should a returned item's share of a discount be rounded?** The ticket says only "to a whole cent". Rounding each note's share by itself would break rule 8: three tools with 1.00 off, returned one at a time, would give up only 0.99 of it. So it's the running share that's rounded, as a tax's is (rule 13), and those notes give up 0.33, 0.34 and 0.33. At a half it's the discount's share that goes to the even cent, and not the refund.
 
 ## Rules that must always hold
-1. Net price and taxes add up exactly to the gross, in cents, on each line and in the totals. That goes for a sale, every credit note and what still stands.
+1. Net price and taxes add up exactly to the gross, in cents, on each line and in the totals. That goes for a sale, every credit note and what still stands, whatever record the library was given.
 2. A price that includes tax never changes, and nor does a net price, apart from its line's discount. On every credit note, and on what still stands, items count at exactly their unit price less their share of the discount.
 3. The rates, exemptions and thresholds used are those in force on the sale date.
-4. A full credit note reverses every amount exactly.
+4. A full credit note reverses every amount exactly, and is never refused for anything that the library returned.
 5. On a sale, each authority is owed its exact tax, rounded once, by line or by invoice as it requires.
 6. No line of a sale is charged a cent or more away from its exact tax, so an exempt line is charged nothing.
 7. Once k of a line's n items have come back, each authority has refunded k/n of what that line paid it, to the nearest cent, with a half going to the even cent. That's so however it rounds sales.
@@ -39,4 +39,4 @@
 - On a line of no items, any count but zero is refused as more than the line holds, whatever its sign.
 - A note, or what still stands, is refused as too large just if an amount on it would be more than 2^63 - 1 cents either way. It doesn't matter what the earlier returns come to.
 - A kept amount of -2^63 is an impossible value, like a negative price or February 30, since it couldn't be reversed. It stops any call that's given it, before the call can refuse anything, and the `salestax_try_` form reports it.
-- A return with several faults is refused for just one of them.
+- A return or a kept assessment with several faults is refused for just one of them.

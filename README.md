@@ -37,14 +37,22 @@ int main(void) {
 |-|-|
 | `salestax_compile` | A rulebook, which keeps its own copy of the tables, or what's wrong with them |
 | `salestax_assess` | The net, each authority's tax and the gross, for each line and in total, or why the invoice is refused |
-| `salestax_credit_note` | The full reversal of an assessment. It needs no tables, so keep a sale's amounts, and it's exact even if the tables are corrected later |
+| `salestax_credit_note` | The full reversal of an assessment, or why that's refused. It needs no tables, so keep a sale's amounts, and it's exact even if the tables are corrected later |
 | `salestax_partial_credit_note` | The credit note for some of a sale's items, or why the return is refused |
 | `salestax_still_standing` | A sale plus its credit notes so far, or why that's refused |
-| `salestax_BadTables_message`, `salestax_BadInvoice_message`, `salestax_BadReturn_message` | A refusal in English |
+| `salestax_BadTables_message`, `salestax_BadInvoice_message`, `salestax_BadAssessment_message`, `salestax_BadReturn_message` | A refusal in English |
 
 out/salestax.h describes every type. Free each result with its `salestax_drop_` function. A text that comes back has a size, and no zero byte after it.
 
 An impossible value, such as February 30, a negative price, an amount of -2^63 or a name that isn't UTF-8, **aborts the process** in a plain call. So use a call's `salestax_try_` form on data from outside. It returns a status, and `salestax_stopped()` says why.
+
+## Credit a whole sale
+Pass `salestax_credit_note` the assessment that you kept. It never refuses one that the library returned, whether that's a sale, a note or what still stands. It can only check the sums, so **a wrong record that still adds up is reversed as given.**
+
+| Refusal | Why |
+|-|-|
+| `bad_line` | A line doesn't add up, or hasn't one tax for each authority. It holds the line's position, from 0 |
+| `bad_total` | The total isn't the exact sum of the lines, or hasn't one tax for each authority |
 
 ## Credit part of a sale
 The library remembers nothing, so **keep these for each sale:**
@@ -97,10 +105,11 @@ int main(void) {
   show("stands", &left.ok);  // 2287 and 9
 
   // This is the same as the note for the last tool, so record it as that tool's return.
-  salestax_Assessment rest = salestax_credit_note(&left.ok);
-  show("rest", &rest);  // -2287 and -9
+  salestax_AssessmentOrBadAssessment rest = salestax_credit_note(&left.ok);
+  if (rest.kind != salestax_AssessmentOrBadAssessment_ok) return 1;
+  show("rest", &rest.ok);  // -2287 and -9
 
-  salestax_drop_Assessment(&rest);
+  salestax_drop_Assessment(&rest.ok);
   salestax_drop_Assessment(&left.ok);
   salestax_drop_Assessment(&sale.ok);
 }
@@ -173,12 +182,12 @@ If the invoice is assessed:
 
 If it's refused, the reason is true. The district or the product isn't in the tables, that tax of the district's has no rate on the sale date, or that line's discount is negative or more than its price. It's only refused as too large if its discounted prices and taxes come to more than 2^63 - 1 cents, with taxes rounded up on each line and negative lines counted as positive.
 
-A full credit note reverses every amount that it's given exactly, for the same authorities. It doesn't check that they add up.
+A full credit note reverses every amount that it's given exactly, for the same authorities. Whatever the record, the note adds up, on each line and in the total, and each total is the sum of its lines. A record is refused just if it has one of the two faults in that call's table of refusals, and the reason that it gives is true. So no sale, note or what still stands is refused as the library returned it.
 
 For a partial credit note and for what still stands, with any invoice, assessment and returns:
 - Each authority's refund on a line is k/n of what it was paid there, rounded as above, and the items count at their unit price less their share of the discount, rounded in the same way. Net and taxes add up to the gross, on each line and in the total, and each total is the sum of its lines.
 - No note moves an authority's tax or a line's price the wrong way. Here and below, that price is the net or the gross, whichever the invoice gave. On a tiny price, the other one can go the wrong way.
-- A call is refused just if it has one of the five faults in the table of refusals, and the reason that it gives is true. An assessment from `assess` is never refused as not its invoice's, but another sale's can pass too if its lines' prices match.
+- A call is refused just if it has one of the five faults in a return's table of refusals, and the reason that it gives is true. An assessment from `assess` is never refused as not its invoice's, but another sale's can pass too if its lines' prices match.
 
 If each note is told truly of the returns before it:
 - The notes never refund more than an authority was paid on a line, and each line of what stands is the sale's plus the notes'.
@@ -200,7 +209,7 @@ The proofs stop at Stet's libraries, whose claims they take as given. Stet hasn'
 - That an invoice whose 50,000 products each have a threshold, with or without a discount, doesn't take quadratic time, and nor does a district with 32,768 taxes, thresholds and authorities, in the same script.
 - That a return's time grows in step with the lines and entries, also in that script.
 
-The first four are compared with a plain version, model.tests, on generated tables and invoices, as are all of the amounts. Those include tables with mistakes, days with no rate, and prices on both sides of the last cent that fits. So are returns, including faulty and huge ones.
+The first four are compared with a plain version, model.tests, on generated tables and invoices, as are all of the amounts. Those include tables with mistakes, days with no rate, and prices on both sides of the last cent that fits. So are returns, including faulty and huge ones, and the refusals of damaged records.
 
 The numbers, dates, names and choices that C passes in are checked on every call. Its pointers, sizes, capacities, `is_some` flags and rulebook are trusted.
 

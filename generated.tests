@@ -6,9 +6,12 @@ import time { Date }
 import ./dated { Period }
 import ./exact { Rounding }
 import ./helpers { day }
-import ./invoice { Amounts, Assessment, BadInvoice, BadReturn, Basis, Invoice, Line, Return }
+import ./invoice {
+  Amounts, Assessment, BadAssessment, BadInvoice, BadReturn, Basis, Invoice, Line, Return,
+}
 import ./model {
-  expected, expected_note, expected_standing, invoice_faults, return_faults, table_faults,
+  assessment_faults, expected, expected_note, expected_standing, invoice_faults, return_faults,
+  table_faults,
 }
 import ./rulebook { Rulebook, compile }
 import ./salestax { assess, credit_note, partial_credit_note, still_standing }
@@ -449,6 +452,7 @@ test "however a sale comes back, its notes cancel it, and never refund more than
 
     earlier += now
     expect still_standing(invoice, sale, earlier) == left
+    expect compare_credit(note) is none and compare_credit(left) is none
   }
 
   for row in left.lines + [left.total] {
@@ -503,6 +507,42 @@ test "a return is refused just if it has a fault, and for one that it has" (seed
   _ = compare_faulty_return(seed)
 }
 
+// Compares a full credit note with the plain version, and returns the refusal if there is one.
+fn compare_credit(sale: Assessment) -> BadAssessment? {
+  faults = assessment_faults(sale)
+  note = credit_note(sale) catch problem {
+    expect faults.has(problem)
+    return problem
+  }
+
+  expect faults == [] and assessment_faults(note) == []
+  expect credit_note(note) == sale
+  none
+}
+
+fn compare_damaged_credit(seed: Int) -> BadAssessment? {
+  var rng = random.new(seed)
+  var invoice = any_basket(edit rng)
+  var sale = assess(compile(any_tables(edit rng)), invoice)
+  if invoice.lines.size > 0 { damage(edit rng, edit invoice, edit sale) }
+  compare_credit(sale)
+}
+
+test "a record is refused for a fault that it has, or crediting its credit note gives it back" (
+  record: Assessment,
+  seed: Int,
+) {
+  _ = compare_credit(record)
+  _ = compare_damaged_credit(seed)
+}
+
+test "the damaged records have every kind of fault, and some have none" {
+  refusals = List.filled_by(60, seed => compare_damaged_credit(seed))
+  expect refusals.any(each => each is some(:bad_line(_)))
+  expect refusals.any(each => each is some(:bad_total))
+  expect refusals.any(each => each is none)
+}
+
 // Each line comes with its opposite, so the sale's total is zero, and a part of it may not fit.
 fn compare_huge_return(seed: Int) -> BadReturn? {
   var rng = random.new(seed)
@@ -545,6 +585,7 @@ fn compare_huge_return(seed: Int) -> BadReturn? {
     total: Amounts { net: 0, taxes: [0, 0], gross: 0 },
   }
 
+  expect compare_credit(sale) is none
   returns = any_returns(edit rng, invoice)
   compare_return(invoice, sale, returns[0], returns[1] + returns[2])
 }

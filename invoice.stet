@@ -56,6 +56,25 @@ BadInvoice is Shown {
 // Says what's wrong, in English.
 export fn BadInvoice.message(self) -> Text { "{self}" }
 
+// Why a kept assessment can't be one that the library returned.
+pub type BadAssessment =
+  | bad_line(Int)  // This line, from 0, doesn't add up, or hasn't one tax for each authority.
+  | bad_total      // The total isn't the sum of the lines, with one tax for each authority.
+
+BadAssessment is Shown {
+  fn text(self) -> Text {
+    match self {
+      :bad_line(at) =>
+        "line {at} of the assessment doesn't add up, or hasn't one tax for each authority"
+      :bad_total =>
+        "the assessment's total isn't the sum of its lines, or hasn't one tax for each authority"
+    }
+  }
+}
+
+// Says what's wrong, in English.
+export fn BadAssessment.message(self) -> Text { "{self}" }
+
 // Some of a line's items, coming back. `line` is its position in the invoice, from 0, and `count`
 // is zero or has the sign of its quantity.
 pub data Return { line: Int, count: Int }

@@ -7,7 +7,9 @@ import time { Date }
 import ./dated { Period }
 import ./exact { Cents, fits }
 import ./fraction { Fraction, are_equal, equals_round_alike, total, totals_are_equal }
-import ./invoice { Amounts, Assessment, BadInvoice, BadReturn, Basis, Invoice, Line, Return }
+import ./invoice {
+  Amounts, Assessment, BadAssessment, BadInvoice, BadReturn, Basis, Invoice, Line, Return,
+}
 import ./stack { Cutoff }
 import ./tables { Authority, District, Millionths, Tables, Tax }
 
@@ -334,6 +336,15 @@ pub spec fn is_balanced(assessment: Assessment) -> Bool {
   every amounts in assessment.lines { adds_up(amounts, assessment.authorities.size) }
     and adds_up(assessment.total, assessment.authorities.size)
     and is_total_of(assessment.total, assessment.lines)
+}
+
+// Whether the assessment really has this problem.
+pub spec fn is_assessment_fault(problem: BadAssessment, sale: Assessment) -> Bool {
+  match problem {
+    :bad_line(at) => sale.lines.get(at) is some(line) and not adds_up(line, sale.authorities.size)
+    :bad_total =>
+      sale.total.taxes.size != sale.authorities.size or not is_total_of(sale.total, sale.lines)
+  }
 }
 
 // Whether the assessment could be for these lines, as far as can be told without the tables.

@@ -5,7 +5,9 @@ import big { Integer }
 import time { Date }
 import ./dated { Period }
 import ./exact { Cents, Rounding }
-import ./invoice { Amounts, Assessment, BadInvoice, BadReturn, Invoice, Line, Return }
+import ./invoice {
+  Amounts, Assessment, BadAssessment, BadInvoice, BadReturn, Invoice, Line, Return,
+}
 import ./tables { Authority, BadTables, Kind, Name, Row, Tables, Tax, Threshold }
 
 // A fraction in lowest terms.
@@ -233,13 +235,28 @@ fn figures(row: Amounts) -> List<Ratio> {
   [whole(row.net)] + row.taxes.map(tax => whole(tax)) + [whole(row.gross)]
 }
 
-fn is_for(sale: Assessment, invoice: Invoice) -> Bool {
-  if sale.lines.size != invoice.lines.size { return false }
-  for row in sale.lines + [sale.total] {
-    if row.taxes.size != sale.authorities.size { return false }
-    if total(figures(row)[..row.taxes.size + 1]) != whole(row.gross) { return false }
+fn adds_up(row: Amounts, sale: Assessment) -> Bool {
+  row.taxes.size == sale.authorities.size
+    and total(figures(row)[..row.taxes.size + 1]) == whole(row.gross)
+}
+
+// Returns each reason to refuse a full credit note.
+pub fn assessment_faults(sale: Assessment) -> List<BadAssessment> {
+  var faults = List<BadAssessment>()
+  for at, row in sale.lines {
+    if not adds_up(row, sale) { faults.push(:bad_line(at)) }
   }
 
+  // Lines with the wrong number of taxes have no sum.
+  if sale.lines.any(row => row.taxes.size != sale.authorities.size) { return faults }
+  rows = sale.lines.map(row => figures(row))
+  sums = List.filled_by(sale.authorities.size + 2, a => column_total(rows, a))
+  if not adds_up(sale.total, sale) or figures(sale.total) != sums { faults.push(:bad_total) }
+  faults
+}
+
+fn is_for(sale: Assessment, invoice: Invoice) -> Bool {
+  if sale.lines.size != invoice.lines.size { return false }
   for at, line in invoice.lines {
     if is_discount_refused(line) { return false }
     row = sale.lines[at]
@@ -251,8 +268,7 @@ fn is_for(sale: Assessment, invoice: Invoice) -> Bool {
     if line.quantity <= 0 and row.taxes.any(tax => tax > 0) { return false }
   }
 
-  rows = sale.lines.map(row => figures(row))
-  figures(sale.total) == List.filled_by(sale.authorities.size + 2, a => column_total(rows, a))
+  assessment_faults(sale).is_empty()
 }
 
 // Returns each reason, other than the result's size, to refuse a return.

@@ -58,26 +58,21 @@ export fn still_standing(invoice: Invoice, sale: Assessment, so_far: [Return]) -
 fn could_be_for(sale: Assessment, lines: [Line]) -> Bool {
   claim result == is_plausible(sale, lines)
 
-  if sale.lines.size != lines.size or sale.total.taxes.size != sale.authorities.size {
-    return false
-  }
-
+  if sale.lines.size != lines.size { return false }
+  check_sums(sale) catch _ { return false }
   for at, line in lines {
-    if not could_be_on(sale.lines[at], line, sale.authorities.size) { return false }
+    if not could_be_on(sale.lines[at], line) { return false }
   }
 
-  total = add_up(sale.lines, sale.authorities.size) catch TooLarge {} { return false }
-  total == sale.total
+  true
 }
 
-fn could_be_on(amounts: Amounts, line: Line, authority_count: Size) -> Bool {
-  claim result == (adds_up(amounts, authority_count) and is_plausible_on(amounts, line))
+fn could_be_on(amounts: Amounts, line: Line) -> Bool {
+  claim result == is_plausible_on(amounts, line)
 
   price = if line.price_is is :gross { amounts.gross } else { amounts.net }
   not line.has_bad_discount()
     and price == line.price()
-    and amounts.taxes.size == authority_count
-    and amounts.net + amounts.taxes.sum(tax => i128(tax)) == amounts.gross
     and amounts.taxes.all(tax => tax == 0 or tax.sign() == line.quantity.sign())
 }
 

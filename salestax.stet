@@ -9,13 +9,15 @@ import time { Date }
 import ./exact { Cents, Exact, TooLarge, fits, to_cents, values }
 import ./fraction { Fraction, are_equal, nearest_is_rounded, up_is_furthest }
 import ./harms { does_no_harm, goes_with_the_goods, saves_just_the_discount, spares_the_exempt }
-import ./invoice { Amounts, Assessment, BadInvoice, BadReturn, Basis, Invoice, Line, Return }
+import ./invoice {
+  Amounts, Assessment, BadAssessment, BadInvoice, BadReturn, Basis, Invoice, Line, Return,
+}
 import ./law {
   Item, Place, Working, adds_up, are_allowed, bulk, column, count_on, equals_have_one_bulk,
-  equals_settle_alike, has_fair_discount, has_form_of, has_no_repeats, is_balanced, is_close,
-  is_fault, is_line_difference, is_note, is_plausible, is_plausible_on, is_return_fault, is_right,
-  is_rounded_for, is_standing, is_total_of, is_within, item_price, keeps_price, line_price,
-  price_in, price_refunded, refund_is_within, refunded, tax_of,
+  equals_settle_alike, has_fair_discount, has_form_of, has_no_repeats, is_assessment_fault,
+  is_balanced, is_close, is_fault, is_line_difference, is_note, is_plausible, is_plausible_on,
+  is_return_fault, is_right, is_rounded_for, is_standing, is_total_of, is_within, item_price,
+  keeps_price, line_price, price_in, price_refunded, refund_is_within, refunded, tax_of,
 }
 import ./rulebook { Rulebook, has_terms_of, is_placed, is_stack_of }
 import ./shares { round_taxes }
@@ -41,7 +43,7 @@ export fn assess(rules: Rulebook, invoice: Invoice) -> Assessment fails BadInvoi
   claim if succeeds { adds_up(result.total, result.authorities.size) }
   claim if succeeds { is_total_of(result.total, result.lines) }
 
-  // So a return is never refused for a true assessment.
+  // So no credit note is refused for a true assessment.
   claim if succeeds { is_plausible(result, invoice.lines) }
 
   if invoice.lines.find_where(line => line.has_bad_discount()) is some(at) {
@@ -60,14 +62,25 @@ export fn assess(rules: Rulebook, invoice: Invoice) -> Assessment fails BadInvoi
 }
 
 // Returns the full credit note for a sale. It needs no tables, so it's exact even if they've been
-// corrected since.
-export fn credit_note(sale: Assessment) -> Assessment {
+// corrected since. A wrong record that still adds up is reversed as given.
+export fn credit_note(sale: Assessment) -> Assessment fails BadAssessment {
   claim never panics
-  claim result.authorities == sale.authorities and result.lines.size == sale.lines.size
-  claim every at in 0..sale.lines.size { cancels(result.lines[at], sale.lines[at]) }
-  claim cancels(result.total, sale.total)
-  claim is_balanced(result)
+  claim if succeeds {
+    result.authorities == sale.authorities and result.lines.size == sale.lines.size
+  }
 
+  claim if succeeds {
+    every at in 0..sale.lines.size { cancels(result.lines[at], sale.lines[at]) }
+  }
+
+  claim if succeeds { cancels(result.total, sale.total) }
+  claim if succeeds { is_balanced(result) }
+
+  // Every call claims that its result is balanced, so nothing that the library returned is refused.
+  claim succeeds == is_balanced(sale)
+  claim if fails problem { is_assessment_fault(problem, sale) }
+
+  check_sums(sale)
   Assessment {
     authorities: sale.authorities,
     lines: sale.lines.map(line => negated(line)),
@@ -84,6 +97,20 @@ spec fn cancels(credit: Amounts, sale: Amounts) -> Bool {
 
 fn negated(amounts: Amounts) -> Amounts {
   Amounts { net: -amounts.net, taxes: amounts.taxes.map(tax => -tax), gross: -amounts.gross }
+}
+
+// The caller kept the assessment, so it may have been damaged.
+fn check_sums(sale: Assessment) fails BadAssessment {
+  claim succeeds == is_balanced(sale)
+  claim if fails problem { is_assessment_fault(problem, sale) }
+
+  for at, line in sale.lines {
+    gross = line.net + line.taxes.sum(tax => i128(tax))
+    if line.taxes.size != sale.authorities.size or line.gross != gross { fail :bad_line(at) }
+  }
+
+  total = add_up(sale.lines, sale.authorities.size) catch TooLarge {} { fail :bad_total }
+  if total != sale.total { fail :bad_total }
 }
 
 // What each authority is owed on each line, before any rounding.

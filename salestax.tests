@@ -321,7 +321,3 @@ test "a credit note reverses every amount, as returning every item does" {
 
   expect credit_note(sale) == sell(tables, [net(110, -1), gross(120, -1), net(10)])
 }
-
-test "crediting a credit note gives the sale back" (sale: Assessment) {
-  expect credit_note(credit_note(sale)) == sale
-}

@@ -115,6 +115,21 @@ static void print(const char *title, const salestax_Invoice *invoice, const sale
   print_row("total", &owed->total);
 }
 
+// Prints a sale's full credit note, or reports why it was refused.
+static bool print_credit(const salestax_Invoice *invoice, const salestax_Assessment *sale) {
+  salestax_AssessmentOrBadAssessment credit = salestax_credit_note(sale);
+  if (credit.kind == salestax_AssessmentOrBadAssessment_failed) {
+    salestax_Text why = salestax_BadAssessment_message(&credit.failed);
+    refuse(why.data, why.size);
+    salestax_drop_Text(&why);
+    return false;
+  }
+
+  print("Credit for a sale", invoice, &credit.ok);
+  salestax_drop_Assessment(&credit.ok);
+  return true;
+}
+
 // Prints a note or what still stands, or reports why it was refused. Then frees it.
 static bool print_part(const char *title, const salestax_Invoice *invoice, salestax_AssessmentOrBadReturn part) {
   if (part.kind == salestax_AssessmentOrBadReturn_failed) {
@@ -171,15 +186,14 @@ static bool issue(const salestax_Rulebook *rules, const salestax_Invoice *invoic
     return false;
   }
 
+  bool ok;
   if (is_credit) {
-    salestax_Assessment credit = salestax_credit_note(&sale.ok);
-    print("Credit for a sale", invoice, &credit);
-    salestax_drop_Assessment(&credit);
+    ok = print_credit(invoice, &sale.ok);
   } else {
     print("Sale", invoice, &sale.ok);
+    ok = !returns || print_returns(invoice, &sale.ok, returns);
   }
 
-  bool ok = !returns || print_returns(invoice, &sale.ok, returns);
   salestax_drop_Assessment(&sale.ok);
   return ok;
 }

@@ -35,11 +35,28 @@ static void a_sale_and_its_credit_note(const salestax_Rulebook *rules) {
   assert(has(sale.ok.total, 100800, 6000, 7950, 431, 115181));
 
   // The credit note has its own memory.
-  salestax_Assessment credit = salestax_credit_note(&sale.ok);
+  salestax_AssessmentOrBadAssessment credit = salestax_credit_note(&sale.ok);
+  assert(credit.kind == salestax_AssessmentOrBadAssessment_ok);
   salestax_drop_Assessment(&sale.ok);
-  assert(is(credit.authorities.data[1], "shire") && has(credit.lines.data[1], -800, 0, 0, -3, -803));
-  assert(has(credit.total, -100800, -6000, -7950, -431, -115181));
-  salestax_drop_Assessment(&credit);
+  assert(is(credit.ok.authorities.data[1], "shire") && has(credit.ok.lines.data[1], -800, 0, 0, -3, -803));
+  assert(has(credit.ok.total, -100800, -6000, -7950, -431, -115181));
+  salestax_drop_Assessment(&credit.ok);
+}
+
+static void a_damaged_record_is_a_result_that_says_why(void) {
+  salestax_Amounts line = {.net = 3000, .taxes = LIST(int64_t, 180), .gross = 3180};
+  salestax_Assessment sale = {.authorities = LIST(salestax_Text, TEXT("realm")), .lines = {&line, 1, 0}, .total = line};
+  sale.total.gross = 99999;
+  salestax_AssessmentOrBadAssessment credit = salestax_credit_note(&sale);
+  assert(credit.kind == salestax_AssessmentOrBadAssessment_failed);
+  assert(credit.failed.kind == salestax_BadAssessment_bad_total);
+  salestax_Text message = salestax_BadAssessment_message(&credit.failed);
+  assert(is(message, "the assessment's total isn't the sum of its lines, or hasn't one tax for each authority"));
+  salestax_drop_Text(&message);
+
+  // This isn't an amount at all, so it stops the call, as a negative price would.
+  sale.total.gross = INT64_MIN;
+  assert(salestax_try_credit_note(NULL, &sale, &credit) == salestax_PANICKED);
 }
 
 static void bad_tables_say_why(void) {
@@ -143,6 +160,7 @@ int main(int argc, char **argv) {
     a_bad_discount_is_a_result_that_names_its_line(&rules.ok);
     a_value_outside_its_type_stops_just_that_call(&rules.ok);
     a_sale_and_its_credit_note(&rules.ok);
+    a_damaged_record_is_a_result_that_says_why();
     threads_can_share_a_rulebook(&rules.ok);
   }
 
