@@ -130,6 +130,31 @@ line 8: $returns_usage
 line 9: $usage
 END
 
+# A last line with no newline may have lost its end, so it's reported and nothing of it is printed.
+first='sale uplands 2027-01-06 tools 1 1000 net'
+cat > dist/first.out <<'END'
+Sale in uplands on 2027-01-06
+                 net     realm     gross
+  tools        10.00      0.60     10.60
+  total        10.00      0.60     10.60
+END
+cut_short='cut short, with no newline at its end'
+for last in 'sale harbor 2027-01-06 coats 3 12000 net less 30' 'returns harbor 2027-01-06 tools 30 1999 net / 0 1'; do
+  for end in '' '\r'; do
+    status=0
+    printf "$first\n$last$end" | dist/batch > dist/cut.out 2> dist/cut.err || status=$?
+    diff dist/first.out dist/cut.out
+    echo "line 2: $cut_short" | diff - dist/cut.err
+    test "$status" = 1
+  done
+done
+
+# One that's only blanks is ignored.
+printf "$first\r\n  " | dist/batch > dist/cut.out 2>&1
+diff dist/first.out dist/cut.out
+dist/batch < /dev/null > dist/cut.out 2>&1
+diff /dev/null dist/cut.out
+
 # The README's examples work as they're written.
 run_example() {
   awk -v n="$1" '/^```/ { is_c = $0 == "```c" && ++seen == n; next } is_c' README.md > dist/example.c
