@@ -130,6 +130,31 @@ line 8: $returns_usage
 line 9: $usage
 END
 
+# Wherever its input is cut, the job prints just what the whole lines give, and reports the rest.
+cut_short='cut short, with no newline at its end'
+{
+  cat hosts/c/sales.txt hosts/c/returns.txt
+  printf '\n \tcredit uplands 2027-01-06 coats 3 12000 net less 3000 \r\n \t\r\n'
+  echo 'returns uplands 2027-01-06 tools 30 1999 gross less 100 / 0 12 / 0 10'
+} > dist/whole.txt
+for size in $(seq 0 $(wc -c < dist/whole.txt)); do
+  head -c "$size" dist/whole.txt > dist/cut.txt
+  count=$(wc -l < dist/cut.txt)
+  head -n $((count)) dist/whole.txt | dist/batch > dist/cut.expected
+  if tail -n +$((count + 1)) dist/cut.txt | grep -q '[^[:space:]]'; then
+    expected="1 line $((count + 1)): $cut_short"
+  else
+    expected='0 '
+  fi
+
+  status=0
+  dist/batch < dist/cut.txt > dist/cut.out 2> dist/cut.err || status=$?
+  if ! diff dist/cut.expected dist/cut.out || test "$status $(cat dist/cut.err)" != "$expected"; then
+    echo "cut after $size bytes: expected '$expected', and got '$status $(cat dist/cut.err)'"
+    exit 1
+  fi
+done
+
 # A last line with no newline may have lost its end, so it's reported and nothing of it is printed.
 first='sale uplands 2027-01-06 tools 1 1000 net'
 cat > dist/first.out <<'END'
@@ -138,7 +163,6 @@ Sale in uplands on 2027-01-06
   tools        10.00      0.60     10.60
   total        10.00      0.60     10.60
 END
-cut_short='cut short, with no newline at its end'
 for last in 'sale harbor 2027-01-06 coats 3 12000 net less 30' 'returns harbor 2027-01-06 tools 30 1999 net / 0 1'; do
   for end in '' '\r'; do
     status=0
