@@ -17,6 +17,7 @@
 11. A discounted line is taxed exactly as its items would be at the lower price, even if that has a fraction of a cent.
 12. On a sale, exactly the discount comes off its line's price, toward zero and never past it, and no other line's price changes.
 13. Once k of a line's n items have come back, their share of its discount is k/n of it, to the nearest cent, with a half going to the even cent.
+14. The batch job prints nothing of a line that has no newline at its end.
 
 ## Other rules that a user would notice
 ### Sales

@@ -9,6 +9,7 @@ cc -O2 -iquote out hosts/c/batch.c out/salestax_rt.c out/salestax_try.c out/libs
 out/batch < hosts/c/sales.txt
 out/batch < hosts/c/returns.txt
 ```
+**Every line of its input has to end with a newline.** A last line that doesn't is reported as cut short, by its number, like any bad line: nothing of it is printed, and the exit status is 1. One that's only blanks is ignored. A cut exactly between lines can't be noticed.
 
 ## Call it from C
 Write your tables as [districts.h](hosts/c/districts.h) does, and compile them once. Then assess each invoice. Money is in cents, and rates are in millionths, so 8.875% is 88750. To run this, save it in hosts/c/ and build it in place of batch.c.
@@ -205,7 +206,7 @@ The proofs stop at Stet's libraries, whose claims they take as given. Stet hasn'
 - That an invoice near the 64-bit limit is refused only if an amount on it really doesn't fit.
 - That an invoice with every quantity negated, in the same order, gives the same amounts as the credit note.
 - The English messages for refusals.
-- The C interface, threads that share a rulebook, and the batch job, in test/hosts.sh.
+- The C interface, threads that share a rulebook, and the batch job, in test/hosts.sh. That includes cutting a batch at every byte.
 - That an invoice whose 50,000 products each have a threshold, with or without a discount, doesn't take quadratic time, and nor does a district with 32,768 taxes, thresholds and authorities, in the same script.
 - That a return's time grows in step with the lines and entries, also in that script.
 

@@ -8,6 +8,9 @@
 // `credit` prints the full credit note for that sale. `returns` prints the sale, a credit note for
 // each return that follows a slash, and what still stands. Its lines are numbered from 0. A bad
 // invoice or return is reported and skipped, and the exit status is then 1.
+//
+// Every line has to end with a newline. A last line that doesn't is reported as cut short, unless it's
+// only blanks. A cut exactly between lines can't be noticed.
 #include <errno.h>
 #include <inttypes.h>
 #include <stdio.h>
@@ -216,9 +219,11 @@ static bool handle_returns(const salestax_Rulebook *rules, salestax_Invoice *inv
 static bool handle(const salestax_Rulebook *rules, char *input, size_t size) {
   static const char usage[] =
     "expected sale|credit|returns DISTRICT YYYY-MM-DD [PRODUCT QUANTITY CENTS net|gross [less CENTS]]...";
+  static const char cut_short[] = "cut short, with no newline at its end";
+  if (strspn(input, blanks) == size) return true;
+  if (input[size - 1] != '\n') return refuse(cut_short, strlen(cut_short));
   if (strlen(input) != size) return refuse(usage, strlen(usage));
   const char *kind = strtok(input, blanks);
-  if (!kind) return true;
 
   // Each of an invoice's lines takes at least 10 bytes, as in " p 1 1 net".
   salestax_Invoice invoice = {.lines = {.data = calloc(size / 10 + 1, sizeof(salestax_Line))}};
