@@ -22,6 +22,9 @@ dist/speed
 link hosts/c/growth.c dist/growth
 dist/growth
 
+link hosts/c/country.c dist/country
+dist/country
+
 link hosts/c/batch.c dist/batch
 dist/batch < hosts/c/sales.txt > dist/sales.out
 diff hosts/c/sales.expected dist/sales.out
