@@ -18,6 +18,7 @@
 12. On a sale, exactly the discount comes off its line's price, toward zero and never past it, and no other line's price changes.
 13. Once k of a line's n items have come back, their share of its discount is k/n of it, to the nearest cent, with a half going to the even cent.
 14. The batch job prints nothing of a line that has no newline at its end.
+15. While each district has only a few taxes, the time to compile grows about in step with the tables' size, whichever taxes are on top.
 
 ## Other rules that a user would notice
 ### Sales

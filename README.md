@@ -208,6 +208,7 @@ The proofs stop at Stet's libraries, whose claims they take as given. Stet hasn'
 - The English messages for refusals.
 - The C interface, threads that share a rulebook, and the batch job, in test/hosts.sh. That includes cutting a batch at every byte.
 - That an invoice whose 50,000 products each have a threshold, with or without a discount, doesn't take quadratic time, and nor does a district with 32,768 taxes, thresholds and authorities, in the same script.
+- That the time to compile grows in step with the districts, whichever of their local, regional and national taxes are on top, in that script too.
 - That a return's time grows in step with the lines and entries, also in that script.
 
 The first four are compared with a plain version, model.tests, on generated tables and invoices, as are all of the amounts. Those include tables with mistakes, days with no rate, and prices on both sides of the last cent that fits. So are returns, including faulty and huge ones, and the refusals of damaged records.
@@ -215,4 +216,6 @@ The first four are compared with a plain version, model.tests, on generated tabl
 The numbers, dates, names and choices that C passes in are checked on every call. Its pointers, sizes, capacities, `is_some` flags and rulebook are trusted.
 
 ## Speed
-The arithmetic is exact, with no limit on lines or layers. With the sample's four taxes, a line takes about 10 microseconds, and one invoice of a million lines takes about 680 MB. Time grows about in step with the lines, and with the district's taxes. A chain of taxes on taxes takes longer, since each link adds six digits to every amount, so a line under a chain of 1,000 takes 5 to 10 ms. A note, or what still stands, takes about 0.6 microseconds for each of the sale's lines, whatever the counts, and its time grows in step with the lines and the entries. Call it from a thread that has more than 1 MB of stack left.
+The arithmetic is exact, with no limit on lines or layers. With the sample's four taxes, a line takes about 10 microseconds, and one invoice of a million lines takes about 680 MB. Time grows about in step with the lines, and with the district's taxes. A chain of taxes on taxes takes longer, since each link adds six digits to every amount, so a line under a chain of 1,000 takes 5 to 10 ms. A note, or what still stands, takes about 0.6 microseconds for each of the sale's lines, whatever the counts, and its time grows in step with the lines and the entries. Call the library from a thread that has more than 1 MB of stack left.
+
+While each district has only a few taxes, the time to compile grows about in step with the tables' size, whichever taxes are on top. 40,000 districts with five taxes each take about 0.4 s. Each district keeps a copy of its authorities' names, so a name that's many kilobytes long counts once for each.

@@ -47,7 +47,7 @@ pub spec fn is_stack_of(stack: Stack, place: Place, product: Text, day: Date) ->
 }
 
 pub spec fn is_placed(levy: Levy, tax: Tax, place: Place) -> Bool {
-  levy.on_top_of == place.under(tax)
+  is_permutation(levy.on_top_of, place.under(tax))
     and levy.authority < place.authorities.size
     and place.authorities[levy.authority].name == tax.authority
 }
@@ -62,7 +62,7 @@ pub spec fn has_terms_of(levy: Levy, tax: Tax, product: Text, day: Date) -> Bool
 type Schedule {
   name: Text,
   authority: Authority,
-  on_top_of: List<Text>,
+  on_top_of: Set<Text>,
   rates: Timeline<Millionths>,
   exemptions: ByProduct<Exempt>,
   thresholds: ByProduct<Cutoff>,
@@ -210,7 +210,7 @@ export fn compile(tables: Tables) -> Rulebook fails BadTables {
 }
 
 fn schedule(tax: Tax, authority: Authority, products: Names) -> Schedule fails BadTables {
-  proved require authority.name == tax.authority
+  proved require authority.name == tax.authority and has_no_repeats(tax.on_top_of)
   claim if succeeds {
     result.tax == tax and result.authority == authority and result.is_faithful(products.names)
   }
@@ -218,7 +218,7 @@ fn schedule(tax: Tax, authority: Authority, products: Names) -> Schedule fails B
   Schedule {
     name: tax.name,
     authority,
-    on_top_of: tax.on_top_of,
+    on_top_of: Set.of(tax.on_top_of),
     rates: rates_of(tax),
     exemptions: exemptions_of(tax, products),
     thresholds: thresholds_of(tax, products),
@@ -327,6 +327,10 @@ fn bottom_first(taxes: [Tax]) -> List<Tax> fails BadTables {
     every at, tax in result { taxes.has(tax) and rests_on_earlier(result, at) }
   }
 
+  claim if succeeds {
+    every tax in result { has_no_repeats(tax.on_top_of) }
+  }
+
   names = Names.new(:tax, taxes.map(tax => tax.name))
   var edges = List<(Int, Int)>()
   for at, tax in taxes {
@@ -401,9 +405,8 @@ fn jurisdiction(
     invariant every i, layer in layers { layer.is_for(source.taxes[i], source, schedules) }
 
     tax = schedules[at]
-    proof lower_taxes_are_placed(source, done, placed)
-    on_top_of = tax.on_top_of.filter_map(name => placed.get(name))
-    prove on_top_of == source.under(source.taxes[done])
+    on_top_of = positions_of(tax.on_top_of, placed)
+    proof lower_taxes_are_placed(source, done, placed, tax.on_top_of, on_top_of)
     depth = 1 + (on_top_of.map(lower => layers[lower].depth).max() else 0)
     authority = owed.position(tax.authority) else never
     placed[tax.name] = layers.size
@@ -417,6 +420,19 @@ fn jurisdiction(
     scale: scale_for(depth),
     depth: proof_only(depth),
     source: proof_only(source),
+  }
+}
+
+// Returns the positions of those names that have one, in no particular order. It goes through the
+// smaller of the two, since a tax can be on top of every district's, and a district can have many.
+fn positions_of(names: Set<Text>, placed: Map<Text, Size>) -> List<Size> {
+  proved require is_one_to_one(placed)
+  claim are_positions_of(result, names, placed)
+
+  if names.size <= placed.size {
+    names.filter_map(name => placed.get(name))
+  } else {
+    placed.filter_map((name, at) => if names.has(name) { at } else { none })
   }
 }
 

@@ -6,7 +6,7 @@ part of rulebook
 spec fn Schedule.is_faithful(self, products: [Text]) -> Bool {
   opaque
   @name == @tax.name
-    and @on_top_of == @tax.on_top_of
+    and is_set_of(@on_top_of, @tax.on_top_of)
     and @authority.name == @tax.authority
     and every day: Date { @rates.value_on(day) == rate_on(@tax, day) }
     and every day: Date {
@@ -50,7 +50,7 @@ spec fn Layer.is_for(self, tax: Tax, place: Place, schedules: [Schedule]) -> Boo
     and schedules[@schedule].tax == tax
     and @authority < place.authorities.size
     and place.authorities[@authority].name == tax.authority
-    and @on_top_of == place.under(tax)
+    and is_permutation(@on_top_of, place.under(tax))
 }
 
 spec fn are_stacked(layers: [Layer], authority_count: Int) -> Bool {
@@ -87,6 +87,10 @@ spec fn ByProduct.holds(self, rows: [(ProductId?, Entry<T>)], key: ProductId?, d
 spec fn is_index(positions: Map<Text, Size>, names: [Text]) -> Bool {
   every at, name in names { positions.get(name) is some(found) and found == at }
     and every name, at in positions { at < names.size and names[at] == name }
+}
+
+spec fn is_set_of(set: Set<Text>, names: [Text]) -> Bool {
+  has_no_repeats(names) and every name: Text { set.has(name) == names.has(name) }
 }
 
 spec fn entries_for<T: Owned + Copy>(
@@ -165,7 +169,7 @@ spec fn are_ready(schedules: [Schedule], taxes: Names, tables: Tables) -> Bool {
     and every at, each in schedules {
       each.name == taxes.names[at]
         and each.name == each.tax.name
-        and each.on_top_of == each.tax.on_top_of
+        and is_set_of(each.on_top_of, each.tax.on_top_of)
         and each.authority.name == each.tax.authority
         and tables.taxes.has(each.tax)
         and tables.authorities.has(each.authority)
@@ -229,24 +233,53 @@ proof fn is_whole_district(
   prove has_no_repeats(place.taxes.map(tax => tax.name))
 }
 
-// By the time that a tax is placed, so are all of the district's that it's on top of.
-proof fn lower_taxes_are_placed(place: Place, done: Int, placed: Map<Text, Size>) {
-  require 0 <= done < place.taxes.size, is_bottom_first(place.taxes)
-  require is_index(placed, place.taxes[..done].map(tax => tax.name))
-  claim place.taxes[done].on_top_of.filter_map(name => placed.get(name))
-    == place.under(place.taxes[done])
-
-  lookups_agree(place.taxes[done].on_top_of, placed, place.taxes)
+spec fn is_one_to_one(placed: Map<Text, Size>) -> Bool {
+  every name, at in placed {
+    every other, position in placed { position != at or other == name }
+  }
 }
 
-proof fn lookups_agree(names: [Text], placed: Map<Text, Size>, taxes: [Tax]) {
-  require every name in names {
-    placed.get(name) == taxes.find_where(lower => lower.name == name)
+// Whether it has, once each, the positions of those names that have one.
+spec fn are_positions_of(positions: [Size], names: Set<Text>, placed: Map<Text, Size>) -> Bool {
+  positions.all_distinct(at => at)
+    and every name, at in placed {
+      if names.has(name) { positions.has(at) }
+    }
+    and every position in positions {
+      any name, at in placed { at == position and names.has(name) }
+    }
+}
+
+// By the time that a tax is placed, so are all of the district's that it's on top of.
+proof fn lower_taxes_are_placed(
+  place: Place,
+  done: Int,
+  placed: Map<Text, Size>,
+  names: Set<Text>,
+  found: [Size],
+) {
+  require 0 <= done < place.taxes.size, is_bottom_first(place.taxes)
+  require is_index(placed, place.taxes[..done].map(tax => tax.name))
+  require is_set_of(names, place.taxes[done].on_top_of), are_positions_of(found, names, placed)
+  claim is_permutation(found, place.under(place.taxes[done]))
+
+  spec under = place.under(place.taxes[done])
+  lookups_are_distinct(place.taxes[done].on_top_of, place.taxes)
+  prove every at in under { 0 <= at < done and names.has(place.taxes[at].name) }
+  prove every at in found { under.has(at) }
+  prove every at in under { found.has(at) } by {
+    prove placed.get(place.taxes[at].name) is some(position) and position == at
   }
+}
 
+proof fn lookups_are_distinct(names: [Text], taxes: [Tax]) {
+  require has_no_repeats(names)
   decreases names.size
-  claim names.filter_map(name => placed.get(name))
-    == names.filter_map(name => taxes.find_where(lower => lower.name == name))
 
-  if names.size > 0 { lookups_agree(names[..names.size - 1], placed, taxes) }
+  spec found = names.filter_map(name => taxes.find_where(lower => lower.name == name))
+
+  claim found.all_distinct(at => at)
+  claim every at in found { 0 <= at < taxes.size and names.has(taxes[at].name) }
+
+  if names.size > 0 { lookups_are_distinct(names[..names.size - 1], taxes) }
 }

@@ -4,6 +4,17 @@ proof fn stack_follows_tables(stack: Stack, place: Place, line: Line, day: Date,
   require is_stack_of(stack, place, line.product, day),
     stack.charges(item, item_price(line), line.price_is)
   claim place.charges(item, line, day)
+
+  prove every at, levy in stack.levies {
+    levy.below(item.taxes)
+      == place.under(place.taxes[at]).sum(lower => item.taxes.get(lower) else 0)
+  } by {
+    permutation_sum(
+      levy.on_top_of,
+      place.under(place.taxes[at]),
+      lower => item.taxes.get(lower) else 0,
+    )
+  }
 }
 
 spec fn scaled(amount: Exact, sign: Int) -> Fraction {
