@@ -47,6 +47,8 @@ out/salestax.h describes every type. Free each result with its `salestax_drop_` 
 
 An impossible value, such as February 30, a negative price, an amount of -2^63 or a name that isn't UTF-8, **aborts the process** in a plain call. So use a call's `salestax_try_` form on data from outside. It returns a status, and `salestax_stopped()` says why.
 
+**Pass `NULL` as that form's first argument, which is a heap.** With no heap, a call that stops leaves the rulebook and earlier results as they were, and the next call works. At worst it leaks its own working memory. If a call with a heap stops, **everything that was made with that heap is freed,** including the rulebook and earlier sales and notes, so don't read or drop them. Every later call with that heap does nothing, and returns `salestax_HEAP_LOST`.
+
 ## Credit a whole sale
 Pass `salestax_credit_note` the assessment that you kept. It never refuses one that the library returned, whether that's a sale, a note or what still stands. It can only check the sums, so **a wrong record that still adds up is reversed as given.**
 
@@ -206,7 +208,7 @@ The proofs stop at Stet's libraries, whose claims they take as given. Stet hasn'
 - That an invoice near the 64-bit limit is refused only if an amount on it really doesn't fit.
 - That an invoice with every quantity negated, in the same order, gives the same amounts as the credit note.
 - The English messages for refusals.
-- The C interface, threads that share a rulebook, and the batch job, in test/hosts.sh. That includes cutting a batch at every byte.
+- The C interface, threads that share a rulebook, and the batch job, in test/hosts.sh. That includes what a stopped call loses, with a heap and without, and a batch that's cut at any byte.
 - That an invoice whose 50,000 products each have a threshold, with or without a discount, doesn't take quadratic time, and nor does a district with 32,768 taxes, thresholds and authorities, in the same script.
 - That the time to compile grows in step with the districts, whichever of their local, regional and national taxes are on top, in that script too.
 - That a return's time grows in step with the lines and entries, also in that script.

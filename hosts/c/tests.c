@@ -102,6 +102,60 @@ static void a_value_outside_its_type_stops_just_that_call(const salestax_Ruleboo
   assert(salestax_try_assess(NULL, rules, &invoice, &sale) == salestax_PANICKED);
 }
 
+static salestax_TryStatus sell_tools(salestax_Heap *heap, const salestax_Rulebook *rules, salestax_Date date,
+                                     salestax_AssessmentOrBadInvoice *sale) {
+  salestax_Line line = {.product = TEXT("tools"), .quantity = 3, .unit_price = 1000, .price_is = salestax_Basis_net};
+  salestax_Invoice invoice = {.district = TEXT("uplands"), .sale_date = date, .lines = {&line, 1, 0}};
+  return salestax_try_assess(heap, rules, &invoice, sale);
+}
+
+static bool is_sale_of_tools(const salestax_AssessmentOrBadInvoice *sale) {
+  if (sale->kind != salestax_AssessmentOrBadInvoice_ok) return false;
+  salestax_Amounts total = sale->ok.total;
+  return is(sale->ok.authorities.data[0], "realm") &&
+         total.net == 3000 && total.taxes.size == 1 && total.taxes.data[0] == 180 && total.gross == 3180;
+}
+
+static const salestax_Date good_date = {2027, 1, 6}, bad_date = {2027, 2, 30};
+
+static void with_no_heap_a_stop_loses_nothing_else(void) {
+  salestax_RulebookOrBadTables rules;
+  salestax_AssessmentOrBadInvoice first, second, third;
+  assert(salestax_try_compile(NULL, &district_tables, &rules) == salestax_RETURNED);
+  assert(sell_tools(NULL, &rules.ok, good_date, &first) == salestax_RETURNED);
+  assert(sell_tools(NULL, &rules.ok, bad_date, &second) == salestax_PANICKED);
+  assert(sell_tools(NULL, &rules.ok, good_date, &third) == salestax_RETURNED);
+  assert(is_sale_of_tools(&first) && is_sale_of_tools(&third));
+  salestax_drop_Assessment(&first.ok);
+  salestax_drop_Assessment(&third.ok);
+  salestax_drop_Rulebook(&rules.ok);
+}
+
+static void *allocate_counted(void *blocks, size_t size) {
+  ++*(size_t *)blocks;
+  return malloc(size);
+}
+
+static void release_counted(void *blocks, void *block) {
+  --*(size_t *)blocks;
+  free(block);
+}
+
+static void with_a_heap_a_stop_loses_all_that_was_made_with_it(void) {
+  size_t blocks = 0;
+  salestax_Heap heap = {.allocate = allocate_counted, .release = release_counted, .context = &blocks};
+  salestax_RulebookOrBadTables rules;
+  salestax_AssessmentOrBadInvoice first, second, third;
+  assert(salestax_try_compile(&heap, &district_tables, &rules) == salestax_RETURNED);
+  assert(sell_tools(&heap, &rules.ok, good_date, &first) == salestax_RETURNED);
+  assert(is_sale_of_tools(&first) && blocks > 0);
+
+  // This frees the rulebook and the first sale.
+  assert(sell_tools(&heap, &rules.ok, bad_date, &second) == salestax_PANICKED);
+  assert(blocks == 0);
+  assert(sell_tools(&heap, &rules.ok, good_date, &third) == salestax_HEAP_LOST);
+}
+
 static void a_long_invoice_adds_up(const salestax_Rulebook *rules, size_t count) {
   salestax_Line *lines = calloc(count, sizeof *lines);
   assert(lines);
@@ -159,6 +213,8 @@ int main(int argc, char **argv) {
     a_bad_invoice_says_why(&rules.ok);
     a_bad_discount_is_a_result_that_names_its_line(&rules.ok);
     a_value_outside_its_type_stops_just_that_call(&rules.ok);
+    with_no_heap_a_stop_loses_nothing_else();
+    with_a_heap_a_stop_loses_all_that_was_made_with_it();
     a_sale_and_its_credit_note(&rules.ok);
     a_damaged_record_is_a_result_that_says_why();
     threads_can_share_a_rulebook(&rules.ok);
