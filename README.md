@@ -11,6 +11,8 @@ out/batch < hosts/c/returns.txt
 ```
 **Every line of its input has to end with a newline.** A last line that doesn't is reported as cut short, by its number, like any bad line: nothing of it is printed, and the exit status is 1. One that's only blanks is ignored. A cut exactly between lines can't be noticed.
 
+**The job's `credit` and `returns` work the sale out again from the current tables,** since its input doesn't say what was paid. If the tables have been corrected since, it can refund more or less than was paid, with no warning. Tools that sold for 530.00 at 6% are credited 532.50 once that day's rate is corrected to 6.5%. If you copy the job, keep each sale's assessment instead, and credit that.
+
 ## Call it from C
 Write your tables as [districts.h](hosts/c/districts.h) does, and compile them once. Then assess each invoice. Money is in cents, and rates are in millionths, so 8.875% is 88750. To run this, save it in hosts/c/ and build it in place of batch.c.
 ```c

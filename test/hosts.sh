@@ -182,6 +182,18 @@ diff dist/first.out dist/cut.out
 dist/batch < /dev/null > dist/cut.out 2>&1
 diff /dev/null dist/cut.out
 
+# `credit` and `returns` go by the current tables, as the README warns. These tools sold for 530.00.
+mkdir -p dist/corrected
+cp hosts/c/batch.c dist/corrected
+sed 's/millionths = 60000/millionths = 65000/' hosts/c/districts.h > dist/corrected/districts.h
+link dist/corrected/batch.c dist/corrected/batch
+tools='uplands 2027-01-06 tools 1 50000 net'
+{
+  echo "sale $tools" | dist/batch
+  printf '%s\n' "credit $tools" "returns $tools / 0 1" | dist/corrected/batch
+} > dist/corrected.out
+test "$(awk '$1 == "total" { print $NF }' dist/corrected.out | paste -s -d ' ' -)" = '530.00 -532.50 532.50 -532.50 0.00'
+
 # The README's examples work as they're written.
 run_example() {
   awk -v n="$1" '/^```/ { is_c = $0 == "```c" && ++seen == n; next } is_c' README.md > dist/example.c

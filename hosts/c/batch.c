@@ -9,6 +9,10 @@
 // each return that follows a slash, and what still stands. Its lines are numbered from 0. A bad
 // invoice or return is reported and skipped, and the exit status is then 1.
 //
+// The input doesn't say what was paid, so `credit` and `returns` work the sale out again from the
+// current tables. If those have been corrected since the sale, they can refund more or less than was
+// paid, with no warning. If you copy this job, keep each sale's assessment instead, and credit that.
+//
 // Every line has to end with a newline. A last line that doesn't is reported as cut short, unless it's
 // only blanks. A cut exactly between lines can't be noticed.
 #include <errno.h>
