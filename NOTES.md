@@ -1,7 +1,7 @@
 # Notes
 
 ## Open questions
-1. **How should a returned item's share of a discount be rounded?** The ticket says only "to a whole cent". Rounding each note's share by itself would break rule 8: three tools with 1.00 off, returned one at a time, would give up only 0.99 of it. So it's the running share that's rounded, as a tax's is (rule 13), and those notes give up 0.33, 0.34 and 0.33. At a half it's the discount's share that goes to the even cent, and not the refund.
+None.
 
 ## Rules that must always hold
 1. Net price and taxes add up exactly to the gross, in cents, on each line and in the totals. That goes for a sale, every credit note and what still stands, whatever record the library was given.
