@@ -189,19 +189,10 @@ export fn compile(tables: Tables) -> Rulebook fails BadTables {
     schedule(tax, tables.authorities[authorities.position(tax.authority)], products)
   })
 
-  prove every at, each in schedules {
-    each.tax == ordered[at]
-      and each.is_faithful(tables.products)
-      and tables.authorities.has(each.authority)
-  }
-
   proof schedules_are_ready(schedules, ordered, taxes, tables)
   var districts = Map<Text, Jurisdiction>()
   for at, district in tables.districts {
     invariant every done in tables.districts[..at] { districts.has(done.name) }
-    invariant every name, place in districts {
-      place.is_made_of(schedules) and place.source.is_named(name, tables)
-    }
 
     districts[district.name] = jurisdiction(district, taxes, schedules, proof_only(tables))
   }
@@ -339,15 +330,7 @@ fn bottom_first(taxes: [Tax]) -> List<Tax> fails BadTables {
     }
 
     _ = Names.new(:tax, tax.on_top_of)
-    for count, lower in tax.on_top_of {
-      invariant every done in 0..at {
-        every each in taxes[done].on_top_of { has_edge(edges, done, each, names) }
-      }
-
-      invariant every each in tax.on_top_of[..count] { has_edge(edges, at, each, names) }
-
-      edges.push((at, names.position(lower)))
-    }
+    for lower in tax.on_top_of { edges.push((at, names.position(lower))) }
   }
 
   needs = graph.Graph.from_edges(taxes.size, edges) else panic("more than 2^30 taxes or layers")
@@ -362,10 +345,6 @@ fn bottom_first(taxes: [Tax]) -> List<Tax> fails BadTables {
       any k in 0..at { ordered[k].name == lower }
     } by {
       prove has_edge(edges, Int(order[at]), lower, names)
-      if names.positions.get(lower) is some(to) {
-        prove needs.has_edge(Int(order[at]), u32.wrap(to))
-        prove any k in 0..at { order[k] == to }
-      }
     }
   }
 

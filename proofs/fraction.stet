@@ -96,6 +96,8 @@ pub proof fn total_is_bounded(amounts: [Fraction], bounds: [Int], side: Int) {
 
     // Over a common denominator, the two bounds add up.
     prove side * rest.top * last.bottom <= bounds[..size].sum() * rest.bottom * last.bottom
+
+    // This is the second of them.
     prove side * last.top * rest.bottom <= bounds[size] * last.bottom * rest.bottom
   }
 }

@@ -74,6 +74,8 @@ proof fn share_is_under_price(discount: Int, unit_price: Int, count: Int, near: 
   rounding_is_close(discount * far, count)
   if discount == unit_price * count {
     prove refunded(discount, far, count) == far * unit_price
+
+    // The items are free, so the same goes for the nearer count.
     prove refunded(discount, near, count) == near * unit_price
   } else if near < far {
     prove (step - 1) * count <= (far - near) * discount

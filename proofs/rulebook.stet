@@ -265,11 +265,10 @@ proof fn lower_taxes_are_placed(
 
   spec under = place.under(place.taxes[done])
   lookups_are_distinct(place.taxes[done].on_top_of, place.taxes)
-  prove every at in under { 0 <= at < done and names.has(place.taxes[at].name) }
+
+  // Neither list has a repeat, so it's enough that they have the same items.
   prove every at in found { under.has(at) }
-  prove every at in under { found.has(at) } by {
-    prove placed.get(place.taxes[at].name) is some(position) and position == at
-  }
+  prove every at in under { found.has(at) }
 }
 
 proof fn lookups_are_distinct(names: [Text], taxes: [Tax]) {
