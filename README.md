@@ -211,9 +211,9 @@ The proofs stop at Stet's libraries, whose claims they take as given. Stet hasn'
 - That an invoice with every quantity negated, in the same order, gives the same amounts as the credit note.
 - The English messages for refusals.
 - The C interface, threads that share a rulebook, and the batch job, in test/hosts.sh. That includes what a stopped call loses, with a heap and without, and a batch that's cut at any byte.
-- That an invoice whose 50,000 products each have a threshold, with or without a discount, doesn't take quadratic time, and nor does a district with 32,768 taxes, thresholds and authorities, in the same script.
+- That an invoice whose 50,000 products each have a threshold, with or without a discount, doesn't take quadratic time, and nor does a district with 32,768 taxes, thresholds and authorities, in test/growth.sh.
 - That the time to compile grows in step with the districts, whichever of their local, regional and national taxes are on top, in that script too.
-- That a return's time grows in step with the lines and entries, also in that script.
+- That a return's time grows in step with the lines and entries, in test/hosts.sh.
 
 The first four are compared with a plain version, model.tests, on generated tables and invoices, as are all of the amounts. Those include tables with mistakes, days with no rate, and prices on both sides of the last cent that fits. So are returns, including faulty and huge ones, and the refusals of damaged records.
 

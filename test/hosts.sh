@@ -2,11 +2,8 @@
 # Builds the library for C, and runs the C programs that call it. It runs in the package's folder.
 set -eu
 
-stet build --lib c salestax.stet -o dist/c
-link() {
-  cc -O2 -Wall -Wextra -Werror -iquote dist/c -iquote hosts/c "$1" \
-    dist/c/salestax_rt.c dist/c/salestax_try.c dist/c/libsalestax.a -pthread -o "$2"
-}
+lib=dist/c
+. hosts/c/build.sh
 
 link hosts/c/tests.c dist/tests
 dist/tests
@@ -15,15 +12,6 @@ dist/tests 1000000
 link hosts/c/returns.c dist/returns
 dist/returns
 dist/returns 200000
-
-link hosts/c/speed.c dist/speed
-dist/speed
-
-link hosts/c/growth.c dist/growth
-dist/growth
-
-link hosts/c/country.c dist/country
-dist/country
 
 link hosts/c/batch.c dist/batch
 dist/batch < hosts/c/sales.txt > dist/sales.out

@@ -1,0 +1,11 @@
+#!/bin/sh
+# Checks from C how time grows with the tables. It runs in the package's folder.
+set -eu
+
+lib=dist/growth_lib
+. hosts/c/build.sh
+
+for program in speed growth country; do
+  link "hosts/c/$program.c" "dist/$program"
+  "dist/$program"
+done
