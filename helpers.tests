@@ -1,10 +1,13 @@
-// Short ways to write the tests' dates and tables.
+// Short ways to write the tests' dates, tables and sales.
 
 import big { Integer }
 import time { Date }
 import ./dated { Period }
 import ./exact { Exact }
-import ./tables { Authority, District, Millionths, Rate, Tables, Tax }
+import ./invoice { Assessment, Invoice, Line, Return }
+import ./rulebook { compile }
+import ./salestax { assess }
+import ./tables { Authority, District, Millionths, Price, Rate, Tables, Tax }
 
 pub fn day(text: Str) -> Date { Date.parse(text) else panic("not a date") }
 
@@ -31,3 +34,19 @@ pub fn town_with(taxes: [Tax]) -> Tables {
     districts: [District { name: "town", taxes: taxes.map(tax => tax.name) }],
   }
 }
+
+// Assesses a sale in "town".
+pub fn sell(tables: Tables, lines: [Line], date: Str = "2027-01-06") -> Assessment {
+  assess(compile(tables), Invoice { district: "town", sale_date: day(date), lines })
+}
+
+// These three take their arguments in the order of the record's fields, as the batch job does.
+pub fn net(product: Str, quantity: Int, unit_price: Price) -> Line {
+  Line { product, quantity, unit_price, price_is: :net }
+}
+
+pub fn gross(product: Str, quantity: Int, unit_price: Price) -> Line {
+  Line { product, quantity, unit_price, price_is: :gross }
+}
+
+pub fn back(line: Int, count: Int) -> Return { Return { line, count } }

@@ -1,67 +1,15 @@
 // Tries returns and discounts on the sample tables.
 // Amounts are written as the net, each authority's tax, and the gross.
 
-import ./helpers { day, during, flat_tax, since }
+import ./helpers { back, day, gross, net }
 import ./invoice {
   Amounts, Assessment, BadAssessment, BadInvoice, BadReturn, Invoice, Line, Return,
 }
 import ./rulebook { compile }
 import ./salestax { assess, credit_note, partial_credit_note, still_standing }
-import ./tables { Authority, District, Exemption, Price, Rate, Tables, Tax, Threshold }
-
-// The tables in hosts/c/districts.h.
-fn sample_tables() -> Tables {
-  period = since("2020-01-01")
-  bread = Exemption { period, product: "bread" }
-  Tables {
-    products: ["tools", "bread", "coats", "watches"],
-    authorities: [
-      Authority { name: "realm", rounds_by: :invoice, rounding: :half_up },
-      Authority { name: "shire", rounds_by: :line, rounding: :half_even },
-      Authority { name: "port", rounds_by: :line, rounding: :up },
-    ],
-    taxes: [
-      Tax {
-        name: "goods",
-        authority: "realm",
-        rates: [
-          Rate { period: during("2020-01-01", "2026-12-31"), millionths: 50_000 },
-          Rate { period: since("2027-01-01"), millionths: 60_000 },
-        ],
-        exemptions: [bread],
-      },
-      Tax {
-        ..flat_tax("realm", 100_000),
-        thresholds: [Threshold { period, product: none, unit_price: 100_000, taxed: :excess }],
-      },
-      Tax {
-        ..flat_tax("shire", 75_000),
-        on_top_of: ["goods"],
-        exemptions: [bread],
-        thresholds: [
-          Threshold { period, product: "coats", unit_price: 11_000, taxed: :whole_price },
-        ],
-      },
-      Tax { ..flat_tax("port", 3750), on_top_of: ["goods", "shire"] },
-    ],
-    districts: [
-      District { name: "uplands", taxes: ["goods", "realm"] },
-      District { name: "harbor", taxes: ["goods", "realm", "shire", "port"] },
-    ],
-  }
-}
-
-fn net(quantity: Int, product: Str, unit_price: Price) -> Line {
-  Line { product, quantity, unit_price, price_is: :net }
-}
-
-fn gross(quantity: Int, product: Str, unit_price: Price) -> Line {
-  Line { product, quantity, unit_price, price_is: :gross }
-}
+import ./sample { sample_tables }
 
 fn Line.less(self, discount: Int) -> Line { Line { ..self, discount } }
-
-fn back(count: Int, line: Int) -> Return { Return { line, count } }
 
 fn row(amounts: Amounts) -> List<Int> {
   var cents: List<Int> = [amounts.net]
@@ -74,7 +22,7 @@ fn rows(assessment: Assessment) -> List<List<Int>> { assessment.lines.map(line =
 // What a caller keeps of a sale.
 type Kept { invoice: Invoice, sale: Assessment, returns: List<Return> = [] }
 
-fn sell(district: Str, lines: [Line], date: Str = "2027-01-06") -> Kept {
+fn sold_in(district: Str, lines: [Line], date: Str = "2027-01-06") -> Kept {
   invoice = Invoice { district, sale_date: day(date), lines }
   Kept { invoice, sale: assess(compile(sample_tables()), invoice) }
 }
@@ -89,11 +37,11 @@ fn Kept.credit(edit self, now: [Return]) -> Assessment {
   note
 }
 
-fn three_tools() -> Kept { sell("harbor", [net(3, "tools", 1999)]) }
-fn seven_tools() -> Kept { sell("harbor", [gross(7, "tools", 999)]) }
+fn three_tools() -> Kept { sold_in("harbor", [net("tools", 3, 1999)]) }
+fn seven_tools() -> Kept { sold_in("harbor", [gross("tools", 7, 999)]) }
 
 fn basket() -> Kept {
-  sell("harbor", [gross(4, "bread", 349), net(2, "coats", 12_000), gross(2, "watches", 125_000)])
+  sold_in("harbor", [gross("bread", 4, 349), net("coats", 2, 12_000), gross("watches", 2, 125_000)])
 }
 
 const most = Int.max_value()
@@ -102,39 +50,39 @@ const e18 = 1_000_000_000_000_000_000
 
 test "the whole sale stands until something comes back, and nothing once it all has" {
   kept = basket()
-  expect kept.standing() == kept.sale and kept.standing([back(0, 1)]) == kept.sale
-  left = kept.standing([back(2, 2), back(1, 0), back(2, 1), back(3, 0)])
+  expect kept.standing() == kept.sale and kept.standing([back(1, 0)]) == kept.sale
+  left = kept.standing([back(2, 2), back(0, 1), back(1, 2), back(0, 3)])
   expect left.authorities == ["realm", "shire", "port"]
   expect rows(left) + [row(left.total)] == List.filled(4, [0, 0, 0, 0, 0])
-  expect row(sell("uplands", []).standing().total) == [0, 0, 0]
+  expect row(sold_in("uplands", []).standing().total) == [0, 0, 0]
 }
 
 test "it's the refund that's rounded to the even cent, and what stands is the rest" {
   // Half of 5 cents is refunded as 2, and half of 7 as 4.
   sign = each(1, -1)
-  kept = sell("uplands", [net(2 * sign, "tools", 50), net(2 * sign, "tools", 70)], "2026-12-31")
-  expect kept.standing([back(sign, 0), back(sign, 1)]).lines.map(line => line.taxes)
+  kept = sold_in("uplands", [net("tools", 2 * sign, 50), net("tools", 2 * sign, 70)], "2026-12-31")
+  expect kept.standing([back(0, sign), back(1, sign)]).lines.map(line => line.taxes)
     == [[3 * sign], [3 * sign]]
 }
 
 test "a return is refused for its line, its sign or its size, in English" {
-  kept = sell("uplands", [net(2, "tools", 50), net(-2, "tools", 50), net(0, "tools", 50)])
-  expect kept.standing([back(0, 3)]) fails BadReturn.unknown_line(3)
-  expect kept.standing([back(1, least)]) fails BadReturn.unknown_line(least)
-  expect kept.standing([back(3, 0), back(-1, 0)]) fails BadReturn.wrong_sign(0)
+  kept = sold_in("uplands", [net("tools", 2, 50), net("tools", -2, 50), net("tools", 0, 50)])
+  expect kept.standing([back(3, 0)]) fails BadReturn.unknown_line(3)
+  expect kept.standing([back(least, 1)]) fails BadReturn.unknown_line(least)
+  expect kept.standing([back(0, 3), back(0, -1)]) fails BadReturn.wrong_sign(0)
   expect kept.standing([back(1, 1)]) fails BadReturn.wrong_sign(1)
-  expect kept.standing([back(2, 0), back(1, 0)]) fails BadReturn.too_many(0)
-  expect kept.standing([back(most, 0), back(most, 0), back(2, 0)]) fails BadReturn.too_many(0)
-  expect kept.standing([back(least, 1), back(least, 1)]) fails BadReturn.too_many(1)
-  expect kept.standing([back(each(1, -1), 2)]) fails BadReturn.too_many(2)
-  expect kept.standing([back(0, 2)]) == kept.sale
+  expect kept.standing([back(0, 2), back(0, 1)]) fails BadReturn.too_many(0)
+  expect kept.standing([back(0, most), back(0, most), back(0, 2)]) fails BadReturn.too_many(0)
+  expect kept.standing([back(1, least), back(1, least)]) fails BadReturn.too_many(1)
+  expect kept.standing([back(2, each(1, -1))]) fails BadReturn.too_many(2)
+  expect kept.standing([back(2, 0)]) == kept.sale
   expect BadReturn.too_many(2).message() == "more would have come back than line 2 holds"
 }
 
 test "counts on a line of no items can't cancel each other" {
-  var kept = sell("uplands", [net(0, "tools", 50)])
-  expect kept.standing([back(-1, 0), back(1, 0)]) fails BadReturn.too_many(0)
-  expect kept.credit([back(1, 0), back(-1, 0)]) fails BadReturn.too_many(0)
+  var kept = sold_in("uplands", [net("tools", 0, 50)])
+  expect kept.standing([back(0, -1), back(0, 1)]) fails BadReturn.too_many(0)
+  expect kept.credit([back(0, 1), back(0, -1)]) fails BadReturn.too_many(0)
 }
 
 fn Kept.expect_mismatch(self) { expect @standing() fails BadReturn.wrong_assessment }
@@ -171,16 +119,16 @@ fn charged(line: Line, amounts: Amounts) -> Kept {
 }
 
 test "an assessment that adds up is refused if a tax goes against the goods, or has none" {
-  charged(net(1, "tools", 9), Amounts { net: 9, taxes: [2, -1], gross: 10 }).expect_mismatch()
-  charged(net(-1, "tools", 9), Amounts { net: -9, taxes: [1], gross: -8 }).expect_mismatch()
-  charged(net(0, "tools", 9), Amounts { net: 0, taxes: [1], gross: 1 }).expect_mismatch()
+  charged(net("tools", 1, 9), Amounts { net: 9, taxes: [2, -1], gross: 10 }).expect_mismatch()
+  charged(net("tools", -1, 9), Amounts { net: -9, taxes: [1], gross: -8 }).expect_mismatch()
+  charged(net("tools", 0, 9), Amounts { net: 0, taxes: [1], gross: 1 }).expect_mismatch()
 }
 
 test "an assessment that would only add up by overflowing isn't the invoice's" {
-  charged(net(4, "tools", 1 << 62), Amounts { net: 0, taxes: [], gross: 0 }).expect_mismatch()
-  charged(net(1, "tools", 2), Amounts { net: 2, taxes: [most, most], gross: 0 }).expect_mismatch()
+  charged(net("tools", 4, 1 << 62), Amounts { net: 0, taxes: [], gross: 0 }).expect_mismatch()
+  charged(net("tools", 1, 2), Amounts { net: 2, taxes: [most, most], gross: 0 }).expect_mismatch()
 
-  var kept = sell("uplands", [net(most, "bread", 1)])
+  var kept = sold_in("uplands", [net("bread", most, 1)])
   kept.invoice.lines += kept.invoice.lines
   kept.sale.lines += kept.sale.lines
   kept.sale.total = Amounts { net: -2, taxes: [0], gross: -2 }
@@ -188,35 +136,35 @@ test "an assessment that would only add up by overflowing isn't the invoice's" {
 }
 
 test "what stands is too large only if its own total is" {
-  kept = sell("uplands", [6, -6, 6].map(n => net(n * e18, "bread", 1)))
-  expect kept.standing([back(-6 * e18, 1)]) fails BadReturn.too_large
-  expect kept.standing([back(6 * e18, 0), back(6 * e18, 2)]).total.gross == -6 * e18
+  kept = sold_in("uplands", [6, -6, 6].map(n => net("bread", n * e18, 1)))
+  expect kept.standing([back(1, -6 * e18)]) fails BadReturn.too_large
+  expect kept.standing([back(0, 6 * e18), back(2, 6 * e18)]).total.gross == -6 * e18
 }
 
 test "items that come back one at a time refund just what was paid" {
   var kept = three_tools()
   expect row(kept.sale.total) == [5997, 360, 477, 26, 6860]
-  expect row(kept.credit([back(1, 0)]).total) == [-1999, -120, -159, -9, -2287]
-  expect row(kept.credit([back(1, 0)]).total) == [-1999, -120, -159, -8, -2286]
-  expect row(kept.credit([back(1, 0)]).total) == [-1999, -120, -159, -9, -2287]
+  expect row(kept.credit([back(0, 1)]).total) == [-1999, -120, -159, -9, -2287]
+  expect row(kept.credit([back(0, 1)]).total) == [-1999, -120, -159, -8, -2286]
+  expect row(kept.credit([back(0, 1)]).total) == [-1999, -120, -159, -9, -2287]
   expect row(kept.standing().total) == [0, 0, 0, 0, 0]
-  expect kept.credit([back(1, 0)]) fails BadReturn.too_many(0)
+  expect kept.credit([back(0, 1)]) fails BadReturn.too_many(0)
 }
 
 test "a line's counts add up, and crediting what stands is the same as returning the rest" {
   var kept = seven_tools()
   expect row(kept.sale.total) == [6113, 367, 486, 27, 6993]
-  expect row(kept.credit([back(2, 0)]).total) == [-1746, -105, -139, -8, -1998]
-  expect row(kept.credit([back(1, 0), back(3, 0)]).total) == [-3493, -210, -278, -15, -3996]
+  expect row(kept.credit([back(0, 2)]).total) == [-1746, -105, -139, -8, -1998]
+  expect row(kept.credit([back(0, 1), back(0, 3)]).total) == [-3493, -210, -278, -15, -3996]
   left = kept.standing()
   expect row(left.total) == [874, 52, 69, 4, 999]
-  expect credit_note(left) == kept.credit([back(1, 0)])
+  expect credit_note(left) == kept.credit([back(0, 1)])
 }
 
 test "a note is zero on the lines that it doesn't touch" {
   var kept = basket()
   expect row(kept.sale.total) == [242_471, 16_173, 19_166, 1037, 278_847]
-  note = kept.credit([back(1, 2), back(3, 0)])
+  note = kept.credit([back(2, 1), back(0, 3)])
   expect note.authorities == ["realm", "shire", "port"]
   expect rows(note)
     == [[-1043, 0, 0, -4, -1047], [0, 0, 0, 0, 0], [-108_541, -7366, -8629, -464, -125_000]]
@@ -227,63 +175,63 @@ test "a note is zero on the lines that it doesn't touch" {
 }
 
 test "half a cent is refunded to the even cent, though the authority rounds sales half up" {
-  var kept = sell("uplands", [net(2, "tools", 50), net(2, "tools", 70)], "2026-12-31")
+  var kept = sold_in("uplands", [net("tools", 2, 50), net("tools", 2, 70)], "2026-12-31")
   expect rows(kept.sale) == [[100, 5, 105], [140, 7, 147]]
-  expect rows(kept.credit([back(1, 0), back(1, 1)])) == [[-50, -2, -52], [-70, -4, -74]]
-  expect rows(kept.credit([back(1, 0), back(1, 1)])) == [[-50, -3, -53], [-70, -3, -73]]
+  expect rows(kept.credit([back(0, 1), back(1, 1)])) == [[-50, -2, -52], [-70, -4, -74]]
+  expect rows(kept.credit([back(0, 1), back(1, 1)])) == [[-50, -3, -53], [-70, -3, -73]]
 }
 
 test "a line refunds what it paid, even if its twin got the invoice's spare cent" {
-  var kept = sell("uplands", List.filled(3, net(1, "tools", 10)))
+  var kept = sold_in("uplands", List.filled(3, net("tools", 1, 10)))
   expect kept.sale.lines.map(line => line.taxes) == [[1], [1], [0]]
-  expect row(kept.credit([back(1, 2)]).total) == [-10, 0, -10]
-  expect row(kept.credit([back(1, 0)]).total) == [-10, -1, -11]
+  expect row(kept.credit([back(2, 1)]).total) == [-10, 0, -10]
+  expect row(kept.credit([back(0, 1)]).total) == [-10, -1, -11]
   expect row(kept.credit([back(1, 1)]).total) == [-10, -1, -11]
 }
 
 test "a negative line is undone in parts too, and a refused return doesn't count" {
-  var kept = sell("uplands", [net(1, "tools", 5000), net(-3, "coats", 1005)])
+  var kept = sold_in("uplands", [net("tools", 1, 5000), net("coats", -3, 1005)])
   expect rows(kept.sale) == [[5000, 300, 5300], [-3015, -181, -3196]]
-  expect row(kept.credit([back(-1, 1)]).total) == [1005, 60, 1065]
+  expect row(kept.credit([back(1, -1)]).total) == [1005, 60, 1065]
   expect kept.credit([back(1, 1)]) fails BadReturn.wrong_sign(1)
-  expect kept.credit([back(-3, 1)]) fails BadReturn.too_many(1)
-  expect kept.credit([back(1, 2)]) fails BadReturn.unknown_line(2)
-  expect kept.credit([back(1, -1)]) fails BadReturn.unknown_line(-1)
-  expect row(kept.credit([back(1, 0), back(-2, 1)]).total) == [-2990, -179, -3169]
+  expect kept.credit([back(1, -3)]) fails BadReturn.too_many(1)
+  expect kept.credit([back(2, 1)]) fails BadReturn.unknown_line(2)
+  expect kept.credit([back(-1, 1)]) fails BadReturn.unknown_line(-1)
+  expect row(kept.credit([back(0, 1), back(1, -2)]).total) == [-2990, -179, -3169]
   expect rows(kept.standing()) == [[0, 0, 0], [0, 0, 0]]
 }
 
 test "earlier returns are refused as new ones are" {
   Kept { invoice, sale, .. } = three_tools()
   expect partial_credit_note(invoice, sale, [back(1, 1)], []) fails BadReturn.unknown_line(1)
-  expect partial_credit_note(invoice, sale, [back(4, 0)], []) fails BadReturn.too_many(0)
-  expect partial_credit_note(invoice, sale, [back(-1, 0)], [back(2, 0)]) fails BadReturn.wrong_sign(
+  expect partial_credit_note(invoice, sale, [back(0, 4)], []) fails BadReturn.too_many(0)
+  expect partial_credit_note(invoice, sale, [back(0, -1)], [back(0, 2)]) fails BadReturn.wrong_sign(
     0
   )
 }
 
 test "a tiny price's net can have the other sign" {
-  var kept = charged(gross(2, "tools", 1), Amounts { net: 0, taxes: [1, 1], gross: 2 })
-  expect row(kept.credit([back(1, 0)]).total) == [-1, 0, 0, -1]
+  var kept = charged(gross("tools", 2, 1), Amounts { net: 0, taxes: [1, 1], gross: 2 })
+  expect row(kept.credit([back(0, 1)]).total) == [-1, 0, 0, -1]
   expect row(kept.standing().total) == [-1, 1, 1, 1]
-  expect row(kept.credit([back(1, 0)]).total) == [1, -1, -1, -1]
+  expect row(kept.credit([back(0, 1)]).total) == [1, -1, -1, -1]
 }
 
 test "huge counts are exact" {
-  var kept = sell("uplands", [net(7 * e18, "tools", 1)])
-  expect row(kept.credit([back(3 * e18, 0)]).total)
+  var kept = sold_in("uplands", [net("tools", 7 * e18, 1)])
+  expect row(kept.credit([back(0, 3 * e18)]).total)
     == [-3 * e18, -18 * (e18 / 100), -318 * (e18 / 100)]
 }
 
 test "a line can hold the lowest quantity, which has no opposite" {
-  var kept = charged(net(least, "tools", 0), Amounts { net: 0, taxes: [-most], gross: -most })
-  expect kept.credit([back(least, 0)]) == credit_note(kept.sale)
-  expect kept.credit([back(-1, 0)]) fails BadReturn.too_many(0)
+  var kept = charged(net("tools", least, 0), Amounts { net: 0, taxes: [-most], gross: -most })
+  expect kept.credit([back(0, least)]) == credit_note(kept.sale)
+  expect kept.credit([back(0, -1)]) fails BadReturn.too_many(0)
 }
 
 test "a note is too large only if an amount on it is" {
-  var kept = sell("uplands", [6, -6, 6].map(n => net(n * e18, "bread", 1)))
-  (first, second, third) = (back(6 * e18, 0), back(-6 * e18, 1), back(6 * e18, 2))
+  var kept = sold_in("uplands", [6, -6, 6].map(n => net("bread", n * e18, 1)))
+  (first, second, third) = (back(0, 6 * e18), back(1, -6 * e18), back(2, 6 * e18))
   expect kept.credit([first, third]) fails BadReturn.too_large
   expect partial_credit_note(kept.invoice, kept.sale, [], [first, third, second])
     == credit_note(kept.sale)
@@ -294,96 +242,96 @@ test "a note is too large only if an amount on it is" {
   expect kept.credit([second]).total.gross == 6 * e18
 }
 
-fn in_harbor(line: Line) -> List<Int> { row(sell("harbor", [line]).sale.total) }
+fn in_harbor(line: Line) -> List<Int> { row(sold_in("harbor", [line]).sale.total) }
 
 test "a discount comes off the net before it's compared with a threshold" {
-  expect in_harbor(net(1, "coats", 12_000).less(2000)) == [10_000, 600, 0, 40, 10_640]
-  expect in_harbor(net(1, "watches", 120_000).less(30_000)) == [90_000, 5400, 7155, 385, 102_940]
+  expect in_harbor(net("coats", 1, 12_000).less(2000)) == [10_000, 600, 0, 40, 10_640]
+  expect in_harbor(net("watches", 1, 120_000).less(30_000)) == [90_000, 5400, 7155, 385, 102_940]
 }
 
 test "a discount is spread exactly, so a third of a cent can pass a threshold" {
-  expect in_harbor(net(3, "coats", 12_000).less(3000)) == [33_000, 1980, 0, 132, 35_112]
-  expect in_harbor(net(3, "coats", 12_000).less(2999)) == [33_001, 1980, 2624, 142, 37_747]
+  expect in_harbor(net("coats", 3, 12_000).less(3000)) == [33_000, 1980, 0, 132, 35_112]
+  expect in_harbor(net("coats", 3, 12_000).less(2999)) == [33_001, 1980, 2624, 142, 37_747]
 }
 
 test "a discount comes off a gross price, which may then be inside a jump" {
-  expect in_harbor(gross(7, "tools", 999).less(500)) == [5676, 341, 451, 25, 6493]
-  expect in_harbor(gross(2, "coats", 13_000).less(1501)) == [22_000, 1320, 1087, 92, 24_499]
+  expect in_harbor(gross("tools", 7, 999).less(500)) == [5676, 341, 451, 25, 6493]
+  expect in_harbor(gross("coats", 2, 13_000).less(1501)) == [22_000, 1320, 1087, 92, 24_499]
 }
 
 test "a discount brings just its own line toward zero, and may take it all the way" {
   lines = [
-    net(1, "tools", 5000),
-    net(-3, "coats", 1005).less(100),
-    gross(2, "tools", 250).less(500),
+    net("tools", 1, 5000),
+    net("coats", -3, 1005).less(100),
+    gross("tools", 2, 250).less(500),
   ]
-  kept = sell("uplands", lines)
+  kept = sold_in("uplands", lines)
   expect rows(kept.sale) == [[5000, 300, 5300], [-2915, -175, -3090], [0, 0, 0]]
   expect row(kept.sale.total) == [2085, 125, 2210]
 }
 
 test "a discount that's negative or more than its line is refused, in English" {
   (quantity, discount) = each((2, 501), (2, -1), (0, 1), (-2, 501), (-2, -1), (2, least))
-  lines = [net(1, "tools", 5000), net(quantity, "tools", 250).less(discount)]
-  expect sell("uplands", lines) fails BadInvoice.bad_discount(1)
+  lines = [net("tools", 1, 5000), net("tools", quantity, 250).less(discount)]
+  expect sold_in("uplands", lines) fails BadInvoice.bad_discount(1)
   expect BadInvoice.bad_discount(1).message()
     == "the discount on line 1 is negative or more than the line's price"
 }
 
 test "only the amounts after a discount have to fit" {
-  expect row(sell("uplands", [net(2, "bread", 6 * e18).less(4 * e18 + 1)]).sale.total)
+  expect row(sold_in("uplands", [net("bread", 2, 6 * e18).less(4 * e18 + 1)]).sale.total)
     == [7_999_999_999_999_999_999, 799_999_999_999_980_000, 8_799_999_999_999_979_999]
-  expect sell("uplands", [gross(2, "bread", most).less(most)]).sale.total.gross == most
-  expect sell("uplands", [gross(2, "bread", most).less(most - 1)]) fails BadInvoice.too_large
-  expect sell("uplands", [net(least, "bread", 1).less(1)]).sale.total.gross == -most
+  expect sold_in("uplands", [gross("bread", 2, most).less(most)]).sale.total.gross == most
+  expect sold_in("uplands", [gross("bread", 2, most).less(most - 1)]) fails BadInvoice.too_large
+  expect sold_in("uplands", [net("bread", least, 1).less(1)]).sale.total.gross == -most
 }
 
-fn four_tools() -> Kept { sell("harbor", [net(4, "tools", 1999).less(1000)]) }
+fn four_tools() -> Kept { sold_in("harbor", [net("tools", 4, 1999).less(1000)]) }
 
 test "items come back less their share of the discount" {
   var kept = four_tools()
   expect row(kept.sale.total) == [6996, 420, 556, 30, 8002]
-  expect row(kept.credit([back(1, 0)]).total) == [-1749, -105, -139, -8, -2001]
+  expect row(kept.credit([back(0, 1)]).total) == [-1749, -105, -139, -8, -2001]
   expect row(kept.standing().total) == [5247, 315, 417, 22, 6001]
-  expect row(kept.credit([back(2, 0)]).total) == [-3498, -210, -278, -14, -4000]
+  expect row(kept.credit([back(0, 2)]).total) == [-3498, -210, -278, -14, -4000]
 }
 
 test "it's the running share of a discount that's rounded, so the notes cancel the sale" {
   sign = each(1, -1)
-  var kept = sell("uplands", [gross(3 * sign, "tools", 1000).less(100)])
+  var kept = sold_in("uplands", [gross("tools", 3 * sign, 1000).less(100)])
   for refund in [967, 966, 967] {
-    expect kept.credit([back(sign, 0)]).total.gross == -refund * sign
+    expect kept.credit([back(0, sign)]).total.gross == -refund * sign
   }
 
   expect row(kept.standing().total) == [0, 0, 0]
 }
 
 test "half a cent of a discount goes to the even cent" {
-  var kept = sell("uplands", [net(2, "bread", 101).less(5), net(2, "bread", 101).less(7)])
-  expect rows(kept.credit([back(1, 0), back(1, 1)])) == [[-99, 0, -99], [-97, 0, -97]]
-  expect rows(kept.credit([back(1, 0), back(1, 1)])) == [[-98, 0, -98], [-98, 0, -98]]
+  var kept = sold_in("uplands", [net("bread", 2, 101).less(5), net("bread", 2, 101).less(7)])
+  expect rows(kept.credit([back(0, 1), back(1, 1)])) == [[-99, 0, -99], [-97, 0, -97]]
+  expect rows(kept.credit([back(0, 1), back(1, 1)])) == [[-98, 0, -98], [-98, 0, -98]]
 }
 
 test "an assessment is refused once its invoice's discount has changed" {
   var kept = four_tools()
   kept.invoice.lines[0].discount = each(0, 8000, -1000)
   kept.expect_mismatch()
-  expect kept.credit([back(1, 0)]) fails BadReturn.wrong_assessment
+  expect kept.credit([back(0, 1)]) fails BadReturn.wrong_assessment
 }
 
 test "no assessment belongs to a discount that would be refused, even if its price matches" {
-  charged(net(1, "tools", 9).less(-1), Amounts { net: 10, taxes: [], gross: 10 }).expect_mismatch()
-  charged(net(1, "tools", 9).less(10), Amounts { net: -1, taxes: [], gross: -1 }).expect_mismatch()
-  charged(net(0, "tools", 9).less(1), Amounts { net: 0, taxes: [], gross: 0 }).expect_mismatch()
+  charged(net("tools", 1, 9).less(-1), Amounts { net: 10, taxes: [], gross: 10 }).expect_mismatch()
+  charged(net("tools", 1, 9).less(10), Amounts { net: -1, taxes: [], gross: -1 }).expect_mismatch()
+  charged(net("tools", 0, 9).less(1), Amounts { net: 0, taxes: [], gross: 0 }).expect_mismatch()
 }
 
 test "a note fits though its items wouldn't without their discount" {
-  var kept = sell("uplands", [net(2, "bread", 6 * e18).less(4 * e18 + 1)])
-  expect kept.standing([back(1, 0)]).total.net == 4 * e18 - 1
-  expect kept.credit([back(2, 0)]) == credit_note(kept.sale)
+  var kept = sold_in("uplands", [net("bread", 2, 6 * e18).less(4 * e18 + 1)])
+  expect kept.standing([back(0, 1)]).total.net == 4 * e18 - 1
+  expect kept.credit([back(0, 2)]) == credit_note(kept.sale)
 }
 
-fn uplands_sale() -> Assessment { sell("uplands", [net(3, "tools", 1000)]).sale }
+fn uplands_sale() -> Assessment { sold_in("uplands", [net("tools", 3, 1000)]).sale }
 
 test "a full credit note is refused if the total isn't the sum of the lines" {
   var sale = uplands_sale()
@@ -415,9 +363,9 @@ test "a wrong record that still adds up is reversed as given" {
 }
 
 test "a full credit note takes the exact sum of the lines, even of huge ones or none" {
-  sale = sell("uplands", [6, 6, -6].map(n => net(n * e18, "bread", 1))).sale
+  sale = sold_in("uplands", [6, 6, -6].map(n => net("bread", n * e18, 1))).sale
   expect row(credit_note(sale).total) == [-6 * e18, 0, -6 * e18]
-  expect row(credit_note(sell("uplands", []).sale).total) == [0, 0, 0]
+  expect row(credit_note(sold_in("uplands", []).sale).total) == [0, 0, 0]
 }
 
 test "a record that would only add up by overflowing has no full credit note" {
@@ -425,13 +373,13 @@ test "a record that would only add up by overflowing has no full credit note" {
   total = Amounts { net: -2, taxes: [0], gross: -2 }
   expect credit_note(Assessment { authorities: ["realm"], lines, total }) fails :bad_total
 
-  kept = charged(net(1, "tools", 2), Amounts { net: 2, taxes: [most, most], gross: 0 })
+  kept = charged(net("tools", 1, 2), Amounts { net: 2, taxes: [most, most], gross: 0 })
   expect credit_note(kept.sale) fails :bad_line(0)
 }
 
 test "what stands has a full credit note, and so has a return's own note" {
   var kept = three_tools()
-  note = kept.credit([back(1, 0)])
+  note = kept.credit([back(0, 1)])
   expect row(credit_note(kept.standing()).total) == [-3998, -240, -318, -17, -4573]
   expect row(credit_note(note).total) == [1999, 120, 159, 9, 2287]
 }
