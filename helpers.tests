@@ -1,13 +1,17 @@
-// Short ways to write the tests' dates, tables and sales.
+// Short ways to write the tests' dates, tables and sales, and to read their amounts.
 
 import big { Integer }
 import time { Date }
 import ./dated { Period }
 import ./exact { Exact }
-import ./invoice { Assessment, Invoice, Line, Return }
+import ./invoice { Amounts, Assessment, Invoice, Line, Return }
 import ./rulebook { compile }
 import ./salestax { assess }
 import ./tables { Authority, District, Millionths, Price, Rate, Tables, Tax }
+
+pub const most = Int.max_value()
+pub const least = Int.min_value()
+pub const e18 = 1_000_000_000_000_000_000
 
 pub fn day(text: Str) -> Date { Date.parse(text) else panic("not a date") }
 
@@ -50,3 +54,12 @@ pub fn gross(product: Str, quantity: Int, unit_price: Price) -> Line {
 }
 
 pub fn back(line: Int, count: Int) -> Return { Return { line, count } }
+
+// The net, each authority's tax, and the gross.
+pub fn row(amounts: Amounts) -> List<Int> {
+  var cents: List<Int> = [amounts.net]
+  for tax in amounts.taxes { cents.push(tax) }
+  cents + [amounts.gross]
+}
+
+pub fn rows(assessment: Assessment) -> List<List<Int>> { assessment.lines.map(line => row(line)) }

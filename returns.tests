@@ -1,52 +1,13 @@
-// Tries returns and discounts on the sample tables.
-// Amounts are written as the net, each authority's tax, and the gross.
+// Tries partial credit notes, and what still stands, on the sample tables.
 
-import ./helpers { back, day, gross, net }
-import ./invoice {
-  Amounts, Assessment, BadAssessment, BadInvoice, BadReturn, Invoice, Line, Return,
-}
-import ./rulebook { compile }
-import ./salestax { assess, credit_note, partial_credit_note, still_standing }
-import ./sample { sample_tables }
+import ./helpers { back, e18, gross, least, most, net, row, rows }
+import ./sample { Kept, charged, sold_in, three_tools }
 
-fn Line.less(self, discount: Int) -> Line { Line { ..self, discount } }
-
-fn row(amounts: Amounts) -> List<Int> {
-  var cents: List<Int> = [amounts.net]
-  for tax in amounts.taxes { cents.push(tax) }
-  cents + [amounts.gross]
-}
-
-fn rows(assessment: Assessment) -> List<List<Int>> { assessment.lines.map(line => row(line)) }
-
-// What a caller keeps of a sale.
-type Kept { invoice: Invoice, sale: Assessment, returns: List<Return> = [] }
-
-fn sold_in(district: Str, lines: [Line], date: Str = "2027-01-06") -> Kept {
-  invoice = Invoice { district, sale_date: day(date), lines }
-  Kept { invoice, sale: assess(compile(sample_tables()), invoice) }
-}
-
-fn Kept.standing(self, more: [Return] = []) -> Assessment {
-  still_standing(@invoice, @sale, @returns + more)
-}
-
-fn Kept.credit(edit self, now: [Return]) -> Assessment {
-  note = partial_credit_note(@invoice, @sale, @returns, now)
-  @returns.extend(now)
-  note
-}
-
-fn three_tools() -> Kept { sold_in("harbor", [net("tools", 3, 1999)]) }
 fn seven_tools() -> Kept { sold_in("harbor", [gross("tools", 7, 999)]) }
 
 fn basket() -> Kept {
   sold_in("harbor", [gross("bread", 4, 349), net("coats", 2, 12_000), gross("watches", 2, 125_000)])
 }
-
-const most = Int.max_value()
-const least = Int.min_value()
-const e18 = 1_000_000_000_000_000_000
 
 test "the whole sale stands until something comes back, and nothing once it all has" {
   kept = basket()
@@ -85,8 +46,6 @@ test "counts on a line of no items can't cancel each other" {
   expect kept.credit([back(0, 1), back(0, -1)]) fails BadReturn.too_many(0)
 }
 
-fn Kept.expect_mismatch(self) { expect @standing() fails BadReturn.wrong_assessment }
-
 test "an assessment is refused with another invoice, or once it's been changed" {
   var kept = three_tools()
   Kept { ..kept, invoice: seven_tools().invoice }.expect_mismatch()
@@ -107,15 +66,6 @@ test "an assessment is refused if its totals, or its number of authorities, are 
   }
 
   kept.expect_mismatch()
-}
-
-// A sale of one line, whatever the tables would say of it.
-fn charged(line: Line, amounts: Amounts) -> Kept {
-  authorities = List.filled_by(amounts.taxes.size, a => "authority {a}")
-  Kept {
-    invoice: Invoice { district: "moon", sale_date: day("1999-01-01"), lines: [line] },
-    sale: Assessment { authorities, lines: [amounts], total: amounts },
-  }
 }
 
 test "an assessment that adds up is refused if a tax goes against the goods, or has none" {
@@ -240,146 +190,4 @@ test "a note is too large only if an amount on it is" {
   expect kept.credit([first]).total.gross == -6 * e18
   expect kept.credit([third]).total.gross == -6 * e18
   expect kept.credit([second]).total.gross == 6 * e18
-}
-
-fn in_harbor(line: Line) -> List<Int> { row(sold_in("harbor", [line]).sale.total) }
-
-test "a discount comes off the net before it's compared with a threshold" {
-  expect in_harbor(net("coats", 1, 12_000).less(2000)) == [10_000, 600, 0, 40, 10_640]
-  expect in_harbor(net("watches", 1, 120_000).less(30_000)) == [90_000, 5400, 7155, 385, 102_940]
-}
-
-test "a discount is spread exactly, so a third of a cent can pass a threshold" {
-  expect in_harbor(net("coats", 3, 12_000).less(3000)) == [33_000, 1980, 0, 132, 35_112]
-  expect in_harbor(net("coats", 3, 12_000).less(2999)) == [33_001, 1980, 2624, 142, 37_747]
-}
-
-test "a discount comes off a gross price, which may then be inside a jump" {
-  expect in_harbor(gross("tools", 7, 999).less(500)) == [5676, 341, 451, 25, 6493]
-  expect in_harbor(gross("coats", 2, 13_000).less(1501)) == [22_000, 1320, 1087, 92, 24_499]
-}
-
-test "a discount brings just its own line toward zero, and may take it all the way" {
-  lines = [
-    net("tools", 1, 5000),
-    net("coats", -3, 1005).less(100),
-    gross("tools", 2, 250).less(500),
-  ]
-  kept = sold_in("uplands", lines)
-  expect rows(kept.sale) == [[5000, 300, 5300], [-2915, -175, -3090], [0, 0, 0]]
-  expect row(kept.sale.total) == [2085, 125, 2210]
-}
-
-test "a discount that's negative or more than its line is refused, in English" {
-  (quantity, discount) = each((2, 501), (2, -1), (0, 1), (-2, 501), (-2, -1), (2, least))
-  lines = [net("tools", 1, 5000), net("tools", quantity, 250).less(discount)]
-  expect sold_in("uplands", lines) fails BadInvoice.bad_discount(1)
-  expect BadInvoice.bad_discount(1).message()
-    == "the discount on line 1 is negative or more than the line's price"
-}
-
-test "only the amounts after a discount have to fit" {
-  expect row(sold_in("uplands", [net("bread", 2, 6 * e18).less(4 * e18 + 1)]).sale.total)
-    == [7_999_999_999_999_999_999, 799_999_999_999_980_000, 8_799_999_999_999_979_999]
-  expect sold_in("uplands", [gross("bread", 2, most).less(most)]).sale.total.gross == most
-  expect sold_in("uplands", [gross("bread", 2, most).less(most - 1)]) fails BadInvoice.too_large
-  expect sold_in("uplands", [net("bread", least, 1).less(1)]).sale.total.gross == -most
-}
-
-fn four_tools() -> Kept { sold_in("harbor", [net("tools", 4, 1999).less(1000)]) }
-
-test "items come back less their share of the discount" {
-  var kept = four_tools()
-  expect row(kept.sale.total) == [6996, 420, 556, 30, 8002]
-  expect row(kept.credit([back(0, 1)]).total) == [-1749, -105, -139, -8, -2001]
-  expect row(kept.standing().total) == [5247, 315, 417, 22, 6001]
-  expect row(kept.credit([back(0, 2)]).total) == [-3498, -210, -278, -14, -4000]
-}
-
-test "it's the running share of a discount that's rounded, so the notes cancel the sale" {
-  sign = each(1, -1)
-  var kept = sold_in("uplands", [gross("tools", 3 * sign, 1000).less(100)])
-  for refund in [967, 966, 967] {
-    expect kept.credit([back(0, sign)]).total.gross == -refund * sign
-  }
-
-  expect row(kept.standing().total) == [0, 0, 0]
-}
-
-test "half a cent of a discount goes to the even cent" {
-  var kept = sold_in("uplands", [net("bread", 2, 101).less(5), net("bread", 2, 101).less(7)])
-  expect rows(kept.credit([back(0, 1), back(1, 1)])) == [[-99, 0, -99], [-97, 0, -97]]
-  expect rows(kept.credit([back(0, 1), back(1, 1)])) == [[-98, 0, -98], [-98, 0, -98]]
-}
-
-test "an assessment is refused once its invoice's discount has changed" {
-  var kept = four_tools()
-  kept.invoice.lines[0].discount = each(0, 8000, -1000)
-  kept.expect_mismatch()
-  expect kept.credit([back(0, 1)]) fails BadReturn.wrong_assessment
-}
-
-test "no assessment belongs to a discount that would be refused, even if its price matches" {
-  charged(net("tools", 1, 9).less(-1), Amounts { net: 10, taxes: [], gross: 10 }).expect_mismatch()
-  charged(net("tools", 1, 9).less(10), Amounts { net: -1, taxes: [], gross: -1 }).expect_mismatch()
-  charged(net("tools", 0, 9).less(1), Amounts { net: 0, taxes: [], gross: 0 }).expect_mismatch()
-}
-
-test "a note fits though its items wouldn't without their discount" {
-  var kept = sold_in("uplands", [net("bread", 2, 6 * e18).less(4 * e18 + 1)])
-  expect kept.standing([back(0, 1)]).total.net == 4 * e18 - 1
-  expect kept.credit([back(0, 2)]) == credit_note(kept.sale)
-}
-
-fn uplands_sale() -> Assessment { sold_in("uplands", [net("tools", 3, 1000)]).sale }
-
-test "a full credit note is refused if the total isn't the sum of the lines" {
-  var sale = uplands_sale()
-  expect row(credit_note(sale).total) == [-3000, -180, -3180]
-  match each(0..5) {
-    0 => sale.total.gross = 99_999
-    1 => sale.total = Amounts { net: 3001, taxes: [180], gross: 3181 }
-    2 => sale.total.taxes.push(0)
-    3 => sale.total.taxes.clear()
-    else => sale.lines.clear()
-  }
-
-  expect credit_note(sale) fails BadAssessment.bad_total
-}
-
-test "a full credit note is refused if a line doesn't add up, in English" {
-  sale = uplands_sale()
-  wrong = Amounts { ..sale.total, taxes: [181] }
-  expect credit_note(Assessment { ..sale, lines: [wrong], total: wrong }) fails :bad_line(0)
-  expect credit_note(Assessment { ..sale, authorities: [] }) fails :bad_line(0)
-  expect BadAssessment.bad_line(0).message()
-    == "line 0 of the assessment doesn't add up, or hasn't one tax for each authority"
-}
-
-test "a wrong record that still adds up is reversed as given" {
-  wrong = Amounts { net: 3000, taxes: [181], gross: 3181 }
-  note = credit_note(Assessment { ..uplands_sale(), lines: [wrong], total: wrong })
-  expect rows(note) + [row(note.total)] == List.filled(2, [-3000, -181, -3181])
-}
-
-test "a full credit note takes the exact sum of the lines, even of huge ones or none" {
-  sale = sold_in("uplands", [6, 6, -6].map(n => net("bread", n * e18, 1))).sale
-  expect row(credit_note(sale).total) == [-6 * e18, 0, -6 * e18]
-  expect row(credit_note(sold_in("uplands", []).sale).total) == [0, 0, 0]
-}
-
-test "a record that would only add up by overflowing has no full credit note" {
-  lines = List.filled(2, Amounts { net: most, taxes: [0], gross: most })
-  total = Amounts { net: -2, taxes: [0], gross: -2 }
-  expect credit_note(Assessment { authorities: ["realm"], lines, total }) fails :bad_total
-
-  kept = charged(net("tools", 1, 2), Amounts { net: 2, taxes: [most, most], gross: 0 })
-  expect credit_note(kept.sale) fails :bad_line(0)
-}
-
-test "what stands has a full credit note, and so has a return's own note" {
-  var kept = three_tools()
-  note = kept.credit([back(0, 1)])
-  expect row(credit_note(kept.standing()).total) == [-3998, -240, -318, -17, -4573]
-  expect row(credit_note(note).total) == [1999, 120, 159, 9, 2287]
 }

@@ -226,7 +226,7 @@ fn settle(lines: [Line], authorities: [Authority], owed: [List<Exact>]) -> Asses
   }
 
   prove every at, line in amounts { weight(line) <= weight_at(lines, columns, at) } by {
-    prove line.taxes == row(columns, at)
+    prove line.taxes == taxes_at(columns, at)
   }
 
   proof weights_add_up(amounts, lines, columns)

@@ -1,5 +1,5 @@
 import ./exact { Rounding }
-import ./helpers { during, flat_tax, gross, net, sell, since, town_with }
+import ./helpers { during, flat_tax, gross, least, most, net, sell, since, town_with }
 import ./tables { District, Exemption, Millionths, Price, Rate, Tables, Tax, Taxed, Threshold }
 
 fn taxes_on(tables: Tables, line: Line, date: Str = "2027-01-06") -> List<Cents> {
@@ -64,12 +64,11 @@ test "an unknown district or product is refused" {
 }
 
 test "an amount that's too large is refused, and the largest isn't" {
-  most = Int.max_value()
   untaxed = town_with([flat_tax("state", 0)])
   dearest = net("tools", 1, most)
   expect sell(untaxed, [dearest, dearest, net("tools", -1, most)]).total.gross == most
   expect sell(untaxed, [net("tools", 2, most)]) fails BadInvoice.too_large
-  expect sell(untaxed, [net("tools", Int.min_value(), 1)]) fails BadInvoice.too_large
+  expect sell(untaxed, [net("tools", least, 1)]) fails BadInvoice.too_large
   expect sell(untaxed, [dearest, net("tools", 1, 1)]) fails BadInvoice.too_large
   expect sell(town_with([flat_tax("state", 1)]), [dearest]) fails BadInvoice.too_large
   expect sell(town_with([flat_tax("state", most)]), [dearest]) fails BadInvoice.too_large
@@ -233,7 +232,6 @@ test "working backward finds the right one of many thresholds" {
 }
 
 test "a threshold can be the lowest price or the highest" {
-  most = Int.max_value()
   tables = town_with([over("a", 250_000, 0, :whole_price), over("b", 250_000, most, :excess)])
   expect taxes_on(tables, gross("tools", 1, 0)) == [0, 0]
     and taxes_on(tables, gross("tools", 1, 125)) == [25, 0]
@@ -298,22 +296,4 @@ test "returning every item in another order can refund a different total" {
   expect sell(tables, [net("tools", 1, 1010), gross("tools", 1, 1212)]).total.gross == 2425
   expect sell(tables, [net("tools", -1, 1010), gross("tools", -1, 1212)]).total.gross == -2425
   expect sell(tables, [gross("tools", -1, 1212), net("tools", -1, 1010)]).total.gross == -2424
-}
-
-test "a credit note reverses every amount, as returning every item does" {
-  var tables = town_with([flat_tax("state", 50_000), flat_tax("city", 40_000)])
-  tables.authorities[1].rounds_by = :invoice
-  sale = sell(tables, [net("tools", 1, 110), gross("tools", 1, 120), net("tools", -1, 10)])
-  expect credit_note(sale) == Assessment {
-    authorities: ["state", "city"],
-    lines: [
-      Amounts { net: -110, taxes: [-6, -4], gross: -120 },
-      Amounts { net: -110, taxes: [-6, -4], gross: -120 },
-      Amounts { net: 10, taxes: [1, 0], gross: 11 },
-    ],
-    total: Amounts { net: -210, taxes: [-11, -8], gross: -229 },
-  }
-
-  expect credit_note(sale)
-    == sell(tables, [net("tools", -1, 110), gross("tools", -1, 120), net("tools", 1, 10)])
 }

@@ -1,6 +1,9 @@
-// The sample tables, for the tests that sell in their districts.
+// The sample tables, and sales in their districts that a test can go on to credit.
 
-import ./helpers { during, since }
+import ./helpers { day, during, net, since }
+import ./invoice { Amounts, Assessment, BadReturn, Invoice, Line, Return }
+import ./rulebook { compile }
+import ./salestax { assess, partial_credit_note, still_standing }
 import ./tables { Authority, District, Exemption, Rate, Tables, Tax, Threshold }
 
 // The same tables as hosts/c/districts.h has.
@@ -53,3 +56,34 @@ pub fn sample_tables() -> Tables {
     ],
   }
 }
+
+// What a caller keeps of a sale.
+pub data Kept { invoice: Invoice, sale: Assessment, returns: List<Return> = [] }
+
+pub fn sold_in(district: Str, lines: [Line], date: Str = "2027-01-06") -> Kept {
+  invoice = Invoice { district, sale_date: day(date), lines }
+  Kept { invoice, sale: assess(compile(sample_tables()), invoice) }
+}
+
+pub fn three_tools() -> Kept { sold_in("harbor", [net("tools", 3, 1999)]) }
+
+// A sale of one line, whatever the tables would say of it.
+pub fn charged(line: Line, amounts: Amounts) -> Kept {
+  authorities = List.filled_by(amounts.taxes.size, a => "authority {a}")
+  Kept {
+    invoice: Invoice { district: "moon", sale_date: day("1999-01-01"), lines: [line] },
+    sale: Assessment { authorities, lines: [amounts], total: amounts },
+  }
+}
+
+pub fn Kept.standing(self, more: [Return] = []) -> Assessment {
+  still_standing(@invoice, @sale, @returns + more)
+}
+
+pub fn Kept.credit(edit self, now: [Return]) -> Assessment {
+  note = partial_credit_note(@invoice, @sale, @returns, now)
+  @returns.extend(now)
+  note
+}
+
+pub fn Kept.expect_mismatch(self) { expect @standing() fails BadReturn.wrong_assessment }

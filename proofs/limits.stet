@@ -34,7 +34,9 @@ proof fn sum_is_smaller(amounts: [Cents]) {
   claim every amount in amounts { amount.abs() <= sizes(amounts) }
 }
 
-spec fn row(columns: [List<Cents>], at: Int) -> [Cents] { columns.map(each => each.get(at) else 0) }
+spec fn taxes_at(columns: [List<Cents>], at: Int) -> [Cents] {
+  columns.map(each => each.get(at) else 0)
+}
 
 // No amount on a line is larger than this.
 spec fn weight(amounts: Amounts) -> Int {
@@ -46,7 +48,7 @@ spec fn price_at(lines: [Line], at: Int) -> Int {
 }
 
 spec fn weight_at(lines: [Line], columns: [List<Cents>], at: Int) -> Int {
-  price_at(lines, at) + sizes(row(columns, at))
+  price_at(lines, at) + sizes(taxes_at(columns, at))
 }
 
 spec fn total_weight(lines: [Line], columns: [List<Cents>]) -> Int {
@@ -91,7 +93,7 @@ proof fn lines_fit(lines: [Line], owed: [List<Exact>], columns: [List<Cents>]) {
     rows,
     columns,
     (at, each) => (each.get(at) else 0).abs(),
-    at => sizes(row(columns, at)),
+    at => sizes(taxes_at(columns, at)),
     each => sizes(each),
   )
 
