@@ -139,6 +139,13 @@ test "a line refunds what it paid, even if its twin got the invoice's spare cent
   expect row(kept.credit([back(1, 1)]).total) == [-10, -1, -11]
 }
 
+test "what stands can be far from its own exact tax, if an authority rounds by invoice" {
+  var kept = sold_in("uplands", List.filled(1000, net("tools", 1, 10)))
+  expect row(kept.sale.total) == [10_000, 600, 10_600]
+  expect row(kept.credit(List.filled_by(600, at => back(at, 1))).total) == [-6000, -600, -6600]
+  expect row(kept.standing().total) == [4000, 0, 4000]
+}
+
 test "a negative line is undone in parts too, and a refused return doesn't count" {
   var kept = sold_in("uplands", [net("tools", 1, 5000), net("coats", -3, 1005)])
   expect rows(kept.sale) == [[5000, 300, 5300], [-3015, -181, -3196]]

@@ -1,5 +1,6 @@
 import ./exact { Rounding }
-import ./helpers { during, flat_tax, gross, least, most, net, sell, since, town_with }
+import ./helpers { during, flat_tax, gross, least, most, net, row, sell, since, town_with }
+import ./sample { sold_in }
 import ./tables { District, Exemption, Millionths, Price, Rate, Tables, Tax, Taxed, Threshold }
 
 fn taxes_on(tables: Tables, line: Line, date: Str = "2027-01-06") -> List<Cents> {
@@ -42,6 +43,13 @@ test "the rate is the one in force on the sale date, and there has to be one" {
   expect taxes_on(tables, net("tools", 1, 100), "2025-12-31") fails BadInvoice.no_rate("state")
 }
 
+test "a negative line goes by its own invoice's date, so it can refund more than was paid" {
+  sale = sold_in("uplands", [net("tools", 1, 50_000)], "2026-12-31").sale
+  refund = sold_in("uplands", [net("tools", -1, 50_000)], "2027-01-06").sale
+  expect row(sale.total) == [50_000, 2500, 52_500]
+  expect row(refund.total) == [-50_000, -3000, -53_000]
+}
+
 test "a district charges only its own taxes" {
   var tables = town_with([flat_tax("state", 50_000), flat_tax("city", 10_000)])
   tables.districts[0].taxes = ["city"]
@@ -54,6 +62,11 @@ test "a district charges only its own taxes" {
 test "an empty invoice owes nothing" {
   expect sell(town_with([flat_tax("state", 1)]), []).total
     == Amounts { net: 0, taxes: [0], gross: 0 }
+}
+
+test "an empty invoice needs no rates, but a line of no items does" {
+  expect row(sold_in("harbor", [], "2019-12-31").sale.total) == [0, 0, 0, 0, 0]
+  expect sold_in("harbor", [net("tools", 0, 5)], "2019-12-31") fails BadInvoice.no_rate(_)
 }
 
 test "an unknown district or product is refused" {
@@ -151,6 +164,14 @@ test "a threshold is for each item's net price, and not the line's or the taxed 
   expect taxes_on(tables, net("tools", 5, 2000)) == [1000, 600]
 }
 
+test "a tax on the excess jumps at its threshold if it's on top of another" {
+  luxury = Tax { ..over("luxury", 100_000, 100_000, :excess), on_top_of: ["state"] }
+  tables = town_with([flat_tax("state", 60_000), luxury])
+  expect row(sell(tables, [net("tools", 1, 100_000)]).total) == [100_000, 6000, 0, 106_000]
+  expect row(sell(tables, [net("tools", 1, 100_001)]).total) == [100_001, 6000, 600, 106_601]
+  expect row(sell(tables, [gross("tools", 1, 106_300)]).total) == [100_000, 6000, 300, 106_300]
+}
+
 test "a negative line meets a threshold by its own price, so it's no way to give a discount" {
   tables = town_with([over("state", 40_000, 11_000, :whole_price)])
   expect sell(tables, [net("tools", 1, 12_000), net("tools", -1, 2000)]).total.taxes == [480]
@@ -212,6 +233,11 @@ test "a price that falls in the jump at a threshold keeps the threshold as its n
     Amounts { net: 11_000, taxes: [330, 110], gross: 11_440 },
     Amounts { net: 11_100, taxes: [333, 111], gross: 11_544 },
   ]
+}
+
+test "rounding can leave a net a cent under a threshold whose tax is still paid" {
+  expect row(sold_in("harbor", [gross("coats", 1, 12_581)]).sale.total)
+    == [10_999, 660, 874, 48, 12_581]
 }
 
 test "working backward finds the right one of many thresholds" {
