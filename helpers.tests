@@ -63,3 +63,9 @@ pub fn row(amounts: Amounts) -> List<Int> {
 }
 
 pub fn rows(assessment: Assessment) -> List<List<Int>> { assessment.lines.map(line => row(line)) }
+
+pub fn add(edit sum: Amounts, more: Amounts) {
+  sum.net += more.net
+  sum.gross += more.gross
+  for a, tax in more.taxes { sum.taxes[a] += tax }
+}
