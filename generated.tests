@@ -17,22 +17,71 @@ import ./rulebook { Rulebook, compile }
 import ./salestax { assess, credit_note, partial_credit_note, still_standing }
 import ./tables { BadTables, Tables }
 
-// Compares the library with the plain version, and returns the refusal if there is one. Nothing
-// says which fault is reported of an invoice that has several.
-fn compare(tables: Tables, rules: Rulebook, invoice: Invoice) -> BadInvoice? {
-  faults = invoice_faults(tables, invoice)
-  assessment = assess(rules, invoice) catch problem {
+// Compares a call with the plain version, and returns the refusal if there is one. Nothing says
+// which fault is reported of input that has several. `plain` is only asked about input that has
+// none, and returns none if an amount is too large.
+fn compare<E: Owned + Copy + Equal>(
+  faults: [E],
+  too_large: E,
+  plain: fn() -> Assessment?,
+  call: fn() -> Assessment fails E,
+) -> E? {
+  assessment = call() catch problem {
     if faults.is_empty() {
-      expect problem is :too_large and expected(tables, invoice) is none
+      expect problem == too_large and plain() is none
     } else {
-      expect faults.has(problem)
+      expect faults.any(fault => fault == problem)
     }
 
     return problem
   }
 
-  expect faults == []
-  expect expected(tables, invoice) == assessment
+  expect faults.is_empty()
+  expect plain() == assessment
+  none
+}
+
+fn compare_sale(tables: Tables, rules: Rulebook, invoice: Invoice) -> BadInvoice? {
+  compare(
+    invoice_faults(tables, invoice),
+    BadInvoice.too_large,
+    () => expected(tables, invoice),
+    () => assess(rules, invoice),
+  )
+}
+
+// Compares what would then stand as well as the note, and returns the note's refusal.
+fn compare_return(
+  invoice: Invoice,
+  sale: Assessment,
+  earlier: [Return],
+  now: [Return],
+) -> BadReturn? {
+  _ = compare(
+    return_faults(invoice, sale, earlier + now, []),
+    BadReturn.too_large,
+    () => expected_standing(invoice, sale, earlier + now),
+    () => still_standing(invoice, sale, earlier + now),
+  )
+
+  compare(
+    return_faults(invoice, sale, earlier, now),
+    BadReturn.too_large,
+    () => expected_note(invoice, sale, earlier, now),
+    () => partial_credit_note(invoice, sale, earlier, now),
+  )
+}
+
+// Compares a full credit note with the plain version, and returns the refusal if there is one.
+fn compare_credit(sale: Assessment) -> BadAssessment? {
+  faults = assessment_faults(sale)
+  note = credit_note(sale) catch problem {
+    expect faults.has(problem)
+    return problem
+  }
+
+  expect faults == [] and assessment_faults(note) == []
+  expect credit_note(note) == sale
   none
 }
 
@@ -40,7 +89,9 @@ test "the library agrees with the plain version" (seed: Int) {
   var rng = random.new(seed)
   tables = any_tables(edit rng)
   rules = compile(tables)
-  for _ in 0..4 { expect compare(tables, rules, any_invoice(edit rng)) is none }
+  for _ in 0..4 {
+    expect compare_sale(tables, rules, any_invoice(edit rng)) is none
+  }
 }
 
 test "it agrees on discounted lines too" (seed: Int) {
@@ -49,7 +100,7 @@ test "it agrees on discounted lines too" (seed: Int) {
   rules = compile(tables)
   for _ in 0..4 {
     invoice = any_basket(edit rng)
-    expect compare(tables, rules, discounted(edit rng, invoice)) is none
+    expect compare_sale(tables, rules, discounted(edit rng, invoice)) is none
   }
 }
 
@@ -70,7 +121,7 @@ fn compare_faulty(seed: Int) -> BadInvoice? {
   var rng = random.new(seed)
   var tables = any_tables(edit rng), invoice = any_invoice(edit rng)
   spoil(edit rng, edit tables, edit invoice)
-  compare(tables, compile(tables), invoice)
+  compare_sale(tables, compile(tables), invoice)
 }
 
 test "an invoice is refused just if it has a fault, and for one that it has" (seed: Int) {
@@ -97,8 +148,8 @@ fn compare_tampered(seed: Int) -> BadTables? {
     return problem
   }
 
-  expect faults == []
-  _ = compare(tables, rules, any_invoice(edit rng))
+  expect faults.is_empty()
+  _ = compare_sale(tables, rules, any_invoice(edit rng))
   none
 }
 
@@ -122,8 +173,8 @@ test "huge prices, quantities, rates and thresholds are exact, or refused" (seed
   rules = compile(tables)
   for _ in 0..3 {
     invoice = any_huge_invoice(edit rng)
-    _ = compare(tables, rules, invoice)
-    _ = compare(tables, rules, discounted(edit rng, invoice))
+    _ = compare_sale(tables, rules, invoice)
+    _ = compare_sale(tables, rules, discounted(edit rng, invoice))
   }
 }
 
@@ -147,8 +198,8 @@ test "the last cent that fits is accepted, and the next is refused" (seed: Int) 
     if outcome is none { too_large = price } else { fits = price }
   }
 
-  expect compare(tables, rules, with_last_price(invoice, fits)) is none
-  expect compare(tables, rules, with_last_price(invoice, too_large)) is some(:too_large)
+  expect compare_sale(tables, rules, with_last_price(invoice, fits)) is none
+  expect compare_sale(tables, rules, with_last_price(invoice, too_large)) is some(:too_large)
 }
 
 test "returning every item gives exactly the credit note" (seed: Int) {
@@ -195,46 +246,6 @@ test "working back from a gross finds the net that it came from, apart from roun
   }
 }
 
-// Compares both calls with the plain version, and returns the note's refusal if there is one.
-fn compare_return(
-  invoice: Invoice,
-  sale: Assessment,
-  earlier: [Return],
-  now: [Return],
-) -> BadReturn? {
-  compare_standing(invoice, sale, earlier + now)
-  faults = return_faults(invoice, sale, earlier, now)
-  note = partial_credit_note(invoice, sale, earlier, now) catch problem {
-    if faults.is_empty() {
-      expect problem is :too_large and expected_note(invoice, sale, earlier, now) is none
-    } else {
-      expect faults.has(problem)
-    }
-
-    return problem
-  }
-
-  expect faults == []
-  expect expected_note(invoice, sale, earlier, now) == note
-  none
-}
-
-fn compare_standing(invoice: Invoice, sale: Assessment, returns: [Return]) {
-  faults = return_faults(invoice, sale, returns, [])
-  left = still_standing(invoice, sale, returns) catch problem {
-    if faults.is_empty() {
-      expect problem is :too_large and expected_standing(invoice, sale, returns) is none
-    } else {
-      expect faults.has(problem)
-    }
-
-    return
-  }
-
-  expect faults == []
-  expect expected_standing(invoice, sale, returns) == left
-}
-
 test "however a sale comes back, its notes cancel it, and never refund more than was paid" (
   seed: Int,
 ) {
@@ -275,19 +286,6 @@ fn compare_faulty_return(seed: Int) -> BadReturn? {
 
 test "a return is refused just if it has a fault, and for one that it has" (seed: Int) {
   _ = compare_faulty_return(seed)
-}
-
-// Compares a full credit note with the plain version, and returns the refusal if there is one.
-fn compare_credit(sale: Assessment) -> BadAssessment? {
-  faults = assessment_faults(sale)
-  note = credit_note(sale) catch problem {
-    expect faults.has(problem)
-    return problem
-  }
-
-  expect faults == [] and assessment_faults(note) == []
-  expect credit_note(note) == sale
-  none
 }
 
 fn compare_damaged_credit(seed: Int) -> BadAssessment? {
