@@ -3,9 +3,12 @@
 set -eu
 
 lib=dist/growth_lib
-. hosts/c/build.sh
+. test/c/build.sh
 
 for program in speed growth country; do
   link "hosts/c/$program.c" "dist/$program"
   "dist/$program"
 done
+
+link test/c/time_long_returns.c dist/time_long_returns
+dist/time_long_returns

@@ -3,15 +3,12 @@
 set -eu
 
 lib=dist/c
-. hosts/c/build.sh
+. test/c/build.sh
 
-link hosts/c/tests.c dist/tests
-dist/tests
-dist/tests 1000000
-
-link hosts/c/returns.c dist/returns
-dist/returns
-dist/returns 200000
+for program in sales returns stops million_lines; do
+  link "test/c/$program.c" "dist/$program"
+  "dist/$program"
+done
 
 link hosts/c/batch.c dist/batch
 dist/batch < hosts/c/sales.txt > dist/sales.out

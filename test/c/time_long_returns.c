@@ -1,0 +1,49 @@
+// Checks that the time for a note, or for what still stands, grows in step with the lines and entries.
+#include <stdio.h>
+#include <time.h>
+#include "support.h"
+
+// Returns two thirds of a sale in two notes, each of which names every line three times and far
+// apart. Does that `repeats` times, and returns the CPU time.
+static double time_returns(size_t count, size_t repeats) {
+  salestax_Line *lines = varied_lines(count);
+  salestax_Return *entries = calloc(6 * count, sizeof *entries);
+  assert(entries);
+  for (size_t i = 0; i < count; i++) {
+    lines[i].quantity *= 9 * 1000003;
+    for (size_t n = 0; n < 6; n++) entries[n * count + i] = (salestax_Return){(int64_t)i, lines[i].quantity / 9};
+  }
+
+  salestax_Invoice invoice = harbor_invoice(lines, count);
+  salestax_Assessment sale = sample_sale(&invoice);
+  salestax_ReturnSlice first = {entries, 3 * count}, second = {entries + 3 * count, 3 * count}, both = {entries, 6 * count};
+  clock_t start = clock();
+  for (size_t n = 0; n < repeats; n++) {
+    salestax_Assessment parts[] = {
+      accepted(salestax_partial_credit_note(&invoice, &sale, (salestax_ReturnSlice){NULL, 0}, first)),
+      accepted(salestax_partial_credit_note(&invoice, &sale, first, second)),
+      accepted(salestax_still_standing(&invoice, &sale, both)),
+    };
+    assert(sale.total.gross + parts[0].total.gross + parts[1].total.gross == parts[2].total.gross);
+    assert(parts[2].lines.data[0].net == sale.lines.data[0].net / 3);
+    assert(parts[2].lines.data[1].gross == sale.lines.data[1].gross / 3);
+    for (int p = 0; p < 3; p++) salestax_drop_Assessment(&parts[p]);
+  }
+
+  double took = (double)(clock() - start) / CLOCKS_PER_SEC;
+  salestax_drop_Assessment(&sale);
+  free(entries);
+  free(lines);
+  return took;
+}
+
+// The limit is a multiple of a short sale's time for each line, so it doesn't depend on the machine.
+static void time_grows_in_step(size_t count) {
+  enum { fewest = 100, limit = 15 };
+  double usual = time_returns(fewest, count / fewest), took = time_returns(count, 1);
+  printf("three calls on %zu lines: %.2f s, which is %.1f times the usual, and may be %d\n",
+         count, took, took / usual, limit);
+  assert(took <= limit * usual);
+}
+
+int main(void) { time_grows_in_step(200000); }
