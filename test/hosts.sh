@@ -2,13 +2,9 @@
 # Builds the library for C, and runs the C programs that call it. It runs in the package's folder.
 set -eu
 
-lib=dist/c
 . test/c/build.sh
 
-for program in sales returns stops million_lines; do
-  link "test/c/$program.c" "dist/$program"
-  "dist/$program"
-done
+run_tests sales returns stops million_lines
 
 link hosts/c/batch.c dist/batch
 dist/batch < hosts/c/sales.txt > dist/sales.out

@@ -1,7 +1,18 @@
-# For the scripts in test/. It builds the library for C in the folder $lib, and `link SOURCE PROGRAM`
-# then builds a program that calls it.
-stet build --lib c salestax.stet -o "$lib"
+# The scripts in test/ begin with this, in the package's folder. It builds the library for C in $work,
+# a folder that's the script's own.
+work=dist/$(basename "$0" .sh)
+stet build --lib c salestax.stet -o "$work"
+
+# `link SOURCE PROGRAM` builds a program that calls the library.
 link() {
-  cc -O2 -Wall -Wextra -Werror -iquote "$lib" -iquote hosts/c "$1" \
-    "$lib/salestax_rt.c" "$lib/salestax_try.c" "$lib/libsalestax.a" -pthread -o "$2"
+  cc -O2 -Wall -Wextra -Werror -iquote "$work" -iquote hosts/c "$1" \
+    "$work/salestax_rt.c" "$work/salestax_try.c" "$work/libsalestax.a" -pthread -o "$2"
+}
+
+# `run_tests NAME...` builds and runs those programs of test/c/.
+run_tests() {
+  for name in "$@"; do
+    link "test/c/$name.c" "$work/$name"
+    "$work/$name"
+  done
 }

@@ -1,7 +1,5 @@
 // Checks that the time for a note, or for what still stands, grows in step with the lines and entries.
-#include <stdio.h>
-#include <time.h>
-#include "support.h"
+#include "timing.h"
 
 // Returns two thirds of a sale in two notes, each of which names every line three times and far
 // apart. Does that `repeats` times, and returns the CPU time.
@@ -17,7 +15,7 @@ static double time_returns(size_t count, size_t repeats) {
   salestax_Invoice invoice = harbor_invoice(lines, count);
   salestax_Assessment sale = sample_sale(&invoice);
   salestax_ReturnSlice first = {entries, 3 * count}, second = {entries + 3 * count, 3 * count}, both = {entries, 6 * count};
-  clock_t start = clock();
+  double start = cpu_seconds();
   for (size_t n = 0; n < repeats; n++) {
     salestax_Assessment parts[] = {
       accepted(salestax_partial_credit_note(&invoice, &sale, (salestax_ReturnSlice){NULL, 0}, first)),
@@ -30,20 +28,15 @@ static double time_returns(size_t count, size_t repeats) {
     for (int p = 0; p < 3; p++) salestax_drop_Assessment(&parts[p]);
   }
 
-  double took = (double)(clock() - start) / CLOCKS_PER_SEC;
+  double took = cpu_seconds() - start;
   salestax_drop_Assessment(&sale);
   free(entries);
   free(lines);
   return took;
 }
 
-// The limit is a multiple of a short sale's time for each line, so it doesn't depend on the machine.
-static void time_grows_in_step(size_t count) {
-  enum { fewest = 100, limit = 15 };
-  double usual = time_returns(fewest, count / fewest), took = time_returns(count, 1);
-  printf("three calls on %zu lines: %.2f s, which is %.1f times the usual, and may be %d\n",
-         count, took, took / usual, limit);
-  assert(took <= limit * usual);
+int main(void) {
+  enum { fewest = 100, most = 200000, limit = 15 };
+  double usual = time_returns(fewest, most / fewest), took = time_returns(most, 1);
+  return is_near_usual("three calls on 200,000 lines", took, usual, limit) ? 0 : 1;
 }
-
-int main(void) { time_grows_in_step(200000); }

@@ -1,12 +1,7 @@
 // Checks the time to compile the tables of a country with many districts, which each have a few taxes.
-#undef NDEBUG
-#include <assert.h>
-#include <stdio.h>
-#include <time.h>
-#include "districts.h"
+#include "timing.h"
 
 enum { most = 40000, most_each = 5, most_taxes = most * most_each };
-static char digits[most_taxes][8];
 static salestax_Text names[most_taxes], charged[most][most_each], under[2 * most_taxes];
 static salestax_Tax taxes[most_taxes];
 static salestax_District districts[most];
@@ -74,29 +69,19 @@ static void expect_amounts(const salestax_Rulebook *rules, size_t district) {
       {.product = TEXT("tools"), .quantity = 1, .unit_price = 10000, .price_is = salestax_Basis_net},
       {.product = TEXT("tools"), .quantity = 1, .unit_price = 10506, .price_is = salestax_Basis_gross}),
   };
-  salestax_AssessmentOrBadInvoice sale = salestax_assess(rules, &invoice);
-  assert(sale.kind == salestax_AssessmentOrBadInvoice_ok);
-  for (size_t i = 0; i < 2; i++) {
-    salestax_Amounts line = sale.ok.lines.data[i];
-    assert(line.net == 10000 && line.taxes.size == 1 && line.taxes.data[0] == 506 && line.gross == 10506);
-  }
-  salestax_drop_Assessment(&sale.ok);
+  salestax_Assessment sale = assessed(rules, &invoice);
+  assert(HAS(sale.lines.data[0], 10000, 506, 10506) && HAS(sale.lines.data[1], 10000, 506, 10506));
+  salestax_drop_Assessment(&sale);
 }
 
 // Returns the CPU time that it took to compile the tables, or to refuse them.
 static double compile(salestax_Tables tables, bool is_circular, salestax_RulebookOrBadTables *rules) {
-  clock_t start = clock();
+  double start = cpu_seconds();
   *rules = salestax_compile(&tables);
-  double took = (double)(clock() - start) / CLOCKS_PER_SEC;
+  double took = cpu_seconds() - start;
   assert(rules->kind == (is_circular ? salestax_RulebookOrBadTables_failed : salestax_RulebookOrBadTables_ok));
   assert(!is_circular || rules->failed.kind == salestax_BadTables_circular);
   return took;
-}
-
-// It should take a second or less, and this leaves room for a machine that's far slower.
-static bool is_quick(const char *what, double took) {
-  printf("%d districts, %s: %.2f s, which may be 5\n", most, what, took);
-  return took <= 5;
 }
 
 static bool a_large_country_is_quick(int upper, int lower, const char *what) {
@@ -112,14 +97,14 @@ static bool a_large_country_is_quick(int upper, int lower, const char *what) {
   // One of the lower taxes is also on top of an upper one.
   salestax_Text *one = taxes_in(&country, lower, most - 1, most - 1).data;
   taxes[one - names].on_top_of = (salestax_TextList){taxes_in(&country, upper, most - 1, most - 1).data, 1, 0};
-  ok &= is_quick("and a circle", compile(tables, true, &rules));
+  ok &= is_quick("  and a circle", compile(tables, true, &rules));
   salestax_drop_BadTables(&rules.failed);
   return ok;
 }
 
 // Noise and the cache can make a district about twice as slow in the largest country. Quadratic time
 // makes it about 20 times or more.
-enum { fewest = 64, largest = 32768, limit = 8, shape_count = 3 * 3 * 3 };
+enum { limit = 8, shape_count = 3 * 3 * 3 };
 
 // Of each two levels, either may be on top of the other, or neither. There are two regions.
 static Country country_of(int shape, size_t count) {
@@ -132,39 +117,26 @@ static Country country_of(int shape, size_t count) {
   return country;
 }
 
-// Compiles as many countries of `count` districts as make `largest` districts in all.
-static double time_for(int shape, size_t count) {
+// Compiles a country of `count` districts, `repeats` times.
+static Times time_for(int shape, size_t count, size_t repeats) {
   Country country = country_of(shape, count);
   bool is_circular = (country.is_on[local][regional] && country.is_on[regional][national] && country.is_on[national][local]) ||
                      (country.is_on[national][regional] && country.is_on[regional][local] && country.is_on[local][national]);
   salestax_Tables tables = tables_of(&country);
-  double took = 0;
-  for (size_t done = 0; done < largest; done += count) {
+  Times took = {0, 0};
+  for (size_t n = 0; n < repeats; n++) {
     salestax_RulebookOrBadTables rules;
-    took += compile(tables, is_circular, &rules);
+    took.compiling += compile(tables, is_circular, &rules);
     if (is_circular) salestax_drop_BadTables(&rules.failed);
     else salestax_drop_Rulebook(&rules.ok);
   }
   return took;
 }
 
-// It compares each district's time with that in a small country, so the limit doesn't depend on the
-// machine. It stops at the first size that's too slow, since the next could take minutes.
-static bool grows_in_step(int shape) {
-  double usual = time_for(shape, fewest);
-  for (size_t count = 8 * fewest;; count *= 8) {
-    double ratio = time_for(shape, count) / usual;
-    if (ratio <= limit && count < largest) continue;
-
-    printf("shape %d: each of %zu districts takes %.1f times the usual, and may take %d\n", shape, count, ratio, limit);
-    return ratio <= limit;
-  }
-}
-
 int main(void) {
-  for (size_t i = 0; i < most_taxes; i++) names[i] = (salestax_Text){digits[i], (size_t)sprintf(digits[i], "%zu", i), 0};
-  bool ok = a_large_country_is_quick(local, national, "local taxes on top");
-  ok &= a_large_country_is_quick(national, local, "national taxes on top");
-  for (int shape = 0; shape < shape_count; shape++) ok &= grows_in_step(shape);
+  number(names, most_taxes);
+  bool ok = a_large_country_is_quick(local, national, "40,000 districts, local taxes on top");
+  ok &= a_large_country_is_quick(national, local, "40,000 districts, national taxes on top");
+  for (int shape = 0; shape < shape_count; shape++) ok &= grows_in_step(time_for, shape, limit);
   return ok ? 0 : 1;
 }
