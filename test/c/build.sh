@@ -1,6 +1,6 @@
 # The scripts in test/ begin with this, in the package's folder. It builds the library for C in $work,
 # a folder that's the script's own.
-work=dist/$(basename "$0" .sh)
+work=dist/test/$(basename "$0" .sh)
 stet build --lib c salestax.stet -o "$work"
 
 # `link SOURCE PROGRAM` builds a program that calls the library.
