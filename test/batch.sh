@@ -26,6 +26,11 @@ expect_rows() {
   diff - "$work/rows"
 }
 
+expect_titles() {
+  sed -n 's/ in [a-z]* on .*//p' "$work/printed" > "$work/titles"
+  diff - "$work/titles"
+}
+
 # A stopped call's reason has Stet's own words and a source position, so just its gist is compared.
 expect_reported() {
   sed "s/^\(line [0-9]*\): .*isn't a valid Date.*/\1: $bad_date/" "$work/reported" > "$work/gist"
@@ -65,6 +70,44 @@ line 4: an amount doesn't fit in 64 bits of cents
 line 5: there's no product 'toys'
 line 6: the tax 'goods' has no rate on the sale date
 line 7: there's no district 'moon'
+END
+
+# A zero byte makes a line unreadable, whatever its kind, and the next line is still read.
+printf 'returns uplands 2027-01-06\000\nsale uplands 2027-01-06\n' | run 1
+echo 'total 0.00 0.00 0.00' | expect_rows '.*'
+echo "line 1: $usage" | expect_reported
+
+# Only `returns` can have a slash.
+run 1 <<'END'
+sale uplands 2027-01-06 tools 1 1000 net / 0 1
+credit uplands 2027-01-06 tools 1 1000 net / 0 1
+END
+expect_printed < /dev/null
+expect_reported <<END
+line 1: $usage
+line 2: $usage
+END
+
+# With no slash there's no note, and a slash with nothing after it is a return of nothing.
+run 0 <<'END'
+returns uplands 2027-01-06 tools 2 1000 net
+returns uplands 2027-01-06 tools 2 1000 net / / 0 1
+END
+expect_rows total <<'END'
+total 20.00 1.20 21.20
+total 20.00 1.20 21.20
+total 20.00 1.20 21.20
+total 0.00 0.00 0.00
+total -10.00 -0.60 -10.60
+total 10.00 0.60 10.60
+END
+expect_titles <<'END'
+Sale
+What still stands of the sale
+Sale
+Return 1 of the sale
+Return 2 of the sale
+What still stands of the sale
 END
 
 # A refused return is reported and doesn't count, and the returns after it are still credited. A line
