@@ -26,25 +26,21 @@ import ./tables { Authority }
 
 // Returns what's owed to each of the district's authorities, on each line and in all.
 export fn assess(rules: Rulebook, invoice: Invoice) -> Assessment fails BadInvoice {
+  // Each authority is owed its taxes by the rates in force on the sale date, rounded in its own
+  // way.
   claim if succeeds { is_right(result, rules.tables(), invoice) }
+
+  // Net price and taxes add up exactly to the gross, each total is the sum of its lines, and each
+  // line keeps its price. Credit notes ask no more of a sale, so they accept a true assessment.
+  claim if succeeds { is_plausible(result, invoice.lines) }
+
+  // An invoice is only refused for a fault that it has.
   claim if fails problem { is_fault(problem, rules.tables(), invoice) }
+
+  // None of the harms in harms.stet is done.
   claim if succeeds { goes_with_the_goods(result, invoice) }
   claim if succeeds { spares_the_exempt(result, rules.tables(), invoice) }
   claim if succeeds { saves_just_the_discount(result, invoice) }
-  claim if succeeds { result.lines.size == invoice.lines.size }
-  claim if succeeds {
-    every at in 0..invoice.lines.size { keeps_price(result.lines[at], invoice.lines[at]) }
-  }
-
-  claim if succeeds {
-    every amounts in result.lines { adds_up(amounts, result.authorities.size) }
-  }
-
-  claim if succeeds { adds_up(result.total, result.authorities.size) }
-  claim if succeeds { is_total_of(result.total, result.lines) }
-
-  // So no credit note is refused for a true assessment.
-  claim if succeeds { is_plausible(result, invoice.lines) }
 
   if invoice.lines.find_where(line => line.has_bad_discount()) is some(at) {
     fail :bad_discount(at)
@@ -65,6 +61,8 @@ export fn assess(rules: Rulebook, invoice: Invoice) -> Assessment fails BadInvoi
 // corrected since. A wrong record that still adds up is reversed as given.
 export fn credit_note(sale: Assessment) -> Assessment fails BadAssessment {
   claim never panics
+
+  // It reverses every amount exactly.
   claim if succeeds {
     result.authorities == sale.authorities and result.lines.size == sale.lines.size
   }
@@ -209,7 +207,13 @@ fn settle(lines: [Line], authorities: [Authority], owed: [List<Exact>]) -> Asses
     }
   }
 
-  claim if succeeds { is_balanced(result) }
+  claim if succeeds { is_balanced(result) and result.lines.size == lines.size }
+  claim if succeeds {
+    every at, line in lines {
+      price_in(result.lines[at], line.price_is) == line_price(line)
+    }
+  }
+
   claim if fails { not fits(bulk_of(lines, owed)) }
 
   proof columns_fit(lines, owed)
@@ -217,6 +221,7 @@ fn settle(lines: [Line], authorities: [Authority], owed: [List<Exact>]) -> Asses
   proof lines_fit(lines, owed, columns)
   amounts = List.filled_by(lines.size, at => {
     line = lines[at]
+    proof sum_is_smaller(taxes_at(columns, at))
     balance(line.price(), line.price_is, columns.map(each => each[at]))
   })
 
@@ -230,6 +235,7 @@ fn settle(lines: [Line], authorities: [Authority], owed: [List<Exact>]) -> Asses
   }
 
   proof weights_add_up(amounts, lines, columns)
+  proof totals_fit(amounts, authorities.size)
   total = add_up(amounts, authorities.size)
   assessment = Assessment {
     authorities: authorities.map(authority => authority.name),
@@ -249,7 +255,6 @@ fn balance(price: i128, price_is: Basis, take taxes: List<Cents>) -> Amounts fai
       and adds_up(result, (old taxes).size)
   }
 
-  claim if fails { not fits(max(price, -price) + sizes(old taxes)) }
   claim if fails {
     not fits(price)
       or not fits(
@@ -257,7 +262,6 @@ fn balance(price: i128, price_is: Basis, take taxes: List<Cents>) -> Amounts fai
       )
   }
 
-  proof sum_is_smaller(taxes)
   cents = to_cents(price)
   tax = taxes.sum(each => i128(each))
   match price_is {
@@ -272,10 +276,8 @@ fn add_up(lines: [Amounts], authority_count: Size) -> Amounts fails TooLarge {
     is_total_of(result, lines) and adds_up(result, authority_count)
   }
 
-  claim if fails { not fits(lines.sum(line => weight(line))) }
   claim if fails { not has_totals_that_fit(lines, authority_count) }
 
-  proof totals_fit(lines, authority_count)
   total = Amounts {
     net: to_cents(lines.sum(line => i128(line.net))),
     taxes: List.filled_by(authority_count, a => total_tax(lines, a)),
@@ -288,10 +290,8 @@ fn add_up(lines: [Amounts], authority_count: Size) -> Amounts fails TooLarge {
 
 fn total_tax(lines: [Amounts], authority: Size) -> Cents fails TooLarge {
   proved require every line in lines { authority < line.taxes.size }
-  claim if succeeds { result == lines.sum(line => tax_of(line, authority)) }
-  claim if fails { not fits(lines.sum(line => weight(line))) }
-  claim if fails { not fits(lines.sum(line => tax_of(line, authority))) }
+  claim if succeeds { result == tax_total(lines, authority) }
+  claim if fails { not fits(tax_total(lines, authority)) }
 
-  proof tax_total_fits(lines, authority)
   to_cents(lines.sum(line => i128(line.taxes[authority])))
 }

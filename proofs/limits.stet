@@ -109,20 +109,32 @@ proof fn weights_add_up(amounts: [Amounts], lines: [Line], columns: [List<Cents>
 
 proof fn totals_fit(lines: [Amounts], authority_count: Int) {
   require every line in lines { adds_up(line, authority_count) }
+  claim if fits(lines.sum(line => weight(line))) { has_totals_that_fit(lines, authority_count) }
+
+  price_totals_fit(lines, authority_count)
+  prove every a in 0..authority_count {
+    tax_total(lines, a).abs() <= lines.sum(line => weight(line))
+  } by {
+    tax_total_fits(lines, a)
+  }
+}
+
+proof fn price_totals_fit(lines: [Amounts], authority_count: Int) {
+  require every line in lines { adds_up(line, authority_count) }
   decreases lines.size
 
   spec most = lines.sum(line => weight(line))
   claim lines.sum(line => line.net).abs() <= most and lines.sum(line => line.gross).abs() <= most
 
   if lines.last() is some(last) {
-    totals_fit(lines[..lines.size - 1], authority_count)
+    price_totals_fit(lines[..lines.size - 1], authority_count)
     sum_is_smaller(last.taxes)
   }
 }
 
 proof fn tax_total_fits(lines: [Amounts], authority: Int) {
   decreases lines.size
-  claim lines.sum(line => tax_of(line, authority)).abs() <= lines.sum(line => weight(line))
+  claim tax_total(lines, authority).abs() <= lines.sum(line => weight(line))
 
   if lines.last() is some(last) { tax_total_fits(lines[..lines.size - 1], authority) }
 }

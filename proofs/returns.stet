@@ -10,10 +10,14 @@ spec fn are_counts_of(counts: [Int], entries: [Return]) -> Bool {
   every at, count in counts { count == count_on(at, entries) }
 }
 
+spec fn tax_total(lines: [Amounts], authority: Int) -> Int {
+  lines.sum(line => tax_of(line, authority))
+}
+
 spec fn has_totals_that_fit(lines: [Amounts], authority_count: Int) -> Bool {
   fits(lines.sum(line => line.net))
     and fits(lines.sum(line => line.gross))
-    and every a in 0..authority_count { fits(lines.sum(line => tax_of(line, a))) }
+    and every a in 0..authority_count { fits(tax_total(lines, a)) }
 }
 
 spec fn is_difference(
