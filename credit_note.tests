@@ -2,7 +2,7 @@
 
 import ./helpers { back, e18, flat_tax, gross, most, net, row, rows, sell, town_with }
 import ./invoice { Amounts, Assessment, BadAssessment }
-import ./salestax { credit_note }
+import ./returns { credit_note }
 import ./sample { charged, sold_in, three_tools }
 
 test "a credit note reverses every amount, as returning every item does" {

@@ -2,7 +2,7 @@
 
 import ./helpers { back, e18, gross, least, most, net, row, rows }
 import ./invoice { Amounts, BadInvoice, BadReturn, Line }
-import ./salestax { credit_note }
+import ./returns { credit_note }
 import ./sample { Kept, charged, sold_in }
 
 fn Line.less(self, discount: Int) -> Line { Line { ..self, discount } }

@@ -6,15 +6,14 @@ import ./generators {
   any_returns, any_tables, damage, discounted, pick, products, spoil, tamper,
 }
 import ./helpers { add, most }
-import ./invoice {
-  Amounts, Assessment, BadAssessment, BadInvoice, BadReturn, Basis, Invoice, Line, Return,
-}
+import ./invoice { Assessment, BadAssessment, BadInvoice, BadReturn, Basis, Invoice, Line, Return }
 import ./model {
   assessment_faults, expected, expected_note, expected_standing, invoice_faults, return_faults,
   table_faults,
 }
+import ./returns { credit_note, partial_credit_note, still_standing }
 import ./rulebook { Rulebook, compile }
-import ./salestax { assess, credit_note, partial_credit_note, still_standing }
+import ./salestax { assess }
 import ./tables { BadTables, Tables }
 
 // Compares a call with the plain version, and returns the refusal if there is one. Nothing says

@@ -1,6 +1,45 @@
-// Credits part of a sale, by sharing out what it was charged. Nothing here needs the tables.
+// Credits a sale, whole or in part, from what it was charged. Nothing here needs the tables.
 
-part of salestax
+part proofs/returns
+
+import ./exact { Cents, TooLarge }
+import ./fraction { Fraction, nearest_is_rounded }
+import ./invoice { Amounts, Assessment, BadAssessment, BadReturn, Invoice, Line, Return }
+import ./law {
+  are_allowed, count_on, has_fair_discount, has_form_of, is_assessment_fault, is_balanced,
+  is_line_difference, is_note, is_plausible, is_plausible_on, is_return_fault, is_standing,
+  is_within, line_price, price_refunded, refunded,
+}
+import ./sums { add_up, balance, has_totals_that_fit }
+
+// Returns the full credit note for a sale. It needs no tables, so it's exact even if they've been
+// corrected since. A wrong record that still adds up is reversed as given.
+export fn credit_note(sale: Assessment) -> Assessment fails BadAssessment {
+  claim never panics
+
+  // It reverses every amount exactly.
+  claim if succeeds {
+    result.authorities == sale.authorities and result.lines.size == sale.lines.size
+  }
+
+  claim if succeeds {
+    every at in 0..sale.lines.size { cancels(result.lines[at], sale.lines[at]) }
+  }
+
+  claim if succeeds { cancels(result.total, sale.total) }
+
+  // The note adds up. So does every call's result, so nothing that the library returned is refused.
+  claim if succeeds { is_balanced(result) }
+  claim succeeds == is_balanced(sale)
+  claim if fails problem { is_assessment_fault(problem, sale) }
+
+  check_sums(sale)
+  Assessment {
+    authorities: sale.authorities,
+    lines: sale.lines.map(line => negated(line)),
+    total: negated(sale.total),
+  }
+}
 
 // Returns the credit note for what comes back `now`, after the `earlier` returns of the same sale.
 export fn partial_credit_note(
@@ -54,7 +93,32 @@ export fn still_standing(invoice: Invoice, sale: Assessment, so_far: [Return]) -
   difference(invoice.lines, sale, sold, returned) catch TooLarge {} { fail :too_large }
 }
 
-// The caller kept the assessment, so it may have been damaged, or mixed up with another.
+spec fn cancels(credit: Amounts, sale: Amounts) -> Bool {
+  credit.net + sale.net == 0
+    and credit.gross + sale.gross == 0
+    and credit.taxes.size == sale.taxes.size
+    and every a in 0..sale.taxes.size { credit.taxes[a] + sale.taxes[a] == 0 }
+}
+
+fn negated(amounts: Amounts) -> Amounts {
+  Amounts { net: -amounts.net, taxes: amounts.taxes.map(tax => -tax), gross: -amounts.gross }
+}
+
+// The caller kept the assessment, so it may have been damaged.
+fn check_sums(sale: Assessment) fails BadAssessment {
+  claim succeeds == is_balanced(sale)
+  claim if fails problem { is_assessment_fault(problem, sale) }
+
+  for at, line in sale.lines {
+    gross = line.net + line.taxes.sum(tax => i128(tax))
+    if line.taxes.size != sale.authorities.size or line.gross != gross { fail :bad_line(at) }
+  }
+
+  total = add_up(sale.lines, sale.authorities.size) catch TooLarge {} { fail :bad_total }
+  if total != sale.total { fail :bad_total }
+}
+
+// It may also have been mixed up with another sale's.
 fn could_be_for(sale: Assessment, lines: [Line]) -> Bool {
   claim result == is_plausible(sale, lines)
 

@@ -1,33 +1,30 @@
-// Works out the taxes on an invoice, for a caller in C.
+// Works out the taxes on an invoice, for a caller in C. The library is built from this file.
 
-part returns, proofs/salestax, proofs/limits, proofs/returns
+part proofs/salestax, proofs/limits
 
 // A panic would abort the batch job, so every index, sum and conversion has to be proved safe.
 must only panic explicitly
 
 import time { Date }
-import ./exact { Cents, Exact, TooLarge, fits, to_cents, values }
-import ./fraction { Fraction, are_equal, nearest_is_rounded, up_is_furthest }
+import ./exact { Cents, Exact, TooLarge, fits, values }
+import ./fraction { Fraction, are_equal, up_is_furthest }
 import ./harms { does_no_harm, goes_with_the_goods, saves_just_the_discount, spares_the_exempt }
-import ./invoice {
-  Amounts, Assessment, BadAssessment, BadInvoice, BadReturn, Basis, Invoice, Line, Return,
-}
+import ./invoice { Amounts, Assessment, BadInvoice, Invoice, Line }
 import ./law {
-  Item, Place, Working, adds_up, are_allowed, bulk, column, count_on, equals_have_one_bulk,
-  equals_settle_alike, has_fair_discount, has_form_of, has_no_repeats, is_assessment_fault,
-  is_balanced, is_close, is_fault, is_line_difference, is_note, is_plausible, is_plausible_on,
-  is_return_fault, is_right, is_rounded_for, is_standing, is_total_of, is_within, item_price,
-  keeps_price, line_price, price_in, price_refunded, refund_is_within, refunded, tax_of,
+  Item, Place, Working, adds_up, bulk, column, equals_have_one_bulk, equals_settle_alike,
+  has_fair_discount, has_no_repeats, is_balanced, is_close, is_fault, is_plausible, is_right,
+  is_rounded_for, item_price, keeps_price, line_price, price_in,
 }
-import ./rulebook { Rulebook, has_terms_of, is_placed, is_stack_of }
+import ./returns  // A build has the exports of each module that this one imports.
+import ./rulebook { Rulebook, is_stack_of }
 import ./shares { round_taxes }
-import ./stack { Lot, Owed, Stack, owed_to, part_for }
+import ./stack { Lot, Owed, Stack, part_for }
+import ./sums { add_up, balance, column_sum, has_totals_that_fit }
 import ./tables { Authority }
 
 // Returns what's owed to each of the district's authorities, on each line and in all.
 export fn assess(rules: Rulebook, invoice: Invoice) -> Assessment fails BadInvoice {
-  // Each authority is owed its taxes by the rates in force on the sale date, rounded in its own
-  // way.
+  // The rates are those in force on the sale date, and each authority rounds as it requires.
   claim if succeeds { is_right(result, rules.tables(), invoice) }
 
   // Net price and taxes add up exactly to the gross, each total is the sum of its lines, and each
@@ -55,60 +52,6 @@ export fn assess(rules: Rulebook, invoice: Invoice) -> Assessment fails BadInvoi
   proof sales_are_plausible(assessment, invoice)
   proof discounts_are_saved(assessment, invoice)
   assessment
-}
-
-// Returns the full credit note for a sale. It needs no tables, so it's exact even if they've been
-// corrected since. A wrong record that still adds up is reversed as given.
-export fn credit_note(sale: Assessment) -> Assessment fails BadAssessment {
-  claim never panics
-
-  // It reverses every amount exactly.
-  claim if succeeds {
-    result.authorities == sale.authorities and result.lines.size == sale.lines.size
-  }
-
-  claim if succeeds {
-    every at in 0..sale.lines.size { cancels(result.lines[at], sale.lines[at]) }
-  }
-
-  claim if succeeds { cancels(result.total, sale.total) }
-  claim if succeeds { is_balanced(result) }
-
-  // Every call claims that its result is balanced, so nothing that the library returned is refused.
-  claim succeeds == is_balanced(sale)
-  claim if fails problem { is_assessment_fault(problem, sale) }
-
-  check_sums(sale)
-  Assessment {
-    authorities: sale.authorities,
-    lines: sale.lines.map(line => negated(line)),
-    total: negated(sale.total),
-  }
-}
-
-spec fn cancels(credit: Amounts, sale: Amounts) -> Bool {
-  credit.net + sale.net == 0
-    and credit.gross + sale.gross == 0
-    and credit.taxes.size == sale.taxes.size
-    and every a in 0..sale.taxes.size { credit.taxes[a] + sale.taxes[a] == 0 }
-}
-
-fn negated(amounts: Amounts) -> Amounts {
-  Amounts { net: -amounts.net, taxes: amounts.taxes.map(tax => -tax), gross: -amounts.gross }
-}
-
-// The caller kept the assessment, so it may have been damaged.
-fn check_sums(sale: Assessment) fails BadAssessment {
-  claim succeeds == is_balanced(sale)
-  claim if fails problem { is_assessment_fault(problem, sale) }
-
-  for at, line in sale.lines {
-    gross = line.net + line.taxes.sum(tax => i128(tax))
-    if line.taxes.size != sale.authorities.size or line.gross != gross { fail :bad_line(at) }
-  }
-
-  total = add_up(sale.lines, sale.authorities.size) catch TooLarge {} { fail :bad_total }
-  if total != sale.total { fail :bad_total }
 }
 
 // What each authority is owed on each line, before any rounding.
@@ -245,53 +188,4 @@ fn settle(lines: [Line], authorities: [Authority], owed: [List<Exact>]) -> Asses
 
   prove every a in 0..columns.size { column(assessment, a) == columns[a] }
   assessment
-}
-
-// The price that the caller gave stands, so it's the other side that absorbs the rounding.
-fn balance(price: i128, price_is: Basis, take taxes: List<Cents>) -> Amounts fails TooLarge {
-  claim if succeeds {
-    price_in(result, price_is) == price
-      and result.taxes == old taxes
-      and adds_up(result, (old taxes).size)
-  }
-
-  claim if fails {
-    not fits(price)
-      or not fits(
-        if price_is is :net { price + (old taxes).sum() } else { price - (old taxes).sum() }
-      )
-  }
-
-  cents = to_cents(price)
-  tax = taxes.sum(each => i128(each))
-  match price_is {
-    :net => Amounts { net: cents, taxes, gross: to_cents(cents + tax) }
-    :gross => Amounts { net: to_cents(cents - tax), taxes, gross: cents }
-  }
-}
-
-fn add_up(lines: [Amounts], authority_count: Size) -> Amounts fails TooLarge {
-  proved require every line in lines { adds_up(line, authority_count) }
-  claim if succeeds {
-    is_total_of(result, lines) and adds_up(result, authority_count)
-  }
-
-  claim if fails { not has_totals_that_fit(lines, authority_count) }
-
-  total = Amounts {
-    net: to_cents(lines.sum(line => i128(line.net))),
-    taxes: List.filled_by(authority_count, a => total_tax(lines, a)),
-    gross: to_cents(lines.sum(line => i128(line.gross))),
-  }
-
-  proof totals_add_up(total, lines)
-  total
-}
-
-fn total_tax(lines: [Amounts], authority: Size) -> Cents fails TooLarge {
-  proved require every line in lines { authority < line.taxes.size }
-  claim if succeeds { result == tax_total(lines, authority) }
-  claim if fails { not fits(tax_total(lines, authority)) }
-
-  to_cents(lines.sum(line => i128(line.taxes[authority])))
 }

@@ -2,8 +2,9 @@
 
 import ./helpers { day, during, net, since }
 import ./invoice { Amounts, Assessment, BadReturn, Invoice, Line, Return }
+import ./returns { partial_credit_note, still_standing }
 import ./rulebook { compile }
-import ./salestax { assess, partial_credit_note, still_standing }
+import ./salestax { assess }
 import ./tables { Authority, District, Exemption, Rate, Tables, Tax, Threshold }
 
 // The same tables as hosts/c/districts.h has.

@@ -113,7 +113,7 @@ proof fn totals_fit(lines: [Amounts], authority_count: Int) {
 
   price_totals_fit(lines, authority_count)
   prove every a in 0..authority_count {
-    tax_total(lines, a).abs() <= lines.sum(line => weight(line))
+    column_sum(lines, a).abs() <= lines.sum(line => weight(line))
   } by {
     tax_total_fits(lines, a)
   }
@@ -134,7 +134,7 @@ proof fn price_totals_fit(lines: [Amounts], authority_count: Int) {
 
 proof fn tax_total_fits(lines: [Amounts], authority: Int) {
   decreases lines.size
-  claim tax_total(lines, authority).abs() <= lines.sum(line => weight(line))
+  claim column_sum(lines, authority).abs() <= lines.sum(line => weight(line))
 
   if lines.last() is some(last) { tax_total_fits(lines[..lines.size - 1], authority) }
 }

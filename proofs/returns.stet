@@ -1,6 +1,6 @@
 // Why one function gives both a note and what still stands, and only fails if there's no answer.
 
-part of salestax
+part of returns
 
 spec fn are_within(counts: [Int], lines: [Line]) -> Bool {
   counts.size == lines.size and every at, line in lines { is_within(counts[at], line.quantity) }
@@ -8,16 +8,6 @@ spec fn are_within(counts: [Int], lines: [Line]) -> Bool {
 
 spec fn are_counts_of(counts: [Int], entries: [Return]) -> Bool {
   every at, count in counts { count == count_on(at, entries) }
-}
-
-spec fn tax_total(lines: [Amounts], authority: Int) -> Int {
-  lines.sum(line => tax_of(line, authority))
-}
-
-spec fn has_totals_that_fit(lines: [Amounts], authority_count: Int) -> Bool {
-  fits(lines.sum(line => line.net))
-    and fits(lines.sum(line => line.gross))
-    and every a in 0..authority_count { fits(tax_total(lines, a)) }
 }
 
 spec fn is_difference(
@@ -80,12 +70,4 @@ proof fn what_stands_is_a_difference(
   }
 
   prove every line in invoice.lines { price_refunded(line, line.quantity) == line_price(line) }
-}
-
-proof fn sales_are_plausible(sale: Assessment, invoice: Invoice) {
-  require sale.lines.size == invoice.lines.size,
-    is_balanced(sale),
-    goes_with_the_goods(sale, invoice)
-  require every at, line in invoice.lines { keeps_price(sale.lines[at], line) }
-  claim is_plausible(sale, invoice.lines)
 }

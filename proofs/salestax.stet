@@ -126,20 +126,12 @@ proof fn working_is_rounded(
   }
 }
 
-// Summing the taxes by line gives the same as summing them by authority.
-proof fn totals_add_up(total: Amounts, lines: [Amounts]) {
-  require is_total_of(total, lines), every line in lines { adds_up(line, total.taxes.size) }
-  claim adds_up(total, total.taxes.size)
-
-  columns = range_list(0, total.taxes.size)
-
-  sum_by_rows_or_columns(
-    lines,
-    columns,
-    (line, a) => tax_of(line, a),
-    line => line.gross - line.net,
-    a => tax_of(total, a),
-  )
+proof fn sales_are_plausible(sale: Assessment, invoice: Invoice) {
+  require sale.lines.size == invoice.lines.size,
+    is_balanced(sale),
+    goes_with_the_goods(sale, invoice)
+  require every at, line in invoice.lines { keeps_price(sale.lines[at], line) }
+  claim is_plausible(sale, invoice.lines)
 }
 
 proof fn discounts_are_saved(sale: Assessment, invoice: Invoice) {
