@@ -22,12 +22,38 @@
 #include <string.h>
 #include "districts.h"
 
+typedef enum { kind_sale, kind_credit, kind_returns, kind_unknown } Kind;
+
+// A sale's returns, one after another. Each has the entries up to its end.
+typedef struct { salestax_Return *entries; size_t *ends, count; } Returns;
+
+// What a line of the input asks for. It borrows that line's words.
+typedef struct { Kind kind; salestax_Invoice invoice; Returns returns; } Request;
+
+// ---- Reporting ----
+
+static const char usage[] =
+  "expected sale|credit|returns DISTRICT YYYY-MM-DD [PRODUCT QUANTITY CENTS net|gross [less CENTS]]...";
+static const char returns_usage[] =
+  "expected returns DISTRICT YYYY-MM-DD [PRODUCT QUANTITY CENTS net|gross [less CENTS]]... [/ [LINE COUNT]...]...";
+
 static size_t line_number;
 
-static bool refuse(const char *why, size_t size) {
-  fprintf(stderr, "line %zu: %.*s\n", line_number, (int)size, why);
+// Reports what's wrong with the current line, and returns false.
+static bool refuse(const char *why) {
+  fprintf(stderr, "line %zu: %s\n", line_number, why);
   return false;
 }
+
+// Does the same with one of the library's messages, and frees it. `part` names the part of the line
+// that was refused, or is "" for all of it.
+static bool refuse_with_message(const char *part, salestax_Text why) {
+  fprintf(stderr, "line %zu: %s%s%.*s\n", line_number, part, *part ? ": " : "", (int)why.size, why.data);
+  salestax_drop_Text(&why);
+  return false;
+}
+
+// ---- Reading ----
 
 static salestax_Text text(const char *word) { return (salestax_Text){word, strlen(word), 0}; }
 
@@ -37,6 +63,13 @@ static const char blanks[] = " \t\r\n";
 static const char *next_word(void) {
   const char *word = strtok(NULL, blanks);
   return word ? word : "";
+}
+
+static Kind kind_named(const char *word) {
+  if (strcmp(word, "sale") == 0) return kind_sale;
+  if (strcmp(word, "credit") == 0) return kind_credit;
+  if (strcmp(word, "returns") == 0) return kind_returns;
+  return kind_unknown;
 }
 
 static bool read_number(const char *word, int64_t *number) {
@@ -51,9 +84,6 @@ static bool read_date(salestax_Date *date) {
   return sscanf(next_word(), "%4" SCNd64 "-%2" SCNd64 "-%2" SCNd64 "%c",
                 &date->year, &date->month, &date->day, &extra) == 3;
 }
-
-// A sale's returns, one after another. Each has the entries up to its end.
-typedef struct { salestax_Return *entries; size_t *ends, count; } Returns;
 
 static bool is_slash(const char *word) { return strcmp(word, "/") == 0; }
 
@@ -72,13 +102,13 @@ static bool read_returns(Returns *returns) {
   }
 }
 
-// The invoice borrows the input's words, and needs room in its list for them all. So do its returns,
-// which are NULL if it can't have any.
-static bool read_invoice(salestax_Invoice *invoice, Returns *returns) {
+// Reads what follows the kind, into a request that has room for it.
+static bool read_request(Request *request) {
+  salestax_Invoice *invoice = &request->invoice;
   invoice->district = text(next_word());
   if (!read_date(&invoice->sale_date)) return false;
   for (const char *word = next_word(); *word;) {
-    if (returns && is_slash(word)) return read_returns(returns);
+    if (request->kind == kind_returns && is_slash(word)) return read_returns(&request->returns);
     salestax_Line line = {.product = text(word)};
     if (!read_number(next_word(), &line.quantity) || !read_number(next_word(), &line.unit_price)) return false;
     const char *basis = next_word();
@@ -94,6 +124,26 @@ static bool read_invoice(salestax_Invoice *invoice, Returns *returns) {
   }
   return true;
 }
+
+// Allocates the request's lists, for all that `size` bytes of input could hold. An invoice's line takes
+// at least 10, as in " p 1 1 net". An entry takes at least 4, as in " 0 1", and a return at least 2.
+static bool make_room(Request *request, size_t size) {
+  request->invoice.lines.data = calloc(size / 10 + 1, sizeof(salestax_Line));
+  if (!request->invoice.lines.data) return false;
+  if (request->kind != kind_returns) return true;
+
+  request->returns.entries = calloc(size / 4 + 1, sizeof(salestax_Return));
+  request->returns.ends = calloc(size / 2 + 1, sizeof(size_t));
+  return request->returns.entries && request->returns.ends;
+}
+
+static void free_request(Request *request) {
+  free(request->invoice.lines.data);
+  free(request->returns.entries);
+  free(request->returns.ends);
+}
+
+// ---- Printing ----
 
 static void print_cents(int64_t cents) {
   char digits[32];
@@ -122,14 +172,13 @@ static void print(const char *title, const salestax_Invoice *invoice, const sale
   print_row("total", &owed->total);
 }
 
+// ---- Calling the library ----
+
 // Prints a sale's full credit note, or reports why it was refused.
 static bool print_credit(const salestax_Invoice *invoice, const salestax_Assessment *sale) {
   salestax_AssessmentOrBadAssessment credit = salestax_credit_note(sale);
   if (credit.kind == salestax_AssessmentOrBadAssessment_failed) {
-    salestax_Text why = salestax_BadAssessment_message(&credit.failed);
-    refuse(why.data, why.size);
-    salestax_drop_Text(&why);
-    return false;
+    return refuse_with_message("", salestax_BadAssessment_message(&credit.failed));
   }
 
   print("Credit for a sale", invoice, &credit.ok);
@@ -140,10 +189,7 @@ static bool print_credit(const salestax_Invoice *invoice, const salestax_Assessm
 // Prints a note or what still stands, or reports why it was refused. Then frees it.
 static bool print_part(const char *title, const salestax_Invoice *invoice, salestax_AssessmentOrBadReturn part) {
   if (part.kind == salestax_AssessmentOrBadReturn_failed) {
-    salestax_Text why = salestax_BadReturn_message(&part.failed);
-    fprintf(stderr, "line %zu: %s: %.*s\n", line_number, title, (int)why.size, why.data);
-    salestax_drop_Text(&why);
-    return false;
+    return refuse_with_message(title, salestax_BadReturn_message(&part.failed));
   }
 
   char heading[64];
@@ -153,11 +199,14 @@ static bool print_part(const char *title, const salestax_Invoice *invoice, sales
   return true;
 }
 
-// The invoice and its assessment have been through the library, so these calls can't abort.
+// Prints the sale, a note for each return, and what still stands. The invoice and its assessment have
+// been through the library, so these calls can't abort.
 static bool print_returns(const salestax_Invoice *invoice, const salestax_Assessment *sale, const Returns *returns) {
+  print("Sale", invoice, sale);
+
   // It keeps one running count for each line, so a note takes no longer after many others.
   salestax_Return *so_far = calloc(invoice->lines.size + 1, sizeof *so_far);
-  if (!so_far) return refuse(strerror(errno), strlen(strerror(errno)));
+  if (!so_far) return refuse(strerror(errno));
   for (size_t i = 0; i < invoice->lines.size; i++) so_far[i].line = (int64_t)i;
   salestax_ReturnSlice earlier = {so_far, invoice->lines.size};
 
@@ -178,71 +227,40 @@ static bool print_returns(const salestax_Invoice *invoice, const salestax_Assess
   return ok;
 }
 
-static bool issue(const salestax_Rulebook *rules, const salestax_Invoice *invoice, bool is_credit, const Returns *returns) {
+static bool issue(const salestax_Rulebook *rules, const Request *request) {
   // The plain salestax_assess would abort the whole batch at a date such as February 30.
+  const salestax_Invoice *invoice = &request->invoice;
   salestax_AssessmentOrBadInvoice sale;
-  if (salestax_try_assess(NULL, rules, invoice, &sale) != salestax_RETURNED) {
-    return refuse(salestax_stopped(), strlen(salestax_stopped()));
-  }
-
+  if (salestax_try_assess(NULL, rules, invoice, &sale) != salestax_RETURNED) return refuse(salestax_stopped());
   if (sale.kind == salestax_AssessmentOrBadInvoice_failed) {
     salestax_Text why = salestax_BadInvoice_message(&sale.failed);
-    refuse(why.data, why.size);
-    salestax_drop_Text(&why);
     salestax_drop_BadInvoice(&sale.failed);
-    return false;
+    return refuse_with_message("", why);
   }
 
-  bool ok;
-  if (is_credit) {
-    ok = print_credit(invoice, &sale.ok);
-  } else {
-    print("Sale", invoice, &sale.ok);
-    ok = !returns || print_returns(invoice, &sale.ok, returns);
-  }
-
+  bool ok = true;
+  if (request->kind == kind_sale) print("Sale", invoice, &sale.ok);
+  else if (request->kind == kind_credit) ok = print_credit(invoice, &sale.ok);
+  else ok = print_returns(invoice, &sale.ok, &request->returns);
   salestax_drop_Assessment(&sale.ok);
   return ok;
 }
 
-static bool handle_returns(const salestax_Rulebook *rules, salestax_Invoice *invoice, size_t size) {
-  static const char usage[] =
-    "expected returns DISTRICT YYYY-MM-DD [PRODUCT QUANTITY CENTS net|gross [less CENTS]]... [/ [LINE COUNT]...]...";
-
-  // An entry takes at least 4 bytes, as in " 0 1", and a return at least 2.
-  Returns returns = {calloc(size / 4 + 1, sizeof *returns.entries), calloc(size / 2 + 1, sizeof *returns.ends), 0};
-  bool is_issued;
-  if (!returns.entries || !returns.ends) is_issued = refuse(strerror(errno), strlen(strerror(errno)));
-  else if (!read_invoice(invoice, &returns)) is_issued = refuse(usage, strlen(usage));
-  else is_issued = issue(rules, invoice, false, &returns);
-  free(returns.entries);
-  free(returns.ends);
-  return is_issued;
-}
-
+// Handles one line of the input, and returns false if any of it was refused.
 static bool handle(const salestax_Rulebook *rules, char *input, size_t size) {
-  static const char usage[] =
-    "expected sale|credit|returns DISTRICT YYYY-MM-DD [PRODUCT QUANTITY CENTS net|gross [less CENTS]]...";
-  static const char cut_short[] = "cut short, with no newline at its end";
   if (strspn(input, blanks) == size) return true;
-  if (input[size - 1] != '\n') return refuse(cut_short, strlen(cut_short));
-  if (strlen(input) != size) return refuse(usage, strlen(usage));
-  const char *kind = strtok(input, blanks);
+  if (input[size - 1] != '\n') return refuse("cut short, with no newline at its end");
+  if (memchr(input, 0, size)) return refuse(usage);
 
-  // Each of an invoice's lines takes at least 10 bytes, as in " p 1 1 net".
-  salestax_Invoice invoice = {.lines = {.data = calloc(size / 10 + 1, sizeof(salestax_Line))}};
-  if (!invoice.lines.data) return refuse(strerror(errno), strlen(strerror(errno)));
+  Request request = {.kind = kind_named(strtok(input, blanks))};
+  if (request.kind == kind_unknown) return refuse(usage);
 
-  bool is_credit = strcmp(kind, "credit") == 0, is_issued;
-  if (strcmp(kind, "returns") == 0) {
-    is_issued = handle_returns(rules, &invoice, size);
-  } else {
-    bool is_read = (is_credit || strcmp(kind, "sale") == 0) && read_invoice(&invoice, NULL);
-    is_issued = is_read ? issue(rules, &invoice, is_credit, NULL) : refuse(usage, strlen(usage));
-  }
-
-  free(invoice.lines.data);
-  return is_issued;
+  bool ok;
+  if (!make_room(&request, size)) ok = refuse(strerror(errno));
+  else if (!read_request(&request)) ok = refuse(request.kind == kind_returns ? returns_usage : usage);
+  else ok = issue(rules, &request);
+  free_request(&request);
+  return ok;
 }
 
 int main(void) {
