@@ -11,8 +11,9 @@ import ./law {
   Place, has_no_repeats, is_exempt, is_in_force, is_unambiguous, rate_on, threshold_for,
   threshold_on,
 }
+import ./names { Names, is_index, refuse_repeats }
 import ./stack { Cutoff, Levy, Stack, scale_for }
-import ./tables { Authority, BadTables, District, Kind, Millionths, Name, Row, Tables, Tax }
+import ./tables { Authority, BadTables, District, Millionths, Row, Tables, Tax }
 
 // Compiled tables. It keeps its own copy of them, and never changes.
 pub type Rulebook {
@@ -181,7 +182,7 @@ export fn compile(tables: Tables) -> Rulebook fails BadTables {
 
   products = Names.new(:product, tables.products)
   authorities = Names.new(:authority, tables.authorities.map(authority => authority.name))
-  _ = Names.new(:district, tables.districts.map(district => district.name))
+  refuse_repeats(:district, tables.districts.map(district => district.name))
 
   ordered = bottom_first(tables.taxes)
   taxes = Names.new(:tax, ordered.map(tax => tax.name))
@@ -329,7 +330,7 @@ fn bottom_first(taxes: [Tax]) -> List<Tax> fails BadTables {
       every lower in taxes[done].on_top_of { has_edge(edges, done, lower, names) }
     }
 
-    _ = Names.new(:tax, tax.on_top_of)
+    refuse_repeats(:tax, tax.on_top_of)
     for lower in tax.on_top_of { edges.push((at, names.position(lower))) }
   }
 
@@ -363,7 +364,7 @@ fn jurisdiction(
     result.is_made_of(schedules) and result.source.is_district(district, tables)
   }
 
-  _ = Names.new(:tax, district.taxes)
+  refuse_repeats(:tax, district.taxes)
   charged = district.taxes.map(name => taxes.position(name))
   prove every at, each in charged {
     each < schedules.size and schedules[each].name == district.taxes[at]
@@ -421,28 +422,4 @@ fn authorities_of(charged: [Size], schedules: [Schedule]) -> Set<Authority> {
   claim lists_authorities(result.keys(), charged, schedules)
 
   Set.of(charged.map(at => schedules[at].authority))
-}
-
-// A list of names of one kind, with no repeats.
-type Names { kind: Kind, positions: Map<Text, Size>, names: ProofOnly<List<Text>> }
-  claim is_index(@positions, @names)
-
-fn Names.new(kind: Kind, names: [Text]) -> Names fails BadTables {
-  claim if succeeds { result.names == names and has_no_repeats(names) }
-
-  var positions = Map<Text, Size>()
-  for at, text in names {
-    invariant is_index(positions, names[..at])
-
-    if positions.has(text) { fail :repeated(Name { kind, text }) }
-    positions[text] = at
-  }
-
-  Names { kind, positions, names: proof_only(names) }
-}
-
-fn Names.position(self, text: Str) -> Size fails BadTables {
-  claim if succeeds { result < @names.size and @names[result] == text }
-
-  @positions.get(text) else fail :unknown(Name { kind: @kind, text })
 }

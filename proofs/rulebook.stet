@@ -84,11 +84,6 @@ spec fn ByProduct.holds(self, rows: [(ProductId?, Entry<T>)], key: ProductId?, d
     }
 }
 
-spec fn is_index(positions: Map<Text, Size>, names: [Text]) -> Bool {
-  every at, name in names { positions.get(name) is some(found) and found == at }
-    and every name, at in positions { at < names.size and names[at] == name }
-}
-
 spec fn is_set_of(set: Set<Text>, names: [Text]) -> Bool {
   has_no_repeats(names) and every name: Text { set.has(name) == names.has(name) }
 }
