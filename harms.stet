@@ -9,8 +9,8 @@ import ./invoice { Amounts, Assessment, Invoice, Line, Return }
 import ./law {
   Item, Place, Working, adds_up, are_allowed, column, count_on, has_form_of, is_balanced, is_exempt,
   is_line_difference, is_note, is_plausible, is_plausible_on, is_standing, is_within, line_price,
-  price_in, price_refund_grows, price_refund_is_close, price_refunded, rate_on, refund_grows,
-  refund_is_within, refunded, tax_of, threshold_on,
+  price_in, price_refund_grows, price_refund_is_close, price_refunded, prorated, prorated_grows,
+  prorated_is_within, rate_on, tax_of, threshold_on,
 }
 import ./tables { Authority, Tables }
 
@@ -217,7 +217,7 @@ pub proof fn nobody_is_overpaid(
   claim is_within(-credited(credits, at, :tax(authority)), charge(sale, at, authority))
 
   notes_add_up(credits, invoice, sale, at, :tax(authority))
-  refund_is_within(
+  prorated_is_within(
     tax_of(sale.lines[at], authority),
     returned(at, credits),
     invoice.lines[at].quantity,
@@ -242,8 +242,8 @@ pub proof fn no_note_goes_the_wrong_way(
   (before, now) = (count_on(at, credit.earlier), count_on(at, credit.now))
   counts_grow(credit.earlier, credit.now, invoice.lines, at)
   note_is_a_step(credit, invoice, sale, at, :tax(authority))
-  refund_is_within(paid, before + now, quantity)
-  refund_grows(paid, before, before + now, quantity)
+  prorated_is_within(paid, before + now, quantity)
+  prorated_grows(paid, before, before + now, quantity)
 }
 
 spec fn price_figure(line: Line) -> Figure {

@@ -287,8 +287,8 @@ pub spec fn is_note(
             - price_refunded(line, count_on(at, earlier) + count_on(at, now))
         and every a, paid in sale.lines[at].taxes {
           tax_of(note.lines[at], a)
-            == refunded(paid, count_on(at, earlier), line.quantity)
-              - refunded(paid, count_on(at, earlier) + count_on(at, now), line.quantity)
+            == prorated(paid, count_on(at, earlier), line.quantity)
+              - prorated(paid, count_on(at, earlier) + count_on(at, now), line.quantity)
         }
     }
 }
@@ -306,22 +306,21 @@ pub spec fn is_standing(
       price_in(left.lines[at], line.price_is)
           == line_price(line) - price_refunded(line, count_on(at, entries))
         and every a, paid in sale.lines[at].taxes {
-          tax_of(left.lines[at], a) == paid - refunded(paid, count_on(at, entries), line.quantity)
+          tax_of(left.lines[at], a) == paid - prorated(paid, count_on(at, entries), line.quantity)
         }
     }
 }
 
 // How much of a line's price has been refunded, once `count` of its items have come back.
 pub spec fn price_refunded(line: Line, count: Int) -> Int {
-  count * line.unit_price - refunded(line.discount, count, line.quantity) * line.quantity.sign()
+  count * line.unit_price - prorated(line.discount, count, line.quantity) * line.quantity.sign()
 }
 
-// What an authority has refunded of what a line paid it, once `count` of its items have come back.
-// The line's discount is shared out in the same way.
-pub spec fn refunded(paid: Int, count: Int, quantity: Int) -> Int {
+// The part of a line's tax or discount that goes with `count` of its `quantity` items.
+pub spec fn prorated(amount: Int, count: Int, quantity: Int) -> Int {
   opaque
   if quantity == 0 { return 0 }
-  Fraction { top: paid * count.abs(), bottom: quantity.abs() }.rounded(:half_even)
+  Fraction { top: amount * count.abs(), bottom: quantity.abs() }.rounded(:half_even)
 }
 
 pub spec fn count_on(line: Int, entries: [Return]) -> Int {

@@ -8,7 +8,7 @@ import ./invoice { Amounts, Assessment, BadAssessment, BadReturn, Invoice, Line,
 import ./law {
   are_allowed, count_on, has_fair_discount, has_form_of, is_assessment_fault, is_balanced,
   is_line_difference, is_note, is_plausible, is_plausible_on, is_return_fault, is_standing,
-  is_within, line_price, price_refunded, refunded,
+  is_within, line_price, price_refunded, prorated,
 }
 import ./sums { add_up, balance, has_totals_that_fit }
 
@@ -170,38 +170,43 @@ fn count_by_line(lines: [Line], entries: [Return]) -> List<Int> fails BadReturn 
   counts.map(count => Int(count))
 }
 
-// What `counts` of each line's items come to, minus what `less` of them come to.
-fn difference(lines: [Line], sale: Assessment, counts: [Int], less: [Int]) -> Assessment
+// What `counts` of each line's items come to, minus what `subtracted` of them come to.
+fn difference(lines: [Line], sale: Assessment, counts: [Int], subtracted: [Int]) -> Assessment
     fails TooLarge {
-  proved require is_plausible(sale, lines) and are_within(counts, lines) and are_within(less, lines)
-  claim if succeeds { is_difference(result, lines, sale, counts, less) }
+  proved require is_plausible(sale, lines)
+    and are_within(counts, lines)
+    and are_within(subtracted, lines)
+  claim if succeeds { is_difference(result, lines, sale, counts, subtracted) }
   claim if fails {
-    every part: Assessment { not is_difference(part, lines, sale, counts, less) }
+    every part: Assessment { not is_difference(part, lines, sale, counts, subtracted) }
   }
 
   amounts = List.filled_by(lines.size, at => {
-    line_difference(lines[at], sale.lines[at], counts[at], less[at])
+    line_difference(lines[at], sale.lines[at], counts[at], subtracted[at])
   })
 
-  proof only_one_difference(amounts, lines, sale, counts, less)
+  proof only_one_difference(amounts, lines, sale, counts, subtracted)
   total = add_up(amounts, sale.authorities.size)
   Assessment { authorities: sale.authorities, lines: amounts, total }
 }
 
 // It's the running refund that's rounded, and not the step, so that the steps add up to the whole.
-fn line_difference(line: Line, paid: Amounts, count: Int, less: Int) -> Amounts fails TooLarge {
-  proved require is_within(count, line.quantity) and is_within(less, line.quantity)
+fn line_difference(line: Line, paid: Amounts, count: Int, subtracted: Int) -> Amounts
+    fails TooLarge {
+  proved require is_within(count, line.quantity) and is_within(subtracted, line.quantity)
   proved require has_fair_discount(line)
-  claim if succeeds { is_line_difference(result, line, paid, count, less) }
+  claim if succeeds { is_line_difference(result, line, paid, count, subtracted) }
   claim if fails {
-    every amounts: Amounts { not is_line_difference(amounts, line, paid, count, less) }
+    every amounts: Amounts {
+      not is_line_difference(amounts, line, paid, count, subtracted)
+    }
   }
 
   taxes: List<Cents> = paid.taxes.map(tax => {
-    share(tax, count, line.quantity) - share(tax, less, line.quantity)
+    prorate(tax, count, line.quantity) - prorate(tax, subtracted, line.quantity)
   })
 
-  balance(price_for(line, count) - price_for(line, less), line.price_is, taxes)
+  balance(price_for(line, count) - price_for(line, subtracted), line.price_is, taxes)
 }
 
 // What `count` of a line's items cost, less their share of its discount.
@@ -210,14 +215,14 @@ fn price_for(line: Line, count: Int) -> i128 {
   claim result == price_refunded(line, count)
   claim result.abs() < 1 << 126
 
-  discount = share(line.discount, count, line.quantity)
+  discount = prorate(line.discount, count, line.quantity)
   i128(line.unit_price) * count - discount * line.quantity.sign()
 }
 
 // How much of a line's tax or discount goes with `count` of its items.
-fn share(amount: Cents, count: Int, quantity: Int) -> Cents {
+fn prorate(amount: Cents, count: Int, quantity: Int) -> Cents {
   proved require is_within(count, quantity)
-  claim result == refunded(amount, count, quantity)
+  claim result == prorated(amount, count, quantity)
   claim min(amount, 0) <= result <= max(amount, 0)
 
   if amount == 0 or count == 0 { return 0 }

@@ -3,10 +3,10 @@
 part of harms
 
 spec fn running_refund(line: Line, paid: Amounts, count: Int, figure: Figure) -> Int {
-  taxes = paid.taxes.sum(tax => refunded(tax, count, line.quantity))
+  taxes = paid.taxes.sum(tax => prorated(tax, count, line.quantity))
   match figure {
     :net => price_refunded(line, count) - if line.price_is is :gross { taxes } else { 0 }
-    :tax(authority) => refunded(tax_of(paid, authority), count, line.quantity)
+    :tax(authority) => prorated(tax_of(paid, authority), count, line.quantity)
     :gross => price_refunded(line, count) + if line.price_is is :net { taxes } else { 0 }
   }
 }
@@ -15,7 +15,7 @@ proof fn all_is_refunded(line: Line, paid: Amounts, figure: Figure) {
   require adds_up(paid, paid.taxes.size), is_plausible_on(paid, line)
   claim running_refund(line, paid, line.quantity, figure) == figure_in(paid, figure)
 
-  prove every tax in paid.taxes { refunded(tax, line.quantity, line.quantity) == tax }
+  prove every tax in paid.taxes { prorated(tax, line.quantity, line.quantity) == tax }
 }
 
 // If the price and each tax are a step from one count to another, so is the other side.
@@ -24,12 +24,12 @@ proof fn all_figures_step(
   line: Line,
   paid: Amounts,
   count: Int,
-  less: Int,
+  subtracted: Int,
   figure: Figure,
 ) {
-  require is_line_difference(amounts, line, paid, count, less)
+  require is_line_difference(amounts, line, paid, count, subtracted)
   claim figure_in(amounts, figure)
-    == running_refund(line, paid, count, figure) - running_refund(line, paid, less, figure)
+    == running_refund(line, paid, count, figure) - running_refund(line, paid, subtracted, figure)
 }
 
 proof fn note_is_a_step(

@@ -9,28 +9,30 @@ pub spec fn is_line_difference(
   line: Line,
   paid: Amounts,
   count: Int,
-  less: Int,
+  subtracted: Int,
 ) -> Bool {
   adds_up(amounts, paid.taxes.size)
-    and price_in(amounts, line.price_is) == price_refunded(line, count) - price_refunded(line, less)
+    and price_in(amounts, line.price_is)
+      == price_refunded(line, count) - price_refunded(line, subtracted)
     and every a, tax in paid.taxes {
-      amounts.taxes[a] == refunded(tax, count, line.quantity) - refunded(tax, less, line.quantity)
+      amounts.taxes[a]
+        == prorated(tax, count, line.quantity) - prorated(tax, subtracted, line.quantity)
     }
 }
 
-pub proof fn refund_is_within(paid: Int, count: Int, quantity: Int) {
+pub proof fn prorated_is_within(amount: Int, count: Int, quantity: Int) {
   require is_within(count, quantity)
-  claim is_within(refunded(paid, count, quantity), paid)
-  claim if count == 0 { refunded(paid, count, quantity) == 0 }
-  claim if count == quantity and count != 0 { refunded(paid, count, quantity) == paid }
+  claim is_within(prorated(amount, count, quantity), amount)
+  claim if count == 0 { prorated(amount, count, quantity) == 0 }
+  claim if count == quantity and count != 0 { prorated(amount, count, quantity) == amount }
 }
 
-pub proof fn refund_grows(paid: Int, before: Int, after: Int, quantity: Int) {
+pub proof fn prorated_grows(amount: Int, before: Int, after: Int, quantity: Int) {
   require is_within(before, after)
-  claim is_within(refunded(paid, before, quantity), refunded(paid, after, quantity))
+  claim is_within(prorated(amount, before, quantity), prorated(amount, after, quantity))
 
   if quantity != 0 {
-    rounding_keeps_order(paid * before.abs(), paid * after.abs(), quantity.abs())
+    rounding_keeps_order(amount * before.abs(), amount * after.abs(), quantity.abs())
   }
 }
 
@@ -66,17 +68,17 @@ pub proof fn price_refund_grows(line: Line, before: Int, after: Int) {
 proof fn share_is_under_price(discount: Int, unit_price: Int, count: Int, near: Int, far: Int) {
   require count > 0, 0 <= discount <= unit_price * count, 0 <= near <= far
 
-  spec step = refunded(discount, far, count) - refunded(discount, near, count)
+  spec step = prorated(discount, far, count) - prorated(discount, near, count)
   claim step <= (far - near) * unit_price
 
   // Rounding both ends adds at most a cent, and adds nothing if the items are free.
   rounding_is_close(discount * near, count)
   rounding_is_close(discount * far, count)
   if discount == unit_price * count {
-    prove refunded(discount, far, count) == far * unit_price
+    prove prorated(discount, far, count) == far * unit_price
 
     // The items are free, so the same goes for the nearer count.
-    prove refunded(discount, near, count) == near * unit_price
+    prove prorated(discount, near, count) == near * unit_price
   } else if near < far {
     prove (step - 1) * count <= (far - near) * discount
     prove (far - near) * discount < (far - near) * unit_price * count

@@ -15,9 +15,9 @@ spec fn is_difference(
   lines: [Line],
   sale: Assessment,
   counts: [Int],
-  less: [Int],
+  subtracted: [Int],
 ) -> Bool {
-  has_form_of(part, sale) and are_line_differences(part.lines, lines, sale, counts, less)
+  has_form_of(part, sale) and are_line_differences(part.lines, lines, sale, counts, subtracted)
 }
 
 spec fn are_line_differences(
@@ -25,11 +25,11 @@ spec fn are_line_differences(
   lines: [Line],
   sale: Assessment,
   counts: [Int],
-  less: [Int],
+  subtracted: [Int],
 ) -> Bool {
-  amounts.size == lines.size == sale.lines.size == counts.size == less.size
+  amounts.size == lines.size == sale.lines.size == counts.size == subtracted.size
     and every at, line in lines {
-      is_line_difference(amounts[at], line, sale.lines[at], counts[at], less[at])
+      is_line_difference(amounts[at], line, sale.lines[at], counts[at], subtracted[at])
     }
 }
 
@@ -38,15 +38,15 @@ proof fn only_one_difference(
   lines: [Line],
   sale: Assessment,
   counts: [Int],
-  less: [Int],
+  subtracted: [Int],
 ) {
-  require are_line_differences(amounts, lines, sale, counts, less)
+  require are_line_differences(amounts, lines, sale, counts, subtracted)
   claim every part: Assessment {
-    if is_difference(part, lines, sale, counts, less) {
+    if is_difference(part, lines, sale, counts, subtracted) {
       has_totals_that_fit(amounts, sale.authorities.size)
     }
   } by {
-    prove if is_difference(part, lines, sale, counts, less) { part.lines == amounts }
+    prove if is_difference(part, lines, sale, counts, subtracted) { part.lines == amounts }
   }
 }
 
@@ -66,7 +66,7 @@ proof fn what_stands_is_a_difference(
   }
 
   prove every at, line in invoice.lines {
-    every paid in sale.lines[at].taxes { refunded(paid, line.quantity, line.quantity) == paid }
+    every paid in sale.lines[at].taxes { prorated(paid, line.quantity, line.quantity) == paid }
   }
 
   prove every line in invoice.lines { price_refunded(line, line.quantity) == line_price(line) }
