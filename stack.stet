@@ -89,13 +89,29 @@ pub spec fn part_for(authority: Int, levies: [Levy], taxes: [Int], at: Int) -> I
   }
 }
 
+// Which thresholds an item has passed, and so is taxed by: all those of this many cents or fewer.
+// The net price alone can't say, since it's the same on both sides of the jump at a threshold.
+type Passed = Int
+
+// A threshold can be 0, so this has to be lower.
+const none_passed = -1
+
+// What's been passed just before the jump at a threshold. That's every lower one, since they're
+// whole cents.
+fn passed_before(threshold: Price) -> Passed { threshold - 1 }
+
+// A net price only passes a threshold by being over it, so this is the last whole cent that's under
+// an item's price.
+fn passed_by_net(lot: Lot) -> Passed {
+  if lot.cents == 0 { none_passed } else { Int((lot.cents - 1) / lot.count) }
+}
+
 // Returns what each authority is owed on top of a net price.
 pub fn Stack.taxes_on(self, lot: Lot) -> Owed {
   proved require @is_sound()
   claim @charges(result.item, lot.unit_price(), :net) and @collects(result, lot.count)
 
-  // This is the last whole cent that's under an item's price.
-  passed = if lot.cents == 0 { -1 } else { Int((lot.cents - 1) / lot.count) }
+  passed = passed_by_net(lot)
   point = @point(Integer.from_i128(lot.cents), passed, lot.count)
   proof net_price_is_charged(self, point.item, passed, lot.unit_price())
   Owed {
@@ -115,7 +131,7 @@ pub fn Stack.taxes_within(self, lot: Lot) -> Owed {
 
   spec price = lot.unit_price()
   (gross, count) = (@scale.mul(Integer.from_i128(lot.cents)), Integer.from_i128(lot.count))
-  var start = @point(Integer.from_int(0), passed: -1), passed = -1
+  var start = @point(Integer.from_int(0), none_passed), passed = none_passed
   proof nothing_is_untaxed(self, start.item, @levies.size)
 
   // This is a binary search. The price is past the thresholds before `low`, and short of those from
@@ -128,7 +144,7 @@ pub fn Stack.taxes_within(self, lot: Lot) -> Owed {
     invariant 0 <= low <= high <= thresholds.size
 
     // `start` is on the line after the last threshold that the price is known to be past.
-    invariant passed == if low == 0 { -1 } else { thresholds[low - 1] }
+    invariant passed == if low == 0 { none_passed } else { thresholds[low - 1] }
     invariant @is_point(start, 1) and @is_on_line(start.item, passed)
     invariant start.net.value() == max(passed, 0)
       and start.gross.value() * lot.count <= gross.value()
@@ -136,7 +152,7 @@ pub fn Stack.taxes_within(self, lot: Lot) -> Owed {
 
     middle = (low + high) / 2
     threshold = thresholds[middle]
-    before_jump = @point(Integer.from_int(threshold), passed: threshold - 1)
+    before_jump = @point(Integer.from_int(threshold), passed_before(threshold))
     if gross.compare(before_jump.gross.mul(count)) < 0 {
       spec ceiling = some(before_jump.item)
       high = middle
@@ -174,8 +190,8 @@ fn Stack.thresholds(self) -> List<Price> {
 // A net price in cents, with the gross and what each authority is owed in parts.
 type Point { net: Integer, gross: Integer, owed: List<Integer>, item: ProofOnly<Item> }
 
-// `net` is for `count` items. A tax with a threshold is charged if that's no more than `passed`.
-fn Stack.point(self, take net: Integer, passed: Int, count: Count = 1) -> Point {
+// `net` is for `count` items. A tax with a threshold is only charged if that has been passed.
+fn Stack.point(self, take net: Integer, passed: Passed, count: Count = 1) -> Point {
   proved require @is_sound()
   claim result.net == net and @is_point(result, count) and @is_on_line(result.item, passed)
 

@@ -105,7 +105,7 @@ proof fn reaches_price(low: Item, high: Item, price: Fraction) {
 }
 
 proof fn nothing_is_untaxed(stack: Stack, item: Item, count: Int) {
-  require stack.is_sound(), stack.is_on_line(item, -1), item.net == 0
+  require stack.is_sound(), stack.is_on_line(item, none_passed), item.net == 0
   require 0 <= count <= stack.levies.size
   decreases count
   claim every at in 0..count { item.taxes[at] == 0 }
@@ -151,7 +151,7 @@ spec fn costs_more(item: Item, price: Fraction) -> Bool {
 spec fn Stack.is_ceiling(self, ceiling: Item?, threshold: Price?, price: Fraction) -> Bool {
   limit = threshold else return ceiling is none
   ceiling is some(top)
-    and @is_on_line(top, limit - 1)
+    and @is_on_line(top, passed_before(limit))
     and top.parts == @scale.value()
     and top.net == limit * top.parts
     and costs_more(top, price)
@@ -166,7 +166,7 @@ proof fn line_ends_at_ceiling(
   price: Fraction,
 ) {
   require stack.is_sound(), stack.has_thresholds(thresholds), 0 <= next <= thresholds.size
-  require passed == if next == 0 { -1 } else { thresholds[next - 1] }
+  require passed == if next == 0 { none_passed } else { thresholds[next - 1] }
   require stack.is_ceiling(ceiling, thresholds.get(next), price)
   claim match ceiling {
     some(top) => stack.is_within_line(top, passed)
@@ -245,7 +245,9 @@ proof fn gross_price_is_charged(stack: Stack, item: Item, passed: Int, price: Fr
 }
 
 proof fn jump_is_charged(stack: Stack, low: Item, high: Item, threshold: Int, price: Fraction) {
-  require stack.is_sound(), stack.is_on_line(low, threshold - 1), stack.is_on_line(high, threshold)
+  require stack.is_sound(),
+    stack.is_on_line(low, passed_before(threshold)),
+    stack.is_on_line(high, threshold)
   require threshold >= 0, low.parts > 0, low.net == threshold * low.parts
   require high.parts == low.parts, high.net == low.net
   require not costs_more(low, price), costs_more(high, price)
@@ -266,7 +268,9 @@ proof fn mix_is_in_jump(
   threshold: Int,
   price: Fraction,
 ) {
-  require stack.is_sound(), stack.is_on_line(low, threshold - 1), stack.is_on_line(high, threshold)
+  require stack.is_sound(),
+    stack.is_on_line(low, passed_before(threshold)),
+    stack.is_on_line(high, threshold)
   require threshold >= 0, low.parts > 0, low.net == threshold * low.parts
   require high.parts == low.parts, high.net == low.net, u > 0, v >= 0
 
@@ -276,7 +280,7 @@ proof fn mix_is_in_jump(
 
   claim stack.charges(item, price, :gross)
 
-  is_never_negative(stack, low, threshold - 1, stack.levies.size)
+  is_never_negative(stack, low, passed_before(threshold), stack.levies.size)
   is_never_negative(stack, high, threshold, stack.levies.size)
   prove every at, levy in stack.levies {
     item.taxes[at] >= 0
@@ -290,7 +294,7 @@ proof fn mix_is_in_jump(
   } by {
     full_mixes(levy, low, u, high, v)
     if not levy.is_waived(threshold) { full_is_not_negative(levy, low, threshold) }
-    prove levy.gives(low.taxes[at], low, threshold - 1)
+    prove levy.gives(low.taxes[at], low, passed_before(threshold))
       and levy.gives(high.taxes[at], high, threshold)
     due_in_jump(levy, item, item.taxes[at], threshold)
   }
