@@ -1,20 +1,41 @@
 # Layered Sales Tax
-A library for C programs, which works out stacked and compounding sales taxes from dated rate tables. It goes forward from net prices or backward from prices that include tax, and returns what each authority is owed on each line of an invoice. It also takes a discount off a line, and credits a sale, whole or a few items at a time. The caller keeps the customers and prints the invoices.
+This library works out the sales taxes on an invoice, for a program written in C. It's for districts where several taxes apply at once, some on top of others, at rates that change by date. It tells you what each authority is owed on each line, whether or not the price includes tax, and it credits a sale whole or in part. Your program keeps the customers and prints the invoices.
 
 ## Try it
-This builds the library and a small batch job, and prints some invoices and returns in made-up districts. [batch.c](hosts/c/batch.c) describes its input.
+The library comes with a small batch job, which sells in two made-up districts. These commands build it, and sell three tools at 19.99 before tax and two loaves at 3.49 with tax.
 ```sh
-stet release salestax.stet --lib c -o out
+stet build salestax.stet --lib c -o out
 cc -O2 -iquote out hosts/c/batch.c out/salestax_rt.c out/salestax_try.c out/libsalestax.a -pthread -o out/batch
-out/batch < hosts/c/sales.txt
-out/batch < hosts/c/returns.txt
+echo 'sale harbor 2027-01-06 tools 3 1999 net bread 2 349 gross' | out/batch
 ```
-**Every line of its input has to end with a newline.** A last line that doesn't is reported as cut short, by its number, like any bad line: nothing of it is printed, and the exit status is 1. One that's only blanks is ignored. A cut exactly between lines can't be noticed.
+The job prints the invoice, with a column for each authority.
+```text
+Sale in harbor on 2027-01-06
+                 net     realm     shire      port     gross
+  tools        59.97      3.60      4.77      0.26     68.60
+  bread         6.95      0.00      0.00      0.03      6.98
+  total        66.92      3.60      4.77      0.29     75.58
+```
+It also takes discounts, and prints `credit` notes and `returns`. [batch.c](hosts/c/batch.c) describes its input, and [sales.txt](hosts/c/sales.txt) and [returns.txt](hosts/c/returns.txt) are samples. Here 30.00 off three coats brings each down to 110.00, where the shire doesn't tax them.
+```sh
+echo 'sale harbor 2027-01-06 coats 3 12000 net less 3000' | out/batch
+```
+```text
+Sale in harbor on 2027-01-06
+                 net     realm     shire      port     gross
+  coats       330.00     19.80      0.00      1.32    351.12
+  total       330.00     19.80      0.00      1.32    351.12
+```
+Know these two limits before you rely on the job.
+- **Every line of its input has to end with a newline.** A last line that doesn't is reported as cut short, unless it's only blanks. Nothing of it is printed, and the exit status is 1. A cut exactly between lines can't be noticed.
+- **Its `credit` and `returns` work the sale out again from the current tables.** If those have been corrected since, it can refund more or less than was paid, with no warning. Tools that sold for 530.00 at 6% are credited 532.50 once that rate is corrected to 6.5%. If you copy the job, keep each sale's assessment and credit that.
 
-**The job's `credit` and `returns` work the sale out again from the current tables,** since its input doesn't say what was paid. If the tables have been corrected since, it can refund more or less than was paid, with no warning. Tools that sold for 530.00 at 6% are credited 532.50 once that day's rate is corrected to 6.5%. If you copy the job, keep each sale's assessment instead, and credit that.
+To ship the library, write `stet release` in place of `stet build`, which proves and tests it first.
 
 ## Call it from C
-Write your tables as [districts.h](hosts/c/districts.h) does, and compile them once. Then assess each invoice. Money is in cents, and rates are in millionths, so 8.875% is 88750. To run this, save it in hosts/c/ and build it in place of batch.c.
+Write your tables as [districts.h](hosts/c/districts.h) does, and have `salestax_compile` turn them once into a *rulebook*, which keeps its own copy. Then pass each invoice to `salestax_assess`. The *assessment* that it returns has the net, each authority's tax and the gross, for each line and in total. Quantities are whole numbers, money is in cents, and rates are in millionths, so 8.875% is 88750.
+
+To run this example, save it in hosts/c/ and build it in place of batch.c.
 ```c
 #include <stdio.h>
 #include "districts.h"
@@ -30,42 +51,46 @@ int main(void) {
   if (sale.kind != salestax_AssessmentOrBadInvoice_ok) return 1;
 
   salestax_Amounts total = sale.ok.total;
-  printf("%lld + %lld tax\n", (long long)total.net, (long long)total.taxes.data[0]);  // 1000 + 60 tax
+  printf("%lld + %lld tax\n", (long long)total.net, (long long)total.taxes.data[0]);
 
   salestax_drop_Assessment(&sale.ok);
   salestax_drop_Rulebook(&rules.ok);
 }
 ```
-| Call | What it returns |
-|-|-|
-| `salestax_compile` | A rulebook, which keeps its own copy of the tables, or what's wrong with them |
-| `salestax_assess` | The net, each authority's tax and the gross, for each line and in total, or why the invoice is refused |
-| `salestax_credit_note` | The full reversal of an assessment, or why that's refused. It needs no tables, so keep a sale's amounts, and it's exact even if the tables are corrected later |
-| `salestax_partial_credit_note` | The credit note for some of a sale's items, or why the return is refused |
-| `salestax_still_standing` | A sale plus its credit notes so far, or why that's refused |
-| `salestax_BadTables_message`, `salestax_BadInvoice_message`, `salestax_BadAssessment_message`, `salestax_BadReturn_message` | A refusal in English |
+```text
+1000 + 60 tax
+```
+out/salestax.h describes every type and every refusal. Each kind of refusal has a function that puts it in English, such as `salestax_BadInvoice_message`. Free each result with its `salestax_drop_` function.
+- A text that comes back has a size, and no zero byte after it.
+- An impossible value, such as February 30, a negative price, a kept amount of -2^63 or a name that isn't UTF-8, **aborts the process** in a plain call. So use a call's `salestax_try_` form on data from outside. It returns a status, and `salestax_stopped()` says why.
+- **Pass `NULL` as that form's first argument, which is a heap.** Then a call that stops can only leak its own working memory. If a call with a heap stops, **everything that was made with that heap is freed,** including the rulebook and earlier results, so don't read or drop them. Every later call with that heap just returns `salestax_HEAP_LOST`.
+- The numbers, dates, names and choices that you pass are checked on every call. Your pointers, sizes, capacities, `is_some` flags and rulebook are trusted.
+- Call the library from a thread that has more than 1 MB of stack left.
 
-out/salestax.h describes every type. Free each result with its `salestax_drop_` function. A text that comes back has a size, and no zero byte after it.
+## How a sale is taxed
+- **Dates.** A sale uses the rates, exemptions and thresholds that are in force on its date. Their periods include their first and last days, and one tax's periods for the same thing can't overlap.
+- **Stacking.** Each of a district's taxes is charged once. Its rate applies to the net price plus the exact amounts of the taxes that it names in `on_top_of`, if the district has them.
+- **Exemptions.** An exemption lifts one tax from one product, which is a kind of goods that the tables list.
+- **Thresholds.** A tax with a threshold is only charged on an item whose net price is more than that, and then on the `whole_price` or just the `excess`. A product's own threshold comes before the tax's general one.
+- **Discounts.** A line's `discount` is the cents that come off its whole price, net or gross, and has to be 0 if there's none. Each item is taxed with an exactly equal share of it off, even if that has a fraction of a cent. It's positive even on a negative line, and is refused if it's negative or more than the price.
+- **Prices that include tax.** For a `gross` price, the library solves exactly for the net and the taxes inside it. A price inside the jump at a threshold has the threshold as its exact net, and pays part of each tax that begins there. The net that's returned is what's left once the taxes are rounded, so it can be just under a threshold whose tax was charged, or negative on a tiny price.
+- **Rounding.** Each authority's exact taxes are added up and rounded once, on each `line` or on the `invoice`, and `half_up`, `half_even`, `up` or `down`. An invoice's total is then shared among its lines.
 
-An impossible value, such as February 30, a negative price, an amount of -2^63 or a name that isn't UTF-8, **aborts the process** in a plain call. So use a call's `salestax_try_` form on data from outside. It returns a status, and `salestax_stopped()` says why.
+A negative line is taxed and rounded as a sale of its own, **at the rates of its own invoice's date,** so it may not match what was paid. Tools at 500.00 in uplands pay 25.00 on 2026-12-31, and as a negative line on 2027-01-06 get 30.00 back. Use a credit note to reverse a sale. Don't give a discount as a negative line either, since that's compared with thresholds as a separate item.
 
-**Pass `NULL` as that form's first argument, which is a heap.** With no heap, a call that stops leaves the rulebook and earlier results as they were, and the next call works. At worst it leaks its own working memory. If a call with a heap stops, **everything that was made with that heap is freed,** including the rulebook and earlier sales and notes, so don't read or drop them. Every later call with that heap does nothing, and returns `salestax_HEAP_LOST`.
+[NOTES.md](NOTES.md) has the finer points, and the choices that the specification left open.
 
-## Credit a whole sale
-Pass `salestax_credit_note` the assessment that you kept. It never refuses one that the library returned, whether that's a sale, a note or what still stands. It can only check the sums, so **a wrong record that still adds up is reversed as given.**
+## Credit a sale
+Credit notes need no tables, so they're exact even if the tables are corrected later. But the library remembers nothing, so **keep these for each sale:**
+- Keep its invoice, with the lines in their order and their discounts.
+- Keep its assessment. A return always takes that one, and not what still stands.
+- Keep every return that was credited, or just each line's running count, and none that was refused. If you forget one, the library would refund those items again, so credit a sale's returns one at a time, and save each with its note.
 
-| Refusal | Why |
-|-|-|
-| `bad_line` | A line doesn't add up, or hasn't one tax for each authority. It holds the line's position, from 0 |
-| `bad_total` | The total isn't the exact sum of the lines, or hasn't one tax for each authority |
+`salestax_credit_note` reverses a whole assessment. It refuses one that doesn't add up, or hasn't one tax for each authority, but **a wrong record that still adds up is reversed as given.**
 
-## Credit part of a sale
-The library remembers nothing, so **keep these for each sale:**
-- Its invoice, with the lines in their order and their discounts.
-- The assessment that `salestax_assess` returned for it. Always pass that one, and not what still stands.
-- Every return that you've credited, or just each line's running count. Leave out any that was refused. The library can't tell if you forget one, and would refund those items again, so credit a sale's returns one at a time, and save each with its note.
+`salestax_partial_credit_note` credits a *return*, which is a list of lines' positions, from 0, each with a count of items. A line's counts add up. `salestax_still_standing` gives the sale plus its notes so far. Both give an assessment with a line for each of the sale's. Once k of a line's n items have come back, they've refunded k unit prices less k/n of the discount, and each authority has refunded k/n of what that line paid it. Each share is rounded to the nearest cent, with a half going to the even cent.
 
-You don't need the tables or the rulebook. A return is a list of lines' positions, from 0, each with a count of items. A line's counts add up, and each is zero or has the sign of its quantity. Here three tools are sold, one comes back, then another, and then the rest of the sale is canceled.
+Here three tools are sold, one comes back, then another, and then the rest of the sale is canceled.
 ```c
 #include <stdio.h>
 #include "districts.h"
@@ -91,7 +116,7 @@ int main(void) {
   if (salestax_try_assess(NULL, &rules.ok, &invoice, &sale) != salestax_RETURNED) return 1;
   if (sale.kind != salestax_AssessmentOrBadInvoice_ok) return 1;
   salestax_drop_Rulebook(&rules.ok);
-  show("sale", &sale.ok);  // 6860, of which the port has 26
+  show("sale", &sale.ok);
 
   salestax_Return returns[] = {{.line = 0, .count = 1}, {.line = 0, .count = 1}};
   salestax_ReturnSlice earlier = {returns, 0};
@@ -101,125 +126,63 @@ int main(void) {
     if (salestax_try_partial_credit_note(NULL, &invoice, &sale.ok, earlier, now, &note) != salestax_RETURNED) return 1;
     if (note.kind != salestax_AssessmentOrBadReturn_ok) return refuse(&note.failed);
     earlier.size++;
-    show("note", &note.ok);  // -2287 and -9, and then -2286 and -8
+    show("note", &note.ok);
     salestax_drop_Assessment(&note.ok);
   }
 
   if (salestax_try_still_standing(NULL, &invoice, &sale.ok, earlier, &left) != salestax_RETURNED) return 1;
   if (left.kind != salestax_AssessmentOrBadReturn_ok) return refuse(&left.failed);
-  show("stands", &left.ok);  // 2287 and 9
+  show("stands", &left.ok);
 
   // This is the same as the note for the last tool, so record it as that tool's return.
   salestax_AssessmentOrBadAssessment rest = salestax_credit_note(&left.ok);
   if (rest.kind != salestax_AssessmentOrBadAssessment_ok) return 1;
-  show("rest", &rest.ok);  // -2287 and -9
+  show("rest", &rest.ok);
 
   salestax_drop_Assessment(&rest.ok);
   salestax_drop_Assessment(&left.ok);
   salestax_drop_Assessment(&sale.ok);
 }
 ```
-A note and what stands are both assessments, with the sale's authorities and a line for each of its lines. Once k of a line's n items have come back, k times its unit price has been refunded, less k/n of its discount, and each authority has refunded k/n of what that line paid it. Each of those shares is rounded to the nearest cent, with a half going to the even cent. A note is the step from the earlier returns to those plus the new ones.
-
-| Refusal | Why |
-|-|-|
-| `unknown_line` | The sale has no such line |
-| `wrong_sign` | A count has the opposite sign to its line's quantity |
-| `too_many` | More would have come back than the line holds |
-| `wrong_assessment` | The assessment can't be this invoice's. Its number of lines or a line's price after its discount differs, the invoice has a discount that would be refused, it doesn't add up, it hasn't one tax for each authority, or a tax goes against its line's quantity or is on a line of no items |
-| `too_large` | An amount in the result doesn't fit in 64 bits |
-
-The first three hold the line's position, and apply to earlier returns too.
-
-## Take a discount off a line
-Set a line's `discount` to the cents that come off the whole line. It comes off the gross if the price includes tax, and otherwise off the net. For no discount it has to be 0, which it is if an initializer leaves it out. Here 30.00 off three coats brings each down to 110.00, where the shire doesn't tax them.
-```c
-#include <stdio.h>
-#include "districts.h"
-
-int main(void) {
-  salestax_RulebookOrBadTables rules = salestax_compile(&district_tables);
-  if (rules.kind != salestax_RulebookOrBadTables_ok) return 1;
-
-  salestax_Line line = {
-    .product = TEXT("coats"), .quantity = 3, .unit_price = 12000, .price_is = salestax_Basis_net, .discount = 3000};
-  salestax_Invoice invoice = {.district = TEXT("harbor"), .sale_date = {2027, 1, 6}, .lines = {&line, 1, 0}};
-  salestax_AssessmentOrBadInvoice sale;
-  if (salestax_try_assess(NULL, &rules.ok, &invoice, &sale) != salestax_RETURNED) return 1;
-  if (sale.kind != salestax_AssessmentOrBadInvoice_ok) return 1;
-
-  salestax_Amounts total = sale.ok.total;
-  printf("%lld, and the shire has %lld\n", (long long)total.net, (long long)total.taxes.data[1]);  // 33000 and 0
-
-  salestax_drop_Assessment(&sale.ok);
-  salestax_drop_Rulebook(&rules.ok);
-}
+```text
+sale: 6860, of which the port has 26
+note: -2287, of which the port has -9
+note: -2286, of which the port has -8
+stands: 2287, of which the port has 9
+rest: -2287, of which the port has -9
 ```
-In the batch job, that's `sale harbor 2027-01-06 coats 3 12000 net less 3000`.
-
-A discount may be the line's whole price. One that's larger, or negative, is refused as `bad_discount`, which holds the line's position, from 0. On a negative line a discount is still positive, and brings the amount toward zero. Only the amounts after it have to fit in 64 bits.
-
-## How taxes are worked out
-- **Dates.** Each rate, exemption and threshold has a period, which includes its first and last days. Periods of one tax for the same thing can't overlap.
-- **Stacking.** A district lists its taxes. Each is charged on the net price, plus the exact amounts of the taxes that it names in `on_top_of`, if the district has them.
-- **Exemptions.** An exemption lifts one tax from one product, which is a kind of goods that the tables list.
-- **Thresholds.** A tax with a threshold is only charged on an item whose net price is more than that, and then on the `whole_price` or just the `excess`. A product's own threshold comes before the tax's general one.
-- **Prices that include tax.** Each line says whether its price is `net` or `gross`. For a gross price, the library solves exactly for the taxes inside it, and the net is what's left once they're rounded.
-- **Rounding.** Nothing is rounded until an authority's taxes on a line have been added up. It then rounds each `line`, or the `invoice`'s total, `half_up`, `half_even`, `up` or `down`. A total is shared among the lines by largest remainder.
-- **Negative quantities.** A negative line is a return that's rounded as a sale of its own would be, so it may not match what was paid. To reverse a sale that you've kept, use `salestax_credit_note` or `salestax_partial_credit_note`.
-- **Discounts.** A line's discount is spread equally over its items. Taxes and thresholds use that lower price exactly, even if it has a fraction of a cent. Don't give one as a negative line of its own, which would be compared with thresholds as a separate item.
-
-[NOTES.md](NOTES.md) has the finer points, and the choices that the specification left open.
+A return, new or earlier, is refused if it names a line that the sale doesn't have, if a count has the opposite sign to its line's quantity, or if more would have come back than the line holds. It's also refused if an amount in the result doesn't fit in 64 bits, or if the assessment can't be the invoice's. That means that it would be refused a full note, that its number of lines or their discounted prices don't match, that the invoice has a bad discount, or that a tax goes against its line's quantity or is on a line of no items.
+- **Another sale's assessment can pass** if its lines' prices match.
+- **What still stands can be far from its own exact tax** if an authority rounds by invoice, since each line refunds what it paid. In uplands, 1,000 lines of one tool at 0.10 pay 6.00. Returning the first 600 refunds all of it, and 40.00 of goods stand with no tax.
+- The price that the invoice gave, net or gross, never moves the wrong way on a note. On a tiny price the other one can, to make the line add up.
 
 ## What's proved
-These hold for any tables that `compile` accepts, and any invoice. [law.stet](law.stet) says what a right assessment is, in terms of the caller's own tables, and what a right return is. The claims are on the calls in [salestax.stet](salestax.stet) and [returns.stet](returns.stet), and those about a series of notes are in [harms.stet](harms.stet).
-
-If the invoice is assessed:
-- Net price and taxes add up exactly to the gross, on each line and in the total. Each total is the sum of its lines.
-- A price that includes tax is the line's gross, and a net price is its net, times the quantity and less exactly that line's discount. No discount is negative or takes its line past zero.
-- Each item is taxed at its unit price less an exactly equal share of its line's discount.
-- It's charged each of the district's taxes once, and no others, by the rates, exemptions and thresholds that are in force on the sale date. The assessment lists each of those taxes' authorities once, and no others.
-- Before rounding, each tax is exactly its rate of the net price, or of the excess over its threshold, plus the taxes that it's on top of. It's nothing on an exempt product, or on a net price that isn't over its threshold.
-- For a price that includes tax, the same is true of an exact net that adds up with its taxes to that price. The one exception is a price inside the jump at a threshold. Its exact net is the threshold, and each tax that begins there is between nothing and its full amount.
-- The net that's returned for a price that includes tax is what's left once the taxes are rounded. So it can be just under a threshold whose tax was charged, or negative on a tiny price.
-- Each authority gets the sum of its exact taxes, rounded once and in its own way, on each line or on the invoice as it requires. On no line is that a cent or more from the exact amount.
+`stet prove` shows that these hold for any tables that compile, and any invoice, assessment and returns. [law.stet](law.stet) says what a right answer is, and [harms.stet](harms.stet) says what must never happen.
+- Net price and taxes add up exactly to the gross, on each line and in total, and each total is the sum of its lines. That goes for a sale, every note and what still stands.
+- Each line of a sale keeps its price, net or gross, less exactly its own discount, which never takes it past zero.
+- An assessment lists each of the district's authorities once, and no others. Each gets what the seven rules under "How a sale is taxed" give it, at the rates in force on the sale date. No line is charged a cent or more away from its exact tax.
 - No tax has the opposite sign to its line's quantity, and no authority gets even a spare cent on a product that's exempt from all of its taxes.
+- An invoice is only refused for a fault that it has: an unknown district or product, a tax with no rate that day, a bad discount, or its size. It's only too large if its discounted prices and taxes come to more than 2^63 - 1 cents, with taxes rounded up on each line and negative lines counted as positive.
+- A full credit note reverses every amount exactly. A partial note and what still stands follow the k/n rule, and no note moves a tax or a line's price the wrong way.
+- A note, or what still stands, is refused exactly when "Credit a sale" says, and the reason is true. Nothing that the library returned is refused a full note, and a sale's assessment always passes as its invoice's.
+- If each note is told truly of the earlier returns, the notes never refund more than a line paid, in its price or to any authority. They stay within half a cent of the returned items' share of that price, each line of what stands is the sale's plus the notes', and once everything has come back they add up to exactly the full credit note.
+- No index, sum or conversion in the library's own code can fail, and no layer of tax loses a decimal place.
 
-If it's refused, the reason is true. The district or the product isn't in the tables, that tax of the district's has no rate on the sale date, or that line's discount is negative or more than its price. It's only refused as too large if its discounted prices and taxes come to more than 2^63 - 1 cents, with taxes rounded up on each line and negative lines counted as positive.
-
-A full credit note reverses every amount that it's given exactly, for the same authorities. Whatever the record, the note adds up, on each line and in the total, and each total is the sum of its lines. A record is refused just if it has one of the two faults in that call's table of refusals, and the reason that it gives is true. So no sale, note or what still stands is refused as the library returned it.
-
-For a partial credit note and for what still stands, with any invoice, assessment and returns:
-- Each authority's refund on a line is k/n of what it was paid there, rounded as above, and the items count at their unit price less their share of the discount, rounded in the same way. Net and taxes add up to the gross, on each line and in the total, and each total is the sum of its lines.
-- No note moves an authority's tax or a line's price the wrong way. Here and below, that price is the net or the gross, whichever the invoice gave. On a tiny price, the other one can go the wrong way.
-- A call is refused just if it has one of the five faults in a return's table of refusals, and the reason that it gives is true. An assessment from `assess` is never refused as not its invoice's, but another sale's can pass too if its lines' prices match.
-
-If each note is told truly of the returns before it:
-- The notes never refund more than an authority was paid on a line, and each line of what stands is the sale's plus the notes'.
-- They never refund more of a line's price than was paid after its discount, and are always within half a cent of the returned items' share of that.
-- Once everything has come back, in any parts and order, the notes add up to exactly the full credit note, in every amount on every line and in the total.
-
-No index, sum or conversion in this library's own code can fail, and no layer of tax loses a decimal place. `compile` can panic on purpose, if there are more than 2^30 taxes or `on_top_of` entries, or if Stet's graph library reports a cycle that isn't made of taxes.
-
-The proofs stop at Stet's libraries, whose claims they take as given. Stet hasn't proved all of those either: a release counts 74 that it only assumes. The proofs don't show that a call ends, or has enough memory and stack.
+Compiling can panic on purpose, if there are more than 2^30 taxes or `on_top_of` entries, or if Stet's graph library reports a cycle that isn't made of taxes. The proofs take the claims of Stet's own libraries as given, and Stet only assumes some of those. They don't show that a call ends, or has enough memory and stack.
 
 ## What's only tested
+`stet test --scripts` runs the tests. They compare the library with a plain version, [model.tests](model.tests), on generated tables, invoices and returns, including faulty and huge ones. Nothing but tests checks these:
 - Which lines get an invoice's spare cents, and the order of an assessment's authorities.
 - How a price inside a jump is split, if several taxes begin at the same threshold.
-- Which tables are refused and why, and that the rest aren't.
+- Which tables are refused and why, including those whose periods overlap, and that the rest aren't.
 - That an invoice near the 64-bit limit is refused only if an amount on it really doesn't fit.
 - That an invoice with every quantity negated, in the same order, gives the same amounts as the credit note.
 - The English messages for refusals.
-- The C interface, threads that share a rulebook, and the batch job, in test/hosts.sh. That includes what a stopped call loses, with a heap and without, and a batch that's cut at any byte.
-- That an invoice whose 50,000 products each have a threshold, with or without a discount, doesn't take quadratic time, and nor does a district with 32,768 taxes, thresholds and authorities, in test/growth.sh.
-- That the time to compile grows in step with the districts, whichever of their local, regional and national taxes are on top, in that script too.
-- That a return's time grows in step with the lines and entries, in test/hosts.sh.
-
-The first four are compared with a plain version, model.tests, on generated tables and invoices, as are all of the amounts. Those include tables with mistakes, days with no rate, and prices on both sides of the last cent that fits. So are returns, including faulty and huge ones, and the refusals of damaged records.
-
-The numbers, dates, names and choices that C passes in are checked on every call. Its pointers, sizes, capacities, `is_some` flags and rulebook are trusted.
+- The C interface, with its stopped calls and threads that share a rulebook, in test/calls.sh.
+- The batch job, in test/batch.sh, and the examples on this page, in test/readme.sh.
+- How time grows with the tables, the invoice and the returns, in test/timing.sh.
 
 ## Speed
-The arithmetic is exact, with no limit on lines or layers. With the sample's four taxes, a line takes about 10 microseconds, and one invoice of a million lines takes about 680 MB. Time grows about in step with the lines, and with the district's taxes. A chain of taxes on taxes takes longer, since each link adds six digits to every amount, so a line under a chain of 1,000 takes 5 to 10 ms. A note, or what still stands, takes about 0.6 microseconds for each of the sale's lines, whatever the counts, and its time grows in step with the lines and the entries. Call the library from a thread that has more than 1 MB of stack left.
+The arithmetic is exact, with no limit on lines or layers, and time grows about in step with the lines, the returns and the district's taxes. With the sample's four taxes, a line takes about 10 microseconds to assess and 0.6 to credit, and an invoice of a million lines takes about 680 MB. A chain of taxes on taxes is slower, since each link adds six digits to every amount, so a line under a chain of 1,000 takes 5 to 10 ms.
 
-While each district has only a few taxes, the time to compile grows about in step with the tables' size, whichever taxes are on top. 40,000 districts with five taxes each take about 0.4 s. Each district keeps a copy of its authorities' names, so a name that's many kilobytes long counts once for each.
+Compiling 40,000 districts with five taxes each takes about 0.4 s. While each has only a few, that time grows about in step with the tables, whichever taxes are on top. Each district keeps a copy of its authorities' names, so a name that's many kilobytes long counts once for each.

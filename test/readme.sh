@@ -1,25 +1,31 @@
 #!/bin/sh
-# Checks that README.md's examples work as they're written.
+# Checks that README.md's examples work as they're written, and print what it shows.
 set -eu
 . test/c/build.sh
 
-run_example() {
-  awk -v n="$1" '/^```/ { is_c = $0 == "```c" && ++seen == n; next } is_c' README.md > "$work/example.c"
-  link "$work/example.c" "$work/example"
-  "$work/example" > "$work/example.out"
+# `block KIND N` prints the Nth of README.md's blocks whose kind matches.
+block() {
+  awk -v opening="^\`\`\`($1)\$" -v n="$2" '/^```/ { is_wanted = $0 ~ opening && ++seen == n; next } is_wanted' README.md
 }
 
-run_example 1
-test "$(cat "$work/example.out")" = "1000 + 60 tax"
+# The commands run in a copy, so that they can't replace a release in out/.
+copy=$(mktemp -d)
+trap 'rm -rf "$copy"' EXIT
+cp -R ./*.stet proofs hosts "$copy"
 
-run_example 2
-diff - "$work/example.out" <<'END'
-sale: 6860, of which the port has 26
-note: -2287, of which the port has -9
-note: -2286, of which the port has -8
-stands: 2287, of which the port has 9
-rest: -2287, of which the port has -9
-END
+# The Nth example, in either language, prints the Nth block of text.
+n=0
+for kind in $(sed -n 's/^```\(sh\)$/\1/p; s/^```\(c\)$/\1/p' README.md); do
+  n=$((n + 1))
+  block 'sh|c' "$n" > "$work/example.$kind"
+  if test "$kind" = sh; then
+    (cd "$copy" && sh -e) < "$work/example.sh" > "$work/printed"
+  else
+    link "$work/example.c" "$work/example"
+    "$work/example" > "$work/printed"
+  fi
 
-run_example 3
-test "$(cat "$work/example.out")" = "33000, and the shire has 0"
+  block text "$n" | diff - "$work/printed"
+done
+
+test "$n" -gt 0 && test -z "$(block text $((n + 1)))"

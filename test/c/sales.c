@@ -24,6 +24,15 @@ static void a_sale_and_its_credit_note(const salestax_Rulebook *rules) {
   salestax_drop_Assessment(&credit.ok);
 }
 
+static void a_discount_can_bring_items_down_to_a_threshold(const salestax_Rulebook *rules) {
+  salestax_Line line = {
+    .product = TEXT("coats"), .quantity = 3, .unit_price = 12000, .price_is = salestax_Basis_net, .discount = 3000};
+  salestax_Invoice invoice = harbor_invoice(&line, 1);
+  salestax_Assessment sale = assessed(rules, &invoice);
+  assert(HAS(sale.total, 33000, 1980, 0, 132, 35112));
+  salestax_drop_Assessment(&sale);
+}
+
 static void a_damaged_record_is_a_result_that_says_why(void) {
   salestax_Amounts line = {.net = 3000, .taxes = LIST(int64_t, 180), .gross = 3180};
   salestax_Assessment sale = {.authorities = LIST(salestax_Text, TEXT("realm")), .lines = {&line, 1, 0}, .total = line};
@@ -92,6 +101,7 @@ static void threads_can_share_a_rulebook(salestax_Rulebook *rules) {
 int main(void) {
   salestax_Rulebook rules = compiled(&district_tables);
   a_sale_and_its_credit_note(&rules);
+  a_discount_can_bring_items_down_to_a_threshold(&rules);
   a_damaged_record_is_a_result_that_says_why();
   bad_tables_say_why();
   a_bad_invoice_says_why(&rules);
