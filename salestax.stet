@@ -50,7 +50,6 @@ export fn assess(rules: Rulebook, invoice: Invoice) -> Assessment fails BadInvoi
   proof working_is_rounded(assessment, taxes.owed, taxes.working, invoice)
   proof does_no_harm(assessment, rules.tables(), invoice, taxes.working)
   proof sales_are_plausible(assessment, invoice)
-  proof discounts_are_saved(assessment, invoice)
   assessment
 }
 

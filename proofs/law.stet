@@ -75,10 +75,9 @@ proof fn share_is_under_price(discount: Int, unit_price: Int, count: Int, near: 
   rounding_is_close(discount * near, count)
   rounding_is_close(discount * far, count)
   if discount == unit_price * count {
+    // The items are free, so at both counts their share of the discount is their whole price.
     prove prorated(discount, far, count) == far * unit_price
-
-    // The items are free, so the same goes for the nearer count.
-    prove prorated(discount, near, count) == near * unit_price
+      and prorated(discount, near, count) == near * unit_price
   } else if near < far {
     prove (step - 1) * count <= (far - near) * discount
     prove (far - near) * discount < (far - near) * unit_price * count

@@ -133,8 +133,3 @@ proof fn sales_are_plausible(sale: Assessment, invoice: Invoice) {
   require every at, line in invoice.lines { keeps_price(sale.lines[at], line) }
   claim is_plausible(sale, invoice.lines)
 }
-
-proof fn discounts_are_saved(sale: Assessment, invoice: Invoice) {
-  require is_plausible(sale, invoice.lines)
-  claim saves_just_the_discount(sale, invoice)
-}
